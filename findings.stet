@@ -3,7 +3,40 @@
 
 pub module
 
+import ./matching/entry { Entry }
+import ./matching/evidence
+import ./matching/pairing
+import ./matching/passes
 import ./matching/snapshot
 
 pub type Warning = snapshot.Warning
 pub type Snapshot = snapshot.Snapshot
+pub type Side = snapshot.Side
+pub type InputError = snapshot.InputError
+pub type Match = evidence.Match
+pub type Evidence = evidence.Evidence
+
+// Each group is sorted by path and line, and `persisting` by those of its current warnings.
+pub type Report {
+  // The current warnings that no old one excuses.
+  pub readonly new: List<Warning>,
+  pub readonly persisting: List<Match>,
+  // The old warnings that excuse no current one.
+  pub readonly fixed: List<Warning>,
+}
+
+pub fn compare(baseline: Snapshot, current: Snapshot) -> Report fails InputError {
+  paired = passes.run(entries(baseline, :baseline), entries(current, :current))
+  Report {
+    new: pairing.unmatched(paired.current),
+    persisting: paired.matches.sorted_by(found => found.after),
+    fixed: pairing.unmatched(paired.baseline),
+  }
+}
+
+// The warnings are sorted, so that the order in which a checker reports them decides no tie.
+fn entries(checked: Snapshot, side: Side) -> List<Entry> {
+  texts = snapshot.warned_texts(checked, side)
+  checked.warnings.sorted()
+    .map(warning => Entry { warning, content: texts[warning.path].content(warning.line) })
+}

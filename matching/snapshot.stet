@@ -1,5 +1,6 @@
 // What a checker reported at one time, with the texts that it read.
 import json { Json }
+import ./lines { Lines }
 
 // Warnings are ordered by their fields, so a sorted list goes through each text from its top.
 pub data Warning {
@@ -20,3 +21,35 @@ pub data Snapshot {
 }
 
 pub Snapshot is Json
+
+pub type Side = baseline | current
+
+// A warning that doesn't fit its texts means that the two are from different times. Matching it
+// anyway could excuse a new warning, so it's refused.
+pub type InputError =
+  | missing_text(side: Side, path: Text)
+  | missing_line(side: Side, path: Text, line: Size)
+
+pub InputError is Shown {
+  fn text(self) -> Text {
+    match self {
+      :missing_text(side, path) => "a {side.name} warning is about {path}, whose text wasn't given"
+      :missing_line(side, path, line) =>
+        "a {side.name} warning is on line {line} of {path}, which is past the end of its text"
+    }
+  }
+}
+
+// Splits each text that has a warning into lines, and checks that the warnings fit them.
+pub fn warned_texts(snapshot: Snapshot, side: Side) -> Map<Text, Lines> fails InputError {
+  var warned = Map<Text, Lines>()
+  for warning in snapshot.warnings {
+    text = snapshot.texts.get(warning.path) else fail :missing_text(side, warning.path)
+    if not warned.has(warning.path) { warned[warning.path] = Lines(text) }
+    if warning.line > warned[warning.path].end() {
+      fail :missing_line(side, warning.path, warning.line)
+    }
+  }
+
+  warned
+}

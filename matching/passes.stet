@@ -1,0 +1,38 @@
+// The passes that match old warnings with current ones, from the strongest evidence to the weakest.
+import ./entry { Entry }
+import ./pairing { Pairing }
+import ./snapshot { Warning }
+import ./words
+
+// Where a pass has several warnings to choose from, it first pairs those that agree in the most
+// detail. These are tried in order.
+type Detail = message_and_column | wording_and_column | message | wording | column | nothing
+
+// What two warnings have to share, beside their kind, to be paired in one round of a pass.
+data Hint { message: List<u8> = [], column: Size = 0 }
+
+fn hint(warning: Warning, detail: Detail) -> Hint {
+  match detail {
+    :message_and_column => Hint { message: copy warning.message.bytes, column: warning.column }
+    :wording_and_column => Hint { message: words.wording(warning.message), column: warning.column }
+    :message => Hint { message: copy warning.message.bytes }
+    :wording => Hint { message: words.wording(warning.message) }
+    :column => Hint { column: warning.column }
+    :nothing => Hint {}
+  }
+}
+
+pub fn run(take baseline: List<Entry>, take current: List<Entry>) -> Pairing {
+  var pairing = Pairing(baseline, current)
+  match_by_content(edit pairing)
+  pairing
+}
+
+fn match_by_content(edit pairing: Pairing) {
+  for detail in Detail.all {
+    pairing.link_alike(
+      entry => some(hint(entry.warning, detail)),
+      (_, after) => :content(after.content),
+    )
+  }
+}

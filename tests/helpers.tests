@@ -1,0 +1,45 @@
+import findings { Report, Snapshot, Warning }
+
+// Builds a snapshot from texts whose lines carry their own warnings. "x = 1 !unused:x !style" is
+// the line "x = 1", with a warning from the rule "unused" whose message is "x", and one from
+// "style".
+pub fn marked_texts(texts: [(Str, Str)]) -> Snapshot {
+  var snapshot = Snapshot {}
+  for (path, marked_text) in texts {
+    var text = ""
+    for index, marked_line in marked_text.lines() {
+      pieces = marked_line.split_text(" !").list()
+      text.add("{pieces[0]}\n")
+      for mark in pieces[1..] {
+        (rule, message) = mark.cut(':')
+        snapshot.warnings.push(Warning { path, line: index + 1, rule, message: message else "" })
+      }
+    }
+
+    snapshot.texts[path] = text
+  }
+
+  snapshot
+}
+
+pub fn marked(text: Str) -> Snapshot { marked_texts([("a", text)]) }
+
+// Lists a report's groups by line, as in "new 3, 1->2 content, fixed 4".
+pub fn summary(report: Report) -> Text {
+  var parts = report.new.map(warning => "new {warning.line}")
+  for found in report.persisting {
+    pass = match found.evidence {
+      :content(_) => "content"
+    }
+
+    parts.push("{found.before.line}->{found.after.line} {pass}")
+  }
+
+  parts.append(report.fixed.map(warning => "fixed {warning.line}"))
+  parts.join(", ")
+}
+
+// Compares two versions of one marked text.
+pub fn outcome(before: Str, after: Str) -> Text {
+  summary(findings.compare(marked(before), marked(after)))
+}
