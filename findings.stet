@@ -3,7 +3,7 @@
 
 pub module
 
-import ./matching/entry { Entry }
+import ./matching/entry
 import ./matching/evidence
 import ./matching/pairing
 import ./matching/passes
@@ -26,17 +26,10 @@ pub type Report {
 }
 
 pub fn compare(baseline: Snapshot, current: Snapshot) -> Report fails InputError {
-  paired = passes.run(entries(baseline, :baseline), entries(current, :current))
+  paired = passes.run(entry.locate(baseline, current))
   Report {
     new: pairing.unmatched(paired.current),
     persisting: paired.matches.sorted_by(found => found.after),
     fixed: pairing.unmatched(paired.baseline),
   }
-}
-
-// The warnings are sorted, so that the order in which a checker reports them decides no tie.
-fn entries(checked: Snapshot, side: Side) -> List<Entry> {
-  texts = snapshot.warned_texts(checked, side)
-  checked.warnings.sorted()
-    .map(warning => Entry { warning, content: texts[warning.path].content(warning.line) })
 }

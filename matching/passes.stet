@@ -1,5 +1,5 @@
 // The passes that match old warnings with current ones, from the strongest evidence to the weakest.
-import ./entry { Entry }
+import ./entry { Entries }
 import ./pairing { Pairing }
 import ./snapshot { Warning }
 import ./words
@@ -22,10 +22,20 @@ fn hint(warning: Warning, detail: Detail) -> Hint {
   }
 }
 
-pub fn run(take baseline: List<Entry>, take current: List<Entry>) -> Pairing {
-  var pairing = Pairing(baseline, current)
+pub fn run(take entries: Entries) -> Pairing {
+  var pairing = Pairing(entries.baseline, entries.current)
+  match_by_position(edit pairing)
   match_by_content(edit pairing)
   pairing
+}
+
+fn match_by_position(edit pairing: Pairing) {
+  for detail in Detail.all {
+    pairing.link_alike(
+      entry => some((try (try entry.place).kept_line, hint(entry.warning, detail))),
+      (before, after) => :position(after.warning.line - before.warning.line),
+    )
+  }
 }
 
 fn match_by_content(edit pairing: Pairing) {

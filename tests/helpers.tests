@@ -29,6 +29,7 @@ pub fn summary(report: Report) -> Text {
   var parts = report.new.map(warning => "new {warning.line}")
   for found in report.persisting {
     pass = match found.evidence {
+      :position(_) => "position"
       :content(_) => "content"
     }
 

@@ -1,0 +1,50 @@
+import findings { Evidence, Snapshot, Warning }
+import ./helpers { marked, outcome, summary }
+
+test "a warning follows its line past added and removed ones" {
+  report = findings.compare(marked("a !r\nb\nc\nd !r"), marked("new\na !r\nd !r"))
+  expect summary(report) == "1->2 position, 4->3 position"
+  expect report.persisting.map(found => found.evidence) == [:position(1), :position(-1)]
+}
+
+test "position says which of two identical lines has the new warning" {
+  expect outcome("a\nx\nb\nx !r", "a\nx !r\nb\nx !r") == "new 2, 4->4 position"
+  expect outcome("a\nx !r\nb\nx !r", "a\nx\nb\nx !r") == "4->4 position, fixed 2"
+}
+
+test "an inserted line doesn't inherit the warning at its number" {
+  expect outcome("old !r", "fresh !r\nold !r") == "new 1, 1->2 position"
+}
+
+test "indenting a text or changing its line endings keeps its positions" {
+  baseline = marked("a\nb !r")
+  texts: Map<Text, Text> = Map.of_pairs([("a", each("  a\n  b\n", "a\r\nb\r\n", "\u{feff}a\nb"))])
+  expect summary(findings.compare(baseline, Snapshot { ..baseline, texts })) == "2->2 position"
+}
+
+test "a second warning on an unchanged line is new" {
+  report = findings.compare(marked("f(a, b) !r:b"), marked("f(a, b) !r:a !r:b"))
+  expect report.new.map(warning => warning.message) == ["a"]
+}
+
+test "a warning on a whole text or its end survives a rewrite" {
+  whole = Warning { path: "a", line: 0, rule: "r" }
+  baseline = Snapshot { ..marked("one"), warnings: [whole, Warning { ..whole, line: 2 }] }
+  current = Snapshot { ..marked("x\ny\nz"), warnings: [whole, Warning { ..whole, line: 4 }] }
+  expect summary(findings.compare(baseline, current)) == "0->0 position, 2->4 position"
+}
+
+test "thousands of lines inserted among identical ones leave every position exact" {
+  var after = ""
+  for n in 0..2_000 { after.add("inserted {n} !r\nsame !r\n") }
+
+  report = findings.compare(marked("same !r\n".repeat(2_000)), marked(after))
+  expect report.persisting.size == 2_000
+  for found in report.persisting {
+    expect found.after.line == 2 * found.before.line and found.evidence is :position(_)
+  }
+}
+
+expect "{Evidence.position(0)}" == "the same line"
+expect "{Evidence.position(3)}" == "the same line, 3 lower"
+expect "{Evidence.position(-2)}" == "the same line, 2 higher"
