@@ -23,6 +23,8 @@ pub type Report {
   pub readonly persisting: List<Match>,
   // The old warnings that excuse no current one.
   pub readonly fixed: List<Warning>,
+  // The current texts that have a warning, from which a baseline can be refreshed.
+  checked: Snapshot,
 }
 
 pub fn compare(baseline: Snapshot, current: Snapshot) -> Report fails InputError {
@@ -31,5 +33,16 @@ pub fn compare(baseline: Snapshot, current: Snapshot) -> Report fails InputError
     new: pairing.unmatched(paired.current),
     persisting: paired.matches.sorted_by(found => found.after),
     fixed: pairing.unmatched(paired.baseline),
+    checked: snapshot.with_warnings(current, current.warnings),
   }
+}
+
+// The baseline to use next time: the persisting warnings, as they are now, and their current texts.
+// The fixed ones are left out, so that they can't come back unnoticed, and so are the new ones.
+pub fn Report.refreshed(self) -> Snapshot { @refreshed_admitting(_ => false) }
+
+// The same, but it also accepts each new warning for which `admits` returns true.
+pub fn Report.refreshed_admitting(self, admits: pure fn(Warning) -> Bool) -> Snapshot {
+  accepted = @persisting.map(found => found.after) + @new.filter(admits)
+  snapshot.with_warnings(@checked, accepted.sorted())
 }

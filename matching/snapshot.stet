@@ -53,3 +53,14 @@ pub fn warned_texts(snapshot: Snapshot, side: Side) -> Map<Text, Lines> fails In
 
   warned
 }
+
+// Returns a snapshot of other warnings about the same texts, with only the texts that they need.
+pub fn with_warnings(snapshot: Snapshot, take warnings: List<Warning>) -> Snapshot {
+  warned = Set.of(warnings.map(warning => warning.path))
+  var texts = Map<Text, Text>()
+  for path in snapshot.texts.keys().sorted() {
+    if warned.has(path) { texts[path] = snapshot.texts[path] }
+  }
+
+  Snapshot { warnings, texts }
+}

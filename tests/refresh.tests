@@ -1,0 +1,31 @@
+import findings
+import ./helpers { marked, marked_texts, summary }
+
+test "a refresh moves what persists, drops what's fixed and admits nothing" {
+  current = marked("fresh !r\nmended\nstays !r")
+  refreshed = findings.compare(marked("mended !r\nstays !r"), current).refreshed()
+  expect refreshed == marked("fresh\nmended\nstays !r")
+  expect summary(findings.compare(refreshed, current)) == "new 1, 3->3 position"
+}
+
+test "a fixed warning that comes back after a refresh is new" {
+  refreshed = findings.compare(marked("a !r\nb !r"), marked("a\nb !r")).refreshed()
+  expect summary(findings.compare(refreshed, marked("a !r\nb !r"))) == "new 1, 2->2 position"
+}
+
+test "a second copy of a warning isn't admitted" {
+  expect findings.compare(marked("a !r"), marked("a !r !r")).refreshed() == marked("a !r")
+}
+
+test "a refresh admits just the new warnings that the caller picks" {
+  current = marked("a !r\nb !adopted\nc !r")
+  report = findings.compare(marked("c !r"), current)
+  expect report.refreshed_admitting(w => w.rule == "adopted") == marked("a\nb !adopted\nc !r")
+  expect report.refreshed_admitting(_ => true) == current
+}
+
+test "a refreshed baseline holds only the texts that it needs, in order" {
+  baseline = marked_texts([("z", "x !r"), ("b", "x !r")])
+  current = marked_texts([("z", "x !r"), ("new", "x !r"), ("clean", "x"), ("b", "x !r")])
+  expect findings.compare(baseline, current).refreshed().texts.keys() == ["b", "z"]
+}
