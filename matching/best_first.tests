@@ -1,0 +1,35 @@
+// Each row has one left-hand item's scores, with 0 where there's no offer.
+fn choices(rows: [List<u8>]) -> List<Int> {
+  chosen = pair(rows.size, left => {
+    var offers = List<Offer<u8>>()
+    for right, score in reverse rows[left] {
+      if score > 0 { offers.push(Offer { right, score }) }
+    }
+
+    offers
+  })
+
+  chosen.map(offer => offer?.right else -1)
+}
+
+test "the better fit wins, wherever it is in the list" {
+  expect choices([[5], [9]]) == [-1, 0]
+  expect choices([[5, 4], [9, 1]]) == [1, 0]
+}
+
+test "ties are paired in order" { expect choices([[7, 7], [7, 7], [7, 7]]) == [0, 1, -1] }
+
+test "a second choice doesn't displace another item's first" {
+  expect choices([[9, 0], [8, 2], [0, 7]]) == [0, -1, 1]
+}
+
+test "nothing is used twice, and no free offer is left" (rows: List<List<u8>>) {
+  chosen = choices(rows)
+  for left, right in chosen {
+    if right >= 0 {
+      expect rows[left][right] > 0 and chosen.count(other => other == right) == 1
+    } else {
+      for other, score in rows[left] { expect score == 0 or chosen.has(other) }
+    }
+  }
+}
