@@ -5,12 +5,16 @@ pub module
 
 import ./matching/entry
 import ./matching/evidence
+import ./matching/options as settings
 import ./matching/pairing
 import ./matching/passes
+import ./matching/renames
 import ./matching/snapshot
 
 pub type Warning = snapshot.Warning
 pub type Snapshot = snapshot.Snapshot
+pub type Options = settings.Options
+pub type Percent = settings.Percent
 pub type Side = snapshot.Side
 pub type InputError = snapshot.InputError
 pub type Match = evidence.Match
@@ -23,16 +27,21 @@ pub type Report {
   pub readonly persisting: List<Match>,
   // The old warnings that excuse no current one.
   pub readonly fixed: List<Warning>,
+  // The texts of the baseline that are under another path now, from the old path to the new.
+  pub readonly renames: Map<Text, Text>,
   // The current texts that have a warning, from which a baseline can be refreshed.
   checked: Snapshot,
 }
 
-pub fn compare(baseline: Snapshot, current: Snapshot) -> Report fails InputError {
-  paired = passes.run(entry.locate(baseline, current))
+pub fn compare(baseline: Snapshot, current: Snapshot, options: Options = Options {}) -> Report
+    fails InputError {
+  successors = renames.successors(baseline, current, options)
+  paired = passes.run(entry.locate(baseline, current, successors))
   Report {
     new: pairing.unmatched(paired.current),
     persisting: paired.matches.sorted_by(found => found.after),
     fixed: pairing.unmatched(paired.baseline),
+    renames: renames.changed(successors),
     checked: snapshot.with_warnings(current, current.warnings),
   }
 }

@@ -18,17 +18,23 @@ pub data Snapshot {
   warnings: List<Warning> = [],
   // The contents of each text, by its path. Every text that has a warning has to be here.
   texts: Map<Text, Text> = Map(),
+  // The other texts that exist. Listing one stops it from being taken for half of a rename.
+  other_paths: Set<Text> = Set(),
 }
 
 pub Snapshot is Json
 
+pub fn Snapshot.has_path(self, path: Str) -> Bool { @texts.has(path) or @other_paths.has(path) }
+
 pub type Side = baseline | current
 
 // A warning that doesn't fit its texts means that the two are from different times. Matching it
-// anyway could excuse a new warning, so it's refused.
+// anyway could excuse a new warning, so it's refused. So are two renames to the same path, since
+// only one of the old texts can be the one that's there.
 pub type InputError =
   | missing_text(side: Side, path: Text)
   | missing_line(side: Side, path: Text, line: Size)
+  | renamed_twice(path: Text)
 
 pub InputError is Shown {
   fn text(self) -> Text {
@@ -36,6 +42,7 @@ pub InputError is Shown {
       :missing_text(side, path) => "a {side.name} warning is about {path}, whose text wasn't given"
       :missing_line(side, path, line) =>
         "a {side.name} warning is on line {line} of {path}, which is past the end of its text"
+      :renamed_twice(path) => "two texts are said to have been renamed to {path}"
     }
   }
 }
@@ -54,13 +61,14 @@ pub fn warned_texts(snapshot: Snapshot, side: Side) -> Map<Text, Lines> fails In
   warned
 }
 
-// Returns a snapshot of other warnings about the same texts, with only the texts that they need.
+// Returns a snapshot of other warnings about the same texts. It keeps only the contents that they
+// need, in order, so that a saved baseline is small and changes little.
 pub fn with_warnings(snapshot: Snapshot, take warnings: List<Warning>) -> Snapshot {
   warned = Set.of(warnings.map(warning => warning.path))
-  var texts = Map<Text, Text>()
-  for path in snapshot.texts.keys().sorted() {
-    if warned.has(path) { texts[path] = snapshot.texts[path] }
+  var texts = Map<Text, Text>(), other_paths = Set<Text>()
+  for path in (snapshot.texts.keys() + snapshot.other_paths.keys()).sorted() {
+    if warned.has(path) { texts[path] = snapshot.texts[path] } else { other_paths.add(path) }
   }
 
-  Snapshot { warnings, texts }
+  Snapshot { warnings, texts, other_paths }
 }

@@ -5,6 +5,8 @@ fn is_word_byte(byte: u8) -> Bool {
   byte.is_letter() or byte.is_digit() or byte == '_' or byte >= 0x80
 }
 
+pub fn has_word(line: Str) -> Bool { line.bytes.any(byte => is_word_byte(byte)) }
+
 // Returns a message without its numbers, since the line numbers and lengths that it quotes change
 // with any edit. Digits that are part of a name, as in x2, are kept.
 pub fn wording(message: Str) -> List<u8> {

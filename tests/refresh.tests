@@ -27,5 +27,7 @@ test "a refresh admits just the new warnings that the caller picks" {
 test "a refreshed baseline holds only the texts that it needs, in order" {
   baseline = marked_texts([("z", "x !r"), ("b", "x !r")])
   current = marked_texts([("z", "x !r"), ("new", "x !r"), ("clean", "x"), ("b", "x !r")])
-  expect findings.compare(baseline, current).refreshed().texts.keys() == ["b", "z"]
+  refreshed = findings.compare(baseline, current).refreshed()
+  expect refreshed.texts.keys() == ["b", "z"]
+  expect refreshed.other_paths.keys() == ["clean", "new"]
 }
