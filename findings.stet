@@ -19,6 +19,7 @@ pub type Side = snapshot.Side
 pub type InputError = snapshot.InputError
 pub type Match = evidence.Match
 pub type Evidence = evidence.Evidence
+pub type EditedLine = evidence.EditedLine
 
 // Each group is sorted by path and line, and `persisting` by those of its current warnings.
 pub type Report {
@@ -36,7 +37,7 @@ pub type Report {
 pub fn compare(baseline: Snapshot, current: Snapshot, options: Options = Options {}) -> Report
     fails InputError {
   successors = renames.successors(baseline, current, options)
-  paired = passes.run(entry.locate(baseline, current, successors))
+  paired = passes.run(entry.locate(baseline, current, successors), options)
   Report {
     new: pairing.unmatched(paired.current),
     persisting: paired.matches.sorted_by(found => found.after),

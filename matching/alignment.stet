@@ -1,11 +1,31 @@
 // Lines up two versions of a text.
 import diff
 import ./lines { Lines }
+import ./words
 
 // Where a line is, in terms that mean the same in both versions: the current one's line numbers.
 pub data Place {
   // This is none for a line that was added, removed, edited or moved.
   kept_line: Size? = none,
+  // The nearest landmarks. A landmark is a line with a word that each version has exactly once, or
+  // an end of the text. An unrelated line is never one, so inserting it changes no surroundings.
+  above: Size = 0,
+  below: Size = 0,
+  may_be_edited: Bool = false,
+}
+
+// The landmarks that two lines have to share, in the order that they're tried. One is enough at the
+// edge of a block that was moved.
+pub type Sides = both | above | below
+
+pub data Surroundings { above: Size? = none, below: Size? = none }
+
+pub fn Place.surroundings(self, sides: Sides) -> Surroundings {
+  match sides {
+    :both => Surroundings { above: @above, below: @below }
+    :above => Surroundings { above: @above }
+    :below => Surroundings { below: @below }
+  }
 }
 
 // The place of each line of each version, by its number.
@@ -18,10 +38,13 @@ pub fn align(before: Lines, after: Lines) -> Alignment {
   before_counts = occurrences(before_ids, ids.size)
   after_counts = occurrences(after_ids, ids.size)
 
-  var alignment = Alignment {
-    before: List.filled(before_ids.size, Place {}),
-    after: List.filled(after_ids.size, Place {}),
+  var landmarks = List<Size?>.filled(ids.size, none)
+  for line, id in after_ids {
+    is_distinctive = line == 0 or line == after.end() or words.has_word(after.written(line))
+    if is_distinctive and before_counts[id] == 1 and after_counts[id] == 1 { landmarks[id] = line }
   }
+
+  var before_places = among(landmarks, before_ids), after_places = among(landmarks, after_ids)
 
   // A large diff needn't be the shortest. Leaving out the lines that only one version has keeps it
   // small, so that no number of unrelated lines can disturb it.
@@ -35,11 +58,44 @@ pub fn align(before: Lines, after: Lines) -> Alignment {
   for change in changes {
     :same(before_index, after_index) = change else continue
     line = after_shared[after_index]
-    alignment.before[before_shared[before_index]].kept_line = line
-    alignment.after[line].kept_line = line
+    before_places[before_shared[before_index]].kept_line = line
+    after_places[line].kept_line = line
   }
 
-  alignment
+  mark_edits(edit before_places, before_ids, landmarks)
+  mark_edits(edit after_places, after_ids, landmarks)
+  Alignment { before: before_places, after: after_places }
+}
+
+// Places each line between the landmarks, which are given by content.
+fn among(landmarks: [Size?], ids: [Size]) -> List<Place> {
+  var places = List.filled(ids.size, Place {}), nearest: Size = 0
+  for line, id in ids {
+    places[line].above = nearest
+    if landmarks[id] is some(landmark) { nearest = landmark }
+  }
+
+  for line, id in reverse ids {
+    places[line].below = nearest
+    if landmarks[id] is some(landmark) { nearest = landmark }
+  }
+
+  places
+}
+
+// A line may have been edited if it was neither kept nor moved as a landmark. So may its twins in
+// the same surroundings, since a diff can't tell which of those was the one.
+fn mark_edits(edit places: List<Place>, ids: [Size], landmarks: [Size?]) {
+  var changed = Set<(Size, Size)>()
+  for line, id in ids {
+    if places[line].kept_line is none and landmarks[id] is none {
+      changed.add((id, places[line].above))
+    }
+  }
+
+  for line, id in ids {
+    places[line].may_be_edited = changed.has((id, places[line].above))
+  }
 }
 
 // Gives each line a small number that stands for its content.

@@ -7,6 +7,7 @@ pub data Entry {
   warning: Warning,
   // Its text's current path, or none if the text is gone.
   path: Text?,
+  written: Text,
   content: Text,
   // This is none if the other version of the text has no warning to match.
   place: Place?,
@@ -51,6 +52,7 @@ fn Entry.new(
   Entry {
     warning,
     path,
+    written: texts[warning.path].written(warning.line),
     content: texts[warning.path].content(warning.line),
     place: if places.get(warning.path) is some(in_text) { in_text[warning.line] } else { none },
   }

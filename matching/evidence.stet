@@ -1,5 +1,6 @@
 // A match between two warnings, and the reason for it.
 import json { Json }
+import ./options { Percent }
 import ./snapshot { Warning }
 
 // The old warning `before` excuses the current warning `after`.
@@ -13,6 +14,18 @@ pub type Evidence =
   | position(shift: Int)
   // Another line of the same text has the same content, which is given without its white space.
   | content(Text)
+  // The line was edited, but it's still beside the same lines and has many of the same words.
+  | surroundings(EditedLine)
+
+pub data EditedLine {
+  was: Text,
+  now: Text,
+  likeness: Percent,
+  // The current numbers of the unchanged lines that it's still below and still above. They may be
+  // the ends of the text, numbered as in a Warning. If a block was moved, one of them may be none.
+  line_above: Size?,
+  line_below: Size?,
+}
 
 pub Evidence is Shown {
   fn text(self) -> Text {
@@ -21,6 +34,7 @@ pub Evidence is Shown {
       :position(shift) =>
         "the same line, {shift.abs()} {if shift > 0 { "lower" } else { "higher" }}"
       :content(_) => "another line with the same content"
+      :surroundings(edited) => "an edited line in the same surroundings, {edited.likeness}% alike"
     }
   }
 }

@@ -8,4 +8,6 @@ pub data Options {
   renames: Map<Text, Text> = Map(),
   // How many of an old text's distinct lines a text must have to be taken for it under a new path.
   min_text_likeness: Percent = 50,
+  // How many of their words an edited line and the old one in its surroundings must have in common.
+  min_line_likeness: Percent = 50,
 }

@@ -1,5 +1,8 @@
 // The passes that match old warnings with current ones, from the strongest evidence to the weakest.
+import ./alignment { Sides }
+import ./edited_lines
 import ./entry { Entries }
+import ./options { Options, Percent }
 import ./pairing { Pairing }
 import ./snapshot { Warning }
 import ./words
@@ -22,10 +25,11 @@ fn hint(warning: Warning, detail: Detail) -> Hint {
   }
 }
 
-pub fn run(take entries: Entries) -> Pairing {
+pub fn run(take entries: Entries, options: Options) -> Pairing {
   var pairing = Pairing(entries.baseline, entries.current)
   match_by_position(edit pairing)
   match_by_content(edit pairing)
+  match_by_surroundings(edit pairing, options.min_line_likeness)
   pairing
 }
 
@@ -38,11 +42,29 @@ fn match_by_position(edit pairing: Pairing) {
   }
 }
 
+// Where several lines have the same content, those in the same surroundings are paired first.
 fn match_by_content(edit pairing: Pairing) {
+  for sides in Sides.all {
+    for detail in Detail.all {
+      pairing.link_alike(
+        entry => some(((try entry.place).surroundings(sides), hint(entry.warning, detail))),
+        (_, after) => :content(after.content),
+      )
+    }
+  }
+
   for detail in Detail.all {
     pairing.link_alike(
       entry => some(hint(entry.warning, detail)),
       (_, after) => :content(after.content),
     )
+  }
+}
+
+fn match_by_surroundings(edit pairing: Pairing, min_likeness: Percent) {
+  for sides in Sides.all {
+    for found in edited_lines.find(pairing.baseline, pairing.current, sides, min_likeness) {
+      pairing.link(found.before, found.after, :surroundings(found.edited))
+    }
   }
 }

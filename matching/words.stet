@@ -1,4 +1,5 @@
 // The words of a line or a message. A word is a run of letters, digits and underscores.
+import ./options { Percent }
 
 // Any character outside ASCII counts as a letter, so a word never ends inside a character.
 fn is_word_byte(byte: u8) -> Bool {
@@ -6,6 +7,39 @@ fn is_word_byte(byte: u8) -> Bool {
 }
 
 pub fn has_word(line: Str) -> Bool { line.bytes.any(byte => is_word_byte(byte)) }
+
+// Gives each word a small number, so that many lines can be compared quickly.
+pub type Vocabulary { ids: Map<List<u8>, Size> = Map() }
+
+// A line's words in sorted order, with any repeats.
+pub type Words { ids: List<Size> }
+
+pub fn Vocabulary.new() -> Vocabulary { Vocabulary {} }
+
+pub fn Vocabulary.words_of(edit self, line: Str) -> Words {
+  var ids = List<Size>()
+  for run in line.bytes.chunks_by(byte => is_word_byte(byte)) {
+    if not is_word_byte(run[0]) { continue }
+    unused = @ids.size
+    ids.push(@ids.get_or_insert(run, unused))
+  }
+
+  Words { ids: ids.sorted() }
+}
+
+// How many of two lines' words are in both, rounded down. Two lines of punctuation are alike.
+pub fn likeness(a: Words, b: Words) -> Percent {
+  var shared = 0, i = 0, j = 0
+  while i < a.ids.size and j < b.ids.size {
+    (left, right) = (a.ids[i], b.ids[j])
+    if left == right { shared += 2 }
+    if left <= right { i += 1 }
+    if right <= left { j += 1 }
+  }
+
+  total = a.ids.size + b.ids.size
+  if total == 0 { 100 } else { 100 * shared / total }
+}
 
 // Returns a message without its numbers, since the line numbers and lengths that it quotes change
 // with any edit. Digits that are part of a name, as in x2, are kept.

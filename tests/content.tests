@@ -34,3 +34,8 @@ test "the column says which warning is new, if the messages don't" {
   current = Snapshot { ..marked("x"), warnings: [at_4, at_9] }
   expect findings.compare(baseline, current).new == [at_4]
 }
+
+test "surroundings say which of two identical lines was moved, and which is new" {
+  before = "open\nx !r\nclose\n1\n2\n3\n4"
+  expect outcome(before, "1\nx !r\n2\n3\n4\nopen\nx !r\nclose") == "new 2, 2->7 content"
+}

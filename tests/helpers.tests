@@ -31,6 +31,7 @@ pub fn summary(report: Report) -> Text {
     pass = match found.evidence {
       :position(_) => "position"
       :content(_) => "content"
+      :surroundings(_) => "surroundings"
     }
 
     parts.push("{found.before.line}->{found.after.line} {pass}")

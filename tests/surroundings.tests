@@ -1,0 +1,71 @@
+import findings { EditedLine, Options }
+import ./helpers { marked, marked_texts, outcome, summary }
+
+test "a warning follows its line through an edit" {
+  baseline = marked("open\nsend(a, b) !long:81 > 80\nclose")
+  current = marked("fresh\nopen\nsend(a, c) !long:95 > 80\nclose")
+  [found] = findings.compare(baseline, current).persisting else panic("expected one match")
+  edited = EditedLine {
+    was: "send(a, b)",
+    now: "send(a, c)",
+    likeness: 66,
+    line_above: 2,
+    line_below: 4,
+  }
+
+  expect found.evidence == :surroundings(edited)
+  expect "{found.evidence}" == "an edited line in the same surroundings, 66% alike"
+}
+
+test "lines inserted around an edited line don't change its surroundings" {
+  before = "open\nf(a, b) !r\n\nclose"
+  expect outcome(before, "open\nthis !r\n\nf(a, c) !r\nthat\n\nclose") == "new 2, 2->4 surroundings"
+}
+
+test "a line can be edited in a block that moved, in a text that was renamed" {
+  baseline = marked("open\nf(a, b) !r\n1\n2\n3")
+  report = findings.compare(baseline, marked_texts([("b", "1\n2\n3\nopen\nf(a, c) !r")]))
+  expect summary(report) == "2->5 surroundings"
+  expect report.persisting[0].evidence is :surroundings(edited)
+    and edited.line_above == 4
+    and edited.line_below is none
+}
+
+test "the landmark below is enough too" {
+  expect outcome("f(a, b) !r\nclose\n1\n2", "1\n2\nf(a, c) !r\nclose") == "1->3 surroundings"
+}
+
+test "the most alike of several edited lines is the one that persists" {
+  expect outcome("f(a, b, c) !r", "f(a, x, y) !r\nf(a, b, z) !r") == "new 1, 1->2 surroundings"
+  expect outcome("f(a, x, y) !r\nf(a, b, z) !r", "f(a, b, c) !r") == "2->1 surroundings, fixed 1"
+}
+
+test "either of two identical lines can be the edited one" {
+  expect outcome("f(a, b) !r\nf(a, b)", "f(a, c) !r\nf(a, b)") == "1->1 surroundings"
+  expect outcome("f(a, b)\nf(a, b) !r", "f(a, b)\nf(a, c) !r") == "2->2 surroundings"
+}
+
+test "content is stronger evidence than surroundings" {
+  expect outcome("f(a, b) !r\n1\n2", "f(a, c) !r\n1\n2\nf(a, b) !r") == "new 1, 1->4 content"
+}
+
+test "a different line in the same place is new, unless the caller allows it" {
+  (baseline, current) = (marked("open\nf(a) !r\nclose"), marked("open\ng(b) !r\nclose"))
+  expect summary(findings.compare(baseline, current)) == "new 2, fixed 2"
+  expect summary(findings.compare(baseline, current, Options { min_line_likeness: 0 }))
+    == "2->2 surroundings"
+}
+
+test "a warning about something else in the same place is new" {
+  expect outcome("import os !unused:os", "import sys !unused:sys") == "new 1, fixed 1"
+  expect outcome("f(a, b) !r", "f(a, c) !s") == "new 1, fixed 1"
+}
+
+test "a similar line in other surroundings is new" {
+  expect outcome("1\nf(a, b) !r\n2\n3", "1\n2\n3\nf(a, c) !r") == "new 4, fixed 2"
+}
+
+test "a line that's still there wasn't edited into its neighbor" {
+  expect outcome("f(a, b) !r", "f(a, b)\nf(a, c) !r") == "new 2, fixed 1"
+  expect outcome("f(a, b) !r\nf(a, c)", "f(a, c) !r") == "new 1, fixed 1"
+}
