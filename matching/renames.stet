@@ -5,11 +5,12 @@ import ./options { Options, Percent }
 import ./snapshot { InputError, Snapshot }
 import ./words
 
-// A text's distinct lines. Those without a word are left out, since any two texts share them.
-data Profile { path: Text, lines: Set<Text> }
+// A text's distinct lines, and those that it's recognized by. Any two texts share their brackets
+// and blank lines, so those are only telling in a text that has nothing else.
+data Profile { path: Text, lines: Set<Text>, telling: List<Text> }
 
 // How well a current text fits an old one. The later fields only break ties.
-data Fit { shared_lines: Size, shared_path_parts: Size, minus_extra_lines: Int }
+data Fit { shared_lines: Size, shared_path_parts: Size, minus_differing_lines: Int }
 
 Fit is Ordered
 
@@ -98,26 +99,27 @@ fn profiles(paths: [Text], snapshot: Snapshot) -> List<Profile> {
 fn Profile.new(path: Str, text: Str) -> Profile {
   all = Lines(text)
   var lines = Set<Text>()
-  for number in 1..all.end() {
-    if words.has_word(all.written(number)) { lines.add(all.content(number)) }
-  }
+  for number in 1..all.end() { lines.add(all.content(number)) }
 
-  Profile { path, lines }
+  worded = lines.keys().filter(line => words.has_word(line))
+  Profile { path, telling: if worded.is_empty() { lines.keys() } else { worded }, lines }
 }
 
 // It's a share of the old text alone, so that inserting lines can't hide a rename.
 fn Profile.lines_needed(self, min_likeness: Percent) -> Int {
-  (@lines.size * min_likeness).ceil_div(100)
+  (@telling.size * min_likeness).ceil_div(100)
 }
 
-fn Profile.shared_with(self, other: Profile) -> Size { @lines.count(line => other.lines.has(line)) }
+fn Profile.shared_with(self, other: Profile) -> Size {
+  @telling.count(line => other.lines.has(line))
+}
 
 fn Profile.fit(self, other: Profile) -> Fit {
-  shared_lines = @shared_with(other)
+  common = @lines.count(line => other.lines.has(line))
   Fit {
-    shared_lines,
+    shared_lines: @shared_with(other),
     shared_path_parts: shared_path_parts(@path, other.path),
-    minus_extra_lines: shared_lines - other.lines.size,
+    minus_differing_lines: 2 * common - @lines.size - other.lines.size,
   }
 }
 
@@ -131,12 +133,12 @@ fn shared_path_parts(a: Str, b: Str) -> Size {
 }
 
 // Finds the texts that have a line, so that moving a large folder doesn't compare every pair.
-type Index { holders: Map<Text, List<Size>> = Map(), wordless: List<Size> = [] }
+type Index { holders: Map<Text, List<Size>> = Map(), empty: List<Size> = [] }
 
 fn Index.new(texts: [Profile]) -> Index {
   var index = Index {}
   for at, text in texts {
-    if text.lines.is_empty() { index.wordless.push(at) }
+    if text.lines.is_empty() { index.empty.push(at) }
     for line in text.lines { index.holders.get_or_insert(line, []).push(at) }
   }
 
@@ -146,9 +148,9 @@ fn Index.new(texts: [Profile]) -> Index {
 // Returns all the texts that share `needed` lines with this one, and perhaps some others. Such a
 // text can lack only so many lines, so it's enough to look up one more than that, the rarest first.
 fn Index.candidates(self, text: Profile, needed: Int) -> List<Size> {
-  if text.lines.is_empty() { return @wordless }
+  if text.lines.is_empty() { return @empty }
 
-  rarest = text.lines.keys().sorted_by(line => @holders.get(line)?.size else 0)
+  rarest = text.telling.sorted_by(line => @holders.get(line)?.size else 0)
   var found = Set<Size>()
   for line in rarest.first_items(rarest.size - needed + 1) {
     if @holders.get(line) is some(holders) { found.extend(holders) }

@@ -34,6 +34,16 @@ test "brackets and blank lines don't make two texts alike" {
   expect followed(marked("\{ !r\n\nthis\n}"), current) == ": new 1, fixed 1"
 }
 
+test "a text without a word is still found after lines were inserted" {
+  current = marked_texts([("b", "inserted\n} !r")])
+  expect followed(marked("\n\n} !r"), current) == "a->b: 3->2 position"
+}
+
+test "an empty text is only taken for another empty one" {
+  expect followed(marked(""), marked_texts([("b", "one"), ("c", "")])) == "a->c: "
+  expect followed(marked(""), marked_texts([("b", "one")])) == ": "
+}
+
 test "a copy's warnings are new" {
   both = marked_texts([("a", body), ("copy", body)])
   expect followed(marked(body), both) == ": new 2, 2->2 position"

@@ -1,0 +1,183 @@
+// The rules in NOTES.md, tried on generated projects. There are few paths, lines and rules, so that
+// they often collide.
+import findings { Report, Snapshot, Warning }
+import random
+
+const paths: List<Text> = ["a", "b", "dir/a"]
+const rules: List<Text> = ["r", "s"]
+const messages: List<Text> = ["", "x at 1", "x at 2"]
+
+const pool: List<Text> = [
+  "", "}", "f(a, b)", "  f(a,b)", "f(a, c)", "g(a, c)", "one", "two", "three",
+]
+
+// A line knows its own warnings, so a test knows where each one went.
+data Mark { rule: Text, message: Text, column: Size }
+data Line { text: Text, marks: List<Mark> = [] }
+type Project = Map<Text, List<Line>>
+
+fn pick(edit rng: random.Rng, choices: [Text]) -> Text { choices[rng.below(choices.size)] }
+
+fn some_marks(edit rng: random.Rng) -> List<Mark> {
+  List.filled_by(rng.below(3), _ => Mark {
+    rule: pick(edit rng, rules),
+    message: pick(edit rng, messages),
+    column: rng.below(2),
+  })
+}
+
+fn some_lines(edit rng: random.Rng) -> List<Line> {
+  List.filled_by(rng.below(10), _ => Line {
+    text: pick(edit rng, pool),
+    marks: some_marks(edit rng),
+  })
+}
+
+fn some_project(edit rng: random.Rng) -> Project {
+  var project = Project()
+  for path in paths {
+    if rng.below(4) > 0 { project[path] = some_lines(edit rng) }
+  }
+
+  project
+}
+
+fn snapshot_of(project: Project) -> Snapshot {
+  var snapshot = Snapshot {}
+  for path, lines in project {
+    snapshot.texts[path] = lines.map(line => "{line.text}\n").join("")
+    for index, line in lines {
+      for Mark { rule, message, column } in line.marks {
+        snapshot.warnings.push(Warning { path, line: index + 1, column, rule, message })
+      }
+    }
+  }
+
+  snapshot
+}
+
+fn compared(before: Project, after: Project) -> Report {
+  findings.compare(snapshot_of(before), snapshot_of(after))
+}
+
+fn with_inserted(
+  edit rng: random.Rng,
+  take project: Project,
+  some_line: fn(edit random.Rng) -> Line,
+) -> Project {
+  for path in project.keys() {
+    edit lines = project[path]
+    for _ in 0..rng.below(8) { lines.insert(rng.below(lines.size + 1), some_line(edit rng)) }
+  }
+
+  project
+}
+
+fn line_of(project: Project, warning: Warning) -> Text {
+  project[warning.path][warning.line - 1].text
+}
+
+test "each warning is in one group, and each match is within one rule and one text" (seed: u32) {
+  var rng = random.new(seed)
+  (baseline, current) = (snapshot_of(some_project(edit rng)), snapshot_of(some_project(edit rng)))
+  report = findings.compare(baseline, current)
+  expect (report.fixed + report.persisting.map(m => m.before)).sorted()
+    == baseline.warnings.sorted()
+  expect (report.new + report.persisting.map(m => m.after)).sorted() == current.warnings.sorted()
+  expect report.new.is_sorted() and report.fixed.is_sorted()
+  expect report.persisting.map(m => m.after).is_sorted()
+  for found in report.persisting {
+    expect found.before.rule == found.after.rule
+    expect found.after.path == (report.renames.get(found.before.path) else found.before.path)
+    expect report.persisting.all(
+      other => (other.before.path == found.before.path) == (other.after.path == found.after.path)
+    )
+  }
+}
+
+test "no warning looks new after any lines are inserted, even copies" (seed: u32) {
+  var rng = random.new(seed)
+  before = some_project(edit rng)
+  after = with_inserted(edit rng, before, (edit dice) => Line { text: pick(edit dice, pool) })
+  report = compared(before, after)
+  expect report.new == [] and report.fixed == []
+}
+
+test "just the warnings on inserted lines are new, and the rest keep their positions" (seed: u32) {
+  var rng = random.new(seed)
+  before = some_project(edit rng)
+  after = with_inserted(edit rng, before, (edit dice) => Line {
+    text: "f(a, b, inserted)",
+    marks: some_marks(edit dice),
+  })
+
+  report = compared(before, after)
+  inserted = snapshot_of(after).warnings.filter(w => line_of(after, w).contains("inserted"))
+  expect report.new == inserted.sorted()
+  expect report.persisting.map(m => m.before) == snapshot_of(before).warnings.sorted()
+  expect report.persisting.all(m => m.evidence is :position(_))
+}
+
+test "unrelated lines change no verdict, whatever else was edited" (seed: u32) {
+  var rng = random.new(seed)
+  before = Project.of_pairs([("a", some_lines(edit rng))])
+  edited = Project.of_pairs([(pick(edit rng, paths), some_lines(edit rng))])
+  padded = with_inserted(edit rng, edited, (edit dice) => Line { text: "inserted {dice.below(3)}" })
+
+  (plain, report) = (compared(before, edited), compared(before, padded))
+  expect report.fixed == plain.fixed
+  expect report.new.map(w => (line_of(padded, w), w.rule, w.message))
+    == plain.new.map(w => (line_of(edited, w), w.rule, w.message))
+}
+
+test "no warning looks new after a folder is moved" (seed: u32) {
+  var rng = random.new(seed)
+  before = some_project(edit rng)
+  after = Project.of(before.keys(), path => ("moved/{path}", before[path]))
+  report = compared(before, after)
+  expect report.new == [] and report.fixed == []
+}
+
+test "what was new is still new after a refresh, and nothing else is" (seed: u32) {
+  var rng = random.new(seed)
+  (baseline, current) = (snapshot_of(some_project(edit rng)), snapshot_of(some_project(edit rng)))
+  report = findings.compare(baseline, current)
+  again = findings.compare(report.refreshed(), current)
+  expect again.new == report.new and again.fixed == []
+  expect again.refreshed() == report.refreshed()
+  expect findings.compare(report.refreshed_admitting(_ => true), current).new == []
+}
+
+fn shuffled(edit rng: random.Rng, snapshot: Snapshot) -> Snapshot {
+  var warnings = copy snapshot.warnings, order = snapshot.texts.keys()
+  rng.shuffle(edit warnings)
+  rng.shuffle(edit order)
+  Snapshot { warnings, texts: Map.of(order, path => (path, snapshot.texts[path])) }
+}
+
+test "the order of the input decides nothing" (seed: u32) {
+  var rng = random.new(seed)
+  (baseline, current) = (snapshot_of(some_project(edit rng)), snapshot_of(some_project(edit rng)))
+  report = findings.compare(baseline, current)
+  other = findings.compare(shuffled(edit rng, baseline), shuffled(edit rng, current))
+  expect (other.new, other.persisting, other.fixed) == (report.new, report.persisting, report.fixed)
+}
+
+test "any snapshots give a report or are refused" (
+  baseline: Snapshot,
+  current: Snapshot,
+  options: findings.Options,
+) {
+  report = findings.compare(baseline, current, options) catch _ { return }
+  expect report.new.size + report.persisting.size == current.warnings.size
+}
+
+test "any text, with a warning on each line, survives an inserted line" (text: Text) {
+  lines = text.trim_prefix("\u{feff}")
+    .lines()
+    .map(line => Line { text: line, marks: [Mark { rule: "r", message: "", column: 0 }] })
+
+  before = Project.of_pairs([("a", [Line { text: "top" }] + lines)])
+  after = Project.of_pairs([("a", [Line { text: "top" }, Line { text: "inserted" }] + lines)])
+  expect compared(before, after).new == []
+}
