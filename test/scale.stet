@@ -1,0 +1,92 @@
+// Compares large projects, checks the size of each group and prints how long that took. An argument
+// multiplies the number of texts in the first two, which start at the spec's 2,000 warnings.
+import findings { Snapshot, Warning }
+
+data WrongGroups { scenario: Text, sizes: (Size, Size, Size) }
+
+const lines_per_text = 500
+const warning_every = 50
+
+// A third of the lines are the same in every text, as brackets and boilerplate are.
+fn source_line(text: Int, line: Int) -> Text {
+  if line % 3 == 1 { "  return common_{line % 20}" } else { "  v{line} = call(t{text}, a, {line})" }
+}
+
+fn add_text(edit snapshot: Snapshot, path: Str, lines: [Text]) {
+  snapshot.texts[path] = lines.join("\n")
+  for index, line in lines {
+    if line.ends_with("// TODO") {
+      snapshot.warnings.push(Warning { path, line: index + 1, rule: "todo", message: "a TODO" })
+    }
+  }
+}
+
+fn project(folder: Str, text_count: Int, change: fn(edit List<Text>)) -> Snapshot {
+  var snapshot = Snapshot {}
+  for text in 0..text_count {
+    var lines = List.filled_by(lines_per_text, line => source_line(text, line))
+    for line in 0..lines_per_text by warning_every { lines[line].add(" // TODO") }
+    change(edit lines)
+    add_text(edit snapshot, "{folder}/{text}.x", lines)
+  }
+
+  snapshot
+}
+
+// Adds one warning, fixes one, and edits the line of a third. Then it moves a fifth of the text.
+fn rework(edit lines: List<Text>) {
+  lines[3 * warning_every] = "  mended()"
+  lines[6 * warning_every].insert(0, "let ")
+  lines.insert(20, "  fresh() // TODO")
+  lines = lines[400..] + lines[..400]
+}
+
+fn one_text(line_count: Size, line: fn(Size) -> Text) -> Snapshot {
+  var snapshot = Snapshot {}
+  add_text(edit snapshot, "big.x", List.filled_by(line_count, line))
+  snapshot
+}
+
+// The sizes that are expected are those of the new, persisting and fixed groups.
+fn measure(scenario: Str, baseline: Snapshot, current: Snapshot, expected: (Int, Int, Int)) {
+  start = Clock.monotonic()
+  report = findings.compare(baseline, current)
+  refreshed = report.refreshed()
+  Console.print("{scenario}: {baseline.warnings.size} warnings, {Clock.monotonic() - start}")
+
+  sizes = (report.new.size, report.persisting.size, report.fixed.size)
+  if sizes != expected or refreshed.warnings.size != expected.1 {
+    fail WrongGroups { scenario, sizes }
+  }
+}
+
+fn main() {
+  factor = if Env.args() is [given] { given.to_int() else panic("expected a number") } else { 1 }
+  texts = 200 * factor
+  baseline = project("src", texts, (edit _) => {})
+  expected = (texts, 9 * texts, texts)
+  measure("every text reworked", baseline, project("src", texts, rework), expected)
+  measure("and renamed", baseline, project("lib", texts, rework), expected)
+
+  measure(
+    "identical lines",
+    one_text(50_000, _ => "x // TODO"),
+    one_text(50_001, _ => "x // TODO"),
+    (1, 50_000, 0),
+  )
+
+  measure(
+    "a text reversed",
+    one_text(50_000, line => "x{line} // TODO"),
+    one_text(50_000, line => "x{49_999 - line} // TODO"),
+    (0, 50_000, 0),
+  )
+
+  // This is the slowest case, since no unchanged line is left to keep the warnings apart.
+  measure(
+    "every line edited",
+    one_text(2_000, line => "old_name(a, {line}) // TODO"),
+    one_text(2_000, line => "new_name(a, {line}) // TODO"),
+    (0, 2_000, 0),
+  )
+}
