@@ -6,7 +6,6 @@ pub module
 import ./matching/entry
 import ./matching/evidence
 import ./matching/options as settings
-import ./matching/pairing
 import ./matching/passes
 import ./matching/renames
 import ./matching/snapshot
@@ -36,12 +35,33 @@ pub type Report {
 
 pub fn compare(baseline: Snapshot, current: Snapshot, options: Options = Options {}) -> Report
     fails InputError {
+  // Each old warning is either fixed or in one match, so it excuses at most one current warning.
+  // These count, since a checker may report the very same warning twice.
+  claim if succeeds {
+    every warning: Warning {
+      result.fixed.count_of(warning) + result.persisting.count(found => found.before == warning)
+        == baseline.warnings.count_of(warning)
+    }
+  }
+
+  // Each current warning is either new or in one match.
+  claim if succeeds {
+    every warning: Warning {
+      result.new.count_of(warning) + result.persisting.count(found => found.after == warning)
+        == current.warnings.count_of(warning)
+    }
+  }
+
+  claim if succeeds {
+    every found in result.persisting { found.before.rule == found.after.rule }
+  }
+
   successors = renames.successors(baseline, current, options)
   paired = passes.run(entry.locate(baseline, current, successors), options)
   Report {
-    new: pairing.unmatched(paired.current),
-    persisting: paired.matches.sorted_by(found => found.after),
-    fixed: pairing.unmatched(paired.baseline),
+    new: paired.unexcused(),
+    persisting: paired.persisting(),
+    fixed: paired.fixed(),
     renames: renames.changed(successors),
     checked: snapshot.with_warnings(current, current.warnings),
   }
@@ -49,10 +69,22 @@ pub fn compare(baseline: Snapshot, current: Snapshot, options: Options = Options
 
 // The baseline to use next time: the persisting warnings, as they are now, and their current texts.
 // The fixed ones are left out, so that they can't come back unnoticed, and so are the new ones.
-pub fn Report.refreshed(self) -> Snapshot { @refreshed_admitting(_ => false) }
+pub fn Report.refreshed(self) -> Snapshot {
+  claim every warning: Warning {
+    result.warnings.count_of(warning) == @persisting.count(found => found.after == warning)
+  }
+
+  @refreshed_admitting(_ => false)
+}
 
 // The same, but it also accepts each new warning for which `admits` returns true.
 pub fn Report.refreshed_admitting(self, admits: pure fn(Warning) -> Bool) -> Snapshot {
+  claim every warning: Warning {
+    result.warnings.count_of(warning)
+      == @persisting.count(found => found.after == warning)
+        + if admits(warning) { @new.count_of(warning) } else { 0 }
+  }
+
   accepted = @persisting.map(found => found.after) + @new.filter(admits)
   snapshot.with_warnings(@checked, accepted.sorted())
 }

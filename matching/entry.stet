@@ -20,9 +20,20 @@ pub fn Entry.kind(self) -> Kind { Kind { path: @path, rule: @warning.rule, conte
 
 pub data Entries { baseline: List<Entry>, current: List<Entry> }
 
-// Looks up each warning's line. The warnings are sorted, so that the order in which a checker
-// reports them decides no tie.
+// Looks up each warning's line.
 pub fn locate(baseline: Snapshot, current: Snapshot, successors: Map<Text, Text>) -> Entries {
+  claim if succeeds {
+    every warning: Warning {
+      warning_count(result.baseline, warning) == baseline.warnings.count_of(warning)
+    }
+  }
+
+  claim if succeeds {
+    every warning: Warning {
+      warning_count(result.current, warning) == current.warnings.count_of(warning)
+    }
+  }
+
   old_texts = snapshot.warned_texts(baseline, :baseline)
   new_texts = snapshot.warned_texts(current, :current)
 
@@ -36,24 +47,39 @@ pub fn locate(baseline: Snapshot, current: Snapshot, successors: Map<Text, Text>
   }
 
   Entries {
-    baseline: baseline.warnings.sorted()
-      .map(warning => Entry(warning, successors.get(warning.path), old_texts, old_places)),
-    current: current.warnings.sorted()
-      .map(warning => Entry(warning, warning.path, new_texts, new_places)),
+    baseline: entries(baseline.warnings, old_texts, old_places, path => successors.get(path)),
+    current: entries(current.warnings, new_texts, new_places, path => some(path)),
   }
 }
 
-fn Entry.new(
-  warning: Warning,
-  path: Str?,
+// The warnings are sorted, so that the order in which a checker reports them decides no tie.
+fn entries(
+  warnings: [Warning],
   texts: Map<Text, Lines>,
   places: Map<Text, List<Place>>,
-) -> Entry {
-  Entry {
-    warning,
-    path,
-    written: texts[warning.path].written(warning.line),
-    content: texts[warning.path].content(warning.line),
-    place: if places.get(warning.path) is some(in_text) { in_text[warning.line] } else { none },
+  current_path: pure fn(Str) -> Text?,
+) -> List<Entry> {
+  claim every warning: Warning { warning_count(result, warning) == warnings.count_of(warning) }
+
+  sorted = warnings.sorted()
+  var found = List<Entry>()
+  for at, warning in sorted {
+    invariant found.map(entry => entry.warning) == sorted[..at]
+
+    found.push(Entry {
+      warning,
+      path: current_path(warning.path),
+      written: texts[warning.path].written(warning.line),
+      content: texts[warning.path].content(warning.line),
+      place: if places.get(warning.path) is some(in_text) { in_text[warning.line] } else { none },
+    })
   }
+
+  found
+}
+
+pub spec fn warning_count(entries: [Entry], warning: Warning) -> Int {
+  opaque
+
+  entries.map(entry => entry.warning).count_of(warning)
 }

@@ -26,6 +26,8 @@ fn hint(warning: Warning, detail: Detail) -> Hint {
 }
 
 pub fn run(take entries: Entries, options: Options) -> Pairing {
+  claim result.holds(old entries.baseline, old entries.current)
+
   var pairing = Pairing(entries.baseline, entries.current)
   match_by_position(edit pairing)
   match_by_content(edit pairing)
@@ -34,6 +36,8 @@ pub fn run(take entries: Entries, options: Options) -> Pairing {
 }
 
 fn match_by_position(edit pairing: Pairing) {
+  claim pairing.extends(old pairing)
+
   for detail in Detail.all {
     pairing.link_alike(
       entry => some((try (try entry.place).kept_line, hint(entry.warning, detail))),
@@ -44,6 +48,8 @@ fn match_by_position(edit pairing: Pairing) {
 
 // Where several lines have the same content, those in the same surroundings are paired first.
 fn match_by_content(edit pairing: Pairing) {
+  claim pairing.extends(old pairing)
+
   for sides in Sides.all {
     for detail in Detail.all {
       pairing.link_alike(
@@ -62,6 +68,8 @@ fn match_by_content(edit pairing: Pairing) {
 }
 
 fn match_by_surroundings(edit pairing: Pairing, min_likeness: Percent) {
+  claim pairing.extends(old pairing)
+
   for sides in Sides.all {
     for found in edited_lines.find(pairing.baseline, pairing.current, sides, min_likeness) {
       pairing.link(found.before, found.after, :surroundings(found.edited))

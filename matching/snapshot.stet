@@ -64,6 +64,8 @@ pub fn warned_texts(snapshot: Snapshot, side: Side) -> Map<Text, Lines> fails In
 // Returns a snapshot of other warnings about the same texts. It keeps only the contents that they
 // need, in order, so that a saved baseline is small and changes little.
 pub fn with_warnings(snapshot: Snapshot, take warnings: List<Warning>) -> Snapshot {
+  claim result.warnings == old warnings
+
   warned = Set.of(warnings.map(warning => warning.path))
   var texts = Map<Text, Text>(), other_paths = Set<Text>()
   for path in (snapshot.texts.keys() + snapshot.other_paths.keys()).sorted() {
