@@ -27,8 +27,8 @@ pub type Report {
   pub readonly persisting: List<Match>,
   // The old warnings that excuse no current one.
   pub readonly fixed: List<Warning>,
-  // The texts of the baseline that are under another path now, from the old path to the new.
-  pub readonly renames: Map<Text, Text>,
+  // The current path of each of the baseline's texts that still exists.
+  successors: Map<Text, Text>,
   // The current texts that have a warning, from which a baseline can be refreshed.
   checked: Snapshot,
 }
@@ -56,16 +56,29 @@ pub fn compare(baseline: Snapshot, current: Snapshot, options: Options = Options
     every found in result.persisting { found.before.rule == found.after.rule }
   }
 
+  // A warning is only new if its text has more like it than before, from the same rule and on lines
+  // that read the same. Where those lines are doesn't come into it, so no insertion can change
+  // that.
+  claim if succeeds {
+    every warning in result.new {
+      entry.has_grown(warning, baseline, current, result.successors)
+    }
+  }
+
   successors = renames.successors(baseline, current, options)
-  paired = passes.run(entry.locate(baseline, current, successors), options)
+  located = entry.locate(baseline, current, successors)
+  paired = passes.run(located, options)
   Report {
     new: paired.unexcused(),
     persisting: paired.persisting(),
     fixed: paired.fixed(),
-    renames: renames.changed(successors),
+    successors,
     checked: snapshot.with_warnings(current, current.warnings),
   }
 }
+
+// The texts of the baseline that are under another path now, from the old path to the new.
+pub fn Report.renames(self) -> Map<Text, Text> { renames.changed(@successors) }
 
 // The baseline to use next time: the persisting warnings, as they are now, and their current texts.
 // The fixed ones are left out, so that they can't come back unnoticed, and so are the new ones.

@@ -32,7 +32,7 @@ pub fn Place.surroundings(self, sides: Sides) -> Surroundings {
 pub data Alignment { before: List<Place>, after: List<Place> }
 
 pub fn align(before: Lines, after: Lines) -> Alignment {
-  var ids = Map<Text, Size>()
+  var ids = Map<List<u8>, Size>()
   before_ids = content_ids(before, edit ids)
   after_ids = content_ids(after, edit ids)
   before_counts = occurrences(before_ids, ids.size)
@@ -99,7 +99,7 @@ fn mark_edits(edit places: List<Place>, ids: [Size], landmarks: [Size?]) {
 }
 
 // Gives each line a small number that stands for its content.
-fn content_ids(lines: Lines, edit ids: Map<Text, Size>) -> List<Size> {
+fn content_ids(lines: Lines, edit ids: Map<List<u8>, Size>) -> List<Size> {
   var found = List<Size>()
   for line in 0..=lines.end() {
     unused = ids.size

@@ -1,20 +1,20 @@
 // A warning, with all that the passes need to know about its line.
 import ./alignment { Place }
-import ./lines { Lines }
-import ./snapshot { Snapshot, Warning }
+import ./lines { Lines, content_at }
+import ./snapshot { Snapshot, Warning, content_under }
 
 pub data Entry {
   warning: Warning,
   // Its text's current path, or none if the text is gone.
   path: Text?,
   written: Text,
-  content: Text,
+  content: List<u8>,
   // This is none if the other version of the text has no warning to match.
   place: Place?,
 }
 
 // Warnings of one kind are from the same rule, in the same text, on lines that read the same.
-pub data Kind { path: Text?, rule: Text, content: Text }
+pub data Kind { path: Text?, rule: Text, content: List<u8> }
 
 pub fn Entry.kind(self) -> Kind { Kind { path: @path, rule: @warning.rule, content: @content } }
 
@@ -34,6 +34,14 @@ pub fn locate(baseline: Snapshot, current: Snapshot, successors: Map<Text, Text>
     }
   }
 
+  claim if succeeds {
+    every entry in result.current {
+      if kind_count(result.current, entry.kind()) > kind_count(result.baseline, entry.kind()) {
+        has_grown(entry.warning, baseline, current, successors)
+      }
+    }
+  }
+
   old_texts = snapshot.warned_texts(baseline, :baseline)
   new_texts = snapshot.warned_texts(current, :current)
 
@@ -46,10 +54,13 @@ pub fn locate(baseline: Snapshot, current: Snapshot, successors: Map<Text, Text>
     new_places[path] = aligned.after
   }
 
-  Entries {
+  located = Entries {
     baseline: entries(baseline.warnings, old_texts, old_places, path => successors.get(path)),
     current: entries(current.warnings, new_texts, new_places, path => some(path)),
   }
+
+  proof kinds_count_warnings(located, baseline, current, successors)
+  located
 }
 
 // The warnings are sorted, so that the order in which a checker reports them decides no tie.
@@ -60,6 +71,12 @@ fn entries(
   current_path: pure fn(Str) -> Text?,
 ) -> List<Entry> {
   claim every warning: Warning { warning_count(result, warning) == warnings.count_of(warning) }
+  claim is_permutation(result.map(entry => entry.warning), warnings)
+  claim every entry in result {
+    entry.path == current_path(entry.warning.path)
+      and texts.has(entry.warning.path)
+      and entry.content == content_at(texts[entry.warning.path].lines, entry.warning.line)
+  }
 
   sorted = warnings.sorted()
   var found = List<Entry>()
@@ -82,4 +99,89 @@ pub spec fn warning_count(entries: [Entry], warning: Warning) -> Int {
   opaque
 
   entries.map(entry => entry.warning).count_of(warning)
+}
+
+pub spec fn kind_count(entries: [Entry], kind: Kind) -> Int {
+  opaque
+
+  entries.count(entry => entry.kind() == kind)
+}
+
+// Whether this current warning's text has more warnings like it than it had in the baseline.
+pub spec fn has_grown(
+  warning: Warning,
+  baseline: Snapshot,
+  current: Snapshot,
+  successors: Map<Text, Text>,
+) -> Bool {
+  opaque
+
+  content = content_under(current, warning)
+  now = current.warnings.count(
+    other => other.path == warning.path
+      and other.rule == warning.rule
+      and content_under(current, other) == content
+  )
+  then = baseline.warnings.count(
+    other => successors.get(other.path) == warning.path
+      and other.rule == warning.rule
+      and content_under(baseline, other) == content
+  )
+  now > then
+}
+
+proof fn kinds_count_warnings(
+  located: Entries,
+  baseline: Snapshot,
+  current: Snapshot,
+  successors: Map<Text, Text>,
+) {
+  require is_permutation(located.baseline.map(entry => entry.warning), baseline.warnings)
+  require is_permutation(located.current.map(entry => entry.warning), current.warnings)
+  require every entry in located.baseline {
+    entry.path == successors.get(entry.warning.path)
+      and entry.content == content_under(baseline, entry.warning)
+  }
+
+  require every entry in located.current {
+    entry.path == entry.warning.path and entry.content == content_under(current, entry.warning)
+  }
+
+  claim every entry in located.current {
+    if kind_count(located.current, entry.kind()) > kind_count(located.baseline, entry.kind()) {
+      has_grown(entry.warning, baseline, current, successors)
+    }
+  } by {
+    kind_counts_warnings(
+      located.baseline,
+      baseline.warnings,
+      entry.kind(),
+      other => successors.get(other.path) == entry.warning.path
+        and other.rule == entry.warning.rule
+        and content_under(baseline, other) == content_under(current, entry.warning),
+    )
+    kind_counts_warnings(
+      located.current,
+      current.warnings,
+      entry.kind(),
+      other => other.path == entry.warning.path
+        and other.rule == entry.warning.rule
+        and content_under(current, other) == content_under(current, entry.warning),
+    )
+  }
+}
+
+proof fn kind_counts_warnings(
+  entries: [Entry],
+  warnings: [Warning],
+  kind: Kind,
+  is_of_kind: fn(Warning) -> Bool,
+) {
+  require is_permutation(entries.map(entry => entry.warning), warnings)
+  require every entry in entries { (entry.kind() == kind) == is_of_kind(entry.warning) }
+  claim kind_count(entries, kind) == warnings.count(is_of_kind)
+
+  count_same(entries, entry => entry.kind() == kind, entry => is_of_kind(entry.warning))
+  prove entries.map(entry => entry.warning).count(is_of_kind)
+    == entries.count(entry => is_of_kind(entry.warning))
 }

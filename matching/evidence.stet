@@ -12,7 +12,7 @@ pub Evidence is Json
 pub type Evidence =
   // The line is unchanged, and the edits above it moved it down by this much, or up if negative.
   | position(shift: Int)
-  // Another line of the same text has the same content, which is given without its white space.
+  // Another line of the same text has the same content. This is how it's written now.
   | content(Text)
   // The line was edited, but it's still beside the same lines and has many of the same words.
   | surroundings(EditedLine)

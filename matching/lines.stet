@@ -1,15 +1,12 @@
 // A text's lines, numbered as warnings number them.
 
-const byte_order_mark = "\u{feff}"
+// A line's content never has white space, so neither of these can be mistaken for one.
+const whole_text: List<u8> = [' ']
+const end_of_text: List<u8> = ['\n']
 
-// A line's content never has a space, so neither of these can be mistaken for one.
-const whole_text = "whole text"
-const end_of_text = "end of text"
+pub type Lines { pub readonly lines: List<Str> }
 
-pub type Lines { lines: List<Str> }
-
-// A byte order mark isn't part of the first line, since it stays behind when that line moves down.
-pub fn Lines.new(text: Str) -> Lines { Lines { lines: text.trim_prefix(byte_order_mark).lines() } }
+pub fn Lines.new(text: Str) -> Lines { Lines { lines: text.lines() } }
 
 // The number after the last line's, where checkers report what's missing at the end of a text.
 pub fn Lines.end(self) -> Int { @lines.size + 1 }
@@ -22,13 +19,19 @@ pub fn Lines.written(self, number: Int) -> Str {
 }
 
 // What lines are compared by. White space is left out, so that indenting a line doesn't change it.
-pub fn Lines.content(self, number: Int) -> Text {
+pub fn Lines.content(self, number: Int) -> List<u8> {
   require 0 <= number <= @end()
+  claim result == content_at(@lines, number)
 
   if number == 0 { return whole_text }
   if number == @end() { return end_of_text }
+  @lines[number - 1].bytes.filter(byte => not byte.is_space())
+}
 
-  var content = ""
-  for piece in @written(number).words() { content.add(piece) }
-  content
+pub spec fn content_at(lines: [Str], number: Int) -> [u8] {
+  opaque
+
+  if number <= 0 { return whole_text }
+  if number > lines.size { return end_of_text }
+  lines[number - 1].bytes.filter(byte => not byte.is_space())
 }

@@ -1,6 +1,6 @@
 // Keeps track of which old warning excuses which current one. The passes choose the pairs, but only
 // this module can record one.
-import ./entry { Entry, Kind, warning_count }
+import ./entry { Entry, Kind, kind_count, warning_count }
 import ./evidence { Evidence, Match }
 import ./snapshot { Warning }
 
@@ -21,6 +21,7 @@ pub type Pairing {
 
 pub fn Pairing.new(take baseline: List<Entry>, take current: List<Entry>) -> Pairing {
   claim result.holds(old baseline, old current)
+  claim result.is_balanced()
 
   Pairing {
     baseline: baseline.map(entry => Slot { entry }),
@@ -35,6 +36,16 @@ pub fn Pairing.link(edit self, before: Size, after: Size, take evidence: Evidenc
   require after < @current.size and not @current[after].is_matched
   require @baseline[before].entry.warning.rule == @current[after].entry.warning.rule
   claim @extends(old self)
+  claim @baseline
+    == (old @baseline).with_item_at(before, Slot { ..old @baseline[before], is_matched: true })
+  claim @current
+    == (old @current).with_item_at(after, Slot { ..old @current[after], is_matched: true })
+  claim if (old self).is_balanced()
+      and @baseline[before].entry.kind() == @current[after].entry.kind() {
+    @is_balanced()
+  }
+
+  claim if (old self).leaves_only_surplus() { @leaves_only_surplus() }
 
   @baseline[before].is_matched = true
   @current[after].is_matched = true
@@ -53,9 +64,29 @@ pub fn Pairing.link_alike<Hint: Key + Owned + Copy>(
   evidence_of: pure fn(Entry, Entry) -> Evidence,
 ) {
   claim @extends(old self)
+  claim if (old self).is_balanced() { @is_balanced() }
+  claim every before in @baseline {
+    every after in @current {
+      if not before.is_matched
+          and not after.is_matched
+          and before.entry.kind() == after.entry.kind() {
+        hint_of(after.entry) is none or hint_of(before.entry) != hint_of(after.entry)
+      }
+    }
+  }
 
   var waiting = Map<(Kind, Hint), List<Size>>()
   for before, slot in reverse @baseline {
+    invariant every key, queue in waiting {
+      every at in queue { at < @baseline.size and @baseline[at].entry.kind() == key.0 }
+    }
+
+    invariant every at in before..@baseline.size {
+      if not @baseline[at].is_matched and hint_of(@baseline[at].entry) is some(hint) {
+        waiting.get((@baseline[at].entry.kind(), hint)) is some(queue) and queue.has(at)
+      }
+    }
+
     if not slot.is_matched and hint_of(slot.entry) is some(hint) {
       waiting.get_or_insert((slot.entry.kind(), hint), []).push(before)
     }
@@ -63,6 +94,22 @@ pub fn Pairing.link_alike<Hint: Key + Owned + Copy>(
 
   for after in 0..@current.size {
     invariant @extends(old self)
+    invariant if (old self).is_balanced() { @is_balanced() }
+    invariant every key, queue in waiting {
+      every at in queue { at < @baseline.size and @baseline[at].entry.kind() == key.0 }
+    }
+
+    invariant every at in 0..@baseline.size {
+      if not @baseline[at].is_matched and hint_of(@baseline[at].entry) is some(hint) {
+        waiting.get((@baseline[at].entry.kind(), hint)) is some(queue) and queue.has(at)
+      }
+    }
+
+    invariant every at in 0..after {
+      if not @current[at].is_matched and hint_of(@current[at].entry) is some(hint) {
+        if waiting.get((@current[at].entry.kind(), hint)) is some(queue) { queue.is_empty() }
+      }
+    }
 
     if @current[after].is_matched { continue }
     hint = hint_of(@current[after].entry) else continue
@@ -76,6 +123,16 @@ pub fn Pairing.unexcused(self) -> List<Warning> {
   claim every warning: Warning {
     result.count_of(warning) + @matches.count(found => found.after == warning)
       == warning_count(entries_of(@current), warning)
+  }
+
+  claim if @leaves_only_surplus() {
+    every warning in result {
+      any entry in entries_of(@current) {
+        entry.warning == warning
+          and kind_count(entries_of(@current), entry.kind())
+            > kind_count(entries_of(@baseline), entry.kind())
+      }
+    }
   }
 
   unmatched(@current)
@@ -102,6 +159,10 @@ fn unmatched(slots: [Slot]) -> List<Warning> {
       == warning_count(entries_of(slots), warning)
   }
 
+  claim every warning in result {
+    any slot in slots { not slot.is_matched and slot.entry.warning == warning }
+  }
+
   slots.filter(slot => not slot.is_matched).map(slot => slot.entry.warning)
 }
 
@@ -118,4 +179,52 @@ pub spec fn Pairing.holds(self, baseline: [Entry], current: [Entry]) -> Bool {
 // Whether this pairing is of the same warnings as an earlier one.
 pub spec fn Pairing.extends(self, earlier: Pairing) -> Bool {
   @holds(entries_of(earlier.baseline), entries_of(earlier.current))
+}
+
+// Whether each kind has as many matched old warnings as matched current ones.
+pub spec fn Pairing.is_balanced(self) -> Bool {
+  every kind: Kind {
+    @baseline.count(slot => slot.is_matched and slot.entry.kind() == kind)
+      == @current.count(slot => slot.is_matched and slot.entry.kind() == kind)
+  }
+}
+
+// Whether each current warning that's unmatched is of a kind that there are more of than before.
+pub spec fn Pairing.leaves_only_surplus(self) -> Bool {
+  every slot in @current {
+    slot.is_matched
+      or kind_count(entries_of(@current), slot.entry.kind())
+        > kind_count(entries_of(@baseline), slot.entry.kind())
+  }
+}
+
+pub spec fn Pairing.has_no_pair_left(self) -> Bool {
+  every before in @baseline {
+    every after in @current {
+      before.is_matched or after.is_matched or before.entry.kind() != after.entry.kind()
+    }
+  }
+}
+
+// If a current warning is left over, all the old ones of its kind were matched, with as many
+// others.
+pub proof fn only_surplus_is_left(pairing: Pairing) {
+  claim if pairing.is_balanced() and pairing.has_no_pair_left() { pairing.leaves_only_surplus() }
+
+  if pairing.is_balanced() and pairing.has_no_pair_left() {
+    prove every slot in pairing.current {
+      slot.is_matched
+        or kind_count(entries_of(pairing.current), slot.entry.kind())
+          > kind_count(entries_of(pairing.baseline), slot.entry.kind())
+    } by {
+      split_count(pairing.baseline, slot.entry.kind())
+      split_count(pairing.current, slot.entry.kind())
+    }
+  }
+}
+
+proof fn split_count(slots: [Slot], kind: Kind) {
+  claim kind_count(entries_of(slots), kind)
+    == slots.count(slot => slot.is_matched and slot.entry.kind() == kind)
+      + slots.count(slot => not slot.is_matched and slot.entry.kind() == kind)
 }

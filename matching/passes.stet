@@ -3,7 +3,7 @@ import ./alignment { Sides }
 import ./edited_lines
 import ./entry { Entries }
 import ./options { Options, Percent }
-import ./pairing { Pairing }
+import ./pairing { Pairing, only_surplus_is_left }
 import ./snapshot { Warning }
 import ./words
 
@@ -27,6 +27,7 @@ fn hint(warning: Warning, detail: Detail) -> Hint {
 
 pub fn run(take entries: Entries, options: Options) -> Pairing {
   claim result.holds(old entries.baseline, old entries.current)
+  claim result.leaves_only_surplus()
 
   var pairing = Pairing(entries.baseline, entries.current)
   match_by_position(edit pairing)
@@ -37,6 +38,7 @@ pub fn run(take entries: Entries, options: Options) -> Pairing {
 
 fn match_by_position(edit pairing: Pairing) {
   claim pairing.extends(old pairing)
+  claim if (old pairing).is_balanced() { pairing.is_balanced() }
 
   for detail in Detail.all {
     pairing.link_alike(
@@ -49,26 +51,35 @@ fn match_by_position(edit pairing: Pairing) {
 // Where several lines have the same content, those in the same surroundings are paired first.
 fn match_by_content(edit pairing: Pairing) {
   claim pairing.extends(old pairing)
+  claim if (old pairing).is_balanced() { pairing.leaves_only_surplus() }
 
   for sides in Sides.all {
     for detail in Detail.all {
       pairing.link_alike(
         entry => some(((try entry.place).surroundings(sides), hint(entry.warning, detail))),
-        (_, after) => :content(after.content),
+        (_, after) => :content(after.written),
       )
     }
   }
 
-  for detail in Detail.all {
+  // The last detail is :nothing, which pairs all that's left of each kind.
+  for done, detail in Detail.all {
+    invariant pairing.extends(old pairing)
+    invariant if (old pairing).is_balanced() { pairing.is_balanced() }
+    invariant if done == Detail.all.size { pairing.has_no_pair_left() }
+
     pairing.link_alike(
       entry => some(hint(entry.warning, detail)),
-      (_, after) => :content(after.content),
+      (_, after) => :content(after.written),
     )
   }
+
+  proof only_surplus_is_left(pairing)
 }
 
 fn match_by_surroundings(edit pairing: Pairing, min_likeness: Percent) {
   claim pairing.extends(old pairing)
+  claim if (old pairing).leaves_only_surplus() { pairing.leaves_only_surplus() }
 
   for sides in Sides.all {
     for found in edited_lines.find(pairing.baseline, pairing.current, sides, min_likeness) {

@@ -7,7 +7,7 @@ import ./words
 
 // A text's distinct lines, and those that it's recognized by. Any two texts share their brackets
 // and blank lines, so those are only telling in a text that has nothing else.
-data Profile { path: Text, lines: Set<Text>, telling: List<Text> }
+data Profile { path: Text, lines: Set<List<u8>>, telling: List<List<u8>> }
 
 // How well a current text fits an old one. The later fields only break ties.
 data Fit { shared_lines: Size, shared_path_parts: Size, minus_differing_lines: Int }
@@ -98,7 +98,7 @@ fn profiles(paths: [Text], snapshot: Snapshot) -> List<Profile> {
 
 fn Profile.new(path: Str, text: Str) -> Profile {
   all = Lines(text)
-  var lines = Set<Text>()
+  var lines = Set<List<u8>>()
   for number in 1..all.end() { lines.add(all.content(number)) }
 
   worded = lines.keys().filter(line => words.has_word(line))
@@ -133,7 +133,7 @@ fn shared_path_parts(a: Str, b: Str) -> Size {
 }
 
 // Finds the texts that have a line, so that moving a large folder doesn't compare every pair.
-type Index { holders: Map<Text, List<Size>> = Map(), empty: List<Size> = [] }
+type Index { holders: Map<List<u8>, List<Size>> = Map(), empty: List<Size> = [] }
 
 fn Index.new(texts: [Profile]) -> Index {
   var index = Index {}

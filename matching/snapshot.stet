@@ -1,6 +1,6 @@
 // What a checker reported at one time, with the texts that it read.
 import json { Json }
-import ./lines { Lines }
+import ./lines { Lines, content_at }
 
 // Warnings are ordered by their fields, so a sorted list goes through each text from its top.
 pub data Warning {
@@ -49,6 +49,12 @@ pub InputError is Shown {
 
 // Splits each text that has a warning into lines, and checks that the warnings fit them.
 pub fn warned_texts(snapshot: Snapshot, side: Side) -> Map<Text, Lines> fails InputError {
+  claim if succeeds {
+    every path, split in result {
+      snapshot.texts.has(path) and split.lines == snapshot.texts[path].lines()
+    }
+  }
+
   var warned = Map<Text, Lines>()
   for warning in snapshot.warnings {
     text = snapshot.texts.get(warning.path) else fail :missing_text(side, warning.path)
@@ -73,4 +79,12 @@ pub fn with_warnings(snapshot: Snapshot, take warnings: List<Warning>) -> Snapsh
   }
 
   Snapshot { warnings, texts, other_paths }
+}
+
+// What a warning's line says, without its white space.
+pub spec fn content_under(snapshot: Snapshot, warning: Warning) -> [u8] {
+  opaque
+
+  text = snapshot.texts.get(warning.path) else return []
+  content_at(text.lines(), warning.line)
 }

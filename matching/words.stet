@@ -6,7 +6,7 @@ fn is_word_byte(byte: u8) -> Bool {
   byte.is_letter() or byte.is_digit() or byte == '_' or byte >= 0x80
 }
 
-pub fn has_word(line: Str) -> Bool { line.bytes.any(byte => is_word_byte(byte)) }
+pub fn has_word(line: [u8]) -> Bool { line.any(byte => is_word_byte(byte)) }
 
 // Gives each word a small number, so that many lines can be compared quickly.
 pub type Vocabulary { ids: Map<List<u8>, Size> = Map() }

@@ -6,7 +6,7 @@ const body = "one\ntwo !r\nthree\nfour"
 // The renames and then the groups, as in "a->b: 2->2 position".
 fn followed(baseline: Snapshot, current: Snapshot, options: Options = Options {}) -> Text {
   report = findings.compare(baseline, current, options)
-  "{report.renames.map((from, to) => "{from}->{to}").join(" ")}: {summary(report)}"
+  "{report.renames().map((from, to) => "{from}->{to}").join(" ")}: {summary(report)}"
 }
 
 fn stating(renames: [(Text, Text)]) -> Options { Options { renames: Map.of_pairs(renames) } }

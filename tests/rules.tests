@@ -88,7 +88,7 @@ test "each warning is in one group, and each match is within one rule and one te
   expect report.persisting.map(m => m.after).is_sorted()
   for found in report.persisting {
     expect found.before.rule == found.after.rule
-    expect found.after.path == (report.renames.get(found.before.path) else found.before.path)
+    expect found.after.path == (report.renames().get(found.before.path) else found.before.path)
     expect report.persisting.all(
       other => (other.before.path == found.before.path) == (other.after.path == found.after.path)
     )
