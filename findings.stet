@@ -33,6 +33,8 @@ pub type Report {
   checked: Snapshot,
 }
 
+// Sorts the warnings of two runs of a checker into new, persisting and fixed. Both snapshots have
+// to cover the whole project, since the warnings of a text that's left out count as fixed.
 pub fn compare(baseline: Snapshot, current: Snapshot, options: Options = Options {}) -> Report
     fails InputError {
   // Each old warning is either fixed or in one match, so it excuses at most one current warning.
@@ -57,8 +59,7 @@ pub fn compare(baseline: Snapshot, current: Snapshot, options: Options = Options
   }
 
   // A warning is only new if its text has more like it than before, from the same rule and on lines
-  // that read the same. Where those lines are doesn't come into it, so no insertion can change
-  // that.
+  // that read the same. Unrelated lines change neither count, wherever they're inserted.
   claim if succeeds {
     every warning in result.new {
       entry.has_grown(warning, baseline, current, result.successors)

@@ -181,7 +181,6 @@ proof fn kind_counts_warnings(
   require every entry in entries { (entry.kind() == kind) == is_of_kind(entry.warning) }
   claim kind_count(entries, kind) == warnings.count(is_of_kind)
 
-  count_same(entries, entry => entry.kind() == kind, entry => is_of_kind(entry.warning))
   prove entries.map(entry => entry.warning).count(is_of_kind)
     == entries.count(entry => is_of_kind(entry.warning))
 }

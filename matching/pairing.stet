@@ -166,6 +166,9 @@ fn unmatched(slots: [Slot]) -> List<Warning> {
   slots.filter(slot => not slot.is_matched).map(slot => slot.entry.warning)
 }
 
+// The rest is for the proofs. The first two passes only link warnings of one kind, which keeps the
+// pairing balanced, and they leave no such pair unlinked. So only a kind that grew has any left.
+
 spec fn matched_count(slots: [Slot], warning: Warning) -> Int {
   slots.count(slot => slot.is_matched and slot.entry.warning == warning)
 }
@@ -218,7 +221,6 @@ pub proof fn only_surplus_is_left(pairing: Pairing) {
           > kind_count(entries_of(pairing.baseline), slot.entry.kind())
     } by {
       split_count(pairing.baseline, slot.entry.kind())
-      split_count(pairing.current, slot.entry.kind())
     }
   }
 }

@@ -64,7 +64,6 @@ fn match_by_content(edit pairing: Pairing) {
 
   // The last detail is :nothing, which pairs all that's left of each kind.
   for done, detail in Detail.all {
-    invariant pairing.extends(old pairing)
     invariant if (old pairing).is_balanced() { pairing.is_balanced() }
     invariant if done == Detail.all.size { pairing.has_no_pair_left() }
 
