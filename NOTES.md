@@ -13,3 +13,13 @@
 4. Inserting unrelated lines never makes an old warning look new.
 5. Refreshing the baseline never admits a new warning unless I ask.
 6. Renaming a text doesn't make its warnings look new.
+
+## Other rules that a user would notice
+- If a warning is fixed and the same one appears on an identical line of the same text, it counts as moved, and persists.
+- Among several candidates, those with the same message and column are paired first, and then the earliest with the earliest. The order of the input decides nothing.
+- A line's surroundings are the nearest lines above and below that have a word and occur exactly once in each version, or else the ends of the text. Sharing both is tried first, and then either.
+- Rename detection counts only the lines that have a word, unless the text has none. An empty text is only taken for another empty one, so one that's renamed and filled needs a stated rename.
+- Of several possible renames, the one with the most of the old lines wins, then the one whose path ends the same way, and then the one that differs least. The warnings in other copies are new.
+- A text stays under its own path while enough of its lines do. Otherwise it follows them to a new or rewritten text, and if there's none, it counts as rewritten in place.
+- A stated rename of a text that wasn't given is allowed, so that a version control system's whole list can be passed.
+- Paths are compared exactly as they're spelled. Lines end with LF or CR LF, and a leading byte order mark is ignored.
