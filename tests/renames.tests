@@ -83,6 +83,13 @@ test "a text that was there all along doesn't inherit a deleted one's warnings" 
   expect followed(refreshed, marked_texts([("b", body)])) == ": new 2, fixed 2"
 }
 
+test "a text can be followed to the path of one without warnings, once that was renamed away" {
+  baseline = Snapshot { ..marked(body), other_paths: Set.of(["b"]) }
+  current = marked_texts([("b", body), ("c", "clean")])
+  expect followed(baseline, current, stating([("b", "c")])) == "a->b: 2->2 position"
+  expect followed(baseline, current) == ": new 2, fixed 2"
+}
+
 test "a text that's still there without warnings isn't taken for renamed" {
   current = Snapshot { ..marked_texts([("b", body)]), other_paths: Set.of(["a"]) }
   expect followed(marked(body), current) == ": new 2, fixed 2"

@@ -65,6 +65,13 @@ test "a similar line in other surroundings is new" {
   expect outcome("1\nf(a, b) !r\n2\n3", "1\n2\n3\nf(a, c) !r") == "new 4, fixed 2"
 }
 
+test "a line without a word is no landmark, so it neither parts two lines nor joins them" {
+  bare = each("}", "", "});")
+  expect outcome("open\n{bare}\nf(a, b) !r\nclose", "open\nf(a, c) !r\n{bare}\nclose")
+    == "3->2 surroundings"
+  expect outcome("1\n{bare}\nf(a, b) !r\n2\n3", "1\n2\n{bare}\nf(a, c) !r\n3") == "new 4, fixed 3"
+}
+
 test "a line that's still there wasn't edited into its neighbor" {
   expect outcome("f(a, b) !r", "f(a, b)\nf(a, c) !r") == "new 2, fixed 1"
   expect outcome("f(a, b) !r\nf(a, c)", "f(a, c) !r") == "new 1, fixed 1"
