@@ -1,80 +1,9 @@
-// The rules in NOTES.md, tried on generated projects. There are few paths, lines and rules, so that
-// they often collide.
-import findings { Report, Snapshot, Warning }
+// The rules in NOTES.md, tried on generated projects.
+import findings { Snapshot }
 import random
-
-const paths: List<Text> = ["a", "b", "dir/a"]
-const rules: List<Text> = ["r", "s"]
-const messages: List<Text> = ["", "x at 1", "x at 2"]
-
-const pool: List<Text> = [
-  "", "}", "f(a, b)", "  f(a,b)", "f(a, c)", "g(a, c)", "one", "two", "three",
-]
-
-// A line knows its own warnings, so a test knows where each one went.
-data Mark { rule: Text, message: Text, column: Size }
-data Line { text: Text, marks: List<Mark> = [] }
-type Project = Map<Text, List<Line>>
-
-fn pick(edit rng: random.Rng, choices: [Text]) -> Text { choices[rng.below(choices.size)] }
-
-fn some_marks(edit rng: random.Rng) -> List<Mark> {
-  List.filled_by(rng.below(3), _ => Mark {
-    rule: pick(edit rng, rules),
-    message: pick(edit rng, messages),
-    column: rng.below(2),
-  })
-}
-
-fn some_lines(edit rng: random.Rng) -> List<Line> {
-  List.filled_by(rng.below(10), _ => Line {
-    text: pick(edit rng, pool),
-    marks: some_marks(edit rng),
-  })
-}
-
-fn some_project(edit rng: random.Rng) -> Project {
-  var project = Project()
-  for path in paths {
-    if rng.below(4) > 0 { project[path] = some_lines(edit rng) }
-  }
-
-  project
-}
-
-fn snapshot_of(project: Project) -> Snapshot {
-  var snapshot = Snapshot {}
-  for path, lines in project {
-    snapshot.texts[path] = lines.map(line => "{line.text}\n").join("")
-    for index, line in lines {
-      for Mark { rule, message, column } in line.marks {
-        snapshot.warnings.push(Warning { path, line: index + 1, column, rule, message })
-      }
-    }
-  }
-
-  snapshot
-}
-
-fn compared(before: Project, after: Project) -> Report {
-  findings.compare(snapshot_of(before), snapshot_of(after))
-}
-
-fn with_inserted(
-  edit rng: random.Rng,
-  take project: Project,
-  some_line: fn(edit random.Rng) -> Line,
-) -> Project {
-  for path in project.keys() {
-    edit lines = project[path]
-    for _ in 0..rng.below(8) { lines.insert(rng.below(lines.size + 1), some_line(edit rng)) }
-  }
-
-  project
-}
-
-fn line_of(project: Project, warning: Warning) -> Text {
-  project[warning.path][warning.line - 1].text
+import ./projects {
+  Line, Mark, Project, compared, line_of, paths, pick, pool, snapshot_of, some_lines, some_marks,
+  some_project, with_inserted,
 }
 
 test "each warning is in one group, and each match is within one rule and one text" (seed: u32) {
