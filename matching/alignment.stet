@@ -8,7 +8,7 @@ pub data Place {
   // This is none for a line that was added, removed, edited or moved.
   kept_line: Size? = none,
   // The nearest landmarks. A landmark is a line with a word that each version has exactly once, or
-  // an end of the text. An unrelated line is never one, so inserting it changes no surroundings.
+  // an end of the text. A line that's like no old one is never one, so it changes no surroundings.
   above: Size = 0,
   below: Size = 0,
   may_be_edited: Bool = false,
@@ -28,8 +28,17 @@ pub fn Place.surroundings(self, sides: Sides) -> Surroundings {
   }
 }
 
-// The place of each line of each version, by its number.
-pub data Alignment { before: List<Place>, after: List<Place> }
+// A line that would be a landmark, if the current version didn't have it more than once. Any of
+// the copies may be the original. `above` is the nearest landmark above this one.
+pub data CopiedLine { old_line: Size, line: Size, above: Size }
+
+pub data Alignment {
+  // The place of each line of each version, by its number.
+  before: List<Place>,
+  after: List<Place>,
+  // The copied lines in their current order, by the nearest landmark above the old line.
+  copies: Map<Size, List<CopiedLine>>,
+}
 
 pub fn align(before: Lines, after: Lines) -> Alignment {
   var ids = Map<List<u8>, Size>()
@@ -64,7 +73,17 @@ pub fn align(before: Lines, after: Lines) -> Alignment {
 
   mark_edits(edit before_places, before_ids, landmarks)
   mark_edits(edit after_places, after_ids, landmarks)
-  Alignment { before: before_places, after: after_places }
+
+  var old_lines = List<Size>.filled(ids.size, 0), copies = Map<Size, List<CopiedLine>>()
+  for line, id in before_ids { old_lines[id] = line }
+  for line, id in after_ids {
+    if before_counts[id] == 1 and after_counts[id] > 1 and words.has_word(after.written(line)) {
+      copied = CopiedLine { old_line: old_lines[id], line, above: after_places[line].above }
+      copies.get_or_insert(before_places[copied.old_line].above, []).push(copied)
+    }
+  }
+
+  Alignment { before: before_places, after: after_places, copies }
 }
 
 // Places each line between the landmarks, which are given by content.

@@ -1,5 +1,5 @@
 // A warning, with all that the passes need to know about its line.
-import ./alignment { Place }
+import ./alignment { CopiedLine, Place }
 import ./lines { Lines, content_at }
 import ./snapshot { Snapshot, Warning, content_under }
 
@@ -18,7 +18,10 @@ pub data Kind { path: Text?, rule: Text, content: List<u8> }
 
 pub fn Entry.kind(self) -> Kind { Kind { path: @path, rule: @warning.rule, content: @content } }
 
-pub data Entries { baseline: List<Entry>, current: List<Entry> }
+// The copied lines of each text, by its current path, as an Alignment has them.
+pub type Copies = Map<Text, Map<Size, List<CopiedLine>>>
+
+pub data Entries { baseline: List<Entry>, current: List<Entry>, copies: Copies }
 
 // Looks up each warning's line.
 pub fn locate(baseline: Snapshot, current: Snapshot, successors: Map<Text, Text>) -> Entries {
@@ -46,17 +49,20 @@ pub fn locate(baseline: Snapshot, current: Snapshot, successors: Map<Text, Text>
   new_texts = snapshot.warned_texts(current, :current)
 
   var old_places = Map<Text, List<Place>>(), new_places = Map<Text, List<Place>>()
+  var copies = Copies()
   for old_path, before in old_texts {
     path = successors.get(old_path) else continue
     after = new_texts.get(path) else continue
     aligned = alignment.align(before, after)
     old_places[old_path] = aligned.before
     new_places[path] = aligned.after
+    copies[path] = aligned.copies
   }
 
   located = Entries {
     baseline: entries(baseline.warnings, old_texts, old_places, path => successors.get(path)),
     current: entries(current.warnings, new_texts, new_places, path => some(path)),
+    copies,
   }
 
   proof kinds_count_warnings(located, baseline, current, successors)

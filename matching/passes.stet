@@ -1,7 +1,7 @@
 // The passes that match old warnings with current ones, from the strongest evidence to the weakest.
 import ./alignment { Sides }
 import ./edited_lines
-import ./entry { Entries }
+import ./entry { Copies, Entries }
 import ./options { Options, Percent }
 import ./pairing { Pairing, only_surplus_is_left }
 import ./snapshot { Warning }
@@ -32,7 +32,7 @@ pub fn run(take entries: Entries, options: Options) -> Pairing {
   var pairing = Pairing(entries.baseline, entries.current)
   match_by_position(edit pairing)
   match_by_content(edit pairing)
-  match_by_surroundings(edit pairing, options.min_line_likeness)
+  match_by_surroundings(edit pairing, entries.copies, options.min_line_likeness)
   pairing
 }
 
@@ -76,7 +76,7 @@ fn match_by_content(edit pairing: Pairing) {
   proof only_surplus_is_left(pairing)
 }
 
-fn match_by_surroundings(edit pairing: Pairing, min_likeness: Percent) {
+fn match_by_surroundings(edit pairing: Pairing, copies: Copies, min_likeness: Percent) {
   claim pairing.extends(old pairing)
   claim if (old pairing).leaves_only_surplus() { pairing.leaves_only_surplus() }
 
@@ -84,5 +84,11 @@ fn match_by_surroundings(edit pairing: Pairing, min_likeness: Percent) {
     for found in edited_lines.find(pairing.baseline, pairing.current, sides, min_likeness) {
       pairing.link(found.before, found.after, :surroundings(found.edited))
     }
+  }
+
+  for found in edited_lines.find_beside_copies(
+    pairing.baseline, pairing.current, copies, min_likeness,
+  ) {
+    pairing.link(found.before, found.after, :surroundings(found.edited))
   }
 }

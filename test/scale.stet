@@ -47,6 +47,10 @@ fn one_text(line_count: Size, line: fn(Size) -> Text) -> Snapshot {
   snapshot
 }
 
+fn block_line(line: Int, name: Str) -> Text {
+  if line % 2 == 0 { "step({line})" } else { "{name}(a, {line}) // TODO" }
+}
+
 // The sizes that are expected are those of the new, persisting and fixed groups.
 fn measure(scenario: Str, baseline: Snapshot, current: Snapshot, expected: (Int, Int, Int)) {
   start = Clock.monotonic()
@@ -80,6 +84,18 @@ fn main() {
     one_text(50_000, line => "x{line} // TODO"),
     one_text(50_000, line => "x{49_999 - line} // TODO"),
     (0, 50_000, 0),
+  )
+
+  // The edited lines were moved with their block, and the block was also copied.
+  measure(
+    "a block moved, edited and copied",
+    one_text(4_000, line => if line < 1_000 { block_line(line, "old") } else { "rest({line})" }),
+    one_text(5_000, line => match line {
+      0..=2_999 => "rest({line + 1_000})"
+      3_000..=3_999 => block_line(line - 3_000, "new")
+      else => block_line(2 * (line % 500), "unused")
+    }),
+    (0, 500, 0),
   )
 
   // This is the slowest case, since no unchanged line is left to keep the warnings apart.

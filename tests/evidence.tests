@@ -25,12 +25,14 @@ fn Versions.is_landmark(self, line: Str) -> Bool {
   not words_in(line).is_empty() and copies(@before, line) == 1 and copies(@after, line) == 1
 }
 
-// Whether a current line is a landmark with no other between it and the match, in either version.
+// Whether a current line is a landmark or a copy of one, which is on the same side of the match in
+// both versions, with no landmark between.
 fn Versions.is_beside(self, found: Match, line: Int) -> Bool {
   text = @after[line]
   old_line = @before.find_where(other => squeezed(other) == squeezed(text)) else return false
   passed = between(@before, old_line, found.before.line) + between(@after, line, found.after.line)
-  @is_landmark(text)
+  not words_in(text).is_empty()
+    and copies(@before, text) == 1
     and (old_line - found.before.line).sign() == (line - found.after.line).sign()
     and not passed.any(other => @is_landmark(other))
 }

@@ -65,6 +65,23 @@ test "a similar line in other surroundings is new" {
   expect outcome("1\nf(a, b) !r\n2\n3", "1\n2\n3\nf(a, c) !r") == "new 4, fixed 2"
 }
 
+test "a copy of the only landmark that two lines share doesn't part them" {
+  before = "open\nf(a, b) !r\n1\n2\n3"
+  report = findings.compare(marked(before), marked("open\n1\n2\n3\nopen\nf(a, c) !r"))
+  expect summary(report) == "2->6 surroundings"
+  expect report.persisting[0].evidence is :surroundings(edited)
+    and edited.line_above == 5
+    and edited.line_below is none
+
+  expect outcome("f(a, b) !r\nclose\n1\n2", "1\n2\nf(a, c) !r\nclose\nclose") == "1->3 surroundings"
+}
+
+test "a copied line only joins two lines that are on the same side of it" {
+  before = "1\nopen\nf(a, b) !r\n2\n3\n4"
+  expect outcome(before, "1\nopen\n2\n3\nf(a, c) !r\nopen\n4") == "new 5, fixed 3"
+  expect outcome(before, "1\nopen\n2\nopen\n3\nf(a, c) !r\n4") == "new 6, fixed 3"
+}
+
 test "a line without a word is no landmark, so it neither parts two lines nor joins them" {
   bare = each("}", "", "});")
   expect outcome("open\n{bare}\nf(a, b) !r\nclose", "open\nf(a, c) !r\n{bare}\nclose")
