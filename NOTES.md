@@ -19,7 +19,8 @@
 - Among several candidates, those with the same message and column are paired first, and then the earliest with the earliest. The order of the input decides nothing.
 - A line's surroundings are the nearest lines above and below that have a word and occur exactly once in each version, or else the ends of the text. Sharing both is tried first, and then either. Last, a line that would be one of those, had it not been copied, counts at each of its copies.
 - Rename detection counts only the lines that have a word, unless the text has none. An empty text is only taken for another empty one, so one that's renamed and filled needs a stated rename.
-- Of several possible renames, the one with the most of the old lines wins, then the one whose path ends the same way, and then the one that differs least. The warnings in other copies are new.
+- Of several possible renames, the one with the most of the old lines wins, then the one with the most of the old warnings, then the one whose path ends the same way, and then the one that differs least. An old text without a word chooses last. The warnings in other copies are new.
 - A text stays under its own path while enough of its lines do. Otherwise it follows them to a new or rewritten text, and if there's none, it counts as rewritten in place.
+- The exception is for texts that are much alike and take each other's paths. If a text has lost a line, and all its lines and some of its warnings are under another path, both paths go to the texts that fit them best. A new path only counts if it has more of the warnings than the text kept.
 - A stated rename of a text that wasn't given is allowed, so that a version control system's whole list can be passed.
 - Paths are compared exactly as they're spelled. Lines end with LF or CR LF, and a leading byte order mark is ignored.

@@ -3,6 +3,13 @@
 // Says how well one of the right-hand items fits. A higher score is better.
 pub data Offer<Score> { right: Size, score: Score }
 
+// A left-hand item's place in the queue, by the best offer that was free when it last looked.
+data Turn<Score> { left: Size, score: Score, waits: Int }
+
+// An item whose best offer was taken waits again, behind those that now have better ones. After
+// this many waits it takes what's left, or many items that are alike could take cubic time.
+const max_waits = 2
+
 // Returns the offer that each left-hand item took, if any. The items with the best offers choose
 // first, and ties go to the earliest on both sides. Offers are asked for again instead of being
 // kept, since there can be one for every pair.
@@ -10,27 +17,29 @@ pub fn pair<Score: Ordered + Equal + Plain>(
   left_count: Size,
   offers_for: fn(Size) -> List<Offer<Score>>,
 ) -> List<Offer<Score>?> {
-  var taken = Set<Size>(), turns = List<(Size, Score)>()
+  var taken = Set<Size>(), turns = Heap<Turn<Score>>()
   for left in 0..left_count {
-    if best_free(offers_for(left), taken) is some(best) { turns.push((left, best.score)) }
+    if best_free(offers_for(left), taken) is some(best) {
+      turns.push(Turn { left, score: best.score, waits: 0 }, comes_first)
+    }
   }
 
-  turns.sort_with((a, b) => a.1 > b.1)
-
-  // Nobody settles for less until all have had a chance at their best.
   var chosen = List<Offer<Score>?>.filled(left_count, none)
-  for settles in [false, true] {
-    for (left, best_score) in turns {
-      if chosen[left] is not none { continue }
-      offer = best_free(offers_for(left), taken) else continue
-      if settles or offer.score == best_score {
-        taken.add(offer.right)
-        chosen[left] = offer
-      }
+  while turns.pop(comes_first) is some(turn) {
+    offer = best_free(offers_for(turn.left), taken) else continue
+    if offer.score == turn.score or turn.waits == max_waits {
+      taken.add(offer.right)
+      chosen[turn.left] = offer
+    } else {
+      turns.push(Turn { ..turn, score: offer.score, waits: turn.waits + 1 }, comes_first)
     }
   }
 
   chosen
+}
+
+fn comes_first<Score: Ordered + Equal + Plain>(a: Turn<Score>, b: Turn<Score>) -> Bool {
+  a.score > b.score or (a.score == b.score and a.left < b.left)
 }
 
 fn best_free<Score: Ordered + Equal + Plain>(

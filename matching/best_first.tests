@@ -23,6 +23,11 @@ test "a second choice doesn't displace another item's first" {
   expect choices([[9, 0], [8, 2], [0, 7]]) == [0, -1, 1]
 }
 
+test "unless it's the better fit" {
+  expect choices([[9, 0], [8, 7], [0, 2]]) == [0, 1, -1]
+  expect choices([[9, 0, 0], [8, 6, 2], [0, 7, 0], [0, 0, 3]]) == [0, -1, 1, 2]
+}
+
 test "nothing is used twice, and no free offer is left" (rows: List<List<u8>>) {
   chosen = choices(rows)
   for left, right in chosen {

@@ -25,7 +25,20 @@ pub fn Lines.content(self, number: Int) -> List<u8> {
 
   if number == 0 { return whole_text }
   if number == @end() { return end_of_text }
-  @lines[number - 1].bytes.filter(byte => not byte.is_space())
+
+  // Most of a comparison's bytes pass through here, and this is faster than `filter`.
+  line = @lines[number - 1].bytes
+  var kept = List.filled(line.size, u8(0)), size = 0
+  for at, byte in line {
+    invariant 0 <= size <= at and kept.size == line.size
+    invariant kept[..size] == line[..at].filter(other => not other.is_space())
+
+    kept[size] = byte
+    if not byte.is_space() { size += 1 }
+  }
+
+  kept.truncate(size)
+  kept
 }
 
 pub spec fn content_at(lines: [Str], number: Int) -> [u8] {

@@ -1,4 +1,4 @@
-import findings { Options, Snapshot }
+import findings { Options, Snapshot, Warning }
 import ./helpers { marked, marked_texts, summary }
 
 const body = "one\ntwo !r\nthree\nfour"
@@ -63,6 +63,66 @@ test "two texts can swap paths" {
   expected = "a->b b->a: 1->1 position, 2->2 position"
   expect followed(baseline, current) == expected
   expect followed(baseline, current, stating([("a", "b"), ("b", "a")])) == expected
+}
+
+// Any two of these texts share most of their lines.
+fn step(name: Str, mark: Str = " !r") -> Text { "license\nimport db\nup\n{name}{mark}" }
+
+test "texts that are much alike can swap paths" {
+  baseline = marked_texts([("a", step("x")), ("b", step("y", each(" !r", "")))])
+  current = Snapshot {
+    warnings: baseline.warnings.map(w => Warning {
+      ..w,
+      path: if w.path == "a" { "b" } else { "a" },
+    }),
+    texts: Map.of_pairs([("a", baseline.texts["b"]), ("b", baseline.texts["a"])]),
+  }
+
+  expect followed(baseline, current).starts_with("a->b b->a: 4->4 position")
+  expect findings.compare(baseline, current).new == []
+}
+
+test "texts that are much alike can each move up by one, to make room for another" {
+  baseline = marked_texts([("1", step("x")), ("2", step("y"))])
+  current = marked_texts([("1", step("fresh")), ("2", "new\n" + step("x")), ("3", step("y"))])
+  expect followed(baseline, current) == "1->2 2->3: new 4, 4->5 position, 4->4 position"
+}
+
+test "a text that's pushed from its path moves on, even if its warnings seem to stay" {
+  baseline = marked_texts([("a", "one\nx !r\nfour"), ("b", "two\nx !r"), ("c", "two\nthree")])
+  current = marked_texts([("b", "one\nx !r\nfour"), ("c", "two\nx !r"), ("d", "two\nthree")])
+  expect followed(baseline, current) == "a->b b->c c->d: 2->2 position, 2->2 position"
+}
+
+test "a text that's copied and then edited stays, if it keeps its warnings" {
+  current = marked_texts([("a", "1\ntwo !r\nthree\nfour"), ("copy", body)])
+  expect followed(marked(body), current) == ": new 2, 2->2 position"
+}
+
+test "a text that has all its lines stays, even if its warnings are only in a copy" {
+  current = marked_texts([("a", "zero\n" + body.replace(" !r", "")), ("copy", body)])
+  expect followed(marked(body), current) == ": new 2, fixed 2"
+}
+
+test "an edited text stays when a larger one without warnings is merged into it" {
+  baseline = marked_texts([("a", body), ("b", "1\n2\n3\n4\n5")])
+  expect followed(baseline, marked("1\n2\n3\n4\n5\ntwo !r\nthree")) == ": 2->6 position"
+}
+
+test "a small text with a warning doesn't take the path of an edited one that always had it" {
+  baseline = marked_texts([("a", body), ("b", "two !r")])
+  expect followed(baseline, marked("one\ntwo !r\nthree")) == ": 2->2 position, fixed 1"
+}
+
+test "renamed texts with the same distinct lines are told apart by their warnings" {
+  baseline = marked_texts([("a", "x !r\nx !r"), ("b", "x !r")])
+  current = marked_texts([("c", "x !r"), ("d", "x !r\nx !r")])
+  expect followed(baseline, current) == "a->d b->c: 1->1 position, 1->1 position, 2->2 position"
+}
+
+test "a text without a word doesn't take the place of a renamed one that has its brackets" {
+  baseline = marked_texts([("a", "\n}"), ("b", "x !r\n\n}")])
+  expect followed(baseline, marked_texts([("dir/a", "x !r\n\n}")])) == "b->dir/a: 1->1 position"
 }
 
 test "a text that's mostly rewritten in place keeps its warnings" {

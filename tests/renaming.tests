@@ -1,0 +1,59 @@
+// Rule 6, on generated projects whose texts take each other's paths.
+import findings { Options }
+import random
+import ./projects { Line, Project, paths, snapshot_of, squeezed, with_inserted }
+
+// Gives each text a path, which may be its own, another text's or one that's unused.
+fn some_moves(edit rng: random.Rng, project: Project) -> Map<Text, Text> {
+  var targets = paths + ["c", "dir/b"]
+  rng.shuffle(edit targets)
+  Map.of(project.keys(), path => (path, targets.pop() else panic("too few paths")))
+}
+
+fn moved(project: Project, moves: Map<Text, Text>) -> Project {
+  Map.of(project.keys(), path => (moves[path], project[path]))
+}
+
+fn has_every_line(now: [Line], was: [Line]) -> Bool {
+  was.all(line => now.any(other => squeezed(other.text) == squeezed(line.text)))
+}
+
+// States some of the moves. Those always include a move whose old path still has every line of the
+// old text, since that's just how a text looks when it stayed and had lines inserted.
+fn some_stated(
+  edit rng: random.Rng,
+  before: Project,
+  after: Project,
+  moves: Map<Text, Text>,
+) -> Options {
+  var options = Options {}
+  for old_path, path in moves {
+    looks_kept = after.get(old_path) is some(now) and has_every_line(now, before[old_path])
+    if (looks_kept and path != old_path) or rng.below(4) == 0 { options.renames[old_path] = path }
+  }
+
+  options
+}
+
+test "no warning looks new after texts are renamed, even to each other's paths" (seed: u32) {
+  var rng = random.new(seed)
+  for _ in 0..5 {
+    before = projects.some_project(edit rng)
+    moves = some_moves(edit rng, before)
+    var after = moved(before, moves)
+    for path in paths {
+      if not after.has(path) and rng.below(2) == 0 {
+        after[path] = projects.some_lines(edit rng).map(line => Line { text: line.text })
+      }
+    }
+
+    if rng.below(2) == 0 {
+      after =
+        with_inserted(edit rng, after, (edit dice) => Line { text: "inserted {dice.below(9)}" })
+    }
+
+    options = some_stated(edit rng, before, after, moves)
+    report = findings.compare(snapshot_of(before), snapshot_of(after), options)
+    expect report.new == [] and report.fixed == []
+  }
+}
