@@ -5,6 +5,7 @@ pub module
 
 import ./matching/entry
 import ./matching/evidence
+import ./matching/identity
 import ./matching/options as settings
 import ./matching/passes
 import ./matching/renames
@@ -66,6 +67,25 @@ pub fn compare(baseline: Snapshot, current: Snapshot, options: Options = Options
     }
   }
 
+  // No two old texts become one. Stated renames are followed, and so is a text that plainly stayed.
+  claim if succeeds { identity.is_one_to_one(result.successors) }
+  claim if succeeds {
+    every old_path: Text {
+      every path: Text {
+        if identity.plainly_became(old_path, path, baseline, current, options) {
+          result.successors.get(old_path) == path
+        }
+      }
+    }
+  }
+
+  // A text is only taken for renamed if the caller says so, or if enough of its lines are there.
+  claim if succeeds {
+    every old_path, path in result.successors {
+      identity.may_have_become(old_path, path, baseline, current, options)
+    }
+  }
+
   successors = renames.successors(baseline, current, options)
   located = entry.locate(baseline, current, successors)
   paired = passes.run(located, options)
@@ -79,7 +99,13 @@ pub fn compare(baseline: Snapshot, current: Snapshot, options: Options = Options
 }
 
 // The texts of the baseline that are under another path now, from the old path to the new.
-pub fn Report.renames(self) -> Map<Text, Text> { renames.changed(@successors) }
+pub fn Report.renames(self) -> Map<Text, Text> {
+  claim every path: Text {
+    result.get(path) == if @successors.get(path) == path { none } else { @successors.get(path) }
+  }
+
+  renames.changed(@successors)
+}
 
 // The baseline to use next time: the persisting warnings, as they are now, and their current texts.
 // The fixed ones are left out, so that they can't come back unnoticed, and so are the new ones.

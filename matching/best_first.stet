@@ -15,8 +15,21 @@ const max_waits = 2
 // kept, since there can be one for every pair.
 pub fn pair<Score: Ordered + Equal + Plain>(
   left_count: Size,
-  offers_for: fn(Size) -> List<Offer<Score>>,
+  offers_for: pure fn(Size) -> List<Offer<Score>>,
 ) -> List<Offer<Score>?> {
+  claim result.size == left_count
+  claim every left, choice in result {
+    if choice is some(offer) {
+      if offers_for(left) returns offers { offers.has(offer) }
+    }
+  }
+
+  claim every a, first in result {
+    every b, second in result {
+      if first is some(x) and second is some(y) and x.right == y.right { a == b }
+    }
+  }
+
   var taken = Set<Size>(), turns = Heap<Turn<Score>>()
   for left in 0..left_count {
     if best_free(offers_for(left), taken) is some(best) {
@@ -26,6 +39,23 @@ pub fn pair<Score: Ordered + Equal + Plain>(
 
   var chosen = List<Offer<Score>?>.filled(left_count, none)
   while turns.pop(comes_first) is some(turn) {
+    invariant chosen.size == left_count
+    invariant every left, choice in chosen {
+      if choice is some(offer) {
+        if offers_for(left) returns offers { offers.has(offer) }
+      }
+    }
+
+    invariant every choice in chosen {
+      if choice is some(offer) { taken.has(offer.right) }
+    }
+
+    invariant every a, first in chosen {
+      every b, second in chosen {
+        if first is some(x) and second is some(y) and x.right == y.right { a == b }
+      }
+    }
+
     offer = best_free(offers_for(turn.left), taken) else continue
     if offer.score == turn.score or turn.waits == max_waits {
       taken.add(offer.right)
@@ -46,6 +76,8 @@ fn best_free<Score: Ordered + Equal + Plain>(
   offers: [Offer<Score>],
   taken: Set<Size>,
 ) -> Offer<Score>? {
+  claim if result is some(offer) { offers.has(offer) and not taken.has(offer.right) }
+
   var best: Offer<Score>? = none
   for offer in offers {
     if best is some(leader) and not offer.beats(leader) { continue }

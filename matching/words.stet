@@ -1,4 +1,5 @@
 // The words of a line or a message. A word is a run of letters, digits and underscores.
+import ./identity { is_worded }
 import ./options { Percent }
 
 // Any character outside ASCII counts as a letter, so a word never ends inside a character.
@@ -6,7 +7,11 @@ fn is_word_byte(byte: u8) -> Bool {
   byte.is_letter() or byte.is_digit() or byte == '_' or byte >= 0x80
 }
 
-pub fn has_word(line: [u8]) -> Bool { line.any(byte => is_word_byte(byte)) }
+pub fn has_word(line: [u8]) -> Bool {
+  claim result == is_worded(line)
+
+  line.any(byte => is_word_byte(byte))
+}
 
 // Gives each word a small number, so that many lines can be compared quickly.
 pub type Vocabulary { ids: Map<List<u8>, Size> = Map() }

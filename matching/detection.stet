@@ -1,0 +1,337 @@
+// Finds renamed texts by their lines.
+import ./best_first { Offer }
+import ./identity { distinct_lines, has_enough_lines, has_every_line, is_one_to_one, telling_lines }
+import ./lines { Lines }
+import ./options { Percent }
+import ./snapshot { Snapshot, Warning }
+import ./words
+
+// A text's distinct lines, and those that it's recognized by. Any two texts share their brackets
+// and blank lines, so those are only telling in a text that has nothing else.
+data Profile {
+  path: Text,
+  lines: Set<List<u8>>,
+  has_words: Bool,
+  // These are positions in `lines`.
+  telling: List<Size>,
+  // How many warnings it has from each rule, on lines with each content.
+  warnings: Map<(Text, List<u8>), Int>,
+}
+
+// How well a current text fits an old one. The later fields only break ties.
+data Fit {
+  // Brackets and blank lines are found anywhere, so a text that has nothing else chooses last.
+  has_words: Bool,
+  shared_lines: Size,
+  shared_warnings: Int,
+  shared_path_parts: Size,
+  minus_differing_lines: Int,
+}
+
+Fit is Ordered
+
+// Finds where the old texts that changed went. One that stayed under its path may be left out.
+pub fn detect(
+  old_paths: [Text],
+  paths: [Text],
+  baseline: Snapshot,
+  current: Snapshot,
+  min_likeness: Percent,
+) -> Map<Text, Text> {
+  proved require paths.all_distinct(path => path)
+  claim is_one_to_one(result)
+  claim every old_path, path in result {
+    old_paths.has(old_path)
+      and paths.has(path)
+      and baseline.texts.has(old_path)
+      and current.texts.has(path)
+      and has_enough_lines(current.texts[path], baseline.texts[old_path], min_likeness)
+  }
+
+  claim every kept in old_paths {
+    if paths.has(kept)
+        and baseline.texts.get(kept) is some(text)
+        and current.texts.get(kept) is some(now)
+        and has_every_line(now, text) {
+      every old_path, path in result { old_path != kept and path != kept }
+    }
+  }
+
+  var edited = profiles(old_paths, baseline), arrived = profiles(paths, current)
+  prove every text in edited {
+    every now in arrived {
+      baseline.texts.has(text.path)
+        and current.texts.has(now.path)
+        and text.fits(now, min_likeness)
+          == has_enough_lines(current.texts[now.path], baseline.texts[text.path], min_likeness)
+        and now.lines.has_all(text.lines)
+          == has_every_line(current.texts[now.path], baseline.texts[text.path])
+    }
+  } by {
+    fits_means_enough(text, now, baseline, current, min_likeness)
+  }
+
+  intact = intact_paths(edited, arrived)
+  edited.retain(text => not intact.has(text.path))
+  arrived.retain(text => not intact.has(text.path))
+  best_fits(edited, arrived, min_likeness)
+}
+
+fn best_fits(edited: [Profile], arrived: [Profile], min_likeness: Percent) -> Map<Text, Text> {
+  claim if arrived.all_distinct(text => text.path) { is_one_to_one(result) }
+  claim every old_path, path in result {
+    any text in edited {
+      any now in arrived {
+        text.path == old_path and now.path == path and text.fits(now, min_likeness)
+      }
+    }
+  }
+
+  index = Index(arrived)
+  settled = settled_paths(edited, arrived, index, min_likeness)
+  chosen = best_first.pair(edited.size, at => {
+    if settled.has(edited[at].path) { return [] }
+    edited[at].offers(arrived, index, min_likeness)
+      .filter(offer => not settled.has(arrived[offer.right].path))
+  })
+
+  prove every at, choice in chosen {
+    if choice is some(offer) {
+      offer.right < arrived.size and edited[at].fits(arrived[offer.right], min_likeness)
+    }
+  }
+
+  var detected = Map<Text, Text>()
+  for at, choice in chosen {
+    invariant every old_path, path in detected {
+      any done in 0..at {
+        chosen[done] is some(offer)
+          and offer.right < arrived.size
+          and edited[done].path == old_path
+          and arrived[offer.right].path == path
+      }
+    }
+
+    if choice is some(offer) { detected[edited[at].path] = arrived[offer.right].path }
+  }
+
+  detected
+}
+
+// The paths that still have every line of their old text, as they do when lines were only inserted.
+fn intact_paths(edited: [Profile], arrived: [Profile]) -> Set<Text> {
+  claim every text in edited {
+    if (any now in arrived { now.path == text.path })
+        and every now in arrived { now.path != text.path or now.lines.has_all(text.lines) } {
+      result.has(text.path)
+    }
+  }
+
+  at_path = by_path(arrived)
+  var intact = Set<Text>()
+  for text in edited {
+    if at_path.get(text.path) is some(at) and arrived[at].lines.has_all(text.lines) {
+      intact.add(text.path)
+    }
+  }
+
+  intact
+}
+
+fn by_path(texts: [Profile]) -> Map<Text, Size> {
+  claim every path, at in result { at < texts.size and texts[at].path == path }
+  claim every text in texts { result.has(text.path) }
+
+  var found = Map<Text, Size>()
+  for at, text in texts { found[text.path] = at }
+  found
+}
+
+// A text stays under its path while enough of its lines do. But texts that are much alike can take
+// each other's paths. So if all of a text's lines and some of its warnings are under another path,
+// neither path is settled.
+fn settled_paths(
+  edited: [Profile],
+  arrived: [Profile],
+  index: Index,
+  min_likeness: Percent,
+) -> Set<Text> {
+  at_path = by_path(arrived)
+  var staying = Map<Text, Fit>()
+  for text in edited {
+    at = at_path.get(text.path) else continue
+    fit = text.fit(arrived[at])
+    if fit.shared_lines >= text.lines_needed(min_likeness) { staying[text.path] = fit }
+  }
+
+  var settled = Set.of(staying.keys())
+  for text in edited {
+    if settled.is_empty() or text.warnings.is_empty() { continue }
+    kept_warnings = staying.get(text.path)?.shared_warnings else 0
+    for offer in text.offers(arrived, index, 100) {
+      // A text that was copied and then edited isn't taken for its copy, if it kept its warnings.
+      path = arrived[offer.right].path
+      to_beat = if staying.has(path) { 0 } else { kept_warnings }
+      if path != text.path and offer.score.shared_warnings > to_beat {
+        settled.swap_remove(text.path)
+        settled.swap_remove(path)
+      }
+    }
+  }
+
+  settled
+}
+
+// They're sorted, so that the order of a snapshot's texts decides no tie.
+fn profiles(paths: [Text], snapshot: Snapshot) -> List<Profile> {
+  claim is_permutation(result.map(text => text.path), paths)
+  claim every text in result { text.describes(snapshot) }
+
+  warnings = snapshot.warnings.group_by(warning => warning.path)
+  paths.sorted().map(path => Profile(path, snapshot.texts[path], warnings.get(path) else []))
+}
+
+fn Profile.new(path: Str, text: Str, warnings: [Warning] = []) -> Profile {
+  claim result.path == path
+  claim result.lines.keys() == distinct_lines(text)
+  claim result.telling_contents() == telling_lines(text)
+
+  all = Lines(text)
+  var lines = Set<List<u8>>()
+  lines.reserve(all.lines.size)
+  for number in 1..all.end() {
+    invariant lines.keys() == identity.distinct_up_to(all.lines, number - 1)
+
+    lines.put(all.content(number))
+  }
+
+  positions = List.filled_by(lines.size, at => Size(at))
+  worded = positions.filter(at => words.has_word(lines.key_at(at)))
+  prove positions.map(at => lines.keys().get(at) else []) == lines.keys()
+  prove worded.map(at => lines.keys().get(at) else [])
+    == lines.keys().filter(line => identity.is_worded(line))
+
+  // A warning that's past the end is refused later.
+  var counts = Map<(Text, List<u8>), Int>()
+  for warning in warnings {
+    if warning.line <= all.end() { counts.increment((warning.rule, all.content(warning.line))) }
+  }
+
+  telling = if worded.is_empty() { positions } else { worded }
+  Profile { path, lines, has_words: not worded.is_empty(), telling, warnings: counts }
+}
+
+// The current texts that have enough of this one's lines.
+fn Profile.offers(
+  self,
+  arrived: [Profile],
+  index: Index,
+  min_likeness: Percent,
+) -> List<Offer<Fit>> {
+  claim every offer in result {
+    offer.right < arrived.size and @fits(arrived[offer.right], min_likeness)
+  }
+
+  needed = @lines_needed(min_likeness)
+  index.candidates(self, needed)
+    .map(right => Offer { right, score: @fit(arrived[right]) })
+    .filter(offer => offer.score.shared_lines >= needed)
+}
+
+// It's a share of the old text alone, so that inserting lines can't hide a rename.
+fn Profile.lines_needed(self, min_likeness: Percent) -> Int {
+  (@telling.size * min_likeness).ceil_div(100)
+}
+
+fn Profile.shared_with(self, other: Profile) -> Size {
+  @telling.count(at => other.lines.has(@lines.key_at(at)))
+}
+
+fn Profile.shared_warnings(self, other: Profile) -> Int {
+  @warnings.map((kind, count) => min(count, other.warnings.get(kind) else 0)).sum()
+}
+
+fn Profile.fit(self, other: Profile) -> Fit {
+  common = @lines.count(line => other.lines.has(line))
+  Fit {
+    has_words: @has_words,
+    shared_lines: @shared_with(other),
+    shared_warnings: @shared_warnings(other),
+    shared_path_parts: shared_path_parts(@path, other.path),
+    minus_differing_lines: 2 * common - @lines.size - other.lines.size,
+  }
+}
+
+// Counts from the end, which is what stays the same when a folder is moved.
+fn shared_path_parts(a: Str, b: Str) -> Size {
+  a_parts = a.split('/').list().reversed()
+  b_parts = b.split('/').list().reversed()
+  var count = 0
+  while count < min(a_parts.size, b_parts.size) and a_parts[count] == b_parts[count] { count += 1 }
+  count
+}
+
+// Finds the texts that have a line, so that moving a large folder doesn't compare every pair.
+type Index { holders: Map<List<u8>, List<Size>> = Map(), empty: List<Size> = [] }
+
+fn Index.new(texts: [Profile]) -> Index {
+  var index = Index {}
+  for at, text in texts {
+    if text.lines.is_empty() { index.empty.push(at) }
+    for line in text.lines { index.holders.get_or_insert(line, []).push(at) }
+  }
+
+  index
+}
+
+// Returns all the texts that share `needed` lines with this one, and perhaps some others. Such a
+// text can lack only so many lines, so it's enough to look up one more than that, the rarest first.
+fn Index.candidates(self, text: Profile, needed: Int) -> List<Size> {
+  if text.lines.is_empty() { return @empty }
+
+  var rarest = text.telling.map(at => @holders.position(text.lines.key_at(at)))
+  rarest.sort_by_int(at => if at is some(held) { @holders.value_at(held).size } else { 0 })
+  var found = Set<Size>()
+  for at in rarest.first_items(rarest.size - needed + 1) {
+    if at is some(held) { found.extend(@holders.value_at(held)) }
+  }
+
+  found.keys()
+}
+
+// The rest is for the proofs. It ties a profile to the text that it was made from.
+
+spec fn Profile.fits(self, other: Profile, min_likeness: Int) -> Bool {
+  opaque
+
+  100 * @telling_contents().count(line => other.lines.has(line)) >= min_likeness * @telling.size
+}
+
+spec fn Profile.telling_contents(self) -> [[u8]] {
+  @telling.map(at => @lines.keys().get(at) else [])
+}
+
+spec fn Profile.describes(self, snapshot: Snapshot) -> Bool {
+  opaque
+
+  snapshot.texts.get(@path) is some(text)
+    and @lines.keys() == distinct_lines(text)
+    and @telling_contents() == telling_lines(text)
+}
+
+proof fn fits_means_enough(
+  text: Profile,
+  now: Profile,
+  baseline: Snapshot,
+  current: Snapshot,
+  min_likeness: Int,
+) {
+  claim if text.describes(baseline) and now.describes(current) {
+    baseline.texts.has(text.path)
+      and current.texts.has(now.path)
+      and text.fits(now, min_likeness)
+        == has_enough_lines(current.texts[now.path], baseline.texts[text.path], min_likeness)
+      and now.lines.has_all(text.lines)
+        == has_every_line(current.texts[now.path], baseline.texts[text.path])
+  }
+}

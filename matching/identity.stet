@@ -1,0 +1,116 @@
+// What the claims mean by an old text and a current one being the same. This is only for proofs.
+import ./lines { content_at }
+import ./options { Options }
+import ./snapshot { Snapshot }
+
+// Whether an old text is plainly the one at a current path. Either the caller says so, or it kept
+// its path, and has every line that it had or can't be confused with another text.
+pub spec fn plainly_became(
+  old_path: Text,
+  path: Text,
+  baseline: Snapshot,
+  current: Snapshot,
+  options: Options,
+) -> Bool {
+  opaque
+
+  text = baseline.texts.get(old_path) else return false
+  now = current.texts.get(path) else return false
+  if options.renames.get(old_path) is some(stated) { return path == stated }
+  path == old_path
+    and not is_stated_target(path, options)
+    and (has_every_line(now, text) or has_no_rival(path, baseline, current, options))
+}
+
+// Whether an old text can have become the one at a current path. Either the caller says so, or it's
+// the same path, or enough of its lines are there.
+pub spec fn may_have_become(
+  old_path: Text,
+  path: Text,
+  baseline: Snapshot,
+  current: Snapshot,
+  options: Options,
+) -> Bool {
+  opaque
+
+  if options.renames.get(old_path) is some(stated) { return path == stated }
+  not is_stated_target(path, options)
+    and (path == old_path or resembles(old_path, path, baseline, current, options))
+}
+
+pub spec fn is_stated_target(path: Text, options: Options) -> Bool {
+  any _, stated in options.renames { stated == path }
+}
+
+pub spec fn has_every_line(now: Str, text: Str) -> Bool {
+  opaque
+
+  every line in distinct_lines(text) { distinct_lines(now).has(line) }
+}
+
+// Whether neither version of the text at a path resembles a text at another path.
+pub spec fn has_no_rival(
+  path: Text,
+  baseline: Snapshot,
+  current: Snapshot,
+  options: Options,
+) -> Bool {
+  every other: Text {
+    other == path
+      or not (resembles(path, other, baseline, current, options)
+        or resembles(other, path, baseline, current, options))
+  }
+}
+
+pub spec fn resembles(
+  old_path: Text,
+  path: Text,
+  baseline: Snapshot,
+  current: Snapshot,
+  options: Options,
+) -> Bool {
+  text = baseline.texts.get(old_path) else return false
+  now = current.texts.get(path) else return false
+  has_enough_lines(now, text, options.min_text_likeness)
+}
+
+pub spec fn has_enough_lines(now: Str, text: Str, percent: Int) -> Bool {
+  opaque
+
+  100 * telling_lines(text).count(line => distinct_lines(now).has(line))
+    >= percent * telling_lines(text).size
+}
+
+// The lines that have a word, or all of them if none has.
+pub spec fn telling_lines(text: Str) -> [[u8]] {
+  opaque
+
+  worded = distinct_lines(text).filter(line => is_worded(line))
+  if worded.size == 0 { distinct_lines(text) } else { worded }
+}
+
+pub spec fn is_worded(line: [u8]) -> Bool {
+  any byte in line {
+    byte is 'a'..='z' | 'A'..='Z' | '0'..='9' | '_' or byte >= 0x80
+  }
+}
+
+pub spec fn distinct_lines(text: Str) -> [[u8]] {
+  opaque
+
+  distinct_up_to(text.lines(), text.lines().size)
+}
+
+pub spec fn distinct_up_to(lines: [Str], last: Int) -> [[u8]] {
+  decreases last
+
+  if last <= 0 { return [] }
+  earlier = distinct_up_to(lines, last - 1)
+  if earlier.has(content_at(lines, last)) { earlier } else { earlier + [content_at(lines, last)] }
+}
+
+pub spec fn is_one_to_one(paths: Map<Text, Text>) -> Bool {
+  every a, first in paths {
+    every b, second in paths { a == b or first != second }
+  }
+}
