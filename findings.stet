@@ -59,6 +59,14 @@ pub fn compare(baseline: Snapshot, current: Snapshot, options: Options = Options
     every found in result.persisting { found.before.rule == found.after.rule }
   }
 
+  // A match is between an old text and the one that it became, and its evidence is true.
+  claim if succeeds {
+    every found in result.persisting {
+      result.successors.get(found.before.path) == found.after.path
+        and found.is_borne_out(baseline, current, options.min_line_likeness)
+    }
+  }
+
   // A warning is only new if its text has more like it than before, from the same rule and on lines
   // that read the same. Unrelated lines change neither count, wherever they're inserted.
   claim if succeeds {

@@ -209,7 +209,7 @@ fn Profile.new(path: Str, text: Str, warnings: [Warning] = []) -> Profile {
   worded = positions.filter(at => words.has_word(lines.key_at(at)))
   prove positions.map(at => lines.keys().get(at) else []) == lines.keys()
   prove worded.map(at => lines.keys().get(at) else [])
-    == lines.keys().filter(line => identity.is_worded(line))
+    == lines.keys().filter(line => words.is_worded(line))
 
   // A warning that's past the end is refused later.
   var counts = Map<(Text, List<u8>), Int>()

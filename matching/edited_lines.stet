@@ -4,8 +4,8 @@ import ./best_first { Offer }
 import ./entry { Copies, Entry }
 import ./evidence { EditedLine }
 import ./options { Percent }
-import ./pairing { Slot }
-import ./words { Vocabulary }
+import ./pairing { Slot, entries_of }
+import ./words { Vocabulary, Words }
 
 // The indexes of an old warning and a current one, which no other Found has.
 pub data Found { before: Size, after: Size, edited: EditedLine }
@@ -15,31 +15,56 @@ pub data Found { before: Size, after: Size, edited: EditedLine }
 data Neighborhood { path: Text?, rule: Text, wording: List<u8>, surroundings: Surroundings }
 
 pub fn find(baseline: [Slot], current: [Slot], sides: Sides, min_likeness: Percent) -> List<Found> {
+  claim every found in result {
+    found.is_sound(entries_of(baseline), entries_of(current), min_likeness)
+  }
+
   var found = List<Found>()
   current_groups = neighborhoods(current, sides)
   for neighborhood, befores in neighborhoods(baseline, sides) {
+    invariant every link in found {
+      link.is_sound(entries_of(baseline), entries_of(current), min_likeness)
+    }
+
     afters = current_groups.get(neighborhood) else continue
 
     var vocabulary = Vocabulary()
     old_words = befores.map(at => vocabulary.words_of(baseline[at].entry.written))
     new_words = afters.map(at => vocabulary.words_of(current[at].entry.written))
-    chosen = best_first.pair(befores.size, left => {
-      var offers = List<Offer<Percent>>()
-      for right, line_words in new_words {
-        score = words.likeness(old_words[left], line_words)
-        if score >= min_likeness { offers.push(Offer { right, score }) }
+    chosen = best_first.pair(befores.size, left => offers(old_words[left], new_words, min_likeness))
+
+    prove every choice in chosen {
+      if choice is some(offer) { offer.score >= min_likeness }
+    }
+
+    prove every at in befores {
+      at < baseline.size and is_in(baseline[at].entry, neighborhood)
+    }
+
+    prove every at in afters { at < current.size and is_in(current[at].entry, neighborhood) }
+    for left, choice in chosen {
+      invariant every link in found {
+        link.is_sound(entries_of(baseline), entries_of(current), min_likeness)
       }
 
-      offers
-    })
-
-    for left, choice in chosen {
       offer = choice else continue
       (before, after) = (befores[left], afters[offer.right])
       (was, now) = (baseline[before].entry, current[after].entry)
       edited = edited_line(was, now, offer.score, neighborhood.surroundings)
       found.push(Found { before, after, edited })
     }
+  }
+
+  found
+}
+
+fn offers(old_line: Words, lines: [Words], min_likeness: Percent) -> List<Offer<Percent>> {
+  claim every offer in result { offer.score >= min_likeness }
+
+  var found = List<Offer<Percent>>()
+  for right, line in lines {
+    score = words.likeness(old_line, line)
+    if score >= min_likeness { found.push(Offer { right, score }) }
   }
 
   found
@@ -56,6 +81,10 @@ pub fn find_beside_copies(
   copies: Copies,
   min_likeness: Percent,
 ) -> List<Found> {
+  claim every found in result {
+    found.is_sound(entries_of(baseline), entries_of(current), min_likeness)
+  }
+
   var vocabulary = Vocabulary()
   old_words = baseline.map(slot => vocabulary.words_of(open_line(slot)))
   new_words = current.map(slot => vocabulary.words_of(open_line(slot)))
@@ -70,7 +99,15 @@ pub fn find_beside_copies(
   })
 
   var found = List<Found>()
+  prove every choice in chosen {
+    if choice is some(offer) { offer.score >= min_likeness }
+  }
+
   for before, choice in chosen {
+    invariant every link in found {
+      link.is_sound(entries_of(baseline), entries_of(current), min_likeness)
+    }
+
     offer = choice else continue
     neighbor = neighbors(baseline[before], current, groups, copies)
         .first_where(other => other.after == offer.right)
@@ -90,6 +127,12 @@ fn neighbors(
   groups: Map<Neighborhood, List<Size>>,
   copies: Copies,
 ) -> List<Neighbor> {
+  claim if are_grouped(current, groups) {
+    every neighbor in result {
+      neighbor.after < current.size and are_alike(before.entry, current[neighbor.after].entry)
+    }
+  }
+
   var found = List<Neighbor>()
   if not is_open(before) { return found }
   place = before.entry.place else return found
@@ -145,6 +188,8 @@ fn open_line(slot: Slot) -> Str {
 }
 
 fn neighborhoods(slots: [Slot], sides: Sides) -> Map<Neighborhood, List<Size>> {
+  claim are_grouped(slots, result)
+
   var groups = Map<Neighborhood, List<Size>>()
   for at, slot in slots {
     if is_open(slot) and slot.entry.place is some(place) {
@@ -162,4 +207,31 @@ fn neighborhood_of(entry: Entry, surroundings: Surroundings) -> Neighborhood {
     wording: words.wording(entry.warning.message),
     surroundings,
   }
+}
+
+// The rest is for the proofs.
+
+pub spec fn Found.is_sound(self, baseline: [Entry], current: [Entry], min_likeness: Int) -> Bool {
+  @before < baseline.size
+    and @after < current.size
+    and baseline[@before].may_excuse(current[@after], :surroundings(@edited), min_likeness)
+}
+
+spec fn are_grouped(slots: [Slot], groups: Map<Neighborhood, List<Size>>) -> Bool {
+  every neighborhood, group in groups {
+    every at in group { at < slots.size and is_in(slots[at].entry, neighborhood) }
+  }
+}
+
+spec fn is_in(entry: Entry, neighborhood: Neighborhood) -> Bool {
+  entry.path == neighborhood.path
+    and entry.warning.rule == neighborhood.rule
+    and words.without_numbers(entry.warning.message) == neighborhood.wording
+}
+
+spec fn are_alike(before: Entry, after: Entry) -> Bool {
+  before.path == after.path
+    and before.warning.rule == after.warning.rule
+    and words.without_numbers(before.warning.message)
+      == words.without_numbers(after.warning.message)
 }

@@ -1,7 +1,9 @@
 // A warning, with all that the passes need to know about its line.
 import ./alignment { CopiedLine, Place }
-import ./lines { Lines, content_at }
-import ./snapshot { Snapshot, Warning, content_under }
+import ./evidence { Evidence }
+import ./lines { Lines, content_at, written_at }
+import ./snapshot { Snapshot, Warning, content_under, written_under }
+import ./words
 
 pub data Entry {
   warning: Warning,
@@ -45,6 +47,16 @@ pub fn locate(baseline: Snapshot, current: Snapshot, successors: Map<Text, Text>
     }
   }
 
+  claim if succeeds {
+    every entry in result.baseline {
+      entry.path == successors.get(entry.warning.path) and entry.is_from(baseline)
+    }
+  }
+
+  claim if succeeds {
+    every entry in result.current { entry.path == entry.warning.path and entry.is_from(current) }
+  }
+
   old_texts = snapshot.warned_texts(baseline, :baseline)
   new_texts = snapshot.warned_texts(current, :current)
 
@@ -82,6 +94,7 @@ fn entries(
     entry.path == current_path(entry.warning.path)
       and texts.has(entry.warning.path)
       and entry.content == content_at(texts[entry.warning.path].lines, entry.warning.line)
+      and entry.written == written_at(texts[entry.warning.path].lines, entry.warning.line)
   }
 
   sorted = warnings.sorted()
@@ -99,6 +112,24 @@ fn entries(
   }
 
   found
+}
+
+pub spec fn Entry.is_from(self, snapshot: Snapshot) -> Bool {
+  @content == content_under(snapshot, @warning) and @written == written_under(snapshot, @warning)
+}
+
+// Whether one warning may excuse another, for this reason.
+pub spec fn Entry.may_excuse(self, after: Entry, evidence: Evidence, min_likeness: Int) -> Bool {
+  opaque
+
+  @path == after.path and @warning.rule == after.warning.rule and match evidence {
+    :position(shift) => @content == after.content and @warning.line + shift == after.warning.line
+    :content(written) => @content == after.content and written == after.written
+    :surroundings(edited) => edited.was == @written
+      and edited.now == after.written
+      and edited.likeness >= min_likeness
+      and words.without_numbers(@warning.message) == words.without_numbers(after.warning.message)
+  }
 }
 
 pub spec fn warning_count(entries: [Entry], warning: Warning) -> Int {

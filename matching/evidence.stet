@@ -1,7 +1,8 @@
 // A match between two warnings, and the reason for it.
 import json { Json }
 import ./options { Percent }
-import ./snapshot { Warning }
+import ./snapshot { Snapshot, Warning, content_under, written_under }
+import ./words
 
 // The old warning `before` excuses the current warning `after`.
 pub data Match { before: Warning, after: Warning, evidence: Evidence }
@@ -36,5 +37,25 @@ pub Evidence is Shown {
       :content(_) => "another line with the same content"
       :surroundings(edited) => "an edited line in the same surroundings, {edited.likeness}% alike"
     }
+  }
+}
+
+// Whether a match's evidence is true of the two lines that its warnings are on.
+pub spec fn Match.is_borne_out(
+  self,
+  baseline: Snapshot,
+  current: Snapshot,
+  min_likeness: Int,
+) -> Bool {
+  opaque
+
+  read_the_same = content_under(baseline, @before) == content_under(current, @after)
+  match @evidence {
+    :position(shift) => read_the_same and @before.line + shift == @after.line
+    :content(written) => read_the_same and written == written_under(current, @after)
+    :surroundings(edited) => edited.was == written_under(baseline, @before)
+      and edited.now == written_under(current, @after)
+      and edited.likeness >= min_likeness
+      and words.without_numbers(@before.message) == words.without_numbers(@after.message)
   }
 }

@@ -2,6 +2,7 @@
 import ./lines { content_at }
 import ./options { Options }
 import ./snapshot { Snapshot }
+import ./words { is_worded }
 
 // Whether an old text is plainly the one at a current path. Either the caller says so, or it kept
 // its path, and has every line that it had or can't be confused with another text.
@@ -87,12 +88,6 @@ pub spec fn telling_lines(text: Str) -> [[u8]] {
 
   worded = distinct_lines(text).filter(line => is_worded(line))
   if worded.size == 0 { distinct_lines(text) } else { worded }
-}
-
-pub spec fn is_worded(line: [u8]) -> Bool {
-  any byte in line {
-    byte is 'a'..='z' | 'A'..='Z' | '0'..='9' | '_' or byte >= 0x80
-  }
 }
 
 pub spec fn distinct_lines(text: Str) -> [[u8]] {

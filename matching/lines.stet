@@ -14,6 +14,7 @@ pub fn Lines.end(self) -> Int { @lines.size + 1 }
 // The line as it's written. The whole text and its end have nothing to show.
 pub fn Lines.written(self, number: Int) -> Str {
   require 0 <= number <= @end()
+  claim result == written_at(@lines, number)
 
   if number == 0 or number == @end() { "" } else { @lines[number - 1] }
 }
@@ -39,6 +40,12 @@ pub fn Lines.content(self, number: Int) -> List<u8> {
 
   kept.truncate(size)
   kept
+}
+
+pub spec fn written_at(lines: [Str], number: Int) -> Str {
+  opaque
+
+  if 1 <= number <= lines.size { lines[number - 1] } else { "" }
 }
 
 pub spec fn content_at(lines: [Str], number: Int) -> [u8] {

@@ -2,6 +2,7 @@
 // this module can record one.
 import ./entry { Entry, Kind, kind_count, warning_count }
 import ./evidence { Evidence, Match }
+import ./options { Percent }
 import ./snapshot { Warning }
 
 pub data Slot { entry: Entry, is_matched: Bool = false }
@@ -10,6 +11,8 @@ pub type Pairing {
   pub readonly baseline: List<Slot>,
   pub readonly current: List<Slot>,
   pub readonly matches: List<Match>,
+  // How alike an edited line and its old version have to be.
+  pub readonly min_likeness: Percent,
 }
   claim every warning: Warning {
     matched_count(@baseline, warning) == @matches.count(found => found.before == warning)
@@ -18,15 +21,23 @@ pub type Pairing {
     matched_count(@current, warning) == @matches.count(found => found.after == warning)
   }
   claim every found in @matches { found.before.rule == found.after.rule }
+  claim every found in @matches {
+    is_justified(found, entries_of(@baseline), entries_of(@current), @min_likeness)
+  }
 
-pub fn Pairing.new(take baseline: List<Entry>, take current: List<Entry>) -> Pairing {
-  claim result.holds(old baseline, old current)
+pub fn Pairing.new(
+  take baseline: List<Entry>,
+  take current: List<Entry>,
+  min_likeness: Percent,
+) -> Pairing {
+  claim result.holds(old baseline, old current) and result.min_likeness == min_likeness
   claim result.is_balanced()
 
   Pairing {
     baseline: baseline.map(entry => Slot { entry }),
     current: current.map(entry => Slot { entry }),
     matches: [],
+    min_likeness,
   }
 }
 
@@ -35,6 +46,7 @@ pub fn Pairing.link(edit self, before: Size, after: Size, take evidence: Evidenc
   require before < @baseline.size and not @baseline[before].is_matched
   require after < @current.size and not @current[after].is_matched
   require @baseline[before].entry.warning.rule == @current[after].entry.warning.rule
+  proved require @baseline[before].entry.may_excuse(@current[after].entry, evidence, @min_likeness)
   claim @extends(old self)
   claim @baseline
     == (old @baseline).with_item_at(before, Slot { ..old @baseline[before], is_matched: true })
@@ -56,12 +68,15 @@ pub fn Pairing.link(edit self, before: Size, after: Size, take evidence: Evidenc
   })
 }
 
+// Why two warnings on lines that read the same are linked.
+pub type Reason = position | content
+
 // Links unmatched warnings that have the same kind and the same hint, the first with the first. A
 // warning that has no hint is left for later.
 pub fn Pairing.link_alike<Hint: Key + Owned + Copy>(
   edit self,
   hint_of: pure fn(Entry) -> Hint?,
-  evidence_of: pure fn(Entry, Entry) -> Evidence,
+  reason: Reason,
 ) {
   claim @extends(old self)
   claim if (old self).is_balanced() { @is_balanced() }
@@ -115,7 +130,14 @@ pub fn Pairing.link_alike<Hint: Key + Owned + Copy>(
     hint = hint_of(@current[after].entry) else continue
     edit queue = waiting.get((@current[after].entry.kind(), hint)) else continue
     before = queue.pop() else continue
-    @link(before, after, evidence_of(@baseline[before].entry, @current[after].entry))
+    @link(before, after, evidence_for(reason, @baseline[before].entry, @current[after].entry))
+  }
+}
+
+fn evidence_for(reason: Reason, before: Entry, after: Entry) -> Evidence {
+  match reason {
+    :position => :position(after.warning.line - before.warning.line)
+    :content => :content(after.written)
   }
 }
 
@@ -182,6 +204,25 @@ pub spec fn Pairing.holds(self, baseline: [Entry], current: [Entry]) -> Bool {
 // Whether this pairing is of the same warnings as an earlier one.
 pub spec fn Pairing.extends(self, earlier: Pairing) -> Bool {
   @holds(entries_of(earlier.baseline), entries_of(earlier.current))
+    and @min_likeness == earlier.min_likeness
+}
+
+// Whether a match is between two of these entries, and the old one may excuse the current one.
+pub spec fn is_justified(
+  found: Match,
+  baseline: [Entry],
+  current: [Entry],
+  min_likeness: Int,
+) -> Bool {
+  opaque
+
+  any before in baseline {
+    any after in current {
+      before.warning == found.before
+        and after.warning == found.after
+        and before.may_excuse(after, found.evidence, min_likeness)
+    }
+  }
 }
 
 // Whether each kind has as many matched old warnings as matched current ones.

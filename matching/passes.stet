@@ -1,9 +1,9 @@
 // The passes that match old warnings with current ones, from the strongest evidence to the weakest.
 import ./alignment { Sides }
-import ./edited_lines
+import ./edited_lines { Found }
 import ./entry { Copies, Entries }
-import ./options { Options, Percent }
-import ./pairing { Pairing, only_surplus_is_left }
+import ./options { Options }
+import ./pairing { Pairing, entries_of, only_surplus_is_left }
 import ./snapshot { Warning }
 import ./words
 
@@ -27,12 +27,13 @@ fn hint(warning: Warning, detail: Detail) -> Hint {
 
 pub fn run(take entries: Entries, options: Options) -> Pairing {
   claim result.holds(old entries.baseline, old entries.current)
+  claim result.min_likeness == options.min_line_likeness
   claim result.leaves_only_surplus()
 
-  var pairing = Pairing(entries.baseline, entries.current)
+  var pairing = Pairing(entries.baseline, entries.current, options.min_line_likeness)
   match_by_position(edit pairing)
   match_by_content(edit pairing)
-  match_by_surroundings(edit pairing, entries.copies, options.min_line_likeness)
+  match_by_surroundings(edit pairing, entries.copies)
   pairing
 }
 
@@ -43,7 +44,7 @@ fn match_by_position(edit pairing: Pairing) {
   for detail in Detail.all {
     pairing.link_alike(
       entry => some((try (try entry.place).kept_line, hint(entry.warning, detail))),
-      (before, after) => :position(after.warning.line - before.warning.line),
+      :position,
     )
   }
 }
@@ -57,7 +58,7 @@ fn match_by_content(edit pairing: Pairing) {
     for detail in Detail.all {
       pairing.link_alike(
         entry => some(((try entry.place).surroundings(sides), hint(entry.warning, detail))),
-        (_, after) => :content(after.written),
+        :content,
       )
     }
   }
@@ -67,28 +68,35 @@ fn match_by_content(edit pairing: Pairing) {
     invariant if (old pairing).is_balanced() { pairing.is_balanced() }
     invariant if done == Detail.all.size { pairing.has_no_pair_left() }
 
-    pairing.link_alike(
-      entry => some(hint(entry.warning, detail)),
-      (_, after) => :content(after.written),
-    )
+    pairing.link_alike(entry => some(hint(entry.warning, detail)), :content)
   }
 
   proof only_surplus_is_left(pairing)
 }
 
-fn match_by_surroundings(edit pairing: Pairing, copies: Copies, min_likeness: Percent) {
+fn match_by_surroundings(edit pairing: Pairing, copies: Copies) {
   claim pairing.extends(old pairing)
   claim if (old pairing).leaves_only_surplus() { pairing.leaves_only_surplus() }
 
+  min_likeness = pairing.min_likeness
   for sides in Sides.all {
-    for found in edited_lines.find(pairing.baseline, pairing.current, sides, min_likeness) {
-      pairing.link(found.before, found.after, :surroundings(found.edited))
-    }
+    edited = edited_lines.find(pairing.baseline, pairing.current, sides, min_likeness)
+    link_edited(edit pairing, edited)
   }
 
-  for found in edited_lines.find_beside_copies(
-    pairing.baseline, pairing.current, copies, min_likeness,
-  ) {
+  edited = edited_lines.find_beside_copies(pairing.baseline, pairing.current, copies, min_likeness)
+  link_edited(edit pairing, edited)
+}
+
+fn link_edited(edit pairing: Pairing, edited: [Found]) {
+  proved require every found in edited {
+    found.is_sound(entries_of(pairing.baseline), entries_of(pairing.current), pairing.min_likeness)
+  }
+
+  claim pairing.extends(old pairing)
+  claim if (old pairing).leaves_only_surplus() { pairing.leaves_only_surplus() }
+
+  for found in edited {
     pairing.link(found.before, found.after, :surroundings(found.edited))
   }
 }

@@ -1,6 +1,6 @@
 // What a checker reported at one time, with the texts that it read.
 import json { Json }
-import ./lines { Lines, content_at }
+import ./lines { Lines, content_at, written_at }
 
 // Warnings are ordered by their fields, so a sorted list goes through each text from its top.
 pub data Warning {
@@ -87,4 +87,12 @@ pub spec fn content_under(snapshot: Snapshot, warning: Warning) -> [u8] {
 
   text = snapshot.texts.get(warning.path) else return []
   content_at(text.lines(), warning.line)
+}
+
+// A warning's line as it's written.
+pub spec fn written_under(snapshot: Snapshot, warning: Warning) -> Str {
+  opaque
+
+  text = snapshot.texts.get(warning.path) else return ""
+  written_at(text.lines(), warning.line)
 }

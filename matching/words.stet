@@ -1,5 +1,4 @@
 // The words of a line or a message. A word is a run of letters, digits and underscores.
-import ./identity { is_worded }
 import ./options { Percent }
 
 // Any character outside ASCII counts as a letter, so a word never ends inside a character.
@@ -49,10 +48,35 @@ pub fn likeness(a: Words, b: Words) -> Percent {
 // Returns a message without its numbers, since the line numbers and lengths that it quotes change
 // with any edit. Digits that are part of a name, as in x2, are kept.
 pub fn wording(message: Str) -> List<u8> {
+  claim result == without_numbers(message)
+
+  runs = message.bytes.chunks_by(byte => is_word_byte(byte))
+  prove runs == message.bytes.chunks_by(byte => is_in_word(byte))
+
   var out = List<u8>()
-  for run in message.bytes.chunks_by(byte => is_word_byte(byte)) {
+  for at, run in runs {
+    invariant out == runs[..at].flat_map(done => without_number(done))
+
     if run.all(byte => byte.is_digit()) { out.push('#') } else { out.extend(run) }
   }
 
   out
+}
+
+pub spec fn without_numbers(message: Str) -> [u8] {
+  opaque
+
+  message.bytes.chunks_by(byte => is_in_word(byte)).flat_map(run => without_number(run))
+}
+
+spec fn without_number(run: [u8]) -> [u8] {
+  if run.all(byte => byte is '0'..='9') { ['#'] } else { run }
+}
+
+pub spec fn is_worded(line: [u8]) -> Bool {
+  any byte in line { is_in_word(byte) }
+}
+
+spec fn is_in_word(byte: u8) -> Bool {
+  byte is 'a'..='z' | 'A'..='Z' | '0'..='9' | '_' or byte >= 0x80
 }
