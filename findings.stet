@@ -7,6 +7,7 @@ import ./matching/entry
 import ./matching/evidence
 import ./matching/identity
 import ./matching/options as settings
+import ./matching/pairing
 import ./matching/passes
 import ./matching/renames
 import ./matching/snapshot
@@ -67,11 +68,12 @@ pub fn compare(baseline: Snapshot, current: Snapshot, options: Options = Options
     }
   }
 
-  // A warning is only new if its text has more like it than before, from the same rule and on lines
-  // that read the same. Unrelated lines change neither count, wherever they're inserted.
+  // No more warnings are new than their text has gained, from the same rule and on lines that read
+  // the same. Unrelated lines change neither count, wherever they're inserted.
   claim if succeeds {
     every warning in result.new {
-      entry.has_grown(warning, baseline, current, result.successors)
+      result.new.count(other => entry.is_like(other, warning, current))
+        <= entry.growth(warning, baseline, current, result.successors)
     }
   }
 
@@ -97,6 +99,7 @@ pub fn compare(baseline: Snapshot, current: Snapshot, options: Options = Options
   successors = renames.successors(baseline, current, options)
   located = entry.locate(baseline, current, successors)
   paired = passes.run(located, options)
+  proof pairing.left_over_is_growth(paired, baseline, current, successors)
   Report {
     new: paired.unexcused(),
     persisting: paired.persisting(),

@@ -41,9 +41,8 @@ pub fn locate(baseline: Snapshot, current: Snapshot, successors: Map<Text, Text>
 
   claim if succeeds {
     every entry in result.current {
-      if kind_count(result.current, entry.kind()) > kind_count(result.baseline, entry.kind()) {
-        has_grown(entry.warning, baseline, current, successors)
-      }
+      kind_count(result.current, entry.kind()) - kind_count(result.baseline, entry.kind())
+        == growth(entry.warning, baseline, current, successors)
     }
   }
 
@@ -144,27 +143,29 @@ pub spec fn kind_count(entries: [Entry], kind: Kind) -> Int {
   entries.count(entry => entry.kind() == kind)
 }
 
-// Whether this current warning's text has more warnings like it than it had in the baseline.
-pub spec fn has_grown(
+// Whether two current warnings are from the same rule and text, on lines that read the same.
+pub spec fn is_like(other: Warning, warning: Warning, current: Snapshot) -> Bool {
+  other.path == warning.path
+    and other.rule == warning.rule
+    and content_under(current, other) == content_under(current, warning)
+}
+
+// How many more warnings like this current one its text has than it had in the baseline.
+pub spec fn growth(
   warning: Warning,
   baseline: Snapshot,
   current: Snapshot,
   successors: Map<Text, Text>,
-) -> Bool {
+) -> Int {
   opaque
 
-  content = content_under(current, warning)
-  now = current.warnings.count(
-    other => other.path == warning.path
-      and other.rule == warning.rule
-      and content_under(current, other) == content
-  )
+  now = current.warnings.count(other => is_like(other, warning, current))
   then = baseline.warnings.count(
     other => successors.get(other.path) == warning.path
       and other.rule == warning.rule
-      and content_under(baseline, other) == content
+      and content_under(baseline, other) == content_under(current, warning)
   )
-  now > then
+  now - then
 }
 
 proof fn kinds_count_warnings(
@@ -185,9 +186,8 @@ proof fn kinds_count_warnings(
   }
 
   claim every entry in located.current {
-    if kind_count(located.current, entry.kind()) > kind_count(located.baseline, entry.kind()) {
-      has_grown(entry.warning, baseline, current, successors)
-    }
+    kind_count(located.current, entry.kind()) - kind_count(located.baseline, entry.kind())
+      == growth(entry.warning, baseline, current, successors)
   } by {
     kind_counts_warnings(
       located.baseline,
@@ -201,9 +201,7 @@ proof fn kinds_count_warnings(
       located.current,
       current.warnings,
       entry.kind(),
-      other => other.path == entry.warning.path
-        and other.rule == entry.warning.rule
-        and content_under(current, other) == content_under(current, entry.warning),
+      other => is_like(other, entry.warning, current),
     )
   }
 }

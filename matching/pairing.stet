@@ -1,9 +1,9 @@
 // Keeps track of which old warning excuses which current one. The passes choose the pairs, but only
 // this module can record one.
-import ./entry { Entry, Kind, kind_count, warning_count }
+import ./entry { Entry, Kind, growth, is_like, kind_count, warning_count }
 import ./evidence { Evidence, Match }
 import ./options { Percent }
-import ./snapshot { Warning }
+import ./snapshot { Snapshot, Warning }
 
 pub data Slot { entry: Entry, is_matched: Bool = false }
 
@@ -147,15 +147,7 @@ pub fn Pairing.unexcused(self) -> List<Warning> {
       == warning_count(entries_of(@current), warning)
   }
 
-  claim if @leaves_only_surplus() {
-    every warning in result {
-      any entry in entries_of(@current) {
-        entry.warning == warning
-          and kind_count(entries_of(@current), entry.kind())
-            > kind_count(entries_of(@baseline), entry.kind())
-      }
-    }
-  }
+  claim result == left_over(@current)
 
   unmatched(@current)
 }
@@ -181,9 +173,7 @@ fn unmatched(slots: [Slot]) -> List<Warning> {
       == warning_count(entries_of(slots), warning)
   }
 
-  claim every warning in result {
-    any slot in slots { not slot.is_matched and slot.entry.warning == warning }
-  }
+  claim result == left_over(slots)
 
   slots.filter(slot => not slot.is_matched).map(slot => slot.entry.warning)
 }
@@ -193,6 +183,14 @@ fn unmatched(slots: [Slot]) -> List<Warning> {
 
 spec fn matched_count(slots: [Slot], warning: Warning) -> Int {
   slots.count(slot => slot.is_matched and slot.entry.warning == warning)
+}
+
+spec fn unmatched_count(slots: [Slot], kind: Kind) -> Int {
+  slots.count(slot => not slot.is_matched and slot.entry.kind() == kind)
+}
+
+pub spec fn left_over(slots: [Slot]) -> [Warning] {
+  slots.filter(slot => not slot.is_matched).map(slot => slot.entry.warning)
 }
 
 pub spec fn entries_of(slots: [Slot]) -> [Entry] { slots.map(slot => slot.entry) }
@@ -233,13 +231,13 @@ pub spec fn Pairing.is_balanced(self) -> Bool {
   }
 }
 
-// Whether each current warning that's unmatched is of a kind that there are more of than before.
+// Whether no kind has more unmatched current warnings than it grew by.
 pub spec fn Pairing.leaves_only_surplus(self) -> Bool {
-  every slot in @current {
-    slot.is_matched
-      or kind_count(entries_of(@current), slot.entry.kind())
-        > kind_count(entries_of(@baseline), slot.entry.kind())
-  }
+  every kind: Kind { unmatched_count(@current, kind) <= max(0, @growth_of(kind)) }
+}
+
+pub spec fn Pairing.growth_of(self, kind: Kind) -> Int {
+  kind_count(entries_of(@current), kind) - kind_count(entries_of(@baseline), kind)
 }
 
 pub spec fn Pairing.has_no_pair_left(self) -> Bool {
@@ -256,13 +254,43 @@ pub proof fn only_surplus_is_left(pairing: Pairing) {
   claim if pairing.is_balanced() and pairing.has_no_pair_left() { pairing.leaves_only_surplus() }
 
   if pairing.is_balanced() and pairing.has_no_pair_left() {
-    prove every slot in pairing.current {
-      slot.is_matched
-        or kind_count(entries_of(pairing.current), slot.entry.kind())
-          > kind_count(entries_of(pairing.baseline), slot.entry.kind())
+    prove every kind: Kind {
+      unmatched_count(pairing.current, kind) <= max(0, pairing.growth_of(kind))
     } by {
-      split_count(pairing.baseline, slot.entry.kind())
+      split_count(pairing.baseline, kind)
+      split_count(pairing.current, kind)
+      prove unmatched_count(pairing.current, kind) == 0
+        or unmatched_count(pairing.baseline, kind) == 0
     }
+  }
+}
+
+// The same as `leaves_only_surplus`, in terms of the warnings and their texts.
+pub proof fn left_over_is_growth(
+  pairing: Pairing,
+  baseline: Snapshot,
+  current: Snapshot,
+  successors: Map<Text, Text>,
+) {
+  require pairing.leaves_only_surplus()
+  require every entry in entries_of(pairing.current) {
+    entry.path == entry.warning.path
+      and entry.is_from(current)
+      and pairing.growth_of(entry.kind()) == growth(entry.warning, baseline, current, successors)
+  }
+
+  claim every warning in left_over(pairing.current) {
+    left_over(pairing.current).count(other => is_like(other, warning, current))
+      <= growth(warning, baseline, current, successors)
+  }
+
+  prove every slot in pairing.current {
+    slot.is_matched
+      or left_over(pairing.current).count(other => is_like(other, slot.entry.warning, current))
+        <= growth(slot.entry.warning, baseline, current, successors)
+  } by {
+    prove left_over(pairing.current).count(other => is_like(other, slot.entry.warning, current))
+      == unmatched_count(pairing.current, slot.entry.kind())
   }
 }
 
