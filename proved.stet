@@ -1,5 +1,95 @@
 // Laws that span several calls. This file is only here for its proofs.
 import ./findings { Options, Snapshot, Warning }
+import ./matching/entry { is_like }
+import ./matching/identity { may_have_become, plainly_became }
+import ./matching/snapshot { content_under }
+
+// What must never happen, in terms of the caller's input alone. These don't rely on the report's
+// own account of which text became which.
+pub fn compare_without_harm(
+  baseline: Snapshot,
+  current: Snapshot,
+  options: Options,
+) -> findings.Report {
+  // An old warning doesn't look new, wherever its line now is and whatever lines are around it.
+  claim if succeeds {
+    every warning in result.new {
+      every old_path: Text {
+        if plainly_became(old_path, warning.path, baseline, current, options) {
+          result.new.count(other => is_like(other, warning, current))
+            <= current.warnings.count(other => is_like(other, warning, current))
+              - baseline.warnings.count(
+                other => other.path == old_path and reads_like(other, baseline, warning, current)
+              )
+        }
+      }
+    }
+  }
+
+  // If lines were only inserted or moved, and any renames were stated, no warning is new.
+  claim if succeeds and are_carried_over(baseline, current, options) { result.new.is_empty() }
+
+  // A warning is never excused by one in a text that has nothing to do with its own.
+  claim if succeeds {
+    every found in result.persisting {
+      may_have_become(found.before.path, found.after.path, baseline, current, options)
+    }
+  }
+
+  report = findings.compare(baseline, current, options)
+  prove if are_carried_over(baseline, current, options) { report.new.is_empty() } by {
+    if report.new.first() is some(warning) {
+      prove report.new.count_of(warning) <= current.warnings.count_of(warning)
+      prove current.warnings.has(warning)
+      if current.warnings.find(warning) is some(at) {
+        spec old_path = baseline.warnings[at].path
+        prove plainly_became(old_path, warning.path, baseline, current, options)
+        prove every other, after in current.warnings {
+          after.path != warning.path or baseline.warnings[other].path == old_path
+        }
+
+        count_side_by_side(
+          current.warnings,
+          baseline.warnings,
+          other => is_like(other, warning, current),
+          other => other.path == old_path and reads_like(other, baseline, warning, current),
+        )
+        prove report.new.count(other => is_like(other, warning, current)) > 0
+        prove report.new.count(other => is_like(other, warning, current))
+          <= current.warnings.count(other => is_like(other, warning, current))
+            - baseline.warnings.count(
+              other => other.path == old_path and reads_like(other, baseline, warning, current)
+            )
+      }
+    }
+  }
+
+  report
+}
+
+proof fn count_side_by_side(
+  xs: [Warning],
+  ys: [Warning],
+  f: fn(Warning) -> Bool,
+  g: fn(Warning) -> Bool,
+) {
+  require xs.size == ys.size, every at, x in xs { not f(x) or g(ys[at]) }
+  claim xs.count(f) <= ys.count(g)
+
+  if xs.size > 0 { count_side_by_side(xs[1..], ys[1..], f, g) }
+}
+
+spec fn reads_like(before: Warning, baseline: Snapshot, after: Warning, current: Snapshot) -> Bool {
+  before.rule == after.rule and content_under(baseline, before) == content_under(current, after)
+}
+
+// Whether the checker reported the same warnings again, each on a line that reads the same.
+spec fn are_carried_over(baseline: Snapshot, current: Snapshot, options: Options) -> Bool {
+  baseline.warnings.size == current.warnings.size and every at, before in baseline.warnings {
+    plainly_became(before.path, current.warnings[at].path, baseline, current, options)
+      and reads_like(before, baseline, current.warnings[at], current)
+  }
+}
 
 // A refresh leaves out exactly the new warnings that the caller doesn't pick. Any choice of
 // warnings can be given as a list, so this also covers any function that picks them.
