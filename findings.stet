@@ -39,6 +39,11 @@ pub type Report {
 // to cover the whole project, since the warnings of a text that's left out count as fixed.
 pub fn compare(baseline: Snapshot, current: Snapshot, options: Options = Options {}) -> Report
     fails InputError {
+  claim succeeds
+    == (baseline.fits_its_texts()
+      and current.fits_its_texts()
+      and identity.is_one_to_one(options.renames))
+
   // Each old warning is either fixed or in one match, so it excuses at most one current warning.
   // These count, since a checker may report the very same warning twice.
   claim if succeeds {
@@ -96,6 +101,10 @@ pub fn compare(baseline: Snapshot, current: Snapshot, options: Options = Options
     }
   }
 
+  claim if succeeds {
+    result.checked.warnings == current.warnings and result.checked.has_texts_from(current)
+  }
+
   successors = renames.successors(baseline, current, options)
   located = entry.locate(baseline, current, successors)
   paired = passes.run(located, options)
@@ -125,6 +134,8 @@ pub fn Report.refreshed(self) -> Snapshot {
     result.warnings.count_of(warning) == @persisting.count(found => found.after == warning)
   }
 
+  claim result.has_texts_from(@checked)
+
   @refreshed_admitting(_ => false)
 }
 
@@ -135,6 +146,8 @@ pub fn Report.refreshed_admitting(self, admits: pure fn(Warning) -> Bool) -> Sna
       == @persisting.count(found => found.after == warning)
         + if admits(warning) { @new.count_of(warning) } else { 0 }
   }
+
+  claim result.has_texts_from(@checked)
 
   accepted = @persisting.map(found => found.after) + @new.filter(admits)
   snapshot.with_warnings(@checked, accepted.sorted())

@@ -107,7 +107,16 @@ pub fn compare_then_refresh(
     }
   }
 
+  // Each warning is saved with the text that it's about, so the next comparison accepts it.
+  claim if succeeds {
+    result.1.has_texts_from(current) and result.1.fits_its_texts()
+  }
+
   report = findings.compare(baseline, current, options)
   refreshed = report.refreshed_admitting(warning => picked.has(warning))
+  prove every warning in refreshed.warnings { current.warnings.has(warning) } by {
+    prove refreshed.warnings.count_of(warning) <= current.warnings.count_of(warning)
+  }
+
   (report, refreshed)
 }

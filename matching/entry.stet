@@ -27,6 +27,7 @@ pub data Entries { baseline: List<Entry>, current: List<Entry>, copies: Copies }
 
 // Looks up each warning's line.
 pub fn locate(baseline: Snapshot, current: Snapshot, successors: Map<Text, Text>) -> Entries {
+  claim succeeds == (baseline.fits_its_texts() and current.fits_its_texts())
   claim if succeeds {
     every warning: Warning {
       warning_count(result.baseline, warning) == baseline.warnings.count_of(warning)

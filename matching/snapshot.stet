@@ -49,6 +49,7 @@ pub InputError is Shown {
 
 // Splits each text that has a warning into lines, and checks that the warnings fit them.
 pub fn warned_texts(snapshot: Snapshot, side: Side) -> Map<Text, Lines> fails InputError {
+  claim fails == not snapshot.fits_its_texts()
   claim if succeeds {
     every path, split in result {
       snapshot.texts.has(path) and split.lines == snapshot.texts[path].lines()
@@ -71,14 +72,42 @@ pub fn warned_texts(snapshot: Snapshot, side: Side) -> Map<Text, Lines> fails In
 // need, in order, so that a saved baseline is small and changes little.
 pub fn with_warnings(snapshot: Snapshot, take warnings: List<Warning>) -> Snapshot {
   claim result.warnings == old warnings
+  claim result.has_texts_from(snapshot)
 
   warned = Set.of(warnings.map(warning => warning.path))
   var texts = Map<Text, Text>(), other_paths = Set<Text>()
-  for path in (snapshot.texts.keys() + snapshot.other_paths.keys()).sorted() {
+  paths = (snapshot.texts.keys() + snapshot.other_paths.keys()).sorted()
+  prove every path: Text { paths.has(path) == snapshot.has_path(path) }
+  prove every warning in warnings { warned.has(warning.path) }
+  for at, path in paths {
+    invariant every other: Text {
+      (texts.has(other) or other_paths.has(other)) == paths[..at].has(other)
+    }
+
+    invariant every other, text in texts { snapshot.texts.get(other) == text }
+    invariant every other in other_paths { not warned.has(other) }
+
     if warned.has(path) { texts[path] = snapshot.texts[path] } else { other_paths.add(path) }
   }
 
   Snapshot { warnings, texts, other_paths }
+}
+
+// Whether each warning's text is there, and is long enough for it.
+pub spec fn Snapshot.fits_its_texts(self) -> Bool {
+  opaque
+
+  every warning in @warnings {
+    @texts.get(warning.path) is some(text) and warning.line <= text.lines().size + 1
+  }
+}
+
+// Whether this has the same paths as another snapshot, and its contents for each warning.
+pub spec fn Snapshot.has_texts_from(self, other: Snapshot) -> Bool {
+  opaque
+
+  (every path: Text { @has_path(path) == other.has_path(path) })
+    and every warning in @warnings { @texts.get(warning.path) == other.texts.get(warning.path) }
 }
 
 // What a warning's line says, without its white space.
