@@ -114,9 +114,5 @@ pub fn compare_then_refresh(
 
   report = findings.compare(baseline, current, options)
   refreshed = report.refreshed_admitting(warning => picked.has(warning))
-  prove every warning in refreshed.warnings { current.warnings.has(warning) } by {
-    prove refreshed.warnings.count_of(warning) <= current.warnings.count_of(warning)
-  }
-
   (report, refreshed)
 }

@@ -233,13 +233,19 @@ fn Profile.offers(
   }
 
   needed = @lines_needed(min_likeness)
-  index.candidates(self, needed)
-    .map(right => Offer { right, score: @fit(arrived[right]) })
-    .filter(offer => offer.score.shared_lines >= needed)
+  var found = List<Offer<Fit>>()
+  for right in index.candidates(self, needed) {
+    score = @fit(arrived[right])
+    if score.shared_lines >= needed { found.push(Offer { right, score }) }
+  }
+
+  found
 }
 
 // It's a share of the old text alone, so that inserting lines can't hide a rename.
 fn Profile.lines_needed(self, min_likeness: Percent) -> Int {
+  claim 100 * result >= min_likeness * @telling.size
+
   (@telling.size * min_likeness).ceil_div(100)
 }
 
@@ -252,6 +258,8 @@ fn Profile.shared_warnings(self, other: Profile) -> Int {
 }
 
 fn Profile.fit(self, other: Profile) -> Fit {
+  claim result.shared_lines == @telling_contents().count(line => other.lines.has(line))
+
   common = @lines.count(line => other.lines.has(line))
   Fit {
     has_words: @has_words,

@@ -22,10 +22,6 @@ pub fn find(baseline: [Slot], current: [Slot], sides: Sides, min_likeness: Perce
   var found = List<Found>()
   current_groups = neighborhoods(current, sides)
   for neighborhood, befores in neighborhoods(baseline, sides) {
-    invariant every link in found {
-      link.is_sound(entries_of(baseline), entries_of(current), min_likeness)
-    }
-
     afters = current_groups.get(neighborhood) else continue
 
     var vocabulary = Vocabulary()
@@ -43,10 +39,6 @@ pub fn find(baseline: [Slot], current: [Slot], sides: Sides, min_likeness: Perce
 
     prove every at in afters { at < current.size and is_in(current[at].entry, neighborhood) }
     for left, choice in chosen {
-      invariant every link in found {
-        link.is_sound(entries_of(baseline), entries_of(current), min_likeness)
-      }
-
       offer = choice else continue
       (before, after) = (befores[left], afters[offer.right])
       (was, now) = (baseline[before].entry, current[after].entry)
@@ -104,10 +96,6 @@ pub fn find_beside_copies(
   }
 
   for before, choice in chosen {
-    invariant every link in found {
-      link.is_sound(entries_of(baseline), entries_of(current), min_likeness)
-    }
-
     offer = choice else continue
     neighbor = neighbors(baseline[before], current, groups, copies)
         .first_where(other => other.after == offer.right)

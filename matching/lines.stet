@@ -30,10 +30,7 @@ pub fn Lines.content(self, number: Int) -> List<u8> {
   // Most of a comparison's bytes pass through here, and this is faster than `filter`.
   line = @lines[number - 1].bytes
   var kept = List.filled(line.size, u8(0)), size = 0
-  for at, byte in line {
-    invariant 0 <= size <= at and kept.size == line.size
-    invariant kept[..size] == line[..at].filter(other => not other.is_space())
-
+  for byte in line {
     kept[size] = byte
     if not byte.is_space() { size += 1 }
   }

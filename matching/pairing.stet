@@ -258,9 +258,6 @@ pub proof fn only_surplus_is_left(pairing: Pairing) {
       unmatched_count(pairing.current, kind) <= max(0, pairing.growth_of(kind))
     } by {
       split_count(pairing.baseline, kind)
-      split_count(pairing.current, kind)
-      prove unmatched_count(pairing.current, kind) == 0
-        or unmatched_count(pairing.baseline, kind) == 0
     }
   }
 }

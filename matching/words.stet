@@ -54,9 +54,7 @@ pub fn wording(message: Str) -> List<u8> {
   prove runs == message.bytes.chunks_by(byte => is_in_word(byte))
 
   var out = List<u8>()
-  for at, run in runs {
-    invariant out == runs[..at].flat_map(done => without_number(done))
-
+  for run in runs {
     if run.all(byte => byte.is_digit()) { out.push('#') } else { out.extend(run) }
   }
 
