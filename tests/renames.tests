@@ -96,7 +96,19 @@ test "a text that's pushed from its path moves on, even if its warnings seem to 
 
 test "a text that's copied and then edited stays, if it keeps its warnings" {
   current = marked_texts([("a", "1\ntwo !r\nthree\nfour"), ("copy", body)])
-  expect followed(marked(body), current) == ": new 2, 2->2 position"
+  listed = Snapshot { ..marked(body), other_paths: Set.of(["a"]) }
+  expect followed(each(marked(body), listed), current) == ": new 2, 2->2 position"
+
+  bracketed = body + "\n}"
+  expect followed(marked(bracketed), marked_texts([("a", body), ("dir/a", bracketed)]))
+    == ": new 2, 2->2 position"
+}
+
+test "a text that loses a warning only leaves for a copy that has all its lines" {
+  mended = "one\nthree"
+  expect followed(marked(body), marked_texts([("a", mended), ("b", "one\ntwo !r\nthree")]))
+    == ": new 2, fixed 2"
+  expect followed(marked(body), marked_texts([("a", mended), ("b", body)])) == "a->b: 2->2 position"
 }
 
 test "a text that has all its lines stays, even if its warnings are only in a copy" {
@@ -118,6 +130,22 @@ test "renamed texts with the same distinct lines are told apart by their warning
   baseline = marked_texts([("a", "x !r\nx !r"), ("b", "x !r")])
   current = marked_texts([("c", "x !r"), ("d", "x !r\nx !r")])
   expect followed(baseline, current) == "a->d b->c: 1->1 position, 1->1 position, 2->2 position"
+}
+
+test "that goes by the rule too, and counts a warning at a text's end" {
+  line = each(1, 2)
+  texts: List<(Text, Text)> = [("a", "x"), ("b", "x"), ("c", "x"), ("d", "x")]
+  baseline = Snapshot {
+    warnings: [Warning { path: "a", line, rule: "r" }, Warning { path: "b", line, rule: "s" }],
+    texts: Map.of_pairs(texts[..2]),
+  }
+
+  current = Snapshot {
+    warnings: [Warning { path: "c", line, rule: "s" }, Warning { path: "d", line, rule: "r" }],
+    texts: Map.of_pairs(texts[2..]),
+  }
+
+  expect followed(baseline, current).starts_with("a->d b->c:")
 }
 
 test "a text without a word doesn't take the place of a renamed one that has its brackets" {

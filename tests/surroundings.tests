@@ -76,6 +76,13 @@ test "a copy of the only landmark that two lines share doesn't part them" {
   expect outcome("f(a, b) !r\nclose\n1\n2", "1\n2\nf(a, c) !r\nclose\nclose") == "1->3 surroundings"
 }
 
+test "half of the words are enough, beside a landmark or a copy of one" {
+  before = "open\nf(a) !r\n1\n2\n3"
+  top = each("other", "open")
+  expect outcome(before, "{top}\n1\n2\n3\nopen\nf(b) !r") == "2->6 surroundings"
+  expect outcome(before, "{top}\n1\n2\n3\nopen\nf(b, c) !r") == "new 6, fixed 2"
+}
+
 test "a copied line only joins two lines that are on the same side of it" {
   before = "1\nopen\nf(a, b) !r\n2\n3\n4"
   expect outcome(before, "1\nopen\n2\n3\nf(a, c) !r\nopen\n4") == "new 5, fixed 3"
@@ -92,4 +99,8 @@ test "a line without a word is no landmark, so it neither parts two lines nor jo
 test "a line that's still there wasn't edited into its neighbor" {
   expect outcome("f(a, b) !r", "f(a, b)\nf(a, c) !r") == "new 2, fixed 1"
   expect outcome("f(a, b) !r\nf(a, c)", "f(a, c) !r") == "new 1, fixed 1"
+}
+
+test "nor was a line that moved away" {
+  expect outcome("f(a, b) !r\n1\n2", "f(a, c) !r\n1\n2\nf(a, b)") == "new 1, fixed 1"
 }
