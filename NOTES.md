@@ -2,6 +2,8 @@
 
 ## Open questions about the spec
 - **Which lines are "unrelated"?** Taken to mean any line, except a copy of a warned line that the same rule warns about too. Such a copy adds one new warning, and where the two can't be told apart, either may be the one that's reported.
+- **Can rule 4 hold in full for a warning whose own line was also edited?** Not with "unrelated" taken that widely. If `f(a, b)` is edited to `f(a, c)` and then inserted again without its warning, that's the same input as a warning that was fixed and a new one on a new line. It's reported as new, since hiding a new warning is the greater harm. The same can happen when an insertion puts back another line that was removed, or when the edited line can be confused with another warned line. Other insertions, including copies of lines that are still there, have to leave it matched.
+- **Which renames have to be found without being stated?** Some look just like another change, so rule 6 needs them stated. That's when the old path still has all the old lines, or is only in `other_paths`; when the new path was only in the baseline's `other_paths`; when the renamed text lost lines and a similar one took its path; and when too few of its lines are left. Copying an old text's lines into another text can also change which one it's taken for.
 - **Does the message have to match?** The spec names only the rule, and messages quote line numbers and counts. So on a line that reads the same, the message only breaks ties. On an edited line it has to be the same apart from its numbers, or swapping one unused import for another would go unreported.
 - **What about a warning on a whole text, which a checker pins to line 1?** It can't be told from a warning about that line, so the caller has to give it line 0. At line 1, it looks new once a line is inserted above.
 - **Is code that moves to another text followed?** No. The spec speaks of edited and renamed texts, so each old text has at most one successor.
