@@ -12,6 +12,29 @@ test "position says which of two identical lines has the new warning" {
   expect outcome("a\nx !r\nb\nx !r", "a\nx\nb\nx !r") == "4->4 position, fixed 2"
 }
 
+test "the message says which of two identical lines was inserted" {
+  before = "import jobs\n@task !untyped:send\ndef send"
+  after = "import jobs\n@task !untyped:poll\ndef poll\n@task !untyped:send\ndef send"
+  expect outcome(before, after) == "new 2, 2->4 content"
+}
+
+test "so does the column" {
+  at = Warning { path: "a", line: 2, column: 3, rule: "no-print" }
+  inserted = Warning { ..at, line: 3, column: 5 }
+  baseline = Snapshot { ..marked("def f\n  print(x)"), warnings: [at] }
+  current = Snapshot {
+    ..marked("def f\n  if x\n    print(x)\n  print(x)"),
+    warnings: [inserted, Warning { ..at, line: 4 }],
+  }
+
+  expect findings.compare(baseline, current).new == [inserted]
+}
+
+test "a block that takes a moved one's place doesn't inherit the warning on its bracket" {
+  before = "fn f\n} !r:f\n1\n2\n3"
+  expect outcome(before, "fn g\n} !r:g\n1\n2\n3\nfn f\n} !r:f") == "new 2, 2->7 content"
+}
+
 test "an inserted line doesn't inherit the warning at its number" {
   expect outcome("old !r", "fresh !r\nold !r") == "new 1, 1->2 position"
 }

@@ -40,6 +40,12 @@ test "the most alike of several edited lines is the one that persists" {
   expect outcome("f(a, x, y) !r\nf(a, b, z) !r", "f(a, b, c) !r") == "2->1 surroundings, fixed 1"
 }
 
+test "the message says which of an edited line's warnings is new" {
+  current = marked("wait(x, 7, 30) !magic:7 !magic:30")
+  report = findings.compare(marked("wait(x, 7) !magic:7"), current)
+  expect report.new.map(warning => warning.message) == ["30"]
+}
+
 test "either of two identical lines can be the edited one" {
   expect outcome("f(a, b) !r\nf(a, b)", "f(a, c) !r\nf(a, b)") == "1->1 surroundings"
   expect outcome("f(a, b)\nf(a, b) !r", "f(a, b)\nf(a, c) !r") == "2->2 surroundings"
