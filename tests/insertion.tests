@@ -112,3 +112,34 @@ test "no warning on an unedited line looks new, whatever is edited and inserted"
     }
   }
 }
+
+// All that tells warnings apart, other than their line numbers.
+fn described(warnings: [Warning], project: Project) -> List<(Warning, Text)> {
+  warnings.map(w => (Warning { ..w, line: 0 }, squeezed(line_of(project, w)))).sorted()
+}
+
+test "the old warnings persist as they were, whatever warned lines are inserted" (seed: u32) {
+  var rng = random.new(seed)
+  before = projects.some_project(edit rng)
+  after = padded(edit rng, before, (edit dice, _) => Line {
+    text: pick(edit dice, pool),
+    marks: some_marks(edit dice),
+  })
+
+  report = projects.compared(before, after)
+  expect described(report.refreshed().warnings, after)
+    == described(snapshot_of(before).warnings, before)
+}
+
+test "they also do when their lines are edited and gain warnings" (seed: u32) {
+  var rng = random.new(seed)
+  lines = told_apart(edit rng, 0)
+  edited = lines.map(line => Line {
+    text: line.text.replace(", a)", ", b)"),
+    marks: line.marks + if line.marks.is_empty() { [] } else { some_marks(edit rng) },
+  })
+
+  report = projects.compared(Project.of_pairs([("a", lines)]), Project.of_pairs([("a", edited)]))
+  expect report.refreshed().warnings
+    == snapshot_of(Project.of_pairs([("a", lines)])).warnings.sorted()
+}
