@@ -18,8 +18,9 @@
 
 ## Other rules that a user would notice
 - If a warning is fixed and the same one appears on an identical line of the same text, it counts as moved, and persists.
-- Among several candidates, those with the same message and column are paired first, and then the earliest with the earliest. The order of the input decides nothing.
-- A line's surroundings are the nearest lines above and below that have a word and occur exactly once in each version, or else the ends of the text. Sharing both is tried first, and then either. Last, a line that would be one of those, had it not been copied, counts at each of its copies.
+- A position settles a match only if the line is between the same landmarks, and no identical line came or went there. Among other lines that read the same, a message that's the same apart from numbers counts most. Then come the surroundings, the column and the exact message, the diff's guess, and last the earliest with the earliest.
+- Among edited lines in the same surroundings, the most alike wins, then the same message, the same column and the earliest. The order of the input decides nothing.
+- A line's surroundings are its landmarks: the nearest lines above and below that have a word and occur exactly once in each version, or else the ends of the text. Sharing both is tried first, and then either. Last, a line that would be one of those, had it not been copied, counts at each of its copies.
 - Rename detection counts only the lines that have a word, unless the text has none. An empty text is only taken for another empty one, so one that's renamed and filled needs a stated rename.
 - Of several possible renames, the one with the most of the old lines wins, then the one with the most of the old warnings, then the one whose path ends the same way, and then the one that differs least. An old text without a word chooses last. The warnings in other copies are new.
 - A text stays under its own path while enough of its lines do. Otherwise it follows them to a new or rewritten text, and if there's none, it counts as rewritten in place.

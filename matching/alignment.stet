@@ -28,6 +28,12 @@ pub fn Place.surroundings(self, sides: Sides) -> Surroundings {
   }
 }
 
+// Two lines that have the same sure position are one line. The diff kept it, between the same
+// landmarks, and no identical line came or went there for it to be mistaken for.
+pub fn Place.sure_position(self) -> (Size, Surroundings)? {
+  if @may_be_edited { none } else { (try @kept_line, @surroundings(:both)) }
+}
+
 // A line that would be a landmark, if the current version didn't have it more than once. Any of
 // the copies may be the original. `above` is the nearest landmark above this one.
 pub data CopiedLine { old_line: Size, line: Size, above: Size }

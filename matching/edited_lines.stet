@@ -5,6 +5,7 @@ import ./entry { Copies, Entry }
 import ./evidence { EditedLine }
 import ./options { Percent }
 import ./pairing { Slot, entries_of }
+import ./snapshot { Warning }
 import ./words { Vocabulary, Words }
 
 // The indexes of an old warning and a current one, which no other Found has.
@@ -13,6 +14,20 @@ pub data Found { before: Size, after: Size, edited: EditedLine }
 // What two warnings have to share for their lines to be compared. This is the weakest evidence, so
 // it includes the wording. Otherwise one unused import would excuse another that took its place.
 data Neighborhood { path: Text?, rule: Text, wording: List<u8>, surroundings: Surroundings }
+
+// How well a current warning fits an old one. The later fields choose among the warnings on one
+// line, and the message comes first because an edit shifts the columns.
+data Fit { likeness: Percent, has_same_message: Bool, has_same_column: Bool }
+
+Fit is Ordered
+
+fn Fit.new(before: Warning, after: Warning, likeness: Percent) -> Fit {
+  Fit {
+    likeness,
+    has_same_message: before.message == after.message,
+    has_same_column: before.column == after.column,
+  }
+}
 
 pub fn find(baseline: [Slot], current: [Slot], sides: Sides, min_likeness: Percent) -> List<Found> {
   claim every found in result {
@@ -27,10 +42,19 @@ pub fn find(baseline: [Slot], current: [Slot], sides: Sides, min_likeness: Perce
     var vocabulary = Vocabulary()
     old_words = befores.map(at => vocabulary.words_of(baseline[at].entry.written))
     new_words = afters.map(at => vocabulary.words_of(current[at].entry.written))
-    chosen = best_first.pair(befores.size, left => offers(old_words[left], new_words, min_likeness))
+    chosen = best_first.pair(befores.size, left => {
+      offers(
+        baseline[befores[left]].entry.warning,
+        old_words[left],
+        current,
+        afters,
+        new_words,
+        min_likeness,
+      )
+    })
 
     prove every choice in chosen {
-      if choice is some(offer) { offer.score >= min_likeness }
+      if choice is some(offer) { offer.score.likeness >= min_likeness }
     }
 
     prove every at in befores {
@@ -42,7 +66,7 @@ pub fn find(baseline: [Slot], current: [Slot], sides: Sides, min_likeness: Perce
       offer = choice else continue
       (before, after) = (befores[left], afters[offer.right])
       (was, now) = (baseline[before].entry, current[after].entry)
-      edited = edited_line(was, now, offer.score, neighborhood.surroundings)
+      edited = edited_line(was, now, offer.score.likeness, neighborhood.surroundings)
       found.push(Found { before, after, edited })
     }
   }
@@ -50,13 +74,22 @@ pub fn find(baseline: [Slot], current: [Slot], sides: Sides, min_likeness: Perce
   found
 }
 
-fn offers(old_line: Words, lines: [Words], min_likeness: Percent) -> List<Offer<Percent>> {
-  claim every offer in result { offer.score >= min_likeness }
+fn offers(
+  was: Warning,
+  old_line: Words,
+  current: [Slot],
+  afters: [Size],
+  lines: [Words],
+  min_likeness: Percent,
+) -> List<Offer<Fit>> {
+  claim every offer in result { offer.score.likeness >= min_likeness }
 
-  var found = List<Offer<Percent>>()
+  var found = List<Offer<Fit>>()
   for right, line in lines {
-    score = words.likeness(old_line, line)
-    if score >= min_likeness { found.push(Offer { right, score }) }
+    likeness = words.likeness(old_line, line)
+    if likeness >= min_likeness {
+      found.push(Offer { right, score: Fit(was, current[afters[right]].entry.warning, likeness) })
+    }
   }
 
   found
@@ -85,14 +118,18 @@ pub fn find_beside_copies(
     neighbors(baseline[before], current, groups, copies)
       .map(neighbor => Offer {
         right: neighbor.after,
-        score: words.likeness(old_words[before], new_words[neighbor.after]),
+        score: Fit(
+          baseline[before].entry.warning,
+          current[neighbor.after].entry.warning,
+          words.likeness(old_words[before], new_words[neighbor.after]),
+        ),
       })
-      .filter(offer => offer.score >= min_likeness)
+      .filter(offer => offer.score.likeness >= min_likeness)
   })
 
   var found = List<Found>()
   prove every choice in chosen {
-    if choice is some(offer) { offer.score >= min_likeness }
+    if choice is some(offer) { offer.score.likeness >= min_likeness }
   }
 
   for before, choice in chosen {
@@ -101,7 +138,7 @@ pub fn find_beside_copies(
         .first_where(other => other.after == offer.right)
       else panic("an offer has a neighbor")
     (was, now) = (baseline[before].entry, current[offer.right].entry)
-    edited = edited_line(was, now, offer.score, neighbor.surroundings)
+    edited = edited_line(was, now, offer.score.likeness, neighbor.surroundings)
     found.push(Found { before, after: offer.right, edited })
   }
 

@@ -11,6 +11,9 @@ import ./words
 // detail. These are tried in order.
 type Detail = message_and_column | wording_and_column | message | wording | column | nothing
 
+const with_wording: List<Detail> = [:message_and_column, :wording_and_column, :message, :wording]
+const without_wording: List<Detail> = [:column, :nothing]
+
 // What two warnings have to share, beside their kind, to be paired in one round of a pass.
 data Hint { message: List<u8> = [], column: Size = 0 }
 
@@ -31,47 +34,61 @@ pub fn run(take entries: Entries, options: Options) -> Pairing {
   claim result.leaves_only_surplus()
 
   var pairing = Pairing(entries.baseline, entries.current, options.min_line_likeness)
-  match_by_position(edit pairing)
-  match_by_content(edit pairing)
+  match_by_sure_position(edit pairing)
+  match_by_content(edit pairing, with_wording)
+  match_by_content(edit pairing, without_wording)
+  proof only_surplus_is_left(pairing)
   match_by_surroundings(edit pairing, entries.copies)
   pairing
 }
 
-fn match_by_position(edit pairing: Pairing) {
+fn match_by_sure_position(edit pairing: Pairing) {
   claim pairing.extends(old pairing)
   claim if (old pairing).is_balanced() { pairing.is_balanced() }
 
   for detail in Detail.all {
     pairing.link_alike(
-      entry => some((try (try entry.place).kept_line, hint(entry.warning, detail))),
+      entry => some((try (try entry.place).sure_position(), hint(entry.warning, detail))),
       :position,
     )
   }
 }
 
-// Where several lines have the same content, those in the same surroundings are paired first.
-fn match_by_content(edit pairing: Pairing) {
+// Where several lines have the same content, those in the same surroundings are paired first. The
+// diff only guessed among those, so its choice counts for less than the warnings' details.
+fn match_by_content(edit pairing: Pairing, details: [Detail]) {
   claim pairing.extends(old pairing)
-  claim if (old pairing).is_balanced() { pairing.leaves_only_surplus() }
+  claim if (old pairing).is_balanced() { pairing.is_balanced() }
+  claim if details.last() == :nothing { pairing.has_no_pair_left() }
 
-  for sides in Sides.all {
-    for detail in Detail.all {
-      pairing.link_alike(
-        entry => some(((try entry.place).surroundings(sides), hint(entry.warning, detail))),
-        :content,
-      )
-    }
+  for detail in details {
+    pairing.link_alike(
+      entry => some((try (try entry.place).kept_line, hint(entry.warning, detail))),
+      :position,
+    )
+    link_in_surroundings(edit pairing, :both, detail)
   }
 
-  // The last detail is :nothing, which pairs all that's left of each kind.
-  for done, detail in Detail.all {
+  for sides in [Sides.above, :below] {
+    for detail in details { link_in_surroundings(edit pairing, sides, detail) }
+  }
+
+  for done, detail in details {
     invariant if (old pairing).is_balanced() { pairing.is_balanced() }
-    invariant if done == Detail.all.size { pairing.has_no_pair_left() }
+    invariant if details[..done].last() == :nothing { pairing.has_no_pair_left() }
 
     pairing.link_alike(entry => some(hint(entry.warning, detail)), :content)
   }
+}
 
-  proof only_surplus_is_left(pairing)
+fn link_in_surroundings(edit pairing: Pairing, sides: Sides, detail: Detail) {
+  claim pairing.extends(old pairing)
+  claim if (old pairing).is_balanced() { pairing.is_balanced() }
+
+  pairing.link_alike(
+    entry => some(((try entry.place).surroundings(sides), hint(entry.warning, detail))),
+    :content,
+  )
 }
 
 fn match_by_surroundings(edit pairing: Pairing, copies: Copies) {

@@ -41,8 +41,8 @@ test "the most alike of several edited lines is the one that persists" {
 }
 
 test "the message says which of an edited line's warnings is new" {
-  current = marked("wait(x, 7, 30) !magic:7 !magic:30")
-  report = findings.compare(marked("wait(x, 7) !magic:7"), current)
+  current = marked("{each("other", "open")}\n1\n2\nopen\nwait(x, 7, 30) !magic:7 !magic:30")
+  report = findings.compare(marked("open\nwait(x, 7) !magic:7\n1\n2"), current)
   expect report.new.map(warning => warning.message) == ["30"]
 }
 
