@@ -153,6 +153,15 @@ test "a text without a word doesn't take the place of a renamed one that has its
   expect followed(baseline, marked_texts([("dir/a", "x !r\n\n}")])) == "b->dir/a: 1->1 position"
 }
 
+test "a deleted text doesn't take a renamed one's place, however many others it resembles" {
+  header = "1\n2\n3\n4\n5\n6\n7\n8\n9\n"
+  (a, b, c) = (header + "u\nv\nw\nx\ny\nz\n", header + "u\nv\nw\nx\n", header + "u\nv\n")
+  (a_text, b_text, c_text, d_text) = (a + "own a", b + "own b", c + "own c", header + "own d !r")
+  baseline = marked_texts([("a", a_text), ("b", b_text), ("c", c_text), ("d", d_text), ("gone", a)])
+  current = marked_texts([("a2", a_text), ("b2", b_text), ("c2", c_text), ("d2", d_text)])
+  expect followed(baseline, current) == "a->a2 b->b2 c->c2 d->d2: 10->10 position"
+}
+
 test "a text that's mostly rewritten in place keeps its warnings" {
   expect followed(marked(body), marked("1\ntwo !r\n3\n4")) == ": 2->2 position"
 }
