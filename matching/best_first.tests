@@ -1,3 +1,5 @@
+import random
+
 // Each row has one left-hand item's scores, with 0 where there's no offer.
 fn choices(rows: [List<u8>]) -> List<Int> {
   chosen = pair(rows.size, left => {
@@ -37,4 +39,32 @@ test "nothing is used twice, and no free offer is left" (rows: List<List<u8>>) {
       for other, score in rows[left] { expect score == 0 or chosen.has(other) }
     }
   }
+}
+
+// Goes through every offer from the best down, and takes it if both of its items are still free.
+fn slow_choices(rows: [List<u8>]) -> List<Int> {
+  var offers = List<(Int, Int, Int)>()
+  for left, row in rows {
+    for right, score in row {
+      if score > 0 { offers.push((-Int(score), left, right)) }
+    }
+  }
+
+  var chosen = List.filled(rows.size, -1)
+  for (_, left, right) in offers.sorted() {
+    if chosen[left] == -1 and not chosen.has(right) { chosen[left] = right }
+  }
+
+  chosen
+}
+
+test "the best offer that's left is always the next one taken" (seed: u32) {
+  var rng = random.new(seed)
+
+  // Some items on each side fit everything well, so that many want the same ones.
+  lefts = List.filled_by(rng.below(20), _ => rng.below(20))
+  rights = List.filled_by(rng.below(20), _ => rng.below(20))
+  noise = 1 + rng.below(20)
+  rows = lefts.map(left => rights.map(right => u8(max(0, left + right - rng.below(noise)))))
+  expect choices(rows) == slow_choices(rows)
 }
