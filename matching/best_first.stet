@@ -1,18 +1,69 @@
-// Pairs the items of two lists by how well they fit, using each item at most once.
+// Pairs the items of two lists by how well they fit, using each item at most once. The result is as
+// if the best offer between two free items were always taken next, with ties going to the earliest.
+// But there can be an offer for every pair, so they aren't kept. Each left-hand item takes its best
+// one, and chooses again if an item that fits better ousts it.
 
 // Says how well one of the right-hand items fits. A higher score is better.
 pub data Offer<Score> { right: Size, score: Score }
 
-// A left-hand item's place in the queue, by the best offer that was free when it last looked.
-data Turn<Score> { left: Size, score: Score, waits: Int }
+// A left-hand item, and the score of the offer that it took.
+data Bid<Score> { left: Size, score: Score }
 
-// An item whose best offer was taken waits again, behind those that now have better ones. After
-// this many waits it takes what's left, or many items that are alike could take cubic time.
-const max_waits = 2
+pub type Choices<Score> {
+  // The offer that each left-hand item has for now, if any.
+  pub readonly chosen: List<Offer<Score>?>,
+  // Who has each right-hand item.
+  holders: Map<Size, Bid<Score>>,
+  // How many items have had their first turn.
+  asked: Size,
+  // The best choose again first, so that few are ousted twice.
+  ousted: Heap<Bid<Score>>,
+}
+  claim every left, choice in @chosen {
+    if choice is some(offer) { @holders.get(offer.right) is some(bid) and bid.left == left }
+  }
 
-// Returns the offer that each left-hand item took, if any. The items with the best offers choose
-// first, and ties go to the earliest on both sides. Offers are asked for again instead of being
-// kept, since there can be one for every pair.
+pub fn Choices.new<Score: Ordered + Equal + Plain>(left_count: Size) -> Choices<Score> {
+  Choices { chosen: List.filled(left_count, none), holders: Map(), asked: 0, ousted: Heap() }
+}
+
+// The left-hand item that has to choose now, or none once all is settled.
+pub fn Choices.next_turn<Score: Ordered + Equal + Plain>(edit self) -> Size? {
+  claim @chosen == old @chosen
+
+  if @asked >= @chosen.size { return @ousted.pop(comes_first)?.left }
+  @asked += 1
+  @asked - 1
+}
+
+// Whether an item can have an offer, and would rather have it than the best that it has found.
+pub fn Choices.improves_on<Score: Ordered + Equal + Plain>(
+  self,
+  left: Size,
+  offer: Offer<Score>,
+  best: Offer<Score>?,
+) -> Bool {
+  if best is some(leader) and not offer.beats(leader) { return false }
+  holder = @holders.get(offer.right) else return true
+  comes_first(Bid { left, score: offer.score }, holder)
+}
+
+pub fn Choices.choose<Score: Ordered + Equal + Plain>(edit self, left: Size, offer: Offer<Score>) {
+  require @improves_on(left, offer, none)
+  claim @chosen.size == (old @chosen).size
+  claim every at, choice in @chosen {
+    if at == left { choice == offer } else { choice is none or choice == (old @chosen)[at] }
+  }
+
+  if @holders.put(offer.right, Bid { left, score: offer.score }) is some(holder) {
+    @chosen[holder.left] = none
+    @ousted.push(holder, comes_first)
+  }
+
+  @chosen[left] = offer
+}
+
+// Returns the offer that each left-hand item took, if any.
 pub fn pair<Score: Ordered + Equal + Plain>(
   left_count: Size,
   offers_for: pure fn(Size) -> List<Offer<Score>>,
@@ -30,61 +81,38 @@ pub fn pair<Score: Ordered + Equal + Plain>(
     }
   }
 
-  var taken = Set<Size>(), turns = Heap<Turn<Score>>()
-  for left in 0..left_count {
-    if best_free(offers_for(left), taken) is some(best) {
-      turns.push(Turn { left, score: best.score, waits: 0 }, comes_first)
-    }
-  }
-
-  var chosen = List<Offer<Score>?>.filled(left_count, none)
-  while turns.pop(comes_first) is some(turn) {
-    invariant chosen.size == left_count
-    invariant every left, choice in chosen {
+  var choices = Choices<Score>.new(left_count)
+  while choices.next_turn() is some(left) {
+    invariant choices.chosen.size == left_count
+    invariant every at, choice in choices.chosen {
       if choice is some(offer) {
-        if offers_for(left) returns offers { offers.has(offer) }
+        if offers_for(at) returns offers { offers.has(offer) }
       }
     }
 
-    invariant every choice in chosen {
-      if choice is some(offer) { taken.has(offer.right) }
-    }
-
-    invariant every a, first in chosen {
-      every b, second in chosen {
-        if first is some(x) and second is some(y) and x.right == y.right { a == b }
-      }
-    }
-
-    offer = best_free(offers_for(turn.left), taken) else continue
-    if offer.score == turn.score or turn.waits == max_waits {
-      taken.add(offer.right)
-      chosen[turn.left] = offer
-    } else {
-      turns.push(Turn { ..turn, score: offer.score, waits: turn.waits + 1 }, comes_first)
-    }
+    if choices.best_of(left, offers_for(left)) is some(offer) { choices.choose(left, offer) }
   }
 
-  chosen
+  choices.chosen
 }
 
-fn comes_first<Score: Ordered + Equal + Plain>(a: Turn<Score>, b: Turn<Score>) -> Bool {
-  a.score > b.score or (a.score == b.score and a.left < b.left)
-}
-
-fn best_free<Score: Ordered + Equal + Plain>(
+fn Choices.best_of<Score: Ordered + Equal + Plain>(
+  self,
+  left: Size,
   offers: [Offer<Score>],
-  taken: Set<Size>,
 ) -> Offer<Score>? {
-  claim if result is some(offer) { offers.has(offer) and not taken.has(offer.right) }
+  claim if result is some(offer) { offers.has(offer) }
 
   var best: Offer<Score>? = none
   for offer in offers {
-    if best is some(leader) and not offer.beats(leader) { continue }
-    if not taken.has(offer.right) { best = offer }
+    if @improves_on(left, offer, best) { best = offer }
   }
 
   best
+}
+
+fn comes_first<Score: Ordered + Equal + Plain>(a: Bid<Score>, b: Bid<Score>) -> Bool {
+  a.score > b.score or (a.score == b.score and a.left < b.left)
 }
 
 fn Offer.beats<Score: Ordered + Equal + Plain>(self, other: Offer<Score>) -> Bool {
