@@ -1,9 +1,12 @@
-// Compares large projects, checks the size of each group and prints how long that took. An argument
+// Compares large projects, and checks the size of each group and how long that took. An argument
 // multiplies the number of texts in the first two, which start at the spec's 2,000 warnings.
 import findings { Snapshot, Warning }
 
 data WrongGroups { scenario: Text, sizes: (Size, Size, Size) }
+data TooSlow { scenario: Text }
 
+// This leaves room for a slow machine, but not for work that grows much faster than it should.
+const time_limit = 10s
 const lines_per_text = 500
 const warning_every = 50
 
@@ -51,12 +54,30 @@ fn block_line(line: Int, name: Str) -> Text {
   if line % 2 == 0 { "step({line})" } else { "{name}(a, {line}) // TODO" }
 }
 
+// Each text is mostly a license, which has a warning. The rest is up to the function.
+fn licensed(text_count: Int, path_and_rest: fn(Int) -> (Text, List<Text>)) -> Snapshot {
+  license = List.filled_by(16, line => "// Clause {line} of the license") + ["// TODO"]
+  var snapshot = Snapshot {}
+  for text in 0..text_count {
+    (path, rest) = path_and_rest(text)
+    add_text(edit snapshot, path, license + rest)
+  }
+
+  snapshot
+}
+
+fn class(package: Str, text: Int) -> (Text, List<Text>) {
+  ("{package}/{text}.x", ["package {package}", "class C{text}", "  field{text}"])
+}
+
 // The sizes that are expected are those of the new, persisting and fixed groups.
 fn measure(scenario: Str, baseline: Snapshot, current: Snapshot, expected: (Int, Int, Int)) {
   start = Clock.monotonic()
   report = findings.compare(baseline, current)
   refreshed = report.refreshed()
-  Console.print("{scenario}: {baseline.warnings.size} warnings, {Clock.monotonic() - start}")
+  elapsed = Clock.monotonic() - start
+  Console.print("{scenario}: {baseline.warnings.size} warnings, {elapsed}")
+  if elapsed > time_limit { fail TooSlow { scenario } }
 
   sizes = (report.new.size, report.persisting.size, report.fixed.size)
   if sizes != expected or refreshed.warnings.size != expected.1 {
@@ -71,6 +92,13 @@ fn main() {
   expected = (texts, 9 * texts, texts)
   measure("every text reworked", baseline, project("src", texts, rework), expected)
   measure("and renamed", baseline, project("lib", texts, rework), expected)
+
+  measure(
+    "a package of short texts renamed",
+    licensed(6_000, text => class("old", text)),
+    licensed(6_000, text => class("new", text)),
+    (0, 6_000, 0),
+  )
 
   measure(
     "identical lines",
