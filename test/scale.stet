@@ -60,7 +60,7 @@ fn licensed(text_count: Int, path_and_rest: fn(Int) -> (Text, List<Text>)) -> Sn
   var snapshot = Snapshot {}
   for text in 0..text_count {
     (path, rest) = path_and_rest(text)
-    add_text(edit snapshot, path, license + rest)
+    add_text(edit snapshot, path, (copy license) + rest)
   }
 
   snapshot
@@ -68,6 +68,17 @@ fn licensed(text_count: Int, path_and_rest: fn(Int) -> (Text, List<Text>)) -> Sn
 
 fn class(package: Str, text: Int) -> (Text, List<Text>) {
   ("{package}/{text}.x", ["package {package}", "class C{text}", "  field{text}"])
+}
+
+// Half of the texts are in this folder, and have these lines. The others are edited in place.
+fn half_in(folder: Str, version: Str, own_lines: fn(Int) -> List<Text>) -> Snapshot {
+  licensed(8_000, text => {
+    if text % 2 == 0 {
+      ("{folder}/{text}/init.x", own_lines(text))
+    } else {
+      ("kept/{text}.x", ["class C{text}", version])
+    }
+  })
 }
 
 // The sizes that are expected are those of the new, persisting and fixed groups.
@@ -99,6 +110,22 @@ fn main() {
     licensed(6_000, text => class("new", text)),
     (0, 6_000, 0),
   )
+
+  // Here any old text has enough lines in any current one, and often ties with all the others.
+  for (kind, was, now) in [
+    ("nothing else", "", ""),
+    ("a line that stays", "a", "a"),
+    ("a line that's replaced", "a", "b"),
+    ("a line that's added", "", "b"),
+    ("a line that's removed", "a", ""),
+  ] {
+    measure(
+      "moved texts with a license and {kind}",
+      half_in("old", "first", text => if was == "" { [] } else { ["{was}{text}"] }),
+      half_in("new", "second", text => if now == "" { [] } else { ["{now}{text}"] }),
+      (0, 8_000, 0),
+    )
+  }
 
   measure(
     "identical lines",
