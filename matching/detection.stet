@@ -1,5 +1,5 @@
 // Finds renamed texts by their lines.
-import ./best_first { Offer }
+import ./best_first { Choices, Offer }
 import ./identity { distinct_lines, has_enough_lines, has_every_line, is_one_to_one, telling_lines }
 import ./lines { Lines }
 import ./options { Percent }
@@ -10,6 +10,8 @@ import ./words
 // and blank lines, so those are only telling in a text that has nothing else.
 data Profile {
   path: Text,
+  // These are in reverse, since the end is what stays the same when a folder is moved.
+  path_parts: List<Text>,
   lines: Set<List<u8>>,
   has_words: Bool,
   // These are positions in `lines`.
@@ -74,6 +76,10 @@ pub fn detect(
   intact = intact_paths(edited, arrived)
   edited.retain(text => not intact.has(text.path))
   arrived.retain(text => not intact.has(text.path))
+
+  settled = settled_paths(edited, arrived, min_likeness)
+  edited.retain(text => not settled.has(text.path))
+  arrived.retain(text => not settled.has(text.path))
   best_fits(edited, arrived, min_likeness)
 }
 
@@ -88,19 +94,20 @@ fn best_fits(edited: [Profile], arrived: [Profile], min_likeness: Percent) -> Ma
   }
 
   index = Index(arrived)
-  settled = settled_paths(edited, arrived, index, min_likeness)
-  chosen = best_first.pair(edited.size, at => {
-    if settled.has(edited[at].path) { return [] }
-    edited[at].offers(arrived, index, min_likeness)
-      .filter(offer => not settled.has(arrived[offer.right].path))
-  })
-
-  prove every at, choice in chosen {
-    if choice is some(offer) {
-      offer.right < arrived.size and edited[at].fits(arrived[offer.right], min_likeness)
+  var choices = Choices<Fit>.new(edited.size)
+  while choices.next_turn() is some(left) {
+    invariant choices.chosen.size == edited.size
+    invariant every at, choice in choices.chosen {
+      if choice is some(offer) {
+        offer.right < arrived.size and edited[at].fits(arrived[offer.right], min_likeness)
+      }
     }
+
+    offer = edited[left].best_offer(left, choices, arrived, index, min_likeness) else continue
+    choices.choose(left, offer)
   }
 
+  chosen = choices.chosen
   var detected = Map<Text, Text>()
   for at, choice in chosen {
     invariant every old_path, path in detected {
@@ -150,12 +157,7 @@ fn by_path(texts: [Profile]) -> Map<Text, Size> {
 // A text stays under its path while enough of its lines do. But texts that are much alike can take
 // each other's paths. So if all of a text's lines and some of its warnings are under another path,
 // neither path is settled.
-fn settled_paths(
-  edited: [Profile],
-  arrived: [Profile],
-  index: Index,
-  min_likeness: Percent,
-) -> Set<Text> {
+fn settled_paths(edited: [Profile], arrived: [Profile], min_likeness: Percent) -> Set<Text> {
   at_path = by_path(arrived)
   var staying = Map<Text, Fit>()
   for text in edited {
@@ -165,16 +167,22 @@ fn settled_paths(
   }
 
   var settled = Set.of(staying.keys())
+  if settled.is_empty() { return settled }
+
+  index = Index(arrived)
   for text in edited {
     if settled.is_empty() or text.warnings.is_empty() { continue }
     kept_warnings = staying.get(text.path)?.shared_warnings else 0
-    for offer in text.offers(arrived, index, 100) {
+    for at in index.holders_by_rarity(text)[0] {
+      other = arrived[at]
+      is_at_stake = settled.has(text.path) or settled.has(other.path)
+      if other.path == text.path or not is_at_stake { continue }
+
       // A text that was copied and then edited isn't taken for its copy, if it kept its warnings.
-      path = arrived[offer.right].path
-      to_beat = if staying.has(path) { 0 } else { kept_warnings }
-      if path != text.path and offer.score.shared_warnings > to_beat {
+      to_beat = if staying.has(other.path) { 0 } else { kept_warnings }
+      if text.shared_warnings(other) > to_beat and text.shared_with(other) == text.telling.size {
         settled.swap_remove(text.path)
-        settled.swap_remove(path)
+        settled.swap_remove(other.path)
       }
     }
   }
@@ -218,28 +226,42 @@ fn Profile.new(path: Str, text: Str, warnings: [Warning] = []) -> Profile {
   }
 
   telling = if worded.is_empty() { positions } else { worded }
-  Profile { path, lines, has_words: not worded.is_empty(), telling, warnings: counts }
+  path_parts = path.split('/').map(part => "{part}").reversed()
+  Profile { path, path_parts, lines, has_words: not worded.is_empty(), telling, warnings: counts }
 }
 
-// The current texts that have enough of this one's lines.
-fn Profile.offers(
+// The best current text that has enough of this one's lines, and that the item `left` can still
+// choose. If texts share a header, any of them may have enough, so few are compared line by line.
+fn Profile.best_offer(
   self,
+  left: Size,
+  choices: Choices<Fit>,
   arrived: [Profile],
   index: Index,
   min_likeness: Percent,
-) -> List<Offer<Fit>> {
-  claim every offer in result {
+) -> Offer<Fit>? {
+  claim if result is some(offer) {
     offer.right < arrived.size and @fits(arrived[offer.right], min_likeness)
   }
 
   needed = @lines_needed(min_likeness)
-  var found = List<Offer<Fit>>()
-  for right in index.candidates(self, needed) {
-    score = @fit(arrived[right])
-    if score.shared_lines >= needed { found.push(Offer { right, score }) }
+  var best: Offer<Fit>? = none, seen = Set<Size>()
+  for lacking, holders in index.holders_by_rarity(self) {
+    // A text that hasn't been seen yet lacks all the rarer lines.
+    if @telling.size - lacking < (best?.score.shared_lines else needed) { break }
+    for right in holders {
+      if not seen.add(right) { continue }
+      at_best = Offer { right, score: @fit_at_best(arrived[right], lacking) }
+      if not choices.improves_on(left, at_best, best) { continue }
+
+      offer = Offer { right, score: @fit(arrived[right]) }
+      if offer.score.shared_lines >= needed and choices.improves_on(left, offer, best) {
+        best = offer
+      }
+    }
   }
 
-  found
+  best
 }
 
 // It's a share of the old text alone, so that inserting lines can't hide a rename.
@@ -254,29 +276,38 @@ fn Profile.shared_with(self, other: Profile) -> Size {
 }
 
 fn Profile.shared_warnings(self, other: Profile) -> Int {
-  @warnings.map((kind, count) => min(count, other.warnings.get(kind) else 0)).sum()
+  var shared = 0
+  for kind, count in @warnings { shared += min(count, other.warnings.get(kind) else 0) }
+  shared
+}
+
+fn Profile.shared_path_parts(self, other: Profile) -> Size {
+  (a, b) = (@path_parts[..], other.path_parts[..])
+  var count = 0
+  while count < min(a.size, b.size) and a[count] == b[count] { count += 1 }
+  count
 }
 
 fn Profile.fit(self, other: Profile) -> Fit {
   claim result.shared_lines == @telling_contents().count(line => other.lines.has(line))
 
-  common = @lines.count(line => other.lines.has(line))
-  Fit {
-    has_words: @has_words,
-    shared_lines: @shared_with(other),
-    shared_warnings: @shared_warnings(other),
-    shared_path_parts: shared_path_parts(@path, other.path),
-    minus_differing_lines: 2 * common - @lines.size - other.lines.size,
-  }
+  @fit_sharing(other, @shared_with(other), @lines.count(line => other.lines.has(line)))
 }
 
-// Counts from the end, which is what stays the same when a folder is moved.
-fn shared_path_parts(a: Str, b: Str) -> Size {
-  a_parts = a.split('/').list().reversed()
-  b_parts = b.split('/').list().reversed()
-  var count = 0
-  while count < min(a_parts.size, b_parts.size) and a_parts[count] == b_parts[count] { count += 1 }
-  count
+// No text that lacks this many of the telling lines fits better.
+fn Profile.fit_at_best(self, other: Profile, lacking: Size) -> Fit {
+  @fit_sharing(other, @telling.size - lacking, min(@lines.size - lacking, other.lines.size))
+}
+
+// The fit of a text that shares this many telling lines, and this many lines in all.
+fn Profile.fit_sharing(self, other: Profile, shared_lines: Size, common: Int) -> Fit {
+  Fit {
+    has_words: @has_words,
+    shared_lines,
+    shared_warnings: @shared_warnings(other),
+    shared_path_parts: @shared_path_parts(other),
+    minus_differing_lines: 2 * common - @lines.size - other.lines.size,
+  }
 }
 
 // Finds the texts that have a line, so that moving a large folder doesn't compare every pair.
@@ -292,19 +323,15 @@ fn Index.new(texts: [Profile]) -> Index {
   index
 }
 
-// Returns all the texts that share `needed` lines with this one, and perhaps some others. Such a
-// text can lack only so many lines, so it's enough to look up one more than that, the rarest first.
-fn Index.candidates(self, text: Profile, needed: Int) -> List<Size> {
-  if text.lines.is_empty() { return @empty }
+// The texts that have each of this one's telling lines, with the shortest list first. An empty text
+// has one list, of the other empty ones.
+fn Index.holders_by_rarity(self, text: Profile) -> List<[Size]> {
+  if text.lines.is_empty() { return [@empty[..]] }
 
-  var rarest = text.telling.map(at => @holders.position(text.lines.key_at(at)))
-  rarest.sort_by_int(at => if at is some(held) { @holders.value_at(held).size } else { 0 })
-  var found = Set<Size>()
-  for at in rarest.first_items(rarest.size - needed + 1) {
-    if at is some(held) { found.extend(@holders.value_at(held)) }
-  }
-
-  found.keys()
+  var found = List<[Size]>()
+  for at in text.telling { found.push(@holders.get(text.lines.key_at(at)) else []) }
+  found.sort_by_int(holders => holders.size)
+  found
 }
 
 // The rest is for the proofs. It ties a profile to the text that it was made from.

@@ -1,3 +1,5 @@
+import random
+
 type LineId = Int where 0 <= it < 6
 
 fn profile(ids: [LineId]) -> Profile { Profile("a", ids.map(id => "line {id}\n").join("")) }
@@ -9,9 +11,44 @@ test "the index misses no text that shares enough lines" (
 ) {
   text = profile(lost)
   needed = text.lines_needed(min_likeness)
-  candidates = Index(arrived.map(ids => profile(ids))).candidates(text, needed)
+  index = Index(arrived.map(ids => profile(ids)))
+  rarest = index.holders_by_rarity(text).first_items(text.telling.size - needed + 1)
   for at, ids in arrived {
     shared = Set.of(ids).intersection(Set.of(lost)).size
-    if shared > 0 and shared * 100 >= Set.of(lost).size * min_likeness { expect candidates.has(at) }
+    if shared > 0 and shared * 100 >= Set.of(lost).size * min_likeness {
+      expect rarest.any(holders => holders.has(at))
+    }
+  }
+}
+
+// There are few lines and paths, so that many texts tie.
+fn some_profiles(edit rng: random.Rng) -> List<Profile> {
+  List.filled_by(rng.below(8), at => {
+    lines =
+      List.filled_by(rng.below(7), _ => ["a", "b", "c", "d", "e", "}", ""][rng.below(7)] + "\n")
+    path = "{at}/{rng.below(2)}/{rng.below(2)}"
+    warnings = List.filled_by(rng.below(3), _ => Warning { path, line: rng.below(3), rule: "r" })
+    Profile(path, lines.join(""), warnings)
+  })
+}
+
+test "the search chooses what comparing every pair of texts would" (
+  seed: u32,
+  min_likeness: Percent,
+) {
+  var rng = random.new(seed)
+  (edited, arrived) = (some_profiles(edit rng), some_profiles(edit rng))
+  chosen = best_first.pair(edited.size, left => {
+    text = edited[left]
+    needed = if text.lines.is_empty() { 0 } else { max(1, text.lines_needed(min_likeness)) }
+    List
+      .filled_by(arrived.size, right => Offer { right, score: text.fit(arrived[right]) })
+      .filter(offer => offer.score.shared_lines >= needed)
+      .filter(offer => not text.lines.is_empty() or arrived[offer.right].lines.is_empty())
+  })
+
+  detected = best_fits(edited, arrived, min_likeness)
+  for left, choice in chosen {
+    expect detected.get(edited[left].path) == choice.map(offer => arrived[offer.right].path)
   }
 }

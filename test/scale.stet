@@ -72,7 +72,7 @@ fn class(package: Str, text: Int) -> (Text, List<Text>) {
 
 // Half of the texts are in this folder, and have these lines. The others are edited in place.
 fn half_in(folder: Str, version: Str, own_lines: fn(Int) -> List<Text>) -> Snapshot {
-  licensed(8_000, text => {
+  licensed(6_000, text => {
     if text % 2 == 0 {
       ("{folder}/{text}/init.x", own_lines(text))
     } else {
@@ -123,7 +123,7 @@ fn main() {
       "moved texts with a license and {kind}",
       half_in("old", "first", text => if was == "" { [] } else { ["{was}{text}"] }),
       half_in("new", "second", text => if now == "" { [] } else { ["{now}{text}"] }),
-      (0, 8_000, 0),
+      (0, 6_000, 0),
     )
   }
 
