@@ -9,6 +9,7 @@ data TooSlow { scenario: Text }
 const time_limit = 10s
 const lines_per_text = 500
 const warning_every = 50
+const statements = 2_000
 
 // A third of the lines are the same in every text, as brackets and boilerplate are.
 fn source_line(text: Int, line: Int) -> Text {
@@ -81,6 +82,22 @@ fn half_in(folder: Str, version: Str, own_lines: fn(Int) -> List<Text>) -> Snaps
   })
 }
 
+// A minified script, which is all on one line, with a warning for each statement.
+fn minified(version: Str) -> Text {
+  List.filled_by(statements, at => "var v{at}=f(a,b{at % 7})==null?c{at}:d;").join("") + version
+}
+
+fn warned_throughout(above: Str, line: Str, below: Str) -> Snapshot {
+  warnings = List.filled_by(statements, at => Warning {
+    path: "min.js",
+    line: above.lines().size + 1,
+    column: 30 * at,
+    rule: "eqeqeq",
+  })
+
+  Snapshot { warnings, texts: Map.of_pairs([("min.js", "{above}{line}\n{below}")]) }
+}
+
 // The sizes that are expected are those of the new, persisting and fixed groups.
 fn measure(scenario: Str, baseline: Snapshot, current: Snapshot, expected: (Int, Int, Int)) {
   start = Clock.monotonic()
@@ -151,6 +168,13 @@ fn main() {
       else => block_line(2 * (line % 500), "unused")
     }),
     (0, 500, 0),
+  )
+
+  measure(
+    "a minified script updated",
+    warned_throughout("", minified("v1"), ""),
+    warned_throughout("", minified("v2"), ""),
+    (0, statements, 0),
   )
 
   // This is the slowest case, since no unchanged line is left to keep the warnings apart.
