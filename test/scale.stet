@@ -9,7 +9,7 @@ data TooSlow { scenario: Text }
 const time_limit = 10s
 const lines_per_text = 500
 const warning_every = 50
-const statements = 2_000
+const crowd = 2_000
 
 // A third of the lines are the same in every text, as brackets and boilerplate are.
 fn source_line(text: Int, line: Int) -> Text {
@@ -82,20 +82,18 @@ fn half_in(folder: Str, version: Str, own_lines: fn(Int) -> List<Text>) -> Snaps
   })
 }
 
-// A minified script, which is all on one line, with a warning for each statement.
+// A script of a megabyte on one line, as a minifier writes it.
 fn minified(version: Str) -> Text {
-  List.filled_by(statements, at => "var v{at}=f(a,b{at % 7})==null?c{at}:d;").join("") + version
+  List.filled_by(30_000, at => "var v{at}=f(a,b{at % 7})==null?c{at}:d;").join("") + version
 }
 
-fn warned_throughout(above: Str, line: Str, below: Str) -> Snapshot {
-  warnings = List.filled_by(statements, at => Warning {
-    path: "min.js",
-    line: above.lines().size + 1,
-    column: 30 * at,
-    rule: "eqeqeq",
-  })
-
-  Snapshot { warnings, texts: Map.of_pairs([("min.js", "{above}{line}\n{below}")]) }
+// A text with thousands of warnings on one of its lines.
+fn crowded(path: Str, above: Str, line: Str, below: Str) -> Snapshot {
+  number = above.lines().size + 1
+  Snapshot {
+    warnings: List.filled_by(crowd, at => Warning { path, line: number, column: at, rule: "r" }),
+    texts: Map.of_pairs([("{path}", "{above}{line}\n{below}")]),
+  }
 }
 
 // The sizes that are expected are those of the new, persisting and fixed groups.
@@ -170,12 +168,21 @@ fn main() {
     (0, 500, 0),
   )
 
-  measure(
-    "a minified script updated",
-    warned_throughout("", minified("v1"), ""),
-    warned_throughout("", minified("v2"), ""),
-    (0, statements, 0),
-  )
+  // Each of these takes the long line through another pass.
+  for (change, path, above, version, below) in [
+    ("kept", "a.js", "open\n", "v1", "1\n2\n3"),
+    ("renamed", "b.js", "open\n", "v1", "1\n2\n3"),
+    ("moved", "a.js", "open\n1\n2\n3\n", "v1", ""),
+    ("edited", "a.js", "open\n", "v2", "1\n2\n3"),
+    ("edited beside a copied line", "a.js", "open\n1\n2\n3\nopen\n", "v2", ""),
+  ] {
+    measure(
+      "a minified script {change}",
+      crowded("a.js", "open\n", minified("v1"), "1\n2\n3"),
+      crowded(path, above, minified(version), below),
+      (0, crowd, 0),
+    )
+  }
 
   // This is the slowest case, since no unchanged line is left to keep the warnings apart.
   measure(
