@@ -107,8 +107,9 @@ pub fn compare(baseline: Snapshot, current: Snapshot, options: Options = Options
 
   successors = renames.successors(baseline, current, options)
   located = entry.locate(baseline, current, successors)
+  spec contents = located.contents
   paired = passes.run(located, options)
-  proof pairing.left_over_is_growth(paired, baseline, current, successors)
+  proof pairing.left_over_is_growth(paired, baseline, current, successors, contents)
   Report {
     new: paired.unexcused(),
     persisting: paired.persisting(),

@@ -219,10 +219,12 @@ fn Profile.new(path: Str, text: Str, warnings: [Warning] = []) -> Profile {
   prove worded.map(at => lines.keys().get(at) else [])
     == lines.keys().filter(line => words.is_worded(line))
 
-  // A warning that's past the end is refused later.
-  var counts = Map<(Text, List<u8>), Int>()
-  for warning in warnings {
-    if warning.line <= all.end() { counts.increment((warning.rule, all.content(warning.line))) }
+  // Warnings are counted by line first, so that a long line isn't read again for each one.
+  var by_line = Map<(Text, Size), Int>(), counts = Map<(Text, List<u8>), Int>()
+  for warning in warnings { by_line.increment((warning.rule, warning.line)) }
+  for (rule, line), count in by_line {
+    // A warning that's past the end is refused later.
+    if line <= all.end() { counts.get_or_insert((rule, all.content(line)), 0) += count }
   }
 
   telling = if worded.is_empty() { positions } else { worded }

@@ -9,21 +9,30 @@ pub data Entry {
   warning: Warning,
   // Its text's current path, or none if the text is gone.
   path: Text?,
-  written: Text,
-  content: List<u8>,
+  // A minified text has thousands of warnings on one long line, so they share it.
+  written: Frozen<Text>,
+  // Where the line's content is in the Contents.
+  content: Size,
   // This is none if the other version of the text has no warning to match.
   place: Place?,
 }
 
+pub fn Entry.is_on_line_of(self, warning: Warning) -> Bool {
+  @warning.line == warning.line and @warning.path == warning.path
+}
+
+// The contents of the warned lines of both snapshots.
+pub type Contents = Set<List<u8>>
+
 // Warnings of one kind are from the same rule, in the same text, on lines that read the same.
-pub data Kind { path: Text?, rule: Text, content: List<u8> }
+pub data Kind { path: Text?, rule: Text, content: Size }
 
 pub fn Entry.kind(self) -> Kind { Kind { path: @path, rule: @warning.rule, content: @content } }
 
 // The copied lines of each text, by its current path, as an Alignment has them.
 pub type Copies = Map<Text, Map<Size, List<CopiedLine>>>
 
-pub data Entries { baseline: List<Entry>, current: List<Entry>, copies: Copies }
+pub data Entries { baseline: List<Entry>, current: List<Entry>, contents: Contents, copies: Copies }
 
 // Looks up each warning's line.
 pub fn locate(baseline: Snapshot, current: Snapshot, successors: Map<Text, Text>) -> Entries {
@@ -49,12 +58,14 @@ pub fn locate(baseline: Snapshot, current: Snapshot, successors: Map<Text, Text>
 
   claim if succeeds {
     every entry in result.baseline {
-      entry.path == successors.get(entry.warning.path) and entry.is_from(baseline)
+      entry.path == successors.get(entry.warning.path) and entry.is_from(baseline, result.contents)
     }
   }
 
   claim if succeeds {
-    every entry in result.current { entry.path == entry.warning.path and entry.is_from(current) }
+    every entry in result.current {
+      entry.path == entry.warning.path and entry.is_from(current, result.contents)
+    }
   }
 
   old_texts = snapshot.warned_texts(baseline, :baseline)
@@ -71,12 +82,11 @@ pub fn locate(baseline: Snapshot, current: Snapshot, successors: Map<Text, Text>
     copies[path] = aligned.copies
   }
 
-  located = Entries {
-    baseline: entries(baseline.warnings, old_texts, old_places, path => successors.get(path)),
-    current: entries(current.warnings, new_texts, new_places, path => some(path)),
-    copies,
-  }
-
+  var contents = Contents()
+  old_entries =
+    entries(baseline.warnings, old_texts, old_places, edit contents, path => successors.get(path))
+  new_entries = entries(current.warnings, new_texts, new_places, edit contents, path => some(path))
+  located = Entries { baseline: old_entries, current: new_entries, contents, copies }
   proof kinds_count_warnings(located, baseline, current, successors)
   located
 }
@@ -86,6 +96,7 @@ fn entries(
   warnings: [Warning],
   texts: Map<Text, Lines>,
   places: Map<Text, List<Place>>,
+  edit contents: Contents,
   current_path: pure fn(Str) -> Text?,
 ) -> List<Entry> {
   claim every warning: Warning { warning_count(result, warning) == warnings.count_of(warning) }
@@ -93,8 +104,13 @@ fn entries(
   claim every entry in result {
     entry.path == current_path(entry.warning.path)
       and texts.has(entry.warning.path)
-      and entry.content == content_at(texts[entry.warning.path].lines, entry.warning.line)
-      and entry.written == written_at(texts[entry.warning.path].lines, entry.warning.line)
+      and contents.position(content_at(texts[entry.warning.path].lines, entry.warning.line))
+        == entry.content
+      and entry.written.value == written_at(texts[entry.warning.path].lines, entry.warning.line)
+  }
+
+  claim every content in old contents {
+    contents.position(content) == (old contents).position(content)
   }
 
   sorted = warnings.sorted()
@@ -102,11 +118,18 @@ fn entries(
   for at, warning in sorted {
     invariant found.map(entry => entry.warning) == sorted[..at]
 
+    if found.last() is some(last) and last.is_on_line_of(warning) {
+      found.push(Entry { ..last, warning })
+      continue
+    }
+
+    content = texts[warning.path].content(warning.line)
+    contents.add(content)
     found.push(Entry {
       warning,
       path: current_path(warning.path),
-      written: texts[warning.path].written(warning.line),
-      content: texts[warning.path].content(warning.line),
+      written: Frozen.of("{texts[warning.path].written(warning.line)}"),
+      content: contents.position(content) else panic("it was just added"),
       place: if places.get(warning.path) is some(in_text) { in_text[warning.line] } else { none },
     })
   }
@@ -114,8 +137,9 @@ fn entries(
   found
 }
 
-pub spec fn Entry.is_from(self, snapshot: Snapshot) -> Bool {
-  @content == content_under(snapshot, @warning) and @written == written_under(snapshot, @warning)
+pub spec fn Entry.is_from(self, snapshot: Snapshot, contents: Contents) -> Bool {
+  contents.position(content_under(snapshot, @warning)) == @content
+    and @written.value == written_under(snapshot, @warning)
 }
 
 // Whether one warning may excuse another, for this reason.
@@ -178,12 +202,11 @@ proof fn kinds_count_warnings(
   require is_permutation(located.baseline.map(entry => entry.warning), baseline.warnings)
   require is_permutation(located.current.map(entry => entry.warning), current.warnings)
   require every entry in located.baseline {
-    entry.path == successors.get(entry.warning.path)
-      and entry.content == content_under(baseline, entry.warning)
+    entry.path == successors.get(entry.warning.path) and entry.is_from(baseline, located.contents)
   }
 
   require every entry in located.current {
-    entry.path == entry.warning.path and entry.content == content_under(current, entry.warning)
+    entry.path == entry.warning.path and entry.is_from(current, located.contents)
   }
 
   claim every entry in located.current {

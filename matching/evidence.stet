@@ -10,17 +10,18 @@ pub data Match { before: Warning, after: Warning, evidence: Evidence }
 pub Match is Json
 pub Evidence is Json
 
+// The lines that it quotes are shared between matches, since one long line can have thousands.
 pub type Evidence =
   // The line is unchanged, and the edits above it moved it down by this much, or up if negative.
   | position(shift: Int)
   // Another line of the same text has the same content. This is how it's written now.
-  | content(Text)
+  | content(Frozen<Text>)
   // The line was edited, but it's still beside the same lines and has many of the same words.
   | surroundings(EditedLine)
 
 pub data EditedLine {
-  was: Text,
-  now: Text,
+  was: Frozen<Text>,
+  now: Frozen<Text>,
   likeness: Percent,
   // The current numbers of the unchanged lines that it's still below and still above. They may be
   // the ends of the text, numbered as in a Warning. If a block was moved, one of them may be none.
@@ -52,9 +53,9 @@ pub spec fn Match.is_borne_out(
   read_the_same = content_under(baseline, @before) == content_under(current, @after)
   match @evidence {
     :position(shift) => read_the_same and @before.line + shift == @after.line
-    :content(written) => read_the_same and written == written_under(current, @after)
-    :surroundings(edited) => edited.was == written_under(baseline, @before)
-      and edited.now == written_under(current, @after)
+    :content(written) => read_the_same and written.value == written_under(current, @after)
+    :surroundings(edited) => edited.was.value == written_under(baseline, @before)
+      and edited.now.value == written_under(current, @after)
       and edited.likeness >= min_likeness
       and words.without_numbers(@before.message) == words.without_numbers(@after.message)
   }

@@ -1,6 +1,6 @@
 // Keeps track of which old warning excuses which current one. The passes choose the pairs, but only
 // this module can record one.
-import ./entry { Entry, Kind, growth, is_like, kind_count, warning_count }
+import ./entry { Contents, Entry, Kind, growth, is_like, kind_count, warning_count }
 import ./evidence { Evidence, Match }
 import ./options { Percent }
 import ./snapshot { Snapshot, Warning }
@@ -268,11 +268,12 @@ pub proof fn left_over_is_growth(
   baseline: Snapshot,
   current: Snapshot,
   successors: Map<Text, Text>,
+  contents: Contents,
 ) {
   require pairing.leaves_only_surplus()
   require every entry in entries_of(pairing.current) {
     entry.path == entry.warning.path
-      and entry.is_from(current)
+      and entry.is_from(current, contents)
       and pairing.growth_of(entry.kind()) == growth(entry.warning, baseline, current, successors)
   }
 

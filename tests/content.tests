@@ -4,7 +4,7 @@ import ./helpers { marked, marked_texts, outcome, summary }
 test "a warning follows a line that was moved and indented" {
   report = findings.compare(marked("f(x) !r\none\ntwo"), marked("one\ntwo\n  f( x ) !r"))
   expect summary(report) == "1->3 content"
-  expect report.persisting[0].evidence == :content("  f( x )")
+  expect report.persisting[0].evidence == :content(Frozen.of("  f( x )"))
 }
 
 test "a warning from another rule isn't excused" {

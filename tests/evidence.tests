@@ -58,8 +58,8 @@ fn without_numbers(message: Str) -> List<Text> {
 }
 
 fn check_edited(found: Match, edited: EditedLine, texts: Versions, options: Options) {
-  expect edited.was == texts.before[found.before.line]
-  expect edited.now == texts.after[found.after.line]
+  expect edited.was.value == texts.before[found.before.line]
+  expect edited.now.value == texts.after[found.after.line]
   expect squeezed(edited.was) != squeezed(edited.now)
   expect edited.likeness == likeness(edited.was, edited.now)
   expect edited.likeness >= options.min_line_likeness
@@ -80,7 +80,7 @@ fn check_evidence(found: Match, texts: Versions, options: Options) {
     :position(shift) => {
       expect squeezed(was) == squeezed(now) and found.before.line + shift == found.after.line
     }
-    :content(written) => expect squeezed(was) == squeezed(now) and written == shown(now)
+    :content(written) => expect squeezed(was) == squeezed(now) and written.value == shown(now)
     :surroundings(edited) => check_edited(found, edited, texts, options)
   }
 }

@@ -6,8 +6,8 @@ test "a warning follows its line through an edit" {
   current = marked("fresh\nopen\nsend(a, c) !long:95 > 80\nclose")
   [found] = findings.compare(baseline, current).persisting else panic("expected one match")
   edited = EditedLine {
-    was: "send(a, b)",
-    now: "send(a, c)",
+    was: Frozen.of("send(a, b)"),
+    now: Frozen.of("send(a, c)"),
     likeness: 66,
     line_above: 2,
     line_below: 4,
