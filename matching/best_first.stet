@@ -63,54 +63,6 @@ pub fn Choices.choose<Score: Ordered + Equal + Plain>(edit self, left: Size, off
   @chosen[left] = offer
 }
 
-// Returns the offer that each left-hand item took, if any.
-pub fn pair<Score: Ordered + Equal + Plain>(
-  left_count: Size,
-  offers_for: pure fn(Size) -> List<Offer<Score>>,
-) -> List<Offer<Score>?> {
-  claim result.size == left_count
-  claim every left, choice in result {
-    if choice is some(offer) {
-      if offers_for(left) returns offers { offers.has(offer) }
-    }
-  }
-
-  claim every a, first in result {
-    every b, second in result {
-      if first is some(x) and second is some(y) and x.right == y.right { a == b }
-    }
-  }
-
-  var choices = Choices<Score>.new(left_count)
-  while choices.next_turn() is some(left) {
-    invariant choices.chosen.size == left_count
-    invariant every at, choice in choices.chosen {
-      if choice is some(offer) {
-        if offers_for(at) returns offers { offers.has(offer) }
-      }
-    }
-
-    if choices.best_of(left, offers_for(left)) is some(offer) { choices.choose(left, offer) }
-  }
-
-  choices.chosen
-}
-
-fn Choices.best_of<Score: Ordered + Equal + Plain>(
-  self,
-  left: Size,
-  offers: [Offer<Score>],
-) -> Offer<Score>? {
-  claim if result is some(offer) { offers.has(offer) }
-
-  var best: Offer<Score>? = none
-  for offer in offers {
-    if @improves_on(left, offer, best) { best = offer }
-  }
-
-  best
-}
-
 fn comes_first<Score: Ordered + Equal + Plain>(a: Bid<Score>, b: Bid<Score>) -> Bool {
   a.score > b.score or (a.score == b.score and a.left < b.left)
 }

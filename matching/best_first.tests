@@ -2,16 +2,18 @@ import random
 
 // Each row has one left-hand item's scores, with 0 where there's no offer.
 fn choices(rows: [List<u8>]) -> List<Int> {
-  chosen = pair(rows.size, left => {
-    var offers = List<Offer<u8>>()
+  var pairs = Choices<u8>.new(rows.size)
+  while pairs.next_turn() is some(left) {
+    var best: Offer<u8>? = none
     for right, score in reverse rows[left] {
-      if score > 0 { offers.push(Offer { right, score }) }
+      offer = Offer { right, score }
+      if score > 0 and pairs.improves_on(left, offer, best) { best = offer }
     }
 
-    offers
-  })
+    if best is some(offer) { pairs.choose(left, offer) }
+  }
 
-  chosen.map(offer => offer?.right else -1)
+  pairs.chosen.map(offer => offer?.right else -1)
 }
 
 test "the better fit wins, wherever it is in the list" {

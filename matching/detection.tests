@@ -38,17 +38,22 @@ test "the search chooses what comparing every pair of texts would" (
 ) {
   var rng = random.new(seed)
   (edited, arrived) = (some_profiles(edit rng), some_profiles(edit rng))
-  chosen = best_first.pair(edited.size, left => {
-    text = edited[left]
-    needed = if text.lines.is_empty() { 0 } else { max(1, text.lines_needed(min_likeness)) }
-    List
-      .filled_by(arrived.size, right => Offer { right, score: text.fit(arrived[right]) })
-      .filter(offer => offer.score.shared_lines >= needed)
-      .filter(offer => not text.lines.is_empty() or arrived[offer.right].lines.is_empty())
-  })
-
-  detected = best_fits(edited, arrived, min_likeness)
-  for left, choice in chosen {
-    expect detected.get(edited[left].path) == choice.map(offer => arrived[offer.right].path)
+  var offers = List<(Fit, Int, Int)>()
+  for left, text in edited {
+    for right, now in arrived {
+      fit = text.fit(now)
+      has_enough = fit.shared_lines >= max(1, text.lines_needed(min_likeness))
+      if has_enough or (text.lines.is_empty() and now.lines.is_empty()) {
+        offers.push((fit, -left, -right))
+      }
+    }
   }
+
+  var expected = Map<Text, Text>()
+  for (_, left, right) in offers.sorted().reversed() {
+    (old_path, path) = (edited[-left].path, arrived[-right].path)
+    if not expected.has(old_path) and not expected.values().has(path) { expected[old_path] = path }
+  }
+
+  expect best_fits(edited, arrived, min_likeness) == expected
 }

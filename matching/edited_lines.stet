@@ -1,6 +1,6 @@
 // Finds the unmatched warnings whose lines were edited, by their surroundings.
 import ./alignment { CopiedLine, Sides, Surroundings }
-import ./best_first { Offer }
+import ./best_first { Choices, Offer }
 import ./entry { Copies, Entry }
 import ./evidence { EditedLine }
 import ./options { Percent }
@@ -29,74 +29,17 @@ fn Fit.new(before: Warning, after: Warning, likeness: Percent) -> Fit {
   }
 }
 
+// A current warning, and the landmarks or the copied line that it shares with an old one.
+data Neighbor { after: Size, surroundings: Surroundings }
+
 pub fn find(baseline: [Slot], current: [Slot], sides: Sides, min_likeness: Percent) -> List<Found> {
   claim every found in result {
     found.is_sound(entries_of(baseline), entries_of(current), min_likeness)
   }
 
-  var found = List<Found>()
-  current_groups = neighborhoods(current, sides)
-  for neighborhood, befores in neighborhoods(baseline, sides) {
-    afters = current_groups.get(neighborhood) else continue
-
-    var vocabulary = Vocabulary()
-    old_words = befores.map(at => vocabulary.words_of(baseline[at].entry.written))
-    new_words = afters.map(at => vocabulary.words_of(current[at].entry.written))
-    chosen = best_first.pair(befores.size, left => {
-      offers(
-        baseline[befores[left]].entry.warning,
-        old_words[left],
-        current,
-        afters,
-        new_words,
-        min_likeness,
-      )
-    })
-
-    prove every choice in chosen {
-      if choice is some(offer) { offer.score.likeness >= min_likeness }
-    }
-
-    prove every at in befores {
-      at < baseline.size and is_in(baseline[at].entry, neighborhood)
-    }
-
-    prove every at in afters { at < current.size and is_in(current[at].entry, neighborhood) }
-    for left, choice in chosen {
-      offer = choice else continue
-      (before, after) = (befores[left], afters[offer.right])
-      (was, now) = (baseline[before].entry, current[after].entry)
-      edited = edited_line(was, now, offer.score.likeness, neighborhood.surroundings)
-      found.push(Found { before, after, edited })
-    }
-  }
-
-  found
+  groups = neighborhoods(current, sides)
+  best_neighbors(baseline, current, min_likeness, before => beside_landmarks(before, groups, sides))
 }
-
-fn offers(
-  was: Warning,
-  old_line: Words,
-  current: [Slot],
-  afters: [Size],
-  lines: [Words],
-  min_likeness: Percent,
-) -> List<Offer<Fit>> {
-  claim every offer in result { offer.score.likeness >= min_likeness }
-
-  var found = List<Offer<Fit>>()
-  for right, line in lines {
-    likeness = words.likeness(old_line, line)
-    if likeness >= min_likeness {
-      found.push(Offer { right, score: Fit(was, current[afters[right]].entry.warning, likeness) })
-    }
-  }
-
-  found
-}
-
-// A current warning, and a copied line that it shares with an old one.
-data Neighbor { after: Size, surroundings: Surroundings }
 
 // Inserting a copy of a landmark stops it from being one. So that this can't make a warning look
 // new, two lines also share their surroundings if one is beside a line and the other beside a copy.
@@ -110,56 +53,89 @@ pub fn find_beside_copies(
     found.is_sound(entries_of(baseline), entries_of(current), min_likeness)
   }
 
-  var vocabulary = Vocabulary()
-  old_words = baseline.map(slot => vocabulary.words_of(open_line(slot)))
-  new_words = current.map(slot => vocabulary.words_of(open_line(slot)))
   groups = neighborhoods(current, :above)
-  chosen = best_first.pair(baseline.size, before => {
-    neighbors(baseline[before], current, groups, copies)
-      .map(neighbor => Offer {
-        right: neighbor.after,
-        score: Fit(
-          baseline[before].entry.warning,
-          current[neighbor.after].entry.warning,
-          words.likeness(old_words[before], new_words[neighbor.after]),
-        ),
-      })
-      .filter(offer => offer.score.likeness >= min_likeness)
-  })
+  best_neighbors(
+    baseline,
+    current,
+    min_likeness,
+    before => beside_copies(before, current, groups, copies),
+  )
+}
 
-  var found = List<Found>()
-  prove every choice in chosen {
-    if choice is some(offer) { offer.score.likeness >= min_likeness }
+// Pairs each old warning that's still open with the neighbor that fits it best.
+fn best_neighbors(
+  baseline: [Slot],
+  current: [Slot],
+  min_likeness: Percent,
+  neighbors_of: pure fn(Slot) -> List<Neighbor>,
+) -> List<Found> {
+  proved require every before in baseline {
+    if neighbors_of(before) returns neighbors { are_like(neighbors, before, current) }
   }
 
-  for before, choice in chosen {
+  claim every found in result {
+    found.is_sound(entries_of(baseline), entries_of(current), min_likeness)
+  }
+
+  var choices = Choices<Fit>.new(baseline.size), comparer = Comparer(baseline, current)
+  var beside = List.filled(baseline.size, Surroundings {})
+  while choices.next_turn() is some(before) {
+    invariant choices.chosen.size == baseline.size
+    invariant every at, choice in choices.chosen {
+      if choice is some(offer) { is_allowed(offer, baseline[at], current, min_likeness) }
+    }
+
+    if not is_open(baseline[before]) { continue }
+    var best: Offer<Fit>? = none
+    for Neighbor { after, surroundings } in neighbors_of(baseline[before]) {
+      invariant if best is some(offer) {
+        is_allowed(offer, baseline[before], current, min_likeness)
+      }
+
+      likeness = comparer.likeness(before, after)
+      if likeness < min_likeness { continue }
+      score = Fit(baseline[before].entry.warning, current[after].entry.warning, likeness)
+      if choices.improves_on(before, Offer { right: after, score }, best) {
+        best = Offer { right: after, score }
+        beside[before] = surroundings
+      }
+    }
+
+    if best is some(offer) { choices.choose(before, offer) }
+  }
+
+  var found = List<Found>()
+  for before, choice in choices.chosen {
     offer = choice else continue
-    neighbor = neighbors(baseline[before], current, groups, copies)
-        .first_where(other => other.after == offer.right)
-      else panic("an offer has a neighbor")
     (was, now) = (baseline[before].entry, current[offer.right].entry)
-    edited = edited_line(was, now, offer.score.likeness, neighbor.surroundings)
+    edited = edited_line(was, now, offer.score.likeness, beside[before])
     found.push(Found { before, after: offer.right, edited })
   }
 
   found
 }
 
+fn beside_landmarks(
+  before: Slot,
+  groups: Map<Neighborhood, List<Size>>,
+  sides: Sides,
+) -> List<Neighbor> {
+  place = before.entry.place else return []
+  surroundings = place.surroundings(sides)
+  afters = groups.get(neighborhood_of(before.entry, surroundings)) else return []
+  afters.map(after => Neighbor { after, surroundings })
+}
+
 // `groups` has the current warnings by the landmark above them.
-fn neighbors(
+fn beside_copies(
   before: Slot,
   current: [Slot],
   groups: Map<Neighborhood, List<Size>>,
   copies: Copies,
 ) -> List<Neighbor> {
-  claim if are_grouped(current, groups) {
-    every neighbor in result {
-      neighbor.after < current.size and are_alike(before.entry, current[neighbor.after].entry)
-    }
-  }
+  claim if are_grouped(current, groups) { are_like(result, before, current) }
 
   var found = List<Neighbor>()
-  if not is_open(before) { return found }
   place = before.entry.place else return found
   path = before.entry.path else return found
   beside = copies.get(path)?.get(place.above) else return found
@@ -207,9 +183,48 @@ fn is_open(slot: Slot) -> Bool {
   not slot.is_matched and slot.entry.place is some(place) and place.may_be_edited
 }
 
-// The other lines are never compared, so they needn't be split into words.
-fn open_line(slot: Slot) -> Str {
-  if is_open(slot) { slot.entry.written } else { "" }
+// Compares the lines of open warnings. A minified text has thousands of them on one long line, so
+// each line is split into words once, and isn't compared with the same line twice in a row.
+type Comparer {
+  baseline: OpenLines,
+  current: OpenLines,
+  // The old line that each current one was last compared with, and how alike they were.
+  latest: List<(Size, Percent)?>,
+}
+
+// The words of each line that has an open warning, and which of those each warning is on.
+type OpenLines { words: List<Words>, line_of: List<Size?> }
+
+fn OpenLines.new(slots: [Slot], edit vocabulary: Vocabulary) -> OpenLines {
+  var found = OpenLines { words: [], line_of: List.filled(slots.size, none) }
+  var previous: Size? = none
+  for at, slot in slots {
+    if not is_open(slot) { continue }
+    is_repeat = previous is some(other) and slots[other].entry.is_on_line_of(slot.entry.warning)
+    if not is_repeat { found.words.push(vocabulary.words_of(slot.entry.written)) }
+    found.line_of[at] = found.words.size - 1
+    previous = at
+  }
+
+  found
+}
+
+fn Comparer.new(baseline: [Slot], current: [Slot]) -> Comparer {
+  var vocabulary = Vocabulary()
+  old_lines = OpenLines(baseline, edit vocabulary)
+  new_lines = OpenLines(current, edit vocabulary)
+  latest = List<(Size, Percent)?>.filled(new_lines.words.size, none)
+  Comparer { baseline: old_lines, current: new_lines, latest }
+}
+
+fn Comparer.likeness(edit self, before: Size, after: Size) -> Percent {
+  was = @baseline.line_of[before] else panic("only open warnings are compared")
+  now = @current.line_of[after] else panic("only open warnings are compared")
+  if @latest[now] is some((line, likeness)) and line == was { return likeness }
+
+  likeness = words.likeness(@baseline.words[was], @current.words[now])
+  @latest[now] = (was, likeness)
+  likeness
 }
 
 fn neighborhoods(slots: [Slot], sides: Sides) -> Map<Neighborhood, List<Size>> {
@@ -252,6 +267,18 @@ spec fn is_in(entry: Entry, neighborhood: Neighborhood) -> Bool {
   entry.path == neighborhood.path
     and entry.warning.rule == neighborhood.rule
     and words.without_numbers(entry.warning.message) == neighborhood.wording
+}
+
+spec fn are_like(neighbors: [Neighbor], before: Slot, current: [Slot]) -> Bool {
+  every neighbor in neighbors {
+    neighbor.after < current.size and are_alike(before.entry, current[neighbor.after].entry)
+  }
+}
+
+spec fn is_allowed(offer: Offer<Fit>, before: Slot, current: [Slot], min_likeness: Int) -> Bool {
+  offer.right < current.size
+    and are_alike(before.entry, current[offer.right].entry)
+    and offer.score.likeness >= min_likeness
 }
 
 spec fn are_alike(before: Entry, after: Entry) -> Bool {
