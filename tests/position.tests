@@ -35,6 +35,18 @@ test "a block that takes a moved one's place doesn't inherit the warning on its 
   expect outcome(before, "fn g\n} !r:g\n1\n2\n3\nfn f\n} !r:f") == "new 2, 2->7 content"
 }
 
+test "a position that's sure counts for more than the message" {
+  expect outcome("1\nx !r:a\n2", "1\nx !r:b\n2\nx !r:a") == "new 4, 2->2 position"
+}
+
+test "identical lines keep their positions when one is indented to another's column" {
+  at = Warning { path: "a", line: 1, column: 1, rule: "r" }
+  baseline = Snapshot { ..marked("x\n x"), warnings: [at, Warning { ..at, line: 2, column: 2 }] }
+  indented = baseline.warnings.map(warning => Warning { ..warning, column: warning.column + 1 })
+  current = Snapshot { ..marked(" x\n  x"), warnings: indented }
+  expect summary(findings.compare(baseline, current)) == "1->1 position, 2->2 position"
+}
+
 test "an inserted line doesn't inherit the warning at its number" {
   expect outcome("old !r", "fresh !r\nold !r") == "new 1, 1->2 position"
 }

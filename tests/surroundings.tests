@@ -1,4 +1,5 @@
-import findings { EditedLine, Options }
+import findings { EditedLine, Options, Snapshot, Warning }
+import json
 import ./helpers { marked, marked_texts, outcome, summary }
 
 test "a warning follows its line through an edit" {
@@ -15,6 +16,8 @@ test "a warning follows its line through an edit" {
 
   expect found.evidence == :surroundings(edited)
   expect "{found.evidence}" == "an edited line in the same surroundings, 66% alike"
+  expect json.encode(found).contains(`"was":"send(a, b)","now":"send(a, c)"`)
+  expect json.decode<findings.Match>(json.encode(found)) == found
 }
 
 test "lines inserted around an edited line don't change its surroundings" {
@@ -44,6 +47,14 @@ test "the message says which of an edited line's warnings is new" {
   current = marked("{each("other", "open")}\n1\n2\nopen\nwait(x, 7, 30) !magic:7 !magic:30")
   report = findings.compare(marked("open\nwait(x, 7) !magic:7\n1\n2"), current)
   expect report.new.map(warning => warning.message) == ["30"]
+}
+
+test "it counts for more than the column, which the edit shifts" {
+  at = Warning { path: "a", line: 1, column: 9, rule: "magic", message: "30" }
+  added = Warning { ..at, message: "7" }
+  baseline = Snapshot { ..marked("wait(x, 30)"), warnings: [at] }
+  current = Snapshot { ..marked("wait(x, 7, 30)"), warnings: [added, Warning { ..at, column: 12 }] }
+  expect findings.compare(baseline, current).new == [added]
 }
 
 test "either of two identical lines can be the edited one" {
