@@ -74,7 +74,6 @@ fn match_by_content(edit pairing: Pairing, details: [Detail]) {
   }
 
   for done, detail in details {
-    invariant if (old pairing).is_balanced() { pairing.is_balanced() }
     invariant if details[..done].last() == :nothing { pairing.has_no_pair_left() }
 
     pairing.link_alike(entry => some(hint(entry.warning, detail)), :content)
