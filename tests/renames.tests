@@ -121,6 +121,48 @@ test "an edited text stays when a larger one without warnings is merged into it"
   expect followed(baseline, marked("1\n2\n3\n4\n5\ntwo !r\nthree")) == ": 2->6 position"
 }
 
+// A text whose lines are separated by commas. Each `!` is a warning from the same rule.
+fn listed_texts(texts: [(Str, Str)]) -> Snapshot {
+  spelled_out = texts.map(((_, lines)) => lines.replace(", ", "\n").replace("!", " !r"))
+  marked_texts(List.filled_by(texts.size, at => (texts[at].0, spelled_out[at][..])))
+}
+
+// Where the new and the fixed warnings are, as in "new b:4, fixed a:1".
+fn unmatched(baseline: Snapshot, current: Snapshot, options: Options = Options {}) -> Text {
+  report = findings.compare(baseline, current, options)
+  new = report.new.map(warning => "new {warning.path}:{warning.line}")
+  (new + report.fixed.map(warning => "fixed {warning.path}:{warning.line}")).join(", ")
+}
+
+test "an edited text keeps its warnings when another is merged into it" {
+  baseline = listed_texts([("a", "p!, q, r, s, t"), ("b", "import a, u!, v!, w!")])
+  current = listed_texts([("b", "u!, v!, w!, p!, q, r, s, t")])
+  expect followed(baseline, current)
+    == ": new 4, 2->1 position, 3->2 position, 4->3 position, fixed 1"
+  expect unmatched(baseline, current) == "new b:4, fixed a:1"
+}
+
+test "two edited texts keep their warnings when one is copied into the other" {
+  baseline = listed_texts([("a", "p!, q, r, s, t"), ("b", "import a, u!, v!, w!")])
+  current = listed_texts([("a", "p!, q, r, s, t2"), ("b", "u!, v!, w!, p!, q, r, s, t")])
+  expect followed(baseline, current)
+    == ": new 4, 1->1 position, 2->1 position, 3->2 position, 4->3 position"
+  expect unmatched(baseline, current) == "new b:4"
+}
+
+test "a text that's copied and then mended keeps its other warnings, unless a rename is stated" {
+  baseline = listed_texts([("a", "p!, q!, r, s!, t")])
+  current = listed_texts([("a", "q!, r, s!, t"), ("copy", "p!, q!, r, s!, t")])
+  expect unmatched(baseline, current) == "new copy:1, new copy:2, new copy:4, fixed a:1"
+  expect unmatched(baseline, current, stating([("a", "copy")])) == "new a:1, new a:3"
+}
+
+test "a text that leaves only its header behind is followed" {
+  baseline = listed_texts([("a", "h1, h2, h3, x!, y!")])
+  current = listed_texts([("a", "h1, h2, h3, import b"), ("b", "h1, h2, h3, x!, y!")])
+  expect followed(baseline, current) == "a->b: 4->4 position, 5->5 position"
+}
+
 test "a small text with a warning doesn't take the path of an edited one that always had it" {
   baseline = marked_texts([("a", body), ("b", "two !r")])
   expect followed(baseline, marked("one\ntwo !r\nthree")) == ": 2->2 position, fixed 1"
