@@ -1,11 +1,12 @@
 // What the claims mean by an old text and a current one being the same. This is only for proofs.
 import ./lines { content_at }
 import ./options { Options }
-import ./snapshot { Snapshot }
+import ./snapshot { Snapshot, Warning, content_under }
 import ./words { is_worded }
 
 // Whether an old text is plainly the one at a current path. Either the caller says so, or it kept
-// its path, and has every line that it had or can't be confused with another text.
+// its path, and has every line that it had, or enough of them and one of its warnings, or can't be
+// confused with another text.
 pub spec fn plainly_became(
   old_path: Text,
   path: Text,
@@ -20,7 +21,10 @@ pub spec fn plainly_became(
   if options.renames.get(old_path) is some(stated) { return path == stated }
   path == old_path
     and not is_stated_target(path, options)
-    and (has_every_line(now, text) or has_no_rival(path, baseline, current, options))
+    and (has_every_line(now, text)
+      or (has_enough_lines(now, text, options.min_text_likeness)
+        and keeps_a_warning(path, baseline, current))
+      or has_no_rival(path, baseline, current, options))
 }
 
 // Whether an old text can have become the one at a current path. Either the caller says so, or it's
@@ -47,6 +51,25 @@ pub spec fn has_every_line(now: Str, text: Str) -> Bool {
   opaque
 
   every line in distinct_lines(text) { distinct_lines(now).has(line) }
+}
+
+// Whether a path still has a warning from the same rule as before, on a line that reads the same.
+pub spec fn keeps_a_warning(path: Text, baseline: Snapshot, current: Snapshot) -> Bool {
+  opaque
+
+  any before in baseline.warnings {
+    before.path == path and is_on_a_line(before, baseline) and any after in current.warnings {
+      after.path == path
+        and is_on_a_line(after, current)
+        and after.rule == before.rule
+        and content_under(current, after) == content_under(baseline, before)
+    }
+  }
+}
+
+// Whether a warning is on one of its text's lines, and not on the whole text or its end.
+pub spec fn is_on_a_line(warning: Warning, snapshot: Snapshot) -> Bool {
+  snapshot.texts.get(warning.path) is some(text) and 1 <= warning.line <= text.lines().size
 }
 
 // Whether neither version of the text at a path resembles a text at another path.

@@ -109,3 +109,16 @@ pub fn words_in(line: Str) -> List<Text> {
 }
 
 const separators = ascii_set_where(c => c is not 'a'..='z' | '0'..='9')
+
+// Whether a text has this percentage of an old one's telling lines, and one of its warnings.
+pub fn keeps_enough_and_a_warning(now: [Line], was: [Line], percent: Int) -> Bool {
+  distinct = Set.of(was.map(line => squeezed(line.text))).keys()
+  worded = distinct.filter(line => not words_in(line).is_empty())
+  telling = if worded.is_empty() { distinct } else { worded }
+  kept = telling.count(line => now.any(other => squeezed(other.text) == line))
+  100 * kept >= percent * telling.size and warned_lines(now).has_any(warned_lines(was))
+}
+
+fn warned_lines(lines: [Line]) -> Set<(Text, Text)> {
+  Set.of(lines.flat_map(line => line.marks.map(mark => (mark.rule, squeezed(line.text)))))
+}

@@ -1,0 +1,48 @@
+// Rule 7, on generated projects whose texts are edited, and copied or merged into each other.
+import findings { Options, Report }
+import random
+import ./projects { Project, keeps_enough_and_a_warning, paths, pick, reworked, snapshot_of }
+
+// Deletes or edits each text, and then pastes whole old texts under used and unused paths.
+fn mixed_up(edit rng: random.Rng, before: Project) -> Project {
+  var after = Project()
+  for path, lines in before {
+    if rng.below(4) > 0 { after[path] = reworked(edit rng, lines) }
+  }
+
+  for _, lines in before {
+    for _ in 0..rng.below(3) {
+      edit target = after.get_or_insert(pick(edit rng, paths + ["copy"]), [])
+      at = rng.below(target.size + 1)
+      target = target[..at] + lines + target[at..]
+    }
+  }
+
+  after
+}
+
+fn only(project: Project, path: Text) -> findings.Snapshot {
+  snapshot_of(Project.of_pairs([(path, project[path])]))
+}
+
+fn check_same_verdicts(path: Text, report: Report, alone: Report) {
+  expect report.new.filter(warning => warning.path == path) == alone.new
+  expect report.fixed.filter(warning => warning.path == path) == alone.fixed
+  expect report.persisting.filter(found => found.after.path == path) == alone.persisting
+}
+
+test "a text that keeps enough lines and a warning is judged as if it were alone" (seed: u32) {
+  var rng = random.new(seed)
+  for _ in 0..10 {
+    before = projects.some_project(edit rng)
+    after = mixed_up(edit rng, before)
+    options = Options { min_text_likeness: [0, 25, 50, 50, 75, 100][rng.below(6)] }
+    report = findings.compare(snapshot_of(before), snapshot_of(after), options)
+    for path, was in before {
+      now = after.get(path) else continue
+      if not keeps_enough_and_a_warning(now, was, options.min_text_likeness) { continue }
+      expect not report.renames().any((from, to) => from == path or to == path)
+      check_same_verdicts(path, report, findings.compare(only(before, path), only(after, path)))
+    }
+  }
+}
