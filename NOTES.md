@@ -18,7 +18,8 @@
 3. An old warning only excuses one from the same rule.
 4. Inserting unrelated lines never makes an old warning look new.
 5. Refreshing the baseline never admits a new warning unless I ask.
-6. Renaming a text doesn't make its warnings look new.
+6. Renaming a text doesn't make its warnings look new. A rename that looks like another change has to be stated.
+7. Unless I state a rename, a text that keeps its path, enough of its lines and one of its warnings is taken for itself.
 
 ## Other rules that a user would notice
 - If a warning is fixed and the same one appears on an identical line of the same text, it counts as moved, and persists.
@@ -27,7 +28,7 @@
 - A line's surroundings are its landmarks: the nearest lines above and below that have a word and occur exactly once in each version, or else the ends of the text. Sharing both is tried first, and then either. Last, a line that would be one of those, had it not been copied, counts at each of its copies.
 - Rename detection counts only the lines that have a word, unless the text has none. An empty text is only taken for another empty one, so one that's renamed and filled needs a stated rename.
 - Of several possible renames, the one with the most of the old lines wins, then the one with the most of the old warnings, then the one whose path ends the same way, and then the one that differs least. An old text without a word chooses last. The warnings in other copies are new.
-- A text stays under its own path while enough of its lines do. Otherwise it follows them to a new or rewritten text, and if there's none, it counts as rewritten in place.
-- The exception is for texts that are much alike and take each other's paths. If a text has lost a line, and all its lines and some of its warnings are under another path, both paths go to the texts that fit them best. A new path only counts if it has more of the warnings than the text kept.
+- Where rule 7 doesn't decide, a text stays under its own path while enough of its lines do. Otherwise it follows them to a new or rewritten text, and if there's none, it counts as rewritten in place.
+- The exception is for texts that are much alike and take each other's paths. If a text has lost a line, and all its lines and some of its warnings are under another path, both paths go to the texts that fit them best, apart from one that rule 7 keeps. A new path only counts if it has more of the warnings than the text kept.
 - A stated rename of a text that wasn't given is allowed, so that a version control system's whole list can be passed.
 - Paths are compared exactly as they're spelled. Lines end with LF or CR LF, and a leading byte order mark is ignored.

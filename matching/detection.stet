@@ -1,7 +1,9 @@
 // Finds renamed texts by their lines.
 import ./best_first { Choices, Offer }
-import ./identity { distinct_lines, has_enough_lines, has_every_line, is_one_to_one, telling_lines }
-import ./lines { Lines }
+import ./identity {
+  distinct_lines, has_enough_lines, has_every_line, is_one_to_one, keeps_a_warning, telling_lines,
+}
+import ./lines { Lines, content_at }
 import ./options { Percent }
 import ./snapshot { Snapshot, Warning }
 import ./words
@@ -54,7 +56,9 @@ pub fn detect(
     if paths.has(kept)
         and baseline.texts.get(kept) is some(text)
         and current.texts.get(kept) is some(now)
-        and has_every_line(now, text) {
+        and (has_every_line(now, text)
+          or (has_enough_lines(now, text, min_likeness)
+            and keeps_a_warning(kept, baseline, current))) {
       every old_path, path in result { old_path != kept and path != kept }
     }
   }
@@ -73,11 +77,31 @@ pub fn detect(
     fits_means_enough(text, now, baseline, current, min_likeness)
   }
 
+  prove every text in edited {
+    every now in arrived {
+      if now.path == text.path and keeps_a_warning(text.path, baseline, current) {
+        text.has_line_warning_in(now)
+      }
+    }
+  } by {
+    kept_warning_is_shared(text, now, baseline, current)
+  }
+
   intact = intact_paths(edited, arrived)
   edited.retain(text => not intact.has(text.path))
   arrived.retain(text => not intact.has(text.path))
 
-  settled = settled_paths(edited, arrived, min_likeness)
+  var settled = settled_paths(edited, arrived, min_likeness)
+  anchored = anchored_paths(edited, arrived, min_likeness)
+  prove every text in edited {
+    if paths.has(text.path)
+        and has_enough_lines(current.texts[text.path], baseline.texts[text.path], min_likeness)
+        and keeps_a_warning(text.path, baseline, current) {
+      anchored.has(text.path)
+    }
+  }
+
+  settled.add_all(anchored)
   edited.retain(text => not settled.has(text.path))
   arrived.retain(text => not settled.has(text.path))
   best_fits(edited, arrived, min_likeness)
@@ -145,6 +169,28 @@ fn intact_paths(edited: [Profile], arrived: [Profile]) -> Set<Text> {
   intact
 }
 
+// The paths that still have enough of their old text's lines, and one of its warnings. Such a text
+// is taken for itself, whatever the others hold.
+fn anchored_paths(edited: [Profile], arrived: [Profile], min_likeness: Percent) -> Set<Text> {
+  claim every text in edited {
+    if (any now in arrived { now.path == text.path }) and every now in arrived {
+      now.path != text.path or (text.fits(now, min_likeness) and text.has_line_warning_in(now))
+    } {
+      result.has(text.path)
+    }
+  }
+
+  at_path = by_path(arrived)
+  var anchored = Set<Text>()
+  for text in edited {
+    if at_path.get(text.path) is some(at) and text.is_anchored_in(arrived[at], min_likeness) {
+      anchored.add(text.path)
+    }
+  }
+
+  anchored
+}
+
 fn by_path(texts: [Profile]) -> Map<Text, Size> {
   claim every path, at in result { at < texts.size and texts[at].path == path }
   claim every text in texts { result.has(text.path) }
@@ -156,7 +202,7 @@ fn by_path(texts: [Profile]) -> Map<Text, Size> {
 
 // A text stays under its path while enough of its lines do. But texts that are much alike can take
 // each other's paths. So if all of a text's lines and some of its warnings are under another path,
-// neither path is settled.
+// neither path is settled by its lines alone.
 fn settled_paths(edited: [Profile], arrived: [Profile], min_likeness: Percent) -> Set<Text> {
   at_path = by_path(arrived)
   var staying = Map<Text, Fit>()
@@ -194,6 +240,7 @@ fn settled_paths(edited: [Profile], arrived: [Profile], min_likeness: Percent) -
 fn profiles(paths: [Text], snapshot: Snapshot) -> List<Profile> {
   claim is_permutation(result.map(text => text.path), paths)
   claim every text in result { text.describes(snapshot) }
+  claim every text in result { text.has_warnings_of(snapshot) }
 
   warnings = snapshot.warnings.group_by(warning => warning.path)
   paths.sorted().map(path => Profile(path, snapshot.texts[path], warnings.get(path) else []))
@@ -203,12 +250,14 @@ fn Profile.new(path: Str, text: Str, warnings: [Warning] = []) -> Profile {
   claim result.path == path
   claim result.lines.keys() == distinct_lines(text)
   claim result.telling_contents() == telling_lines(text)
+  claim every warning in warnings { result.has_warning(warning, text) }
 
   all = Lines(text)
   var lines = Set<List<u8>>()
   lines.reserve(all.lines.size)
   for number in 1..all.end() {
     invariant lines.keys() == identity.distinct_up_to(all.lines, number - 1)
+    invariant every earlier in 1..number { lines.has(content_at(all.lines, earlier)) }
 
     lines.put(all.content(number))
   }
@@ -219,17 +268,30 @@ fn Profile.new(path: Str, text: Str, warnings: [Warning] = []) -> Profile {
   prove worded.map(at => lines.keys().get(at) else [])
     == lines.keys().filter(line => words.is_worded(line))
 
+  counts = warning_counts(all, warnings)
+  telling = if worded.is_empty() { positions } else { worded }
+  path_parts = path.split('/').map(part => "{part}").reversed()
+  Profile { path, path_parts, lines, has_words: not worded.is_empty(), telling, warnings: counts }
+}
+
+fn warning_counts(all: Lines, warnings: [Warning]) -> Map<(Text, List<u8>), Int> {
+  claim every warning in warnings {
+    warning.line > all.end() or result.has((warning.rule, content_at(all.lines, warning.line)))
+  }
+
   // Warnings are counted by line first, so that a long line isn't read again for each one.
   var by_line = Map<(Text, Size), Int>(), counts = Map<(Text, List<u8>), Int>()
   for warning in warnings { by_line.increment((warning.rule, warning.line)) }
   for (rule, line), count in by_line {
+    invariant every key, _ in by_line {
+      _rest.has(key) or key.1 > all.end() or counts.has((key.0, content_at(all.lines, key.1)))
+    }
+
     // A warning that's past the end is refused later.
     if line <= all.end() { counts.get_or_insert((rule, all.content(line)), 0) += count }
   }
 
-  telling = if worded.is_empty() { positions } else { worded }
-  path_parts = path.split('/').map(part => "{part}").reversed()
-  Profile { path, path_parts, lines, has_words: not worded.is_empty(), telling, warnings: counts }
+  counts
 }
 
 // The best current text that has enough of this one's lines, and that the item `left` can still
@@ -271,6 +333,17 @@ fn Profile.lines_needed(self, min_likeness: Percent) -> Int {
   claim 100 * result >= min_likeness * @telling.size
 
   (@telling.size * min_likeness).ceil_div(100)
+}
+
+fn Profile.is_anchored_in(self, now: Profile, min_likeness: Percent) -> Bool {
+  claim result == (@has_line_warning_in(now) and @fits(now, min_likeness))
+
+  @shares_line_warning(now) and @shared_with(now) >= @lines_needed(min_likeness)
+}
+
+// A warning on the whole text or on its end doesn't count, since any text can have the same one.
+fn Profile.shares_line_warning(self, other: Profile) -> Bool {
+  @warnings.any((kind, _) => @lines.has(kind.1) and other.warnings.has(kind))
 }
 
 fn Profile.shared_with(self, other: Profile) -> Size {
@@ -354,6 +427,39 @@ spec fn Profile.describes(self, snapshot: Snapshot) -> Bool {
   snapshot.texts.get(@path) is some(text)
     and @lines.keys() == distinct_lines(text)
     and @telling_contents() == telling_lines(text)
+}
+
+spec fn Profile.has_warning(self, warning: Warning, text: Str) -> Bool {
+  content = content_at(text.lines(), warning.line)
+  not (1 <= warning.line <= text.lines().size)
+    or (@lines.has(content) and @warnings.has((warning.rule, content)))
+}
+
+spec fn Profile.has_warnings_of(self, snapshot: Snapshot) -> Bool {
+  opaque
+
+  snapshot.texts.get(@path) is some(text)
+    and every warning in snapshot.warnings { warning.path != @path or @has_warning(warning, text) }
+}
+
+spec fn Profile.has_line_warning_in(self, other: Profile) -> Bool {
+  opaque
+
+  any kind, _ in @warnings { @lines.has(kind.1) and other.warnings.has(kind) }
+}
+
+proof fn kept_warning_is_shared(
+  text: Profile,
+  now: Profile,
+  baseline: Snapshot,
+  current: Snapshot,
+) {
+  claim if text.has_warnings_of(baseline)
+      and now.has_warnings_of(current)
+      and now.path == text.path
+      and keeps_a_warning(text.path, baseline, current) {
+    text.has_line_warning_in(now)
+  }
 }
 
 proof fn fits_means_enough(

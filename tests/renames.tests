@@ -88,10 +88,12 @@ test "texts that are much alike can each move up by one, to make room for anothe
   expect followed(baseline, current) == "1->2 2->3: new 4, 4->5 position, 4->4 position"
 }
 
-test "a text that's pushed from its path moves on, even if its warnings seem to stay" {
+test "a text that's pushed from its path by one that shares a warning needs its rename stated" {
   baseline = marked_texts([("a", "one\nx !r\nfour"), ("b", "two\nx !r"), ("c", "two\nthree")])
   current = marked_texts([("b", "one\nx !r\nfour"), ("c", "two\nx !r"), ("d", "two\nthree")])
-  expect followed(baseline, current) == "a->b b->c c->d: 2->2 position, 2->2 position"
+  expect followed(baseline, current) == "c->d: new 2, 2->2 position, fixed 2"
+  expect followed(baseline, current, each(stating([("a", "b")]), stating([("b", "c")])))
+    == "a->b b->c c->d: 2->2 position, 2->2 position"
 }
 
 test "a text that's copied and then edited stays, if it keeps its warnings" {
@@ -102,6 +104,17 @@ test "a text that's copied and then edited stays, if it keeps its warnings" {
   bracketed = body + "\n}"
   expect followed(marked(bracketed), marked_texts([("a", body), ("dir/a", bracketed)]))
     == ": new 2, 2->2 position"
+}
+
+test "it also stays if its only warning is on the whole text, and it keeps that" {
+  whole = Warning { path: "a", line: 0, rule: "r" }
+  baseline = Snapshot { ..listed_texts([("a", "p, q, r")]), warnings: [whole] }
+  current = Snapshot {
+    ..listed_texts([("a", "p, q"), ("copy", "p, q, r")]),
+    warnings: [whole, Warning { ..whole, path: "copy" }],
+  }
+
+  expect unmatched(baseline, current) == "new copy:0"
 }
 
 test "a text that loses a warning only leaves for a copy that has all its lines" {
@@ -161,6 +174,35 @@ test "a text that leaves only its header behind is followed" {
   baseline = listed_texts([("a", "h1, h2, h3, x!, y!")])
   current = listed_texts([("a", "h1, h2, h3, import b"), ("b", "h1, h2, h3, x!, y!")])
   expect followed(baseline, current) == "a->b: 4->4 position, 5->5 position"
+}
+
+test "a text needs enough of its lines as well as a warning, to stay" {
+  baseline = listed_texts([("a", "p!, q, r, s!")])
+  current = listed_texts([("a", "p!, q"), ("b", "p!, q, r, s!")])
+  expect unmatched(baseline, current) == "new b:1, new b:4, fixed a:4"
+  expect unmatched(baseline, current, Options { min_text_likeness: 51 }) == "new a:1"
+}
+
+// The text a is copied to b, and loses its last line. Each version of a gets one more warning.
+fn renames_after_copying(before: Warning, after: Warning) -> Map<Text, Text> {
+  var baseline = listed_texts([("a", "h1, , h2, x!!")])
+  var current = listed_texts([("a", "  h1, , h2"), ("b", "h1, , h2, x!!")])
+  baseline.warnings.push(before)
+  current.warnings.push(after)
+  findings.compare(baseline, current).renames()
+}
+
+test "the warning has to be from the same rule, on a line that reads the same" {
+  before = Warning { path: "a", line: each(1, 2), rule: "r" }
+  expect renames_after_copying(before, Warning { ..before, column: 3, message: "m" }).is_empty()
+  expect renames_after_copying(before, Warning { ..before, rule: "s" }).has("a")
+  expect renames_after_copying(before, Warning { ..before, line: 3 }).has("a")
+}
+
+test "a warning on the whole text or on its end doesn't keep it in place" {
+  whole = Warning { path: "a", line: 0, rule: "r" }
+  expect renames_after_copying(whole, whole).has("a")
+  expect renames_after_copying(Warning { ..whole, line: 5 }, Warning { ..whole, line: 4 }).has("a")
 }
 
 test "a small text with a warning doesn't take the path of an edited one that always had it" {

@@ -19,7 +19,7 @@ fn has_every_line(now: [Line], was: [Line]) -> Bool {
 }
 
 // States some of the moves. Those always include a move whose old path still has every line of the
-// old text, since that's just how a text looks when it stayed and had lines inserted.
+// old text, or enough of them and one of its warnings, as a text does when it stayed.
 fn some_stated(
   edit rng: random.Rng,
   before: Project,
@@ -28,7 +28,9 @@ fn some_stated(
 ) -> Options {
   var options = Options {}
   for old_path, path in moves {
-    looks_kept = after.get(old_path) is some(now) and has_every_line(now, before[old_path])
+    looks_kept = after.get(old_path) is some(now)
+      and (has_every_line(now, before[old_path])
+        or projects.keeps_enough_and_a_warning(now, before[old_path], options.min_text_likeness))
     if (looks_kept and path != old_path) or rng.below(4) == 0 { options.renames[old_path] = path }
   }
 
