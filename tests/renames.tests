@@ -286,7 +286,33 @@ test "a stated rename of a text that wasn't given changes nothing" {
   expect followed(marked(body), marked(body), stating([("x", "y")])) == ": 2->2 position"
 }
 
+test "a rename that's stated again after a refresh is ignored" {
+  options = stating([("a", "b")])
+  current = listed_texts([("b", "p!, q, r, s, t")])
+  refreshed =
+    findings.compare(listed_texts([("a", "p!, q, r, s, t")]), current, options).refreshed()
+  expect refreshed == current
+  expect followed(refreshed, current, options) == ": 1->1 position"
+}
+
+test "an ignored rename doesn't hide another to the same path" {
+  baseline = listed_texts([("b", "p!, q, r, s, t")])
+  current = listed_texts([("c", "p!, q, r, s, t")])
+  expect followed(baseline, current, stating([("a", "c")])) == "b->c: 1->1 position"
+}
+
+test "a clean text overwrites another, if the baseline lists it" {
+  current = listed_texts([("b", "p!, q, r, s, t")])
+  baseline = Snapshot { ..current, other_paths: Set.of(["a"]) }
+  expect followed(baseline, current, stating([("a", "b")])) == ": new 1, fixed 1"
+}
+
 test "two renames to one path are refused" {
   options = stating([("a", "c"), ("b", "c")])
+  expect findings.compare(marked(body), marked(body), options) fails :renamed_twice("c")
+}
+
+test "that goes for renames that would be ignored too" {
+  options = stating([("x", "c"), (each("a", "y"), "c")])
   expect findings.compare(marked(body), marked(body), options) fails :renamed_twice("c")
 }
