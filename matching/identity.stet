@@ -20,7 +20,7 @@ pub spec fn plainly_became(
   now = current.texts.get(path) else return false
   if options.renames.get(old_path) is some(stated) { return path == stated }
   path == old_path
-    and not is_stated_target(path, options)
+    and not is_stated_target(path, baseline, options)
     and (has_every_line(now, text)
       or (has_enough_lines(now, text, options.min_text_likeness)
         and keeps_a_warning(path, baseline, current))
@@ -39,12 +39,13 @@ pub spec fn may_have_become(
   opaque
 
   if options.renames.get(old_path) is some(stated) { return path == stated }
-  not is_stated_target(path, options)
+  not is_stated_target(path, baseline, options)
     and (path == old_path or resembles(old_path, path, baseline, current, options))
 }
 
-pub spec fn is_stated_target(path: Text, options: Options) -> Bool {
-  any _, stated in options.renames { stated == path }
+// Whether the caller says that a text that the baseline knows of was renamed to this path.
+pub spec fn is_stated_target(path: Text, baseline: Snapshot, options: Options) -> Bool {
+  any old_path, stated in options.renames { stated == path and baseline.has_path(old_path) }
 }
 
 pub spec fn has_every_line(now: Str, text: Str) -> Bool {

@@ -62,7 +62,7 @@ pub fn successors(baseline: Snapshot, current: Snapshot, options: Options) -> Ma
 fn stated(baseline: Snapshot, current: Snapshot, options: Options) -> Known {
   claim fails == not is_one_to_one(options.renames)
   claim if succeeds {
-    every path: Text { result.claimed.has(path) == is_stated_target(path, options) }
+    every path: Text { result.claimed.has(path) == is_stated_target(path, baseline, options) }
   }
 
   claim if succeeds {

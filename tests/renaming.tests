@@ -1,5 +1,5 @@
 // Rule 6, on generated projects whose texts take each other's paths.
-import findings { Options }
+import findings { Options, Snapshot }
 import random
 import ./projects { Line, Project, paths, snapshot_of, squeezed, with_inserted }
 
@@ -58,4 +58,34 @@ test "no warning looks new after texts are renamed, even to each other's paths" 
     report = findings.compare(snapshot_of(before), snapshot_of(after), options)
     expect report.new == [] and report.fixed == []
   }
+}
+
+test "a rename from a path that the baseline doesn't know changes nothing" (seed: u32) {
+  var rng = random.new(seed)
+  (before, after) = (projects.some_project(edit rng), projects.some_project(edit rng))
+  baseline = Snapshot { ..snapshot_of(before), other_paths: Set.of(["clean"]) }
+  var targets = paths + ["c"], known = Options {}, all = Options {}
+  rng.shuffle(edit targets)
+  for at, old_path in paths + ["clean"] {
+    if rng.below(2) == 0 { continue }
+    all.renames[old_path] = targets[at]
+    if before.has(old_path) or old_path == "clean" { known.renames[old_path] = targets[at] }
+  }
+
+  report = findings.compare(baseline, snapshot_of(after), all)
+  plain = findings.compare(baseline, snapshot_of(after), known)
+  expect (report.new, report.persisting, report.fixed) == (plain.new, plain.persisting, plain.fixed)
+  expect report.renames() == plain.renames()
+}
+
+test "a refresh loses nothing when a folder's move is stated again" (seed: u32) {
+  var rng = random.new(seed)
+  before = projects.some_project(edit rng)
+  options = Options { renames: Map.of(before.keys(), path => (path, "moved/{path}")) }
+  after =
+    Project.of(before.keys(), path => ("moved/{path}", projects.reworked(edit rng, before[path])))
+  report = findings.compare(snapshot_of(before), snapshot_of(after), options)
+  again = findings.compare(report.refreshed(), snapshot_of(after), options)
+  expect again.new == report.new and again.fixed == []
+  expect again.refreshed() == report.refreshed()
 }
