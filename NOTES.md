@@ -7,7 +7,6 @@
 - **Does the message have to match?** The spec names only the rule, and messages quote line numbers and counts. So on a line that reads the same, the message only breaks ties. On an edited line it has to be the same apart from its numbers, or swapping one unused import for another would go unreported.
 - **Should a fix excuse a new warning on an identical line?** It does, anywhere in the text and whatever the message, since that looks like a moved line. So cleaning one blank line and leaving spaces on another reports nothing, and nor does `import a, b` when the unused one changes from `a` to `b`. A refresh then keeps the new warning. Requiring the same message would report it, but also every warning whose message names a renamed function.
 - **Is a shared header enough for a rename?** It is, if it's half of a deleted text's lines. An unrelated new text with that header then inherits the warnings that match, including those on the whole text. Discounting lines that many texts have would stop that, but lose texts that have nothing else.
-- **What if a stated rename is already in the baseline?** If `a` to `b` is stated again after a refresh, the baseline's `b` counts as overwritten, so all its warnings are new and the next refresh drops them. The caller has to state only the renames since the baseline. Ignoring a rename whose source is unknown would be kinder, but could hide new warnings when a clean text does overwrite `b`.
 - **What are words and numbers outside ASCII?** Every such character counts as a letter, even punctuation. So a line of Chinese is one word, and its warnings look new after any edit. So does one on an edited line whose message has a changed number that touches a letter, as in `‘88’` or `88ms`.
 - **What about a warning on a whole text, which a checker pins to line 1?** It can't be told from a warning about that line, so the caller has to give it line 0. At line 1, it looks new once a line is inserted above.
 - **Is code that moves to another text followed?** No. The spec speaks of edited and renamed texts, so each old text has at most one successor. If most of a text is split off, it follows that part, and the warnings that stayed behind look new.
@@ -30,5 +29,4 @@
 - Of several possible renames, the one with the most of the old lines wins, then the one with the most of the old warnings, then the one whose path ends the same way, and then the one that differs least. An old text without a word chooses last. The warnings in other copies are new.
 - Where rule 7 doesn't decide, a text stays under its own path while enough of its lines do. Otherwise it follows them to a new or rewritten text, and if there's none, it counts as rewritten in place.
 - The exception is for texts that are much alike and take each other's paths. If a text has lost a line, and all its lines and some of its warnings are under another path, both paths go to the texts that fit them best, apart from one that rule 7 keeps. A new path only counts if it has more of the warnings than the text kept.
-- A stated rename of a text that wasn't given is allowed, so that a version control system's whole list can be passed.
 - Paths are compared exactly as they're spelled. Lines end with LF or CR LF, and a leading byte order mark is ignored.

@@ -4,7 +4,7 @@ pub type Percent = Int where 0 <= it <= 100
 
 pub data Options {
   // Renames that the caller knows of, from the old path to the current one. They overrule
-  // detection.
+  // detection. One is ignored if the baseline doesn't know its old path.
   renames: Map<Text, Text> = Map(),
   // How many of an old text's distinct lines a text must have to be taken for it under a new path.
   min_text_likeness: Percent = 50,

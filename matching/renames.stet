@@ -62,7 +62,9 @@ pub fn successors(baseline: Snapshot, current: Snapshot, options: Options) -> Ma
 fn stated(baseline: Snapshot, current: Snapshot, options: Options) -> Known {
   claim fails == not is_one_to_one(options.renames)
   claim if succeeds {
-    every path: Text { result.claimed.has(path) == is_stated_target(path, baseline, options) }
+    every path: Text {
+      result.claimed.has(path) == is_stated_target(path, baseline, options)
+    }
   }
 
   claim if succeeds {
@@ -78,11 +80,17 @@ fn stated(baseline: Snapshot, current: Snapshot, options: Options) -> Known {
     }
   }
 
-  var known = Known {}
+  var known = Known {}, targets = Set<Text>()
   for old_path, path in options.renames {
     invariant every target: Text {
-      known.claimed.has(target)
+      targets.has(target)
         == any source, other in options.renames { not _rest.has(source) and other == target }
+    }
+
+    invariant every target: Text {
+      known.claimed.has(target) == any source, other in options.renames {
+        not _rest.has(source) and other == target and baseline.has_path(source)
+      }
     }
 
     invariant every a, first in options.renames {
@@ -91,7 +99,10 @@ fn stated(baseline: Snapshot, current: Snapshot, options: Options) -> Known {
       }
     }
 
-    if known.claimed.has(path) { fail InputError.renamed_twice(path) }
+    if not targets.add(path) { fail InputError.renamed_twice(path) }
+
+    // The rename may be from before the last refresh, and then it has overwritten nothing since.
+    if not baseline.has_path(old_path) { continue }
     if baseline.texts.has(old_path) and current.has_path(path) {
       known.add(old_path, path)
     } else {
