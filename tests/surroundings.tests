@@ -78,6 +78,28 @@ test "a warning about something else in the same place is new" {
   expect outcome("f(a, b) !r", "f(a, c) !s") == "new 1, fixed 1"
 }
 
+// The warned line is edited and a line is inserted above it, while its message changes.
+fn outcome_of_messages(was: Str, now: Str) -> Text {
+  outcome("top\ncall(a, b) !r:{was}\nend", "added\ntop\ncall(a, c) !r:{now}\nend")
+}
+
+test "a number in a message may change, even if it touches a unit or a character outside ASCII" {
+  expect outcome_of_messages("第1行已定义", "第2行已定义") == "2->3 surroundings"
+  expect outcome_of_messages("‘88’", "‘91’") == "2->3 surroundings"
+  expect outcome_of_messages("88ms", "120ms") == "2->3 surroundings"
+}
+
+test "digits that follow an ASCII letter or an underscore may not" {
+  expect outcome_of_messages("x1 is unused", "x2 is unused") == "new 3, fixed 2"
+  expect outcome_of_messages("x_1", "x_2") == "new 3, fixed 2"
+  expect outcome_of_messages("x11", "x12") == "new 3, fixed 2"
+}
+
+test "a number sign isn't a number" {
+  expect outcome_of_messages("unexpected '1'", "unexpected '#'") == "new 3, fixed 2"
+  expect outcome_of_messages("unexpected ‘1’", "unexpected ‘#’") == "new 3, fixed 2"
+}
+
 test "a similar line in other surroundings is new" {
   expect outcome("1\nf(a, b) !r\n2\n3", "1\n2\n3\nf(a, c) !r") == "new 4, fixed 2"
 }
