@@ -45,6 +45,9 @@ pub fn likeness(a: Words, b: Words) -> Percent {
   if total == 0 { 100 } else { 100 * shared / total }
 }
 
+// What stands for a number in a wording. No text has this byte, since it isn't valid in UTF-8.
+const number_mark: u8 = 0xFF
+
 // Returns a message without its numbers, since the line numbers and lengths that it quotes change
 // with any edit. Digits that are part of a name, as in x2, are kept.
 pub fn wording(message: Str) -> List<u8> {
@@ -64,11 +67,26 @@ pub fn wording(message: Str) -> List<u8> {
 pub spec fn without_numbers(message: Str) -> [u8] {
   opaque
 
-  message.bytes.chunks_by(byte => is_in_word(byte)).flat_map(run => without_number(run))
+  without_numbers_up_to(message.bytes, message.size)
 }
 
-spec fn without_number(run: [u8]) -> [u8] {
-  if run.all(byte => byte is '0'..='9') { ['#'] } else { run }
+spec fn without_numbers_up_to(message: [u8], end: Int) -> [u8] {
+  decreases end
+
+  if not (0 < end <= message.size) { return [] }
+  earlier = without_numbers_up_to(message, end - 1)
+  if not is_in_number(message, end - 1) { return earlier + [message[end - 1]] }
+  if is_in_number(message, end - 2) { earlier } else { earlier + [number_mark] }
+}
+
+// A number is a whole run of digits that doesn't directly follow an ASCII letter or an underscore.
+spec fn is_in_number(message: [u8], at: Int) -> Bool {
+  decreases at
+
+  if not (0 <= at < message.size and message[at] is '0'..='9') { return false }
+  if at == 0 { return true }
+  if message[at - 1] is '0'..='9' { return is_in_number(message, at - 1) }
+  message[at - 1] is not 'a'..='z' | 'A'..='Z' | '_'
 }
 
 pub spec fn is_worded(line: [u8]) -> Bool {

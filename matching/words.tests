@@ -14,3 +14,28 @@ expect line_likeness("f(a);", "g(b);") == 0
 expect line_likeness("a a a", "a") == 50
 expect line_likeness("}", "};") == 100
 expect line_likeness("", "a") == 0
+
+const name_ends: List<Text> = ["a", "z", "A", "Z", "_", "第x"]
+const other_ends: List<Text> = [" ", "#", ".", "-", "@", "[", "‘", "行", "é", "٣", "x "]
+
+test "digits may change exactly where they don't follow a name, whatever is around them" (
+  start: Text,
+  rest: Text,
+  a: u16,
+  b: u16,
+) {
+  expect wording("{a}{rest}") == wording("{b}{rest}")
+  for end in other_ends {
+    expect wording("{start}{end}{a}{rest}") == wording("{start}{end}{b}{rest}")
+  }
+
+  for end in name_ends {
+    expect (wording("{start}{end}1{a}{rest}") == wording("{start}{end}1{b}{rest}")) == (a == b)
+  }
+}
+
+test "nothing but a number can take a number's place" {
+  for other in ["", "\u{ff}"] + List.filled_by(128, code => "{Char(u8(code))}") {
+    expect (wording("({other})") == wording("(7)")) == (other.to_int() is not none)
+  }
+}
