@@ -7,7 +7,7 @@
 - **Does the message have to match?** The spec names only the rule, and messages quote line numbers and counts. So on a line that reads the same, the message only breaks ties. On an edited line it has to be the same apart from its numbers, or swapping one unused import for another would go unreported.
 - **Should a fix excuse a new warning on an identical line?** It does, anywhere in the text and whatever the message, since that looks like a moved line. So cleaning one blank line and leaving spaces on another reports nothing, and nor does `import a, b` when the unused one changes from `a` to `b`. A refresh then keeps the new warning. Requiring the same message would report it, but also every warning whose message names a renamed function.
 - **Is a shared header enough for a rename?** It is, if it's half of a deleted text's lines. An unrelated new text with that header then inherits the warnings that match, including those on the whole text. Discounting lines that many texts have would stop that, but lose texts that have nothing else.
-- **What are words and numbers outside ASCII?** Every such character counts as a letter, even punctuation. So a line of Chinese is one word, and its warnings look new after any edit. So does one on an edited line whose message has a changed number that touches a letter, as in `‘88’` or `88ms`.
+- **What are words outside ASCII?** Every such character counts as a letter, even punctuation. So a line of Chinese is one word, and its warnings look new after any edit.
 - **What about a warning on a whole text, which a checker pins to line 1?** It can't be told from a warning about that line, so the caller has to give it line 0. At line 1, it looks new once a line is inserted above.
 - **Is code that moves to another text followed?** No. The spec speaks of edited and renamed texts, so each old text has at most one successor. If most of a text is split off, it follows that part, and the warnings that stayed behind look new.
 

@@ -49,16 +49,23 @@ pub fn likeness(a: Words, b: Words) -> Percent {
 const number_mark: u8 = 0xFF
 
 // Returns a message without its numbers, since the line numbers and lengths that it quotes change
-// with any edit. Digits that are part of a name, as in x2, are kept.
+// with any edit. Digits that follow an ASCII letter or an underscore, as in x2, are kept.
 pub fn wording(message: Str) -> List<u8> {
   claim result == without_numbers(message)
 
-  runs = message.bytes.chunks_by(byte => is_word_byte(byte))
-  prove runs == message.bytes.chunks_by(byte => is_in_word(byte))
+  var out = List<u8>(), in_name = false, in_number = false
+  for at, byte in message.bytes {
+    invariant out == without_numbers_up_to(message.bytes, at)
+    invariant in_number == is_in_number(message.bytes, at - 1)
+    invariant in_name
+      == (at > 0
+        and not in_number
+        and message.bytes[at - 1] is 'a'..='z' | 'A'..='Z' | '0'..='9' | '_')
 
-  var out = List<u8>()
-  for run in runs {
-    if run.all(byte => byte.is_digit()) { out.push('#') } else { out.extend(run) }
+    is_number = byte.is_digit() and not in_name
+    if not is_number { out.push(byte) } else if not in_number { out.push(number_mark) }
+    in_name = byte.is_letter() or byte == '_' or (in_name and byte.is_digit())
+    in_number = is_number
   }
 
   out
