@@ -1,0 +1,41 @@
+// The limits in README.md and NOTES.md, so that none of them changes unnoticed.
+import findings
+import ./helpers { marked, marked_texts, outcome, summary }
+
+test "a fix excuses a warning on an identical line, whatever its message" {
+  expect outcome("import a, b !unused:a", "import a, b !unused:b") == "1->1 position"
+  expect outcome("1\n !spaces\n2\n\n3", "1\n\n2\n !spaces\n3") == "2->4 content"
+}
+
+test "a shared header can be enough for a rename" {
+  current = marked_texts([("b", "license\nimport db !r\nsomething\nelse")])
+  expect summary(findings.compare(marked("license\nimport db !r\nx\ny"), current))
+    == "2->2 position"
+}
+
+test "a line of Chinese is one word" {
+  expect outcome("今天天气很好，我们去公园 !r", "今天天气很好，我们去学校 !r") == "new 1, fixed 1"
+  expect outcome("say(今天天气很好) !r", "say(我们去学校) !r") == "1->1 surroundings"
+}
+
+test "code that moves to another text isn't followed" {
+  current = marked_texts([("a", "1\n2\n3"), ("b", "x !r")])
+  expect summary(findings.compare(marked("1\n2\n3\nx !r"), current)) == "new 1, fixed 4"
+}
+
+test "a text that rule 7 doesn't keep can lose its path to one that's merged into it" {
+  baseline = marked_texts([("a", "p !r\nq\nr"), ("b", "open\nf(a, b) !r\nclose")])
+  edited = "open\nf(a, c) !r\nclose"
+  expect findings.compare(baseline, marked_texts([("b", edited)])).new == []
+
+  merged = marked_texts([("b", "{edited}\np !r\nq\nr")])
+  expect summary(findings.compare(baseline, merged)) == "new 2, 1->4 position, fixed 2"
+}
+
+test "lines that are put back under a renamed text's old path can make rule 7 keep it there" {
+  text = "h1\nh2\nh3\nx !r\ny !r"
+  (stub, padded) = ("x !r", "h1\nh2\nx !r")
+  expect findings.compare(marked(text), marked_texts([("a", stub), ("b", text)])).renames().has("a")
+  expect summary(findings.compare(marked(text), marked_texts([("a", padded), ("b", text)])))
+    == "new 4, new 5, 4->3 position, fixed 5"
+}
