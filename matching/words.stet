@@ -55,6 +55,7 @@ pub fn wording(message: Str) -> List<u8> {
 
   var out = List<u8>(), in_name = false, in_number = false
   for at, byte in message.bytes {
+    // The two flags say all that the next byte needs to know about the ones before it.
     invariant out == without_numbers_up_to(message.bytes, at)
     invariant in_number == is_in_number(message.bytes, at - 1)
     invariant in_name
