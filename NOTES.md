@@ -1,22 +1,24 @@
 # Notes
 
 ## Open questions about the spec
-- **Does rule 7 outrank rule 4?** It's taken to. If a text was renamed, and one of its warned lines is also under the old path, then inserting enough of its other lines there makes it count as never renamed. Its warnings under the new path then look new, unless the rename is stated.
+None.
 
 ## Rules that must always hold
 1. No warning is lost or made up. Each current one is new or persisting, and each old one is persisting or fixed.
 2. Each old warning excuses at most one current warning.
 3. An old warning only excuses one from the same rule.
-4. Inserting unrelated lines never makes an old warning look new. An unrelated line is any but a copy of a warned line that the same rule warns about too. The limits are below.
+4. Inserting unrelated lines, even inside moved code, never makes an old warning look new. An unrelated line is any but a copy of a warned line that the same rule warns about too, or a witness that's put back or copied beside a rival warning. The limits are below.
 5. Refreshing the baseline never admits a new warning unless I ask.
 6. Renaming a text doesn't make its warnings look new. A rename that looks like another change has to be stated, as listed below.
-7. Unless I state a rename, a text that keeps its path, enough of its lines and one of its warnings is taken for itself.
+7. Unless I state a rename, a text that keeps its path, enough of its lines and one of its warnings is taken for itself, even if inserted lines made it so.
+8. Copying isn't moving: if the text that an old one became still has all of its lines, its warnings excuse none elsewhere.
 
 ## Other rules that a user would notice
 - A warning whose own line was edited may look new if an insertion puts back its old line or another that was removed, or if the edited line can be confused with another warned line. Other insertions, including copies of lines that are still there, have to leave it matched.
 - A rename has to be stated when the old path still has all the old lines, is kept by rule 7, or is only in `other_paths`; when the new path was only in the baseline's `other_paths`, is kept by rule 7, or still has all of its own old lines, as an empty text does; when the renamed text lost lines and a similar one took its path; and when too few of its lines are left.
 - Copying an old text's lines into another text can change which one it's taken for. So a text that lost a line, and that rule 7 doesn't keep, can lose its path to one that's merged into it.
-- Code that moves to another text isn't followed, since each old text has at most one successor. If most of a text is split off, it follows that part, and the warnings that stayed behind look new.
+- Each old text has at most one successor. If most of a text is split off, it follows that part, and the warnings that stayed behind persist only as moves.
+- Where moves compete, the one with the most moved witnesses wins, then the same message, then the same column. Last comes the earliest current warning, by path and line, and then the earliest old one.
 - A warning about a whole text that's given line 1 is taken to be about that line, so it looks new once a line is inserted above.
 - A position settles a match only if the line is in the same surroundings, and no identical line came or went there. Among other lines that read the same, a message that's the same apart from numbers counts most. Then come the surroundings, the column and the exact message, the diff's guess, and last the earliest with the earliest.
 - Among edited lines in the same surroundings, the most alike wins, then the same message, the same column and the earliest. The order of the input decides nothing.
