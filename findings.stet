@@ -16,6 +16,7 @@ pub type Warning = snapshot.Warning
 pub type Snapshot = snapshot.Snapshot
 pub type Options = settings.Options
 pub type Percent = settings.Percent
+pub type WitnessCount = settings.WitnessCount
 pub type Side = snapshot.Side
 pub type InputError = snapshot.InputError
 pub type Match = evidence.Match
@@ -65,10 +66,12 @@ pub fn compare(baseline: Snapshot, current: Snapshot, options: Options = Options
     every found in result.persisting { found.before.rule == found.after.rule }
   }
 
-  // A match is between an old text and the one that it became, and its evidence is true.
+  // A match is between an old text and the one that it became, unless it's a move, which never is.
+  // Its evidence is true.
   claim if succeeds {
     every found in result.persisting {
-      result.successors.get(found.before.path) == found.after.path
+      (result.successors.get(found.before.path) == found.after.path)
+          != (found.evidence is :move(_, _))
         and found.is_borne_out(baseline, current, options.min_line_likeness)
     }
   }
@@ -108,7 +111,7 @@ pub fn compare(baseline: Snapshot, current: Snapshot, options: Options = Options
   successors = renames.successors(baseline, current, options)
   located = entry.locate(baseline, current, successors)
   spec contents = located.contents
-  paired = passes.run(located, options)
+  paired = passes.run(located, baseline, current, successors, options)
   proof pairing.left_over_is_growth(paired, baseline, current, successors, contents)
   Report {
     new: paired.unexcused(),

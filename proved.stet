@@ -29,10 +29,12 @@ pub fn compare_without_harm(
   // If lines were only inserted or moved, and any renames were stated, no warning is new.
   claim if succeeds and are_carried_over(baseline, current, options) { result.new.is_empty() }
 
-  // A warning is never excused by one in a text that has nothing to do with its own.
+  // Unless it moved, a warning is never excused by one in a text that has nothing to do with its
+  // own.
   claim if succeeds {
     every found in result.persisting {
-      may_have_become(found.before.path, found.after.path, baseline, current, options)
+      found.evidence is :move(_, _)
+        or may_have_become(found.before.path, found.after.path, baseline, current, options)
     }
   }
 

@@ -146,14 +146,19 @@ pub spec fn Entry.is_from(self, snapshot: Snapshot, contents: Contents) -> Bool 
 pub spec fn Entry.may_excuse(self, after: Entry, evidence: Evidence, min_likeness: Int) -> Bool {
   opaque
 
-  @path == after.path and @warning.rule == after.warning.rule and match evidence {
-    :position(shift) => @content == after.content and @warning.line + shift == after.warning.line
-    :content(written) => @content == after.content and written == after.written
-    :surroundings(edited) => edited.was == @written
-      and edited.now == after.written
-      and edited.likeness >= min_likeness
-      and words.without_numbers(@warning.message) == words.without_numbers(after.warning.message)
-  }
+  (@path == after.path) != (evidence is :move(_, _))
+    and @warning.rule == after.warning.rule
+    and match evidence {
+      :position(shift) => @content == after.content and @warning.line + shift == after.warning.line
+      :content(written) => @content == after.content and written == after.written
+      :move(written, _) => @content == after.content
+        and written == after.written
+        and words.without_numbers(@warning.message) == words.without_numbers(after.warning.message)
+      :surroundings(edited) => edited.was == @written
+        and edited.now == after.written
+        and edited.likeness >= min_likeness
+        and words.without_numbers(@warning.message) == words.without_numbers(after.warning.message)
+    }
 }
 
 pub spec fn warning_count(entries: [Entry], warning: Warning) -> Int {

@@ -1,6 +1,6 @@
 // A match between two warnings, and the reason for it.
 import json { Json }
-import ./options { Percent }
+import ./options { Percent, WitnessCount }
 import ./snapshot { Snapshot, Warning, content_under, written_under }
 import ./words
 
@@ -16,6 +16,8 @@ pub type Evidence =
   | position(shift: Int)
   // Another line of the same text has the same content. This is how it's written now.
   | content(Frozen<Text>)
+  // The line moved to another text, with this many of its witnesses. This is how it's written now.
+  | move(written: Frozen<Text>, witnesses: WitnessCount)
   // The line was edited, but it's still beside the same lines and has many of the same words.
   | surroundings(EditedLine)
 
@@ -36,6 +38,8 @@ pub Evidence is Shown {
       :position(shift) =>
         "the same line, {shift.abs()} {if shift > 0 { "lower" } else { "higher" }}"
       :content(_) => "another line with the same content"
+      :move(_, witnesses) =>
+        "a line that moved from another text, with {witnesses.with_noun("witness", "witnesses")}"
       :surroundings(edited) => "an edited line in the same surroundings, {edited.likeness}% alike"
     }
   }
@@ -54,6 +58,9 @@ pub spec fn Match.is_borne_out(
   match @evidence {
     :position(shift) => read_the_same and @before.line + shift == @after.line
     :content(written) => read_the_same and written.value == written_under(current, @after)
+    :move(written, _) => read_the_same
+      and written.value == written_under(current, @after)
+      and words.without_numbers(@before.message) == words.without_numbers(@after.message)
     :surroundings(edited) => edited.was.value == written_under(baseline, @before)
       and edited.now.value == written_under(current, @after)
       and edited.likeness >= min_likeness

@@ -2,9 +2,10 @@
 import ./alignment { Sides }
 import ./edited_lines { Found }
 import ./entry { Copies, Entries }
+import ./moves
 import ./options { Options }
 import ./pairing { Pairing, entries_of, only_surplus_is_left }
-import ./snapshot { Warning }
+import ./snapshot { Snapshot, Warning }
 import ./words
 
 // Where a pass has several warnings to choose from, it first pairs those that agree in the most
@@ -28,7 +29,13 @@ fn hint(warning: Warning, detail: Detail) -> Hint {
   }
 }
 
-pub fn run(take entries: Entries, options: Options) -> Pairing {
+pub fn run(
+  take entries: Entries,
+  baseline: Snapshot,
+  current: Snapshot,
+  successors: Map<Text, Text>,
+  options: Options,
+) -> Pairing {
   claim result.holds(old entries.baseline, old entries.current)
   claim result.min_likeness == options.min_line_likeness
   claim result.leaves_only_surplus()
@@ -38,6 +45,10 @@ pub fn run(take entries: Entries, options: Options) -> Pairing {
   match_by_content(edit pairing, with_wording)
   match_by_content(edit pairing, without_wording)
   proof only_surplus_is_left(pairing)
+  if options.min_moved_witnesses is some(needed) {
+    moves.link_moved(edit pairing, baseline, current, successors, needed)
+  }
+
   match_by_surroundings(edit pairing, entries.copies)
   pairing
 }

@@ -81,6 +81,11 @@ fn check_evidence(found: Match, texts: Versions, options: Options) {
       expect squeezed(was) == squeezed(now) and found.before.line + shift == found.after.line
     }
     :content(written) => expect squeezed(was) == squeezed(now) and written.value == shown(now)
+    :move(written, witnesses) => {
+      expect squeezed(was) == squeezed(now) and written.value == now
+      expect without_numbers(found.before.message) == without_numbers(found.after.message)
+      expect options.min_moved_witnesses is some(needed) and witnesses >= needed
+    }
     :surroundings(edited) => check_edited(found, edited, texts, options)
   }
 }

@@ -1,4 +1,6 @@
-import findings { Report, Snapshot, Warning }
+import findings { Options, Report, Snapshot, Warning }
+
+pub const moves_off = Options { min_moved_witnesses: none }
 
 // Builds a snapshot from texts whose lines carry their own warnings. "x = 1 !unused:x !style" is
 // the line "x = 1", with a warning from the rule "unused" whose message is "x", and one from
@@ -24,6 +26,12 @@ pub fn marked_texts(texts: [(Str, Str)]) -> Snapshot {
 
 pub fn marked(text: Str) -> Snapshot { marked_texts([("a", text)]) }
 
+// A text whose lines are separated by commas. Each `!` is a warning from the same rule.
+pub fn listed_texts(texts: [(Str, Str)]) -> Snapshot {
+  spelled_out = texts.map(((_, lines)) => lines.replace(", ", "\n").replace("!", " !r"))
+  marked_texts(List.filled_by(texts.size, at => (texts[at].0, spelled_out[at][..])))
+}
+
 // Lists a report's groups by line, as in "new 3, 1->2 content, fixed 4".
 pub fn summary(report: Report) -> Text {
   var parts = report.new.map(warning => "new {warning.line}")
@@ -31,6 +39,7 @@ pub fn summary(report: Report) -> Text {
     pass = match found.evidence {
       :position(_) => "position"
       :content(_) => "content"
+      :move(_, _) => "move"
       :surroundings(_) => "surroundings"
     }
 

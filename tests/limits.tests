@@ -18,7 +18,7 @@ test "a line of Chinese is one word" {
   expect outcome("say(今天天气很好) !r", "say(我们去学校) !r") == "1->1 surroundings"
 }
 
-test "code that moves to another text isn't followed" {
+test "a line that moves to another text with too few witnesses looks new" {
   current = marked_texts([("a", "1\n2\n3"), ("b", "x !r")])
   expect summary(findings.compare(marked("1\n2\n3\nx !r"), current)) == "new 1, fixed 4"
 }

@@ -1,5 +1,5 @@
 import findings { Options, Snapshot, Warning }
-import ./helpers { marked, marked_texts, summary }
+import ./helpers { listed_texts, marked, marked_texts, moves_off, summary }
 
 const body = "one\ntwo !r\nthree\nfour"
 
@@ -134,12 +134,6 @@ test "an edited text stays when a larger one without warnings is merged into it"
   expect followed(baseline, marked("1\n2\n3\n4\n5\ntwo !r\nthree")) == ": 2->6 position"
 }
 
-// A text whose lines are separated by commas. Each `!` is a warning from the same rule.
-fn listed_texts(texts: [(Str, Str)]) -> Snapshot {
-  spelled_out = texts.map(((_, lines)) => lines.replace(", ", "\n").replace("!", " !r"))
-  marked_texts(List.filled_by(texts.size, at => (texts[at].0, spelled_out[at][..])))
-}
-
 // Where the new and the fixed warnings are, as in "new b:4, fixed a:1".
 fn unmatched(baseline: Snapshot, current: Snapshot, options: Options = Options {}) -> Text {
   report = findings.compare(baseline, current, options)
@@ -150,9 +144,11 @@ fn unmatched(baseline: Snapshot, current: Snapshot, options: Options = Options {
 test "an edited text keeps its warnings when another is merged into it" {
   baseline = listed_texts([("a", "p!, q, r, s, t"), ("b", "import a, u!, v!, w!")])
   current = listed_texts([("b", "u!, v!, w!, p!, q, r, s, t")])
-  expect followed(baseline, current)
+  expect followed(baseline, current) == ": 2->1 position, 3->2 position, 4->3 position, 1->4 move"
+  expect findings.compare(baseline, current).persisting[3].evidence is :move(_, 5)
+  expect followed(baseline, current, moves_off)
     == ": new 4, 2->1 position, 3->2 position, 4->3 position, fixed 1"
-  expect unmatched(baseline, current) == "new b:4, fixed a:1"
+  expect unmatched(baseline, current, moves_off) == "new b:4, fixed a:1"
 }
 
 test "two edited texts keep their warnings when one is copied into the other" {
@@ -257,18 +253,22 @@ test "identical texts in a moved folder are told apart by their paths" {
   expect followed(baseline, current).starts_with("src/x/init->b/x/init src/y/init->a/y/init:")
 }
 
-test "a text that was there all along doesn't inherit a deleted one's warnings" {
+test "a text that was there all along isn't taken for a deleted one" {
   twins = marked_texts([("a", body), ("b", body.replace(" !r", ""))])
   refreshed = findings.compare(twins, twins).refreshed()
   expect followed(twins, marked_texts([("b", body)])) == ": new 2, fixed 2"
-  expect followed(refreshed, marked_texts([("b", body)])) == ": new 2, fixed 2"
+  expect followed(refreshed, marked_texts([("b", body)]), moves_off) == ": new 2, fixed 2"
+
+  // A refreshed baseline doesn't say that b had these lines already.
+  expect followed(refreshed, marked_texts([("b", body)])) == ": 2->2 move"
 }
 
 test "a text can be followed to the path of one without warnings, once that was renamed away" {
   baseline = Snapshot { ..marked(body), other_paths: Set.of(["b"]) }
   current = marked_texts([("b", body), ("c", "clean")])
   expect followed(baseline, current, stating([("b", "c")])) == "a->b: 2->2 position"
-  expect followed(baseline, current) == ": new 2, fixed 2"
+  expect followed(baseline, current) == ": 2->2 move"
+  expect followed(baseline, current, moves_off) == ": new 2, fixed 2"
 }
 
 test "a text that's still there without warnings isn't taken for renamed" {
@@ -304,7 +304,11 @@ test "an ignored rename doesn't hide another to the same path" {
 test "a clean text overwrites another, if the baseline lists it" {
   current = listed_texts([("b", "p!, q, r, s, t")])
   baseline = Snapshot { ..current, other_paths: Set.of(["a"]) }
-  expect followed(baseline, current, stating([("a", "b")])) == ": new 1, fixed 1"
+  options = stating([("a", "b")])
+  expect followed(baseline, current, Options { ..options, min_moved_witnesses: none })
+    == ": new 1, fixed 1"
+  expect followed(baseline, current, options) == ": 1->1 move"
+  expect findings.compare(baseline, current, options).persisting[0].evidence is :move(_, 5)
 }
 
 test "two renames to one path are refused" {

@@ -6,7 +6,9 @@ import ./projects {
   some_project, with_inserted,
 }
 
-test "each warning is in one group, and each match is within one rule and one text" (seed: u32) {
+test "each warning is in one group, and a match is in one rule, and one text unless it moved" (
+  seed: u32,
+) {
   var rng = random.new(seed)
   (baseline, current) = (snapshot_of(some_project(edit rng)), snapshot_of(some_project(edit rng)))
   report = findings.compare(baseline, current)
@@ -15,10 +17,11 @@ test "each warning is in one group, and each match is within one rule and one te
   expect (report.new + report.persisting.map(m => m.after)).sorted() == current.warnings.sorted()
   expect report.new.is_sorted() and report.fixed.is_sorted()
   expect report.persisting.map(m => m.after).is_sorted()
-  for found in report.persisting {
-    expect found.before.rule == found.after.rule
+  expect report.persisting.all(found => found.before.rule == found.after.rule)
+  within_texts = report.persisting.filter(found => found.evidence is not :move(_, _))
+  for found in within_texts {
     expect found.after.path == (report.renames().get(found.before.path) else found.before.path)
-    expect report.persisting.all(
+    expect within_texts.all(
       other => (other.before.path == found.before.path) == (other.after.path == found.after.path)
     )
   }

@@ -1,6 +1,7 @@
 // Rule 7, on generated projects whose texts are edited, and copied or merged into each other.
 import findings { Options, Report }
 import random
+import ./helpers { moves_off }
 import ./projects { Project, keeps_enough_and_a_warning, paths, pick, reworked, snapshot_of }
 
 // Deletes or edits each text, and then pastes whole old texts under used and unused paths.
@@ -31,13 +32,17 @@ fn check_same_verdicts(path: Text, report: Report, alone: Report) {
   expect report.persisting.filter(found => found.after.path == path) == alone.persisting
 }
 
+// That's apart from moves, which change no rename.
 test "a text that keeps enough lines and a warning is judged as if it were alone" (seed: u32) {
   var rng = random.new(seed)
   for _ in 0..10 {
     before = projects.some_project(edit rng)
     after = mixed_up(edit rng, before)
-    options = Options { min_text_likeness: [0, 25, 50, 50, 75, 100][rng.below(6)] }
+    options = Options { ..moves_off, min_text_likeness: [0, 25, 50, 50, 75, 100][rng.below(6)] }
     report = findings.compare(snapshot_of(before), snapshot_of(after), options)
+    with_moves = Options { ..options, min_moved_witnesses: 1 + rng.below(3) }
+    expect findings.compare(snapshot_of(before), snapshot_of(after), with_moves).renames()
+      == report.renames()
     for path, was in before {
       now = after.get(path) else continue
       if not keeps_enough_and_a_warning(now, was, options.min_text_likeness) { continue }

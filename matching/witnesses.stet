@@ -1,0 +1,130 @@
+// Follows a warned line's witnesses from its old text to others. They're the nearest lines that
+// have a word and occur exactly once in that text, so they tell moved code from code that's common.
+import ./lines { Lines }
+import ./snapshot { Snapshot }
+import ./words
+
+const witnesses_per_side = 5
+
+// Where a witness is, seen from the warned line.
+type Side = above | itself | below
+
+// A witness that has left its text, and has arrived in another. `arrival` is its place in a Trail.
+pub type Witness { arrival: Size, side: Side }
+
+// The first and the last line of a text that have some content.
+data Span { first: Size, last: Size }
+
+fn spans(text: Str) -> Map<List<u8>, Span> {
+  all = Lines(text)
+  var found = Map<List<u8>, Span>()
+  for line in 1..all.end() {
+    found.get_or_insert(all.content(line), Span { first: line, last: line }).last = line
+  }
+
+  found
+}
+
+// A receiving text that has a line which its own old version didn't.
+data Holder { receiver: Size, span: Span }
+
+// The lines of a receiving text that have a witness on its proper side. It's those between these.
+data Stretch { top: Size = 0, bottom: Size = Size.largest() }
+
+table stretch(side: Side, span: Span) -> Stretch {
+  :above  | _ => Stretch { top: span.first }
+  :itself | _ => Stretch {}
+  :below  | _ => Stretch { bottom: span.last }
+}
+
+// Knows which lines have arrived in each receiving text, and where one line's witnesses went.
+pub type Trail {
+  arrivals: Map<List<u8>, List<Holder>>,
+  // The receivers that have any of the witnesses that were last followed.
+  pub readonly reached: List<Size>,
+  // Each receiver has a stretch for each of those witnesses that it holds.
+  stretches: List<List<Stretch>>,
+}
+
+// The receivers are current paths, and are known by their positions from here on.
+pub fn Trail.new(
+  receivers: Set<Text>,
+  baseline: Snapshot,
+  current: Snapshot,
+  successors: Map<Text, Text>,
+) -> Trail {
+  old_paths = Map.of(successors.keys(), old_path => (successors[old_path], old_path))
+  var arrivals = Map<List<u8>, List<Holder>>()
+  for receiver, path in receivers.keys() {
+    had = spans(if old_paths.get(path) is some(old_path) { baseline.texts[old_path] } else { "" })
+    for content, span in spans(current.texts[path]) {
+      if not had.has(content) {
+        arrivals.get_or_insert(content, []).push(Holder { receiver, span })
+      }
+    }
+  }
+
+  Trail { arrivals, reached: [], stretches: List.filled(receivers.size, List<Stretch>()) }
+}
+
+pub fn Trail.follow(edit self, witnesses: [Witness]) {
+  for receiver in @reached { @stretches[receiver].clear() }
+  @reached.clear()
+  for witness in witnesses {
+    for Holder { receiver, span } in @arrivals.value_at(witness.arrival) {
+      if @stretches[receiver].is_empty() { @reached.push(receiver) }
+      @stretches[receiver].push(stretch(witness.side, span))
+    }
+  }
+}
+
+// How many of the witnesses that were last followed have moved with this line of a receiver.
+pub fn Trail.moved_with(self, receiver: Size, line: Size) -> Size {
+  @stretches[receiver].count(between => between.top < line < between.bottom)
+}
+
+// A line that can be a witness. It has an arrival if it has left its text, and a receiver has it.
+data Marker { line: Size, arrival: Size? }
+
+// An old text, with its markers from the top down.
+pub type Source { end: Size, markers: List<Marker> }
+
+pub fn Source.new(
+  old_path: Text,
+  baseline: Snapshot,
+  current: Snapshot,
+  successors: Map<Text, Text>,
+  trail: Trail,
+) -> Source {
+  text = baseline.texts[old_path]
+  var source = Source { end: Lines(text).end(), markers: [] }
+  staying = spans(remains_of(old_path, current, successors) else return source)
+  for content, span in spans(text) {
+    if span.first != span.last or not words.has_word(content) { continue }
+    arrival = if staying.has(content) { none } else { trail.arrivals.position(content) }
+    source.markers.push(Marker { line: span.first, arrival })
+  }
+
+  source
+}
+
+// What an old text became. It's empty if the text is gone, and none if its contents weren't given.
+fn remains_of(old_path: Text, current: Snapshot, successors: Map<Text, Text>) -> Str? {
+  path = successors.get(old_path) else return ""
+  (try current.texts.get(path))[..]
+}
+
+// Those of a line's witnesses that can have moved with it. The whole text and its end have none.
+pub fn Source.witnesses(self, line: Size) -> List<Witness> {
+  if line == 0 or line == @end { return [] }
+
+  start = @markers.partition_point(marker => marker.line < line)
+  end = @markers.partition_point(marker => marker.line <= line)
+  departed(@markers[..start].last_items(witnesses_per_side), :above)
+    + departed(@markers[start..end], :itself)
+    + departed(@markers[end..].first_items(witnesses_per_side), :below)
+}
+
+fn departed(markers: [Marker], side: Side) -> List<Witness> {
+  markers.filter_map(marker => some(Witness { arrival: try marker.arrival, side }))
+}

@@ -1,0 +1,180 @@
+import findings { Evidence, Options, Snapshot, Warning }
+import json
+import ./helpers { listed_texts, moves_off, summary }
+
+const header = "h1, h2, h3, h4, h5, h6"
+
+fn needing(witnesses: findings.WitnessCount) -> Options {
+  Options { min_moved_witnesses: witnesses }
+}
+
+// As in `listed_texts`, but H stands for six lines, which are enough to keep a text under its path.
+fn texts(listed: [(Str, Str)]) -> Snapshot {
+  spelled_out = listed.map(((_, lines)) => lines.replace("H", header))
+  listed_texts(List.filled_by(listed.size, at => (listed[at].0, spelled_out[at][..])))
+}
+
+fn place(warning: Warning) -> Text { "{warning.path}:{warning.line}" }
+
+// Lists the new warnings, the moved ones with their witnesses, and the fixed ones.
+fn moved(baseline: Snapshot, current: Snapshot, options: Options = Options {}) -> Text {
+  report = findings.compare(baseline, current, options)
+  var parts = report.new.map(warning => "new {place(warning)}")
+  for found in report.persisting {
+    :move(_, witnesses) = found.evidence else continue
+    parts.push("{place(found.before)}->{place(found.after)} with {witnesses}")
+  }
+
+  (parts + report.fixed.map(warning => "fixed {place(warning)}")).join(", ")
+}
+
+fn whole() -> Snapshot { texts([("a", "H, f1, f2!, f3")]) }
+
+fn split(a: Str = "H", b: Str = "f1, f2!, f3") -> Snapshot { texts([("a", a), ("b", b)]) }
+
+fn saying(take snapshot: Snapshot, messages: [Text]) -> Snapshot {
+  for at, message in messages { snapshot.warnings[at].message = message }
+  snapshot
+}
+
+test "a warning follows the part of its text that's split off, and is refreshed there" {
+  expect moved(whole(), split()) == "a:8->b:2 with 3"
+  report = findings.compare(whole(), split())
+  expect report.renames().is_empty()
+  expect report.refreshed()
+    == Snapshot { ..texts([("b", "f1, f2!, f3")]), other_paths: Set.of(["a"]) }
+  expect summary(findings.compare(report.refreshed(), split())) == "2->2 position"
+}
+
+test "lines may be inserted in moved code" {
+  expect moved(whole(), split(b: "x, f1, y, f2!, z, f3")) == "a:8->b:4 with 3"
+}
+
+test "the caller may ask for more witnesses, or switch moves off" {
+  expect moved(whole(), split(), each(needing(4), moves_off)) == "new b:2, fixed a:8"
+}
+
+test "a move's evidence quotes the line as it's now written, and prints and saves" {
+  [found] = findings.compare(whole(), split(b: "f1,   f2!, f3")).persisting else panic("no match")
+  expect found.evidence == :move(Frozen.of("  f2"), 3)
+  expect "{found.evidence}" == "a line that moved from another text, with 3 witnesses"
+  expect "{Evidence.move(Frozen.of("x"), 1)}".ends_with("with 1 witness")
+  expect json.encode(found.evidence) == `{"move":["  f2",3]}`
+  expect json.decode<findings.Match>(json.encode(found)) == found
+}
+
+test "a witness that's still in its text hasn't moved" {
+  expect moved(whole(), split(a: each("H, f1, f2, f3", "H, f1"))) == "new b:2, fixed a:8"
+}
+
+test "nothing has left a text whose contents weren't given" {
+  current = Snapshot { ..texts([("b", "f1, f2!, f3")]), other_paths: Set.of(["a"]) }
+  expect moved(whole(), current) == "new b:2, fixed a:8"
+}
+
+test "a witness has to be on the same side" {
+  expect moved(whole(), split(b: "f3, f2!, f1")) == "new b:2, fixed a:8"
+  expect moved(whole(), split(b: "f3, f1, f2!, f3, f1")) == "a:8->b:3 with 3"
+}
+
+test "a line that's both moved and edited looks new" {
+  expect moved(whole(), split(b: "f1, f2 x!, f3"), needing(each(1, 3))) == "new b:2, fixed a:8"
+}
+
+test "a move keeps its rule, and its message apart from numbers" {
+  expect moved(saying(whole(), ["x is unused"]), saying(split(), ["y is unused"]))
+    == "new b:2, fixed a:8"
+  expect moved(saying(whole(), ["88 > 79"]), saying(split(), ["92 > 79"])) == "a:8->b:2 with 3"
+  expect moved(whole(), split(b: "f1, f2!s, f3")) == "new b:2, fixed a:8"
+}
+
+test "a warning on a whole text or its end never moves" {
+  (line, now) = each((0, 0), (10, 7))
+  lines = "f1, f2, f3"
+  baseline = Snapshot {
+    ..texts([("a", if line == 0 { "{lines}, H" } else { "H, {lines}" })]),
+    warnings: [Warning { path: "a", line, rule: "r" }],
+  }
+
+  current = Snapshot {
+    ..split(b: "{lines}, {lines}"),
+    warnings: [Warning { path: "b", line: now, rule: "r" }],
+  }
+
+  expect moved(baseline, current, needing(1)) == "new b:{now}, fixed a:{line}"
+}
+
+test "the warnings that stay behind when most of a text is split off have moved" {
+  baseline = texts([("a", "f1, f2!, f3, g1, g2!, g3, g4, g5")])
+  current = split("f1, f2!, f3", "g1, g2!, g3, g4, g5")
+  expect moved(baseline, current) == "a:2->a:2 with 3"
+  expect findings.compare(baseline, current).renames() == Map.of_pairs([("a", "b")])
+}
+
+test "common lines are no witnesses" {
+  baseline = texts([("a", "H, try, one, except!, pass, try, two, except, pass")])
+  expect moved(baseline, split(b: "try, three, except!, pass"), needing(each(1, 3)))
+    == "new b:3, fixed a:9"
+
+  current = split(b: "try, one, except!, pass, try, two")
+  expect moved(baseline, current) == "new b:3, fixed a:9"
+  expect moved(baseline, current, needing(2)) == "a:9->b:3 with 2"
+}
+
+test "the witnesses are the five nearest on each side, however many other lines are between" {
+  (above, below) = ("u6, u5, u4, u3, u2, u1, x, }", "x, , d1, d2, d3, d4, d5, d6")
+  stays = List.filled_by(20, n => "stays {n}").join(", ")
+  baseline = texts([("a", "{stays}, {above}, f!, {below}")])
+  expect moved(baseline, split(stays, "{above}, f!, {below}"), needing(11)) == "a:29->b:9 with 11"
+  expect moved(baseline, split(stays, "u6, u5, f!, d5, d6")) == "a:29->b:3 with 3"
+}
+
+test "lines that the receiving text already had haven't moved, if the baseline says so" {
+  current = split(b: "f1, f2!, f3, k")
+  expect moved(split("H, f1, f2!, f3", "f1, f2, f3, k"), current) == "new b:2, fixed a:8"
+  expect moved(Snapshot { ..whole(), other_paths: Set.of(["b"]) }, current) == "a:8->b:2 with 3"
+}
+
+test "that goes by the text that it was, and not by its path" {
+  had_them = texts([("a", "H, f1, f2!, f3"), ("c", "f1, f2, f3, k")])
+  expect moved(had_them, split(b: "f1, f2!, f3, k")) == "new b:2, fixed a:8"
+
+  overwritten = texts([("a", "H, f1, f2!, f3"), ("b", "f1, f2, f3"), ("c", "k")])
+  options = Options { renames: Map.of_pairs([("c", "b")]) }
+  expect moved(overwritten, split(b: "f1, f2!, f3, k"), options) == "a:8->b:2 with 3"
+}
+
+test "of two receivers, the one with more witnesses wins, and then the earlier" {
+  baseline = texts([("a", "H, f1, f2!, f3, f4")])
+  all = "f1, f2!, f3, f4"
+  expect moved(baseline, texts([("a", "H"), ("b", "f1, f2!, f3"), ("c", all)]))
+    == "new b:2, a:8->c:2 with 4"
+  expect moved(baseline, texts([("a", "H"), ("c", all), ("b", all)])) == "new c:2, a:8->b:2 with 4"
+}
+
+test "between those come the message and then the column" {
+  baseline = saying(whole(), ["1"])
+  var current = texts([("a", "H"), ("b", "f1, f2!, f3"), ("c", "f1, f2!, f3")])
+  current.warnings[0].column = 7
+  expect moved(baseline, saying(current, ["2", "3"])) == "new b:2, a:8->c:2 with 3"
+  expect moved(baseline, saying(current, ["1", "3"])) == "new c:2, a:8->b:2 with 3"
+}
+
+test "of two old warnings, the one with more witnesses wins, and then the earlier" {
+  current = texts([("a", "H"), ("b", "H"), ("c", "f1, f2!, f3, f4")])
+  expect moved(split("H, f1, f2!, f3", "H, f1, f2!, f3, f4"), current)
+    == "b:8->c:2 with 4, fixed a:8"
+  expect moved(split("H, f1, f2!, f3", "H, f1, f2!, f3"), current) == "a:8->c:2 with 3, fixed b:8"
+}
+
+test "position and content outrank a move" {
+  baseline = texts([("a", "H, f1, f2!, f3, f4")])
+  expect moved(baseline, split(each("H, f2!", "f2!, H"), "f1, f2!, f3, f4")) == "new b:2"
+}
+
+test "a move outranks an edit" {
+  baseline = texts([("a", "H, f1, call(x y)!, f3, end")])
+  current = split("H, call(x z)!, end", "f1, call(x y)!, f3")
+  expect moved(baseline, current) == "new a:7, a:8->b:2 with 3"
+  expect summary(findings.compare(baseline, current, moves_off)) == "new 2, 8->7 surroundings"
+}
