@@ -6,6 +6,7 @@ pub module
 import ./matching/entry
 import ./matching/evidence
 import ./matching/identity
+import ./matching/moves
 import ./matching/options as settings
 import ./matching/pairing
 import ./matching/passes
@@ -22,6 +23,7 @@ pub type InputError = snapshot.InputError
 pub type Match = evidence.Match
 pub type Evidence = evidence.Evidence
 pub type EditedLine = evidence.EditedLine
+pub type Move = moves.Move
 
 // Each group is sorted by path and line, and `persisting` by those of its current warnings.
 pub type Report {
@@ -130,6 +132,9 @@ pub fn Report.renames(self) -> Map<Text, Text> {
 
   renames.changed(@successors)
 }
+
+// How many warnings moved from each old text to each current one, sorted by those two paths.
+pub fn Report.moves(self) -> List<Move> { moves.between_texts(@persisting) }
 
 // The baseline to use next time: the persisting warnings, as they are now, and their current texts.
 // The fixed ones are left out, so that they can't come back unnoticed, and so are the new ones.

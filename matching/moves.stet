@@ -1,10 +1,29 @@
 // Matches the warnings whose lines moved to another text.
+import json { Json }
 import ./entry { Entry }
+import ./evidence { Match }
 import ./options { WitnessCount }
 import ./pairing { Pairing, Slot }
 import ./snapshot { Snapshot, Warning }
 import ./witnesses { Source, Trail, Witness }
 import ./words
+
+// How many warnings moved from an old text to a current one. The paths are the same if the old text
+// is no longer the one that has its path.
+pub data Move { old_path: Text, path: Text, warnings: Size }
+
+pub Move is Json
+
+pub fn between_texts(matches: [Match]) -> List<Move> {
+  var counts = Map<(Text, Text), Int>()
+  for found in matches {
+    if found.evidence is :move(_, _) { counts.increment((found.before.path, found.after.path)) }
+  }
+
+  counts.keys()
+    .sorted()
+    .map(paths => Move { old_path: paths.0, path: paths.1, warnings: counts[paths] })
+}
 
 // What two warnings have to share, for one to have moved to the other.
 data Look { rule: Text, content: Size, wording: List<u8> }

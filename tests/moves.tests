@@ -1,4 +1,4 @@
-import findings { Evidence, Options, Snapshot, Warning }
+import findings { Evidence, Move, Options, Snapshot, Warning }
 import json
 import ./helpers { listed_texts, moves_off, summary }
 
@@ -41,6 +41,7 @@ test "a warning follows the part of its text that's split off, and is refreshed 
   expect moved(whole(), split()) == "a:8->b:2 with 3"
   report = findings.compare(whole(), split())
   expect report.renames().is_empty()
+  expect report.moves() == [Move { old_path: "a", path: "b", warnings: 1 }]
   expect report.refreshed()
     == Snapshot { ..texts([("b", "f1, f2!, f3")]), other_paths: Set.of(["a"]) }
   expect summary(findings.compare(report.refreshed(), split())) == "2->2 position"
@@ -108,7 +109,9 @@ test "the warnings that stay behind when most of a text is split off have moved"
   baseline = texts([("a", "f1, f2!, f3, g1, g2!, g3, g4, g5")])
   current = split("f1, f2!, f3", "g1, g2!, g3, g4, g5")
   expect moved(baseline, current) == "a:2->a:2 with 3"
-  expect findings.compare(baseline, current).renames() == Map.of_pairs([("a", "b")])
+  report = findings.compare(baseline, current)
+  expect report.renames() == Map.of_pairs([("a", "b")])
+  expect report.moves() == [Move { old_path: "a", path: "a", warnings: 1 }]
 }
 
 test "common lines are no witnesses" {
@@ -177,4 +180,17 @@ test "a move outranks an edit" {
   current = split("H, call(x z)!, end", "f1, call(x y)!, f3")
   expect moved(baseline, current) == "new a:7, a:8->b:2 with 3"
   expect summary(findings.compare(baseline, current, moves_off)) == "new 2, 8->7 surroundings"
+}
+
+test "the report counts the moves between each two paths, in order, and leaves renames out" {
+  baseline = texts([("z", "p!, q!, r!"), ("b", "H, s!, t!, u!, v, w!, x"), ("c", "1!, 2, 3")])
+  current = texts([("a", "v, w!, x"), ("b", "H, p!, q!, r!"), ("c2", "1!, 2, 3, s!, t!, u!")])
+  report = findings.compare(baseline, current, Options { renames: Map.of_pairs([("b", "b")]) })
+  expect report.renames() == Map.of_pairs([("c", "c2")])
+  expect report.moves() == [
+    Move { old_path: "b", path: "a", warnings: 1 },
+    Move { old_path: "b", path: "c2", warnings: 3 },
+    Move { old_path: "z", path: "b", warnings: 3 },
+  ]
+  expect json.encode(report.moves()[0]) == `{"old_path":"b","path":"a","warnings":1}`
 }
