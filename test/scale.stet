@@ -82,6 +82,60 @@ fn half_in(folder: Str, version: Str, own_lines: fn(Int) -> List<Text>) -> Snaps
   })
 }
 
+// Every function's warned line reads the same.
+fn function(name: Int) -> List<Text> {
+  ["def f{name}():", "  try:", "    run({name})", "  except: // TODO", "    log({name})", ""]
+}
+
+// Half of these have each line, so that any one has enough witnesses in most of the others.
+fn boilerplate(name: Int) -> List<Text> {
+  steps = List.filled_by(10, step => "step({step}, {(name >> step) % 2})")
+  steps[..5] + ["except: // TODO"] + steps[5..]
+}
+
+// Puts each of 2,000 pieces of code in a text, below the lines that keep that text under its path.
+fn spread(code: fn(Int) -> List<Text>, text_of: fn(Int) -> Int) -> Snapshot {
+  var texts = List.filled_by(2 * crowd, text => List.filled_by(20, line => "own({text}, {line})"))
+  for name in 0..crowd { texts[text_of(name)].append(code(name)) }
+
+  var snapshot = Snapshot {}
+  for text, lines in texts { add_text(edit snapshot, "{text}.x", lines) }
+  snapshot
+}
+
+fn measure_moves() {
+  all = (0, crowd, 0)
+  together = spread(function, _ => 0)
+  apart = spread(function, name => name + 1)
+  measure("functions split into a text each", together, apart, all)
+  measure("functions merged", apart, spread(function, _ => 0), all)
+  measure("functions moved to one text", together, spread(function, _ => 1), all)
+  measure(
+    "boilerplate moved between texts",
+    spread(boilerplate, name => name),
+    spread(boilerplate, name => crowd + name),
+    all,
+  )
+  measure(
+    "boilerplate merged",
+    spread(boilerplate, name => name),
+    spread(boilerplate, _ => crowd),
+    all,
+  )
+  measure(
+    "boilerplate moved, and all made the same",
+    spread(name => ["open()", "lock()"] + boilerplate(name)[3..], name => name),
+    spread(_ => ["open()", "lock()"] + boilerplate(0)[3..], name => crowd + name),
+    all,
+  )
+  measure(
+    "identical code moved between texts",
+    spread(_ => boilerplate(0), name => name),
+    spread(_ => boilerplate(0), name => crowd + name),
+    all,
+  )
+}
+
 // A script of a megabyte on one line, as a minifier writes it.
 fn minified(version: Str) -> Text {
   List.filled_by(30_000, at => "var v{at}=f(a,b{at % 7})==null?c{at}:d;").join("") + version
@@ -102,7 +156,9 @@ fn measure(scenario: Str, baseline: Snapshot, current: Snapshot, expected: (Int,
   report = findings.compare(baseline, current)
   refreshed = report.refreshed()
   elapsed = Clock.monotonic() - start
-  Console.print("{scenario}: {baseline.warnings.size} warnings, {elapsed}")
+  Console.print(
+    "{scenario}: {baseline.warnings.size} warnings, {report.moves().sum(moved => moved.warnings)} moved, {elapsed}"
+  )
   if elapsed > time_limit { fail TooSlow { scenario } }
 
   sizes = (report.new.size, report.persisting.size, report.fixed.size)
@@ -183,6 +239,17 @@ fn main() {
       (0, crowd, 0),
     )
   }
+
+  var split = crowded("b.js", "open\n", minified("v1"), "close")
+  split.texts["a.js"] = "1\n2\n3\n4"
+  measure(
+    "a minified script moved to another text",
+    crowded("a.js", "1\n2\n3\n4\nopen\n", minified("v1"), "close"),
+    split,
+    (0, crowd, 0),
+  )
+
+  measure_moves()
 
   // This is the slowest case, since no unchanged line is left to keep the warnings apart.
   measure(
