@@ -1,6 +1,6 @@
 // The limits in README.md and NOTES.md, so that none of them changes unnoticed.
 import findings
-import ./helpers { marked, marked_texts, outcome, summary }
+import ./helpers { listed_texts, marked, marked_texts, outcome, summary }
 
 test "a fix excuses a warning on an identical line, whatever its message" {
   expect outcome("import a, b !unused:a", "import a, b !unused:b") == "1->1 position"
@@ -21,6 +21,14 @@ test "a line of Chinese is one word" {
 test "a line that moves to another text with too few witnesses looks new" {
   current = marked_texts([("a", "1\n2\n3"), ("b", "x !r")])
   expect summary(findings.compare(marked("1\n2\n3\nx !r"), current)) == "new 1, fixed 4"
+}
+
+test "a moved line can take its neighbor's place, if enough of its witnesses went there" {
+  stays = "1, 2, 3, 4, 5, 6, 7, 8, 9"
+  (f, g, h) = ("f1, f2, f3, x!", "g1, x!, g2, g3", "x!, h1, h2, h3")
+  baseline = listed_texts([("a", "{stays}, {f}, {g}, {h}")])
+  current = listed_texts([("a", stays), ("b", "{f}, {h}"), ("c", g)])
+  expect summary(findings.compare(baseline, current)) == "new 2, 15->4 move, 13->5 move, fixed 18"
 }
 
 test "a text that rule 7 doesn't keep can lose its path to one that's merged into it" {
