@@ -12,6 +12,7 @@ import ./matching/pairing
 import ./matching/passes
 import ./matching/renames
 import ./matching/snapshot
+import ./matching/witnesses { Texts }
 
 pub type Warning = snapshot.Warning
 pub type Snapshot = snapshot.Snapshot
@@ -113,7 +114,7 @@ pub fn compare(baseline: Snapshot, current: Snapshot, options: Options = Options
   successors = renames.successors(baseline, current, options)
   located = entry.locate(baseline, current, successors)
   spec contents = located.contents
-  paired = passes.run(located, baseline, current, successors, options)
+  paired = passes.run(located, Texts { baseline, current, successors }, options)
   proof pairing.left_over_is_growth(paired, baseline, current, successors, contents)
   Report {
     new: paired.unexcused(),

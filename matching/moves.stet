@@ -1,11 +1,11 @@
-// Matches the warnings whose lines moved to another text.
+// Finds the unmatched warnings whose lines moved to another text.
 import json { Json }
-import ./entry { Entry }
+import ./entry { Entry, Kind }
 import ./evidence { Match }
 import ./options { WitnessCount }
 import ./pairing { Pairing, Slot }
-import ./snapshot { Snapshot, Warning }
-import ./witnesses { Source, Trail, Witness }
+import ./snapshot { Warning }
+import ./witnesses { Source, Texts, Trail, Witness }
 import ./words
 
 // How many warnings moved from an old text to a current one. The paths are the same if the old text
@@ -59,56 +59,84 @@ fn comes_first(a: Mover, b: Mover) -> Bool {
   a.at_best > b.at_best or (a.at_best == b.at_best and a.before < b.before)
 }
 
-// Always links the best pair that's left. There can be an offer for every pair, so they aren't
-// kept. Instead an old warning that finds less than it hoped for goes back in the queue.
-pub fn link_moved(
-  edit pairing: Pairing,
-  baseline: Snapshot,
-  current: Snapshot,
-  successors: Map<Text, Text>,
-  needed: WitnessCount,
-) {
-  (targets, receivers) = find_targets(pairing)
-  if targets.is_empty() { return }
+// The indexes of an old warning and a current one, which no other Found has.
+pub data Found { before: Size, after: Size, witnesses: WitnessCount }
 
-  var trail = Trail(receivers, baseline, current, successors)
+// Always takes the best pair that's left. There can be an offer for every pair, so they aren't
+// kept. Instead an old warning that finds less than it hoped for goes back in the queue.
+pub fn find(pairing: Pairing, texts: Texts, needed: WitnessCount) -> List<Found> {
+  (leaving, arriving) = spare_warnings(pairing)
+  (targets, receivers) = targets_for(leaving, arriving, pairing)
+  if targets.is_empty() { return [] }
+
+  var trail = Trail(receivers, texts)
   var sources = Map<Text, Source>(), queue = Heap<Mover>()
-  for before, slot in pairing.baseline {
-    if slot.is_matched or not targets.has(Look(slot.entry)) { continue }
-    Warning { path, line, .. } = slot.entry.warning
-    witnesses = sources
-      .get_or_insert_by(path, () => Source(path, baseline, current, successors, trail))
-      .witnesses(line)
+  for before in leaving {
+    was = pairing.baseline[before].entry
+    if not targets.has(Look(was)) { continue }
+    source =
+      sources.get_or_insert_by(was.warning.path, () => Source(was.warning.path, texts, trail))
+    witnesses = source.witnesses(was.warning.line)
     at_best = Fit { witnesses: witnesses.size, has_same_message: true, has_same_column: true }
     if witnesses.size >= needed {
       queue.push(Mover { before, witnesses, at_best }, comes_first)
     }
   }
 
+  var found = List<Found>(), is_taken = List.filled(pairing.current.size, false)
   while queue.pop(comes_first) is some(mover) {
     trail.follow(mover.witnesses)
-    (after, fit) = best_target(pairing, mover.before, targets, trail, needed) else continue
+    was = pairing.baseline[mover.before].entry
+    (after, fit) = best_target(was, pairing.current, is_taken, targets, trail, needed) else continue
     if fit < mover.at_best {
       queue.push(Mover { ..mover, at_best: fit }, comes_first)
     } else {
-      pairing.link(mover.before, after, :move(pairing.current[after].entry.written, fit.witnesses))
+      is_taken[after] = true
+      found.push(Found { before: mover.before, after, witnesses: fit.witnesses })
     }
   }
+
+  found
+}
+
+// The indexes of the unmatched warnings, old and current, whose kind has more of them on their own
+// side. Position and content will match all the others.
+fn spare_warnings(pairing: Pairing) -> (List<Size>, List<Size>) {
+  var growth = Map<Kind, Int>()
+  for slot in pairing.baseline {
+    if not slot.is_matched { growth.get_or_insert(slot.entry.kind(), 0) -= 1 }
+  }
+
+  for slot in pairing.current {
+    if not slot.is_matched { growth.get_or_insert(slot.entry.kind(), 0) += 1 }
+  }
+
+  (
+    unmatched_where(pairing.baseline, kind => growth[kind] < 0),
+    unmatched_where(pairing.current, kind => growth[kind] > 0),
+  )
+}
+
+fn unmatched_where(slots: [Slot], is_wanted: pure fn(Kind) -> Bool) -> List<Size> {
+  var found = List<Size>()
+  for at, slot in slots {
+    if not slot.is_matched and is_wanted(slot.entry.kind()) { found.push(at) }
+  }
+
+  found
 }
 
 // Also returns the paths of the texts that they're in. Most comparisons have none, and then no text
 // has to be read again.
-fn find_targets(pairing: Pairing) -> (Targets, Set<Text>) {
-  var looks = Set<Look>(), targets = Targets(), receivers = Set<Text>()
-  for slot in pairing.baseline {
-    if not slot.is_matched { looks.add(Look(slot.entry)) }
-  }
-
-  for after, slot in pairing.current {
-    if slot.is_matched or not looks.has(Look(slot.entry)) { continue }
-    receivers.add(slot.entry.warning.path)
-    receiver = receivers.position(slot.entry.warning.path) else panic("it was just added")
-    targets.get_or_insert(Look(slot.entry), Map()).get_or_insert(receiver, []).push(after)
+fn targets_for(leaving: [Size], arriving: [Size], pairing: Pairing) -> (Targets, Set<Text>) {
+  looks = Set.of(leaving.map(before => Look(pairing.baseline[before].entry)))
+  var targets = Targets(), receivers = Set<Text>()
+  for after in arriving {
+    now = pairing.current[after].entry
+    if not looks.has(Look(now)) { continue }
+    receivers.add(now.warning.path)
+    receiver = receivers.position(now.warning.path) else panic("it was just added")
+    targets.get_or_insert(Look(now), Map()).get_or_insert(receiver, []).push(after)
   }
 
   (targets, receivers)
@@ -117,19 +145,19 @@ fn find_targets(pairing: Pairing) -> (Targets, Set<Text>) {
 // The current warning that fits an old one best, or the earliest of those, and how well it fits.
 // The trail has to have followed the old one's witnesses.
 fn best_target(
-  pairing: Pairing,
-  before: Size,
+  was: Entry,
+  current: [Slot],
+  is_taken: [Bool],
   targets: Targets,
   trail: Trail,
   needed: WitnessCount,
 ) -> (Size, Fit)? {
-  was = pairing.baseline[before].entry
   alike = try targets.get(Look(was))
   var best: (Size, Fit)? = none
   for receiver in trail.reached {
     for after in alike.get(receiver) else continue {
-      if pairing.current[after].is_matched { continue }
-      now = pairing.current[after].entry
+      if is_taken[after] { continue }
+      now = current[after].entry
       witnesses = trail.moved_with(receiver, now.warning.line)
       if witnesses < needed { continue }
       fit = Fit(was.warning, now.warning, witnesses)

@@ -3,9 +3,10 @@ import ./alignment { Sides }
 import ./edited_lines { Found }
 import ./entry { Copies, Entries }
 import ./moves
-import ./options { Options }
+import ./options { Options, WitnessCount }
 import ./pairing { Pairing, entries_of, only_surplus_is_left }
-import ./snapshot { Snapshot, Warning }
+import ./snapshot { Warning }
+import ./witnesses { Texts }
 import ./words
 
 // Where a pass has several warnings to choose from, it first pairs those that agree in the most
@@ -29,13 +30,7 @@ fn hint(warning: Warning, detail: Detail) -> Hint {
   }
 }
 
-pub fn run(
-  take entries: Entries,
-  baseline: Snapshot,
-  current: Snapshot,
-  successors: Map<Text, Text>,
-  options: Options,
-) -> Pairing {
+pub fn run(take entries: Entries, texts: Texts, options: Options) -> Pairing {
   claim result.holds(old entries.baseline, old entries.current)
   claim result.min_likeness == options.min_line_likeness
   claim result.leaves_only_surplus()
@@ -45,10 +40,7 @@ pub fn run(
   match_by_content(edit pairing, with_wording)
   match_by_content(edit pairing, without_wording)
   proof only_surplus_is_left(pairing)
-  if options.min_moved_witnesses is some(needed) {
-    moves.link_moved(edit pairing, baseline, current, successors, needed)
-  }
-
+  if options.min_moved_witnesses is some(needed) { match_moves(edit pairing, texts, needed) }
   match_by_surroundings(edit pairing, entries.copies)
   pairing
 }
@@ -99,6 +91,13 @@ fn link_in_surroundings(edit pairing: Pairing, sides: Sides, detail: Detail) {
     entry => some(((try entry.place).surroundings(sides), hint(entry.warning, detail))),
     :content,
   )
+}
+
+fn match_moves(edit pairing: Pairing, texts: Texts, needed: WitnessCount) {
+  for found in moves.find(pairing, texts, needed) {
+    written = pairing.current[found.after].entry.written
+    pairing.link(found.before, found.after, :move(written, found.witnesses))
+  }
 }
 
 fn match_by_surroundings(edit pairing: Pairing, copies: Copies) {

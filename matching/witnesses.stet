@@ -6,6 +6,9 @@ import ./words
 
 const witnesses_per_side = 5
 
+// Both snapshots, and the current path of each old text that still exists.
+pub data Texts { baseline: read Snapshot, current: read Snapshot, successors: read Map<Text, Text> }
+
 // Where a witness is, seen from the warned line.
 type Side = above | itself | below
 
@@ -47,12 +50,8 @@ pub type Trail {
 }
 
 // The receivers are current paths, and are known by their positions from here on.
-pub fn Trail.new(
-  receivers: Set<Text>,
-  baseline: Snapshot,
-  current: Snapshot,
-  successors: Map<Text, Text>,
-) -> Trail {
+pub fn Trail.new(receivers: Set<Text>, texts: Texts) -> Trail {
+  Texts { baseline, current, successors } = texts
   old_paths = Map.of(successors.keys(), old_path => (successors[old_path], old_path))
   var arrivals = Map<List<u8>, List<Holder>>()
   for receiver, path in receivers.keys() {
@@ -89,16 +88,10 @@ data Marker { line: Size, arrival: Size? }
 // An old text, with its markers from the top down.
 pub type Source { end: Size, markers: List<Marker> }
 
-pub fn Source.new(
-  old_path: Text,
-  baseline: Snapshot,
-  current: Snapshot,
-  successors: Map<Text, Text>,
-  trail: Trail,
-) -> Source {
-  text = baseline.texts[old_path]
+pub fn Source.new(old_path: Text, texts: Texts, trail: Trail) -> Source {
+  text = texts.baseline.texts[old_path]
   var source = Source { end: Lines(text).end(), markers: [] }
-  staying = spans(remains_of(old_path, current, successors) else return source)
+  staying = spans(texts.remains_of(old_path) else return source)
   for content, span in spans(text) {
     if span.first != span.last or not words.has_word(content) { continue }
     arrival = if staying.has(content) { none } else { trail.arrivals.position(content) }
@@ -109,9 +102,9 @@ pub fn Source.new(
 }
 
 // What an old text became. It's empty if the text is gone, and none if its contents weren't given.
-fn remains_of(old_path: Text, current: Snapshot, successors: Map<Text, Text>) -> Str? {
-  path = successors.get(old_path) else return ""
-  (try current.texts.get(path))[..]
+fn Texts.remains_of(self, old_path: Text) -> Str? {
+  path = @successors.get(old_path) else return ""
+  (try @current.texts.get(path))[..]
 }
 
 // Those of a line's witnesses that can have moved with it. The whole text and its end have none.
