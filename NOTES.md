@@ -1,7 +1,7 @@
 # Notes
 
 ## Open questions about the spec
-None.
+- **How far does rule 4 outrank "moves come after position and content"?** If a text has two like warnings and one moves away, the diff guesses which stayed. One inserted blank line could change that guess, and make the moved one look new. So the witnesses are taken to outrank the guess, but not the messages, columns or landmarks. That leaves a clash where a text's like warnings were also reordered, or both came and went: an insertion, such as a copy of a landmark, can then change which one is left to move. tests/limits.tests has a case. Closing it would let a fix in one place and a neighbor's move excuse a fresh warning.
 
 ## Rules that must always hold
 1. No warning is lost or made up. Each current one is new or persisting, and each old one is persisting or fixed.
@@ -19,6 +19,9 @@ None.
 - Copying an old text's lines into another text can change which one it's taken for. So a text that lost a line, and that rule 7 doesn't keep, can lose its path to one that's merged into it.
 - Each old text has at most one successor. If most of a text is split off, it follows that part, and the warnings that stayed behind persist only as moves.
 - Where moves compete, the one with the most moved witnesses wins, then the same message, then the same column. Last comes the earliest current warning, by path and line, and then the earliest old one.
+- Witnesses count at any distance. So if neighbors with like warnings go to different places, one can take the other's match, and leave a warning that looks new.
+- A text only gives a warning to a move, or gets one, if it has lost or gained one of that rule on such a line. If one leaves and a like one arrives, content pairs those two, and the one that left looks new where it went.
+- Where a text has lost or gained like warnings between two landmarks, position and content leave the ones that make the best moves, unless a message or a column says otherwise. And if one text has lost like warnings while another gained some, the diff's guess doesn't count across a landmark.
 - A warning about a whole text that's given line 1 is taken to be about that line, so it looks new once a line is inserted above.
 - A position settles a match only if the line is in the same surroundings, and no identical line came or went there. Among other lines that read the same, a message that's the same apart from numbers counts most. Then come the surroundings, the column and the exact message, the diff's guess, and last the earliest with the earliest.
 - Among edited lines in the same surroundings, the most alike wins, then the same message, the same column and the earliest. The order of the input decides nothing.

@@ -1,10 +1,11 @@
 // Finds the unmatched warnings whose lines moved to another text.
 import json { Json }
-import ./entry { Entry, Kind }
+import ./entry { Entry }
 import ./evidence { Match }
 import ./options { WitnessCount }
 import ./pairing { Pairing, Slot }
 import ./snapshot { Warning }
+import ./spare { Spare }
 import ./witnesses { Source, Texts, Trail, Witness }
 import ./words
 
@@ -64,16 +65,20 @@ pub data Found { before: Size, after: Size, witnesses: WitnessCount }
 
 // Always takes the best pair that's left. There can be an offer for every pair, so they aren't
 // kept. Instead an old warning that finds less than it hoped for goes back in the queue.
-pub fn find(pairing: Pairing, texts: Texts, needed: WitnessCount) -> List<Found> {
-  (leaving, arriving) = spare_warnings(pairing)
-  (targets, receivers) = targets_for(leaving, arriving, pairing)
+pub fn find(
+  pairing: Pairing,
+  take spare: Spare,
+  texts: Texts,
+  needed: WitnessCount,
+) -> List<Found> {
+  (targets, receivers) = find_targets(pairing, spare)
   if targets.is_empty() { return [] }
 
   var trail = Trail(receivers, texts)
   var sources = Map<Text, Source>(), queue = Heap<Mover>()
-  for before in leaving {
-    was = pairing.baseline[before].entry
-    if not targets.has(Look(was)) { continue }
+  for before, slot in pairing.baseline {
+    was = slot.entry
+    if not spare.can_leave(before) or not targets.has(Look(was)) { continue }
     source =
       sources.get_or_insert_by(was.warning.path, () => Source(was.warning.path, texts, trail))
     witnesses = source.witnesses(was.warning.line)
@@ -83,15 +88,16 @@ pub fn find(pairing: Pairing, texts: Texts, needed: WitnessCount) -> List<Found>
     }
   }
 
-  var found = List<Found>(), is_taken = List.filled(pairing.current.size, false)
+  var found = List<Found>()
   while queue.pop(comes_first) is some(mover) {
+    if not spare.can_leave(mover.before) { continue }
     trail.follow(mover.witnesses)
     was = pairing.baseline[mover.before].entry
-    (after, fit) = best_target(was, pairing.current, is_taken, targets, trail, needed) else continue
+    (after, fit) = best_target(was, pairing.current, spare, targets, trail, needed) else continue
     if fit < mover.at_best {
       queue.push(Mover { ..mover, at_best: fit }, comes_first)
     } else {
-      is_taken[after] = true
+      spare.record_move(mover.before, after)
       found.push(Found { before: mover.before, after, witnesses: fit.witnesses })
     }
   }
@@ -99,41 +105,17 @@ pub fn find(pairing: Pairing, texts: Texts, needed: WitnessCount) -> List<Found>
   found
 }
 
-// The indexes of the unmatched warnings, old and current, whose kind has more of them on their own
-// side. Position and content will match all the others.
-fn spare_warnings(pairing: Pairing) -> (List<Size>, List<Size>) {
-  var growth = Map<Kind, Int>()
-  for slot in pairing.baseline {
-    if not slot.is_matched { growth.get_or_insert(slot.entry.kind(), 0) -= 1 }
-  }
-
-  for slot in pairing.current {
-    if not slot.is_matched { growth.get_or_insert(slot.entry.kind(), 0) += 1 }
-  }
-
-  (
-    unmatched_where(pairing.baseline, kind => growth[kind] < 0),
-    unmatched_where(pairing.current, kind => growth[kind] > 0),
-  )
-}
-
-fn unmatched_where(slots: [Slot], is_wanted: pure fn(Kind) -> Bool) -> List<Size> {
-  var found = List<Size>()
-  for at, slot in slots {
-    if not slot.is_matched and is_wanted(slot.entry.kind()) { found.push(at) }
-  }
-
-  found
-}
-
 // Also returns the paths of the texts that they're in. Most comparisons have none, and then no text
 // has to be read again.
-fn targets_for(leaving: [Size], arriving: [Size], pairing: Pairing) -> (Targets, Set<Text>) {
-  looks = Set.of(leaving.map(before => Look(pairing.baseline[before].entry)))
-  var targets = Targets(), receivers = Set<Text>()
-  for after in arriving {
-    now = pairing.current[after].entry
-    if not looks.has(Look(now)) { continue }
+fn find_targets(pairing: Pairing, spare: Spare) -> (Targets, Set<Text>) {
+  var looks = Set<Look>(), targets = Targets(), receivers = Set<Text>()
+  for before, slot in pairing.baseline {
+    if spare.can_leave(before) { looks.add(Look(slot.entry)) }
+  }
+
+  for after, slot in pairing.current {
+    now = slot.entry
+    if not spare.can_arrive(after) or not looks.has(Look(now)) { continue }
     receivers.add(now.warning.path)
     receiver = receivers.position(now.warning.path) else panic("it was just added")
     targets.get_or_insert(Look(now), Map()).get_or_insert(receiver, []).push(after)
@@ -147,7 +129,7 @@ fn targets_for(leaving: [Size], arriving: [Size], pairing: Pairing) -> (Targets,
 fn best_target(
   was: Entry,
   current: [Slot],
-  is_taken: [Bool],
+  spare: Spare,
   targets: Targets,
   trail: Trail,
   needed: WitnessCount,
@@ -156,7 +138,7 @@ fn best_target(
   var best: (Size, Fit)? = none
   for receiver in trail.reached {
     for after in alike.get(receiver) else continue {
-      if is_taken[after] { continue }
+      if not spare.can_arrive(after) { continue }
       now = current[after].entry
       witnesses = trail.moved_with(receiver, now.warning.line)
       if witnesses < needed { continue }

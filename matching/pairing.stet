@@ -5,7 +5,12 @@ import ./evidence { Evidence, Match }
 import ./options { Percent }
 import ./snapshot { Snapshot, Warning }
 
-pub data Slot { entry: Entry, is_matched: Bool = false }
+pub data Slot {
+  entry: Entry,
+  is_matched: Bool = false,
+  // Whether it would be half of a move, if position and content left it.
+  may_move: Bool = false,
+}
 
 pub type Pairing {
   pub readonly baseline: List<Slot>,
@@ -68,16 +73,18 @@ pub fn Pairing.link(edit self, before: Size, after: Size, take evidence: Evidenc
   })
 }
 
-// Why two warnings on lines that read the same are linked.
-pub type Reason = position | content
+// Records that the warnings at two indexes could be a move.
+pub fn Pairing.foresee_move(edit self, before: Size, after: Size) {
+  claim @extends(old self)
+  claim if (old self).is_balanced() { @is_balanced() }
+
+  @baseline[before].may_move = true
+  @current[after].may_move = true
+}
 
 // Links unmatched warnings that have the same kind and the same hint, the first with the first. A
 // warning that has no hint is left for later.
-pub fn Pairing.link_alike<Hint: Key + Owned + Copy>(
-  edit self,
-  hint_of: pure fn(Entry) -> Hint?,
-  reason: Reason,
-) {
+pub fn Pairing.link_alike<Hint: Key + Owned + Copy>(edit self, hint_of: pure fn(Slot) -> Hint?) {
   claim @extends(old self)
   claim if (old self).is_balanced() { @is_balanced() }
   claim every before in @baseline {
@@ -85,7 +92,7 @@ pub fn Pairing.link_alike<Hint: Key + Owned + Copy>(
       if not before.is_matched
           and not after.is_matched
           and before.entry.kind() == after.entry.kind() {
-        hint_of(after.entry) is none or hint_of(before.entry) != hint_of(after.entry)
+        hint_of(after) is none or hint_of(before) != hint_of(after)
       }
     }
   }
@@ -97,12 +104,12 @@ pub fn Pairing.link_alike<Hint: Key + Owned + Copy>(
     }
 
     invariant every at in before..@baseline.size {
-      if not @baseline[at].is_matched and hint_of(@baseline[at].entry) is some(hint) {
+      if not @baseline[at].is_matched and hint_of(@baseline[at]) is some(hint) {
         waiting.get((@baseline[at].entry.kind(), hint)) is some(queue) and queue.has(at)
       }
     }
 
-    if not slot.is_matched and hint_of(slot.entry) is some(hint) {
+    if not slot.is_matched and hint_of(slot) is some(hint) {
       waiting.get_or_insert((slot.entry.kind(), hint), []).push(before)
     }
   }
@@ -115,29 +122,31 @@ pub fn Pairing.link_alike<Hint: Key + Owned + Copy>(
     }
 
     invariant every at in 0..@baseline.size {
-      if not @baseline[at].is_matched and hint_of(@baseline[at].entry) is some(hint) {
+      if not @baseline[at].is_matched and hint_of(@baseline[at]) is some(hint) {
         waiting.get((@baseline[at].entry.kind(), hint)) is some(queue) and queue.has(at)
       }
     }
 
     invariant every at in 0..after {
-      if not @current[at].is_matched and hint_of(@current[at].entry) is some(hint) {
+      if not @current[at].is_matched and hint_of(@current[at]) is some(hint) {
         if waiting.get((@current[at].entry.kind(), hint)) is some(queue) { queue.is_empty() }
       }
     }
 
     if @current[after].is_matched { continue }
-    hint = hint_of(@current[after].entry) else continue
+    hint = hint_of(@current[after]) else continue
     edit queue = waiting.get((@current[after].entry.kind(), hint)) else continue
     before = queue.pop() else continue
-    @link(before, after, evidence_for(reason, @baseline[before].entry, @current[after].entry))
+    @link(before, after, evidence_for(@baseline[before].entry, @current[after].entry))
   }
 }
 
-fn evidence_for(reason: Reason, before: Entry, after: Entry) -> Evidence {
-  match reason {
-    :position => :position(after.warning.line - before.warning.line)
-    :content => :content(after.written)
+fn evidence_for(before: Entry, after: Entry) -> Evidence {
+  is_kept = before.place is some(place) and place.kept_line == after.warning.line
+  if is_kept {
+    :position(after.warning.line - before.warning.line)
+  } else {
+    :content(after.written)
   }
 }
 

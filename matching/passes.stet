@@ -1,11 +1,12 @@
 // The passes that match old warnings with current ones, from the strongest evidence to the weakest.
-import ./alignment { Sides }
+import ./alignment { Sides, Surroundings }
 import ./edited_lines { Found }
-import ./entry { Copies, Entries }
+import ./entry { Copies, Entries, Entry }
 import ./moves
-import ./options { Options, WitnessCount }
+import ./options { Options }
 import ./pairing { Pairing, entries_of, only_surplus_is_left }
 import ./snapshot { Warning }
+import ./spare { Contested, Spare }
 import ./witnesses { Texts }
 import ./words
 
@@ -36,13 +37,31 @@ pub fn run(take entries: Entries, texts: Texts, options: Options) -> Pairing {
   claim result.leaves_only_surplus()
 
   var pairing = Pairing(entries.baseline, entries.current, options.min_line_likeness)
+  contested = foresee_moves(edit pairing, texts, options)
   match_by_sure_position(edit pairing)
-  match_by_content(edit pairing, with_wording)
-  match_by_content(edit pairing, without_wording)
+  match_by_content(edit pairing, with_wording, contested)
+  match_by_content(edit pairing, without_wording, contested)
   proof only_surplus_is_left(pairing)
-  if options.min_moved_witnesses is some(needed) { match_moves(edit pairing, texts, needed) }
+  match_moves(edit pairing, texts, options)
   match_by_surroundings(edit pairing, entries.copies)
   pairing
+}
+
+// If one of two like warnings has left a text or arrived in it, a diff can only guess which, and an
+// inserted blank line can change its guess. The one that moved would then look new, so the
+// witnesses are asked first.
+fn foresee_moves(edit pairing: Pairing, texts: Texts, options: Options) -> Contested {
+  claim pairing.extends(old pairing)
+  claim if (old pairing).is_balanced() { pairing.is_balanced() }
+
+  needed = options.min_moved_witnesses else return Contested()
+  spare = Spare(pairing)
+  contested = spare.contested()
+  for found in moves.find(pairing, spare, texts, needed) {
+    pairing.foresee_move(found.before, found.after)
+  }
+
+  contested
 }
 
 fn match_by_sure_position(edit pairing: Pairing) {
@@ -50,24 +69,24 @@ fn match_by_sure_position(edit pairing: Pairing) {
   claim if (old pairing).is_balanced() { pairing.is_balanced() }
 
   for detail in Detail.all {
-    pairing.link_alike(
+    link_staying(
+      edit pairing,
       entry => some((try (try entry.place).sure_position(), hint(entry.warning, detail))),
-      :position,
     )
   }
 }
 
 // Where several lines have the same content, those in the same surroundings are paired first. The
 // diff only guessed among those, so its choice counts for less than the warnings' details.
-fn match_by_content(edit pairing: Pairing, details: [Detail]) {
+fn match_by_content(edit pairing: Pairing, details: [Detail], contested: Contested) {
   claim pairing.extends(old pairing)
   claim if (old pairing).is_balanced() { pairing.is_balanced() }
   claim if details.last() == :nothing { pairing.has_no_pair_left() }
 
   for detail in details {
-    pairing.link_alike(
-      entry => some((try (try entry.place).kept_line, hint(entry.warning, detail))),
-      :position,
+    link_staying(
+      edit pairing,
+      entry => some((try guessed_position(entry, contested), hint(entry.warning, detail))),
     )
     link_in_surroundings(edit pairing, :both, detail)
   }
@@ -79,22 +98,46 @@ fn match_by_content(edit pairing: Pairing, details: [Detail]) {
   for done, detail in details {
     invariant if details[..done].last() == :nothing { pairing.has_no_pair_left() }
 
-    pairing.link_alike(entry => some(hint(entry.warning, detail)), :content)
+    link_by_content(edit pairing, entry => some(hint(entry.warning, detail)))
   }
+}
+
+// Where the guess could decide what's left to move, it doesn't count across landmarks.
+fn guessed_position(entry: Entry, contested: Contested) -> (Size, Surroundings)? {
+  place = try entry.place
+  is_contested = contested.has((entry.warning.rule, entry.content))
+  (try place.kept_line, if is_contested { place.surroundings(:both) } else { Surroundings {} })
 }
 
 fn link_in_surroundings(edit pairing: Pairing, sides: Sides, detail: Detail) {
   claim pairing.extends(old pairing)
   claim if (old pairing).is_balanced() { pairing.is_balanced() }
 
-  pairing.link_alike(
+  link_by_content(
+    edit pairing,
     entry => some(((try entry.place).surroundings(sides), hint(entry.warning, detail))),
-    :content,
   )
 }
 
-fn match_moves(edit pairing: Pairing, texts: Texts, needed: WitnessCount) {
-  for found in moves.find(pairing, texts, needed) {
+// Of the warnings that have the same hint, those that may move are the last to be linked.
+fn link_by_content<Shared: Key + Owned + Copy>(
+  edit pairing: Pairing,
+  hint_of: pure fn(Entry) -> Shared?,
+) {
+  if pairing.baseline.any(slot => slot.may_move) { link_staying(edit pairing, hint_of) }
+  pairing.link_alike(slot => hint_of(slot.entry))
+}
+
+fn link_staying<Shared: Key + Owned + Copy>(
+  edit pairing: Pairing,
+  hint_of: pure fn(Entry) -> Shared?,
+) {
+  pairing.link_alike(slot => if slot.may_move { none } else { hint_of(slot.entry) })
+}
+
+fn match_moves(edit pairing: Pairing, texts: Texts, options: Options) {
+  needed = options.min_moved_witnesses else return
+  for found in moves.find(pairing, Spare(pairing), texts, needed) {
     written = pairing.current[found.after].entry.written
     pairing.link(found.before, found.after, :move(written, found.witnesses))
   }

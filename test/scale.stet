@@ -110,6 +110,7 @@ fn measure_moves() {
   measure("functions split into a text each", together, apart, all)
   measure("functions merged", apart, spread(function, _ => 0), all)
   measure("functions moved to one text", together, spread(function, _ => 1), all)
+  measure("every other one moved", together, spread(function, name => name % 2), all)
   measure(
     "boilerplate moved between texts",
     spread(boilerplate, name => name),

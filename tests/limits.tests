@@ -31,6 +31,22 @@ test "a moved line can take its neighbor's place, if enough of its witnesses wen
   expect summary(findings.compare(baseline, current)) == "new 2, 15->4 move, 13->5 move, fixed 18"
 }
 
+test "a warning that arrives in a text is paired with a like one that left, which then looks new" {
+  (f, g, stays) = ("f1, f2, x!, f3", "g1, g2, x!, g3", "1, 2, 3, 4, 5")
+  baseline = listed_texts([("a", "{stays}, {f}"), ("b", "{stays}, {g}")])
+  current = listed_texts([("a", "{stays}, {g}"), ("b", stays), ("c", f)])
+  expect summary(findings.compare(baseline, current)) == "new 3, 8->8 position, fixed 8"
+}
+
+test "a copy of a landmark can give a moved warning to a like one that was reordered in its text" {
+  baseline = listed_texts([("a", "x!, 1, 2, 3, 4, k, g1, g2, x!, g3")])
+  (kept, block) = ("1, 2, 3, 4, x!, k", "g1, g2, x!, g3")
+  expect summary(findings.compare(baseline, listed_texts([("a", kept), ("b", block)])))
+    == "1->5 content, 9->3 move"
+  expect summary(findings.compare(baseline, listed_texts([("a", "k, {kept}"), ("b", block)])))
+    == "new 3, 9->6 position, fixed 1"
+}
+
 test "a text that rule 7 doesn't keep can lose its path to one that's merged into it" {
   baseline = marked_texts([("a", "p !r\nq\nr"), ("b", "open\nf(a, b) !r\nclose")])
   edited = "open\nf(a, c) !r\nclose"

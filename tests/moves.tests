@@ -194,3 +194,26 @@ test "the report counts the moves between each two paths, in order, and leaves r
   ]
   expect json.encode(report.moves()[0]) == `{"old_path":"b","path":"a","warnings":1}`
 }
+
+test "an inserted line doesn't change which of two like warnings moved" {
+  baseline = texts([("a", "H, f, x!, , g1, g2, x!, g3")])
+  expect moved(baseline, split(each("H, f, x!", "H, f, , x!", "H, f, x, x!"), "g1, g2, x!, g3"))
+    == "a:12->b:3 with 3"
+}
+
+test "nor which of two like warnings has arrived" {
+  baseline = split("H, g1, g2, g3, x!", "k, , x!")
+  gap = each("", ", ")
+  expect findings.compare(baseline, split("H", "k, x!, g1, g2, g3, {gap}x!")).new == []
+}
+
+test "the first of two functions that begin with the same warned line can move" {
+  baseline = texts([("a", "H, @task!, g1, g2, g3, @task!, f")])
+  expect moved(baseline, split("H, @task!, f", "@task!, g1, g2, g3")) == "a:7->b:1 with 3"
+}
+
+test "a warning that stayed doesn't move with its neighbor's lines because another was fixed" {
+  baseline = texts([("a", "x!, H, f, x!, g1, g2, g3, x!, g4, g5, g6")])
+  current = split("H, f, x!", "x!, g1, g2, g3, x!, g4, g5, g6")
+  expect moved(baseline, current) == "new b:1, a:13->b:5 with 6, fixed a:1"
+}

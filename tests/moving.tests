@@ -160,6 +160,12 @@ test "the moves are the best pairs among what position and content leave" (seed:
   }
 }
 
+// What position and content matched, without saying which of several like warnings it was.
+fn kinds_kept(report: Report, current: Project) -> List<(Text, Text, Text)> {
+  kept = report.persisting.filter(is_unedited_in_its_text).map(found => found.after)
+  kept.map(w => (w.path, w.rule, squeezed(projects.line_of(current, w)))).sorted()
+}
+
 test "moves change no rename, and take no match from position or content" (seed: u32) {
   var rng = random.new(seed)
   (before, after) = some_change(edit rng)
@@ -167,8 +173,7 @@ test "moves change no rename, and take no match from position or content" (seed:
   report = findings.compare(baseline, current, Options { min_moved_witnesses: 1 + rng.below(3) })
   plain = findings.compare(baseline, current, moves_off)
   expect report.renames() == plain.renames() and plain.moves() == []
-  expect report.persisting.filter(is_unedited_in_its_text)
-    == plain.persisting.filter(is_unedited_in_its_text)
+  expect kinds_kept(report, after) == kinds_kept(plain, after)
 }
 
 test "a text that still has all of its lines excuses nothing in its copies" (seed: u32) {
@@ -187,4 +192,65 @@ test "a refresh keeps each moved warning, and admits no other" (seed: u32) {
   report = projects.compared(before, after)
   again = findings.compare(report.refreshed(), snapshot_of(after))
   expect again.new == report.new and again.fixed == [] and again.moves() == []
+}
+
+// A function with a name and three lines of its own, among lines that every function has.
+fn some_function(edit rng: random.Rng, name: Int) -> List<Line> {
+  var lines = List.filled_by(3, at => Line { text: "step {name} {at}" })
+  for _ in 0..rng.below(4) {
+    lines.insert(rng.below(lines.size + 1), Line { text: pick(edit rng, ["", "}", "pass"]) })
+  }
+
+  marks = [projects.Mark { rule: "r", message: "", column: 0 }]
+  lines.insert(rng.below(lines.size + 1), Line { text: "except", marks })
+  lines
+}
+
+// `pass` is there twice, so that it's never a witness.
+fn top(path: Str) -> List<Line> { ["text {path}", "pass", "pass"].map(text => Line { text }) }
+
+// Some texts give half of their functions to the others, or to a new one. None both gives and gets,
+// since content comes first, and would pair a function that left with one that arrived.
+fn functions_moved(edit rng: random.Rng) -> (Project, Project) {
+  cut = 1 + rng.below(paths.size)
+  (sources, targets) = (paths[..cut], paths[cut..] + ["c"])
+  var before = Project(), kept = Map<Text, List<List<Line>>>(), moving = List<List<Line>>()
+  for path in paths {
+    before[path] = top(path)
+    kept[path] = []
+  }
+
+  for name in 0..rng.below(12) {
+    (path, function) = (pick(edit rng, paths), some_function(edit rng, name))
+    before[path].extend(function)
+    if sources.has(path) and rng.below(2) == 0 {
+      moving.push(function)
+    } else {
+      kept[path].push(function)
+    }
+  }
+
+  for function in moving {
+    edit functions = kept.get_or_insert(pick(edit rng, targets), [])
+    functions.insert(rng.below(functions.size + 1), function)
+  }
+
+  (before, Project.of(kept.keys(), path => (path, top(path) + kept[path].flat_map(f => f))))
+}
+
+test "unrelated lines change no move, and make no more warnings new" (seed: u32) {
+  var rng = random.new(seed)
+  options = Options { renames: Map.of(paths, path => (path, path)) }
+  for _ in 0..5 {
+    (before, after) = functions_moved(edit rng)
+    padded = projects.with_inserted(edit rng, after, (edit dice) => Line {
+      text: pick(edit dice, ["", "}", "pass", "inserted"]),
+    })
+
+    plain = findings.compare(snapshot_of(before), snapshot_of(after), options)
+    report = findings.compare(snapshot_of(before), snapshot_of(padded), options)
+    expect report.new.map(warning => warning.path) == plain.new.map(warning => warning.path)
+    expect moves_in(report).map(((was, now, witnesses)) => (was, now.path, witnesses))
+      == moves_in(plain).map(((was, now, witnesses)) => (was, now.path, witnesses))
+  }
 }

@@ -1,0 +1,70 @@
+// Counts how many of each text's like warnings can move. Position and content need the rest, since
+// they pair every warning that has a like one in the other version of its text.
+import ./alignment { Surroundings }
+import ./entry { Kind }
+import ./pairing { Pairing, Slot }
+
+// A warning is counted with all of its kind, and again with just those between the same landmarks.
+data Group { kind: Kind, surroundings: Surroundings? = none }
+
+pub type Spare {
+  // How many more open warnings each group has now than it had in the baseline.
+  growth: Map<Group, Int>,
+  // The positions of each warning's two groups, or none if it's matched or has moved.
+  baseline: List<(Size, Size)?>,
+  current: List<(Size, Size)?>,
+}
+
+pub fn Spare.new(pairing: Pairing) -> Spare {
+  var growth = Map<Group, Int>()
+  baseline = pairing.baseline.map(slot => count(slot, edit growth, -1))
+  current = pairing.current.map(slot => count(slot, edit growth, 1))
+  Spare { growth, baseline, current }
+}
+
+fn count(slot: Slot, edit growth: Map<Group, Int>, change: Int) -> (Size, Size)? {
+  if slot.is_matched { return none }
+
+  wide = Group { kind: slot.entry.kind() }
+  narrow = Group {
+    kind: slot.entry.kind(),
+    surroundings: slot.entry.place?.surroundings(:both) else Surroundings {},
+  }
+
+  groups = (growth.position_or_insert(wide, 0), growth.position_or_insert(narrow, 0))
+  for group in [groups.0, groups.1] { growth.value_at(group) += change }
+  groups
+}
+
+pub fn Spare.can_leave(self, before: Size) -> Bool {
+  @baseline[before] is some((wide, narrow))
+    and @growth.value_at(wide) < 0
+    and @growth.value_at(narrow) < 0
+}
+
+pub fn Spare.can_arrive(self, after: Size) -> Bool {
+  @current[after] is some((wide, narrow))
+    and @growth.value_at(wide) > 0
+    and @growth.value_at(narrow) > 0
+}
+
+pub fn Spare.record_move(edit self, before: Size, after: Size) {
+  left = @baseline[before].take() else panic("only an open warning can leave")
+  arrived = @current[after].take() else panic("only an open warning can arrive")
+  for group in [left.0, left.1] { @growth.value_at(group) += 1 }
+  for group in [arrived.0, arrived.1] { @growth.value_at(group) -= 1 }
+}
+
+// The rules and the contents of the open warnings that one text has fewer of, and another has more.
+pub type Contested = Set<(Text, Size)>
+
+pub fn Spare.contested(self) -> Contested {
+  var lost = Contested(), gained = Contested()
+  for group, growth in @growth {
+    if group.surroundings is not none { continue }
+    if growth < 0 { lost.add((group.kind.rule, group.kind.content)) }
+    if growth > 0 { gained.add((group.kind.rule, group.kind.content)) }
+  }
+
+  lost.intersection(gained)
+}
