@@ -79,6 +79,13 @@ pub fn compare(baseline: Snapshot, current: Snapshot, options: Options = Options
     }
   }
 
+  // A move has enough witnesses, and is from a text that has lost a line. So a copy isn't one.
+  claim if succeeds {
+    every found in result.persisting {
+      moves.is_allowed(found, baseline, current, result.successors, options)
+    }
+  }
+
   // No more warnings are new than their text has gained, from the same rule and on lines that read
   // the same. Unrelated lines change neither count, wherever they're inserted.
   claim if succeeds {

@@ -1,7 +1,7 @@
 // Laws that span several calls. This file is only here for its proofs.
 import ./findings { Options, Snapshot, Warning }
 import ./matching/entry { is_like }
-import ./matching/identity { may_have_become, plainly_became }
+import ./matching/identity { has_every_line, may_have_become, plainly_became }
 import ./matching/snapshot { content_under }
 
 // What must never happen, in terms of the caller's input alone. These don't rely on the report's
@@ -33,8 +33,21 @@ pub fn compare_without_harm(
   // own.
   claim if succeeds {
     every found in result.persisting {
-      found.evidence is :move(_, _)
+      (found.evidence is :move(_, _) and options.min_moved_witnesses is not none)
         or may_have_become(found.before.path, found.after.path, baseline, current, options)
+    }
+  }
+
+  // Copying isn't moving: a text that still has all of its lines excuses no warning elsewhere.
+  claim if succeeds {
+    every found in result.persisting {
+      every path, now in current.texts {
+        if plainly_became(found.before.path, path, baseline, current, options)
+            and baseline.texts.get(found.before.path) is some(text)
+            and has_every_line(now, text) {
+          found.after.path == path
+        }
+      }
     }
   }
 

@@ -54,6 +54,20 @@ pub spec fn has_every_line(now: Str, text: Str) -> Bool {
   every line in distinct_lines(text) { distinct_lines(now).has(line) }
 }
 
+// Whether an old text is gone, or what it became is known to lack one of its lines.
+pub spec fn has_lost_a_line(
+  old_path: Text,
+  baseline: Snapshot,
+  current: Snapshot,
+  successors: Map<Text, Text>,
+) -> Bool {
+  opaque
+
+  text = baseline.texts.get(old_path) else return false
+  path = successors.get(old_path) else return true
+  current.texts.get(path) is some(now) and not has_every_line(now, text)
+}
+
 // Whether a path still has a warning from the same rule as before, on a line that reads the same.
 pub spec fn keeps_a_warning(path: Text, baseline: Snapshot, current: Snapshot) -> Bool {
   opaque

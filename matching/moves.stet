@@ -2,9 +2,10 @@
 import json { Json }
 import ./entry { Entry }
 import ./evidence { Match }
-import ./options { WitnessCount }
-import ./pairing { Pairing, Slot }
-import ./snapshot { Warning }
+import ./identity { has_lost_a_line, is_on_a_line }
+import ./options { Options, WitnessCount }
+import ./pairing { Pairing, Slot, entries_of }
+import ./snapshot { Snapshot, Warning }
 import ./spare { Spare }
 import ./witnesses { Source, Texts, Trail, Witness }
 import ./words
@@ -71,25 +72,21 @@ pub fn find(
   texts: Texts,
   needed: WitnessCount,
 ) -> List<Found> {
+  claim every found in result {
+    found.is_sound(entries_of(pairing.baseline), entries_of(pairing.current), texts, needed)
+  }
+
   (targets, receivers) = find_targets(pairing, spare)
   if targets.is_empty() { return [] }
 
-  var trail = Trail(receivers, texts)
-  var sources = Map<Text, Source>(), queue = Heap<Mover>()
-  for before, slot in pairing.baseline {
-    was = slot.entry
-    if not spare.can_leave(before) or not targets.has(Look(was)) { continue }
-    source =
-      sources.get_or_insert_by(was.warning.path, () => Source(was.warning.path, texts, trail))
-    witnesses = source.witnesses(was.warning.line)
-    at_best = Fit { witnesses: witnesses.size, has_same_message: true, has_same_column: true }
-    if witnesses.size >= needed {
-      queue.push(Mover { before, witnesses, at_best }, comes_first)
-    }
-  }
-
-  var found = List<Found>()
+  var trail = Trail(receivers, texts), found = List<Found>()
+  var queue = Heap.of(movers(pairing.baseline, spare, targets, texts, trail, needed), comes_first)
   while queue.pop(comes_first) is some(mover) {
+    invariant every waiting in queue.items() { waiting.may_have_left(pairing.baseline, texts) }
+    invariant every done in found {
+      done.is_sound(entries_of(pairing.baseline), entries_of(pairing.current), texts, needed)
+    }
+
     if not spare.can_leave(mover.before) { continue }
     trail.follow(mover.witnesses)
     was = pairing.baseline[mover.before].entry
@@ -108,6 +105,8 @@ pub fn find(
 // Also returns the paths of the texts that they're in. Most comparisons have none, and then no text
 // has to be read again.
 fn find_targets(pairing: Pairing, spare: Spare) -> (Targets, Set<Text>) {
+  claim are_grouped(pairing.current, result.0)
+
   var looks = Set<Look>(), targets = Targets(), receivers = Set<Text>()
   for before, slot in pairing.baseline {
     if spare.can_leave(before) { looks.add(Look(slot.entry)) }
@@ -124,6 +123,32 @@ fn find_targets(pairing: Pairing, spare: Spare) -> (Targets, Set<Text>) {
   (targets, receivers)
 }
 
+// The old warnings that have a target, and enough witnesses that have left their texts.
+fn movers(
+  baseline: [Slot],
+  spare: Spare,
+  targets: Targets,
+  texts: Texts,
+  trail: Trail,
+  needed: WitnessCount,
+) -> List<Mover> {
+  claim every mover in result { mover.may_have_left(baseline, texts) }
+
+  var sources = Map<Text, Source>(), found = List<Mover>()
+  for before, slot in baseline {
+    invariant every path, source in sources { source.describes(path, texts) }
+
+    if not spare.can_leave(before) or not targets.has(Look(slot.entry)) { continue }
+    Warning { path, line, .. } = slot.entry.warning
+    if not sources.has(path) { sources[path] = Source(path, texts, trail) }
+    witnesses = sources[path].witnesses(line)
+    at_best = Fit { witnesses: witnesses.size, has_same_message: true, has_same_column: true }
+    if witnesses.size >= needed { found.push(Mover { before, witnesses, at_best }) }
+  }
+
+  found
+}
+
 // The current warning that fits an old one best, or the earliest of those, and how well it fits.
 // The trail has to have followed the old one's witnesses.
 fn best_target(
@@ -134,6 +159,11 @@ fn best_target(
   trail: Trail,
   needed: WitnessCount,
 ) -> (Size, Fit)? {
+  proved require are_grouped(current, targets)
+  claim if result is some((after, fit)) {
+    after < current.size and are_alike(was, current[after].entry) and fit.witnesses >= needed
+  }
+
   alike = try targets.get(Look(was))
   var best: (Size, Fit)? = none
   for receiver in trail.reached {
@@ -141,7 +171,7 @@ fn best_target(
       if not spare.can_arrive(after) { continue }
       now = current[after].entry
       witnesses = trail.moved_with(receiver, now.warning.line)
-      if witnesses < needed { continue }
+      if witnesses < needed or now.path == was.path { continue }
       fit = Fit(was.warning, now.warning, witnesses)
       if best is some((leader, to_beat)) and (fit, leader) <= (to_beat, after) { continue }
       best = (after, fit)
@@ -149,4 +179,61 @@ fn best_target(
   }
 
   best
+}
+
+// The rest is for the proofs.
+
+// Whether a match isn't a move, or is one that the options and the old text allow.
+pub spec fn is_allowed(
+  found: Match,
+  baseline: Snapshot,
+  current: Snapshot,
+  successors: Map<Text, Text>,
+  options: Options,
+) -> Bool {
+  :move(_, witnesses) = found.evidence else return true
+  options.min_moved_witnesses is some(needed)
+    and witnesses >= needed
+    and is_on_a_line(found.before, baseline)
+    and has_lost_a_line(found.before.path, baseline, current, successors)
+}
+
+pub spec fn Found.is_sound(
+  self,
+  baseline: [Entry],
+  current: [Entry],
+  texts: Texts,
+  needed: Int,
+) -> Bool {
+  @before < baseline.size
+    and @after < current.size
+    and are_alike(baseline[@before], current[@after])
+    and @witnesses >= needed
+    and texts.may_have_left(baseline[@before].warning)
+}
+
+spec fn Mover.may_have_left(self, baseline: [Slot], texts: Texts) -> Bool {
+  @before < baseline.size and texts.may_have_left(baseline[@before].entry.warning)
+}
+
+spec fn are_grouped(slots: [Slot], targets: Targets) -> Bool {
+  every look, by_receiver in targets {
+    every _, group in by_receiver {
+      every at in group { at < slots.size and has_look(slots[at].entry, look) }
+    }
+  }
+}
+
+spec fn has_look(entry: Entry, look: Look) -> Bool {
+  entry.warning.rule == look.rule
+    and entry.content == look.content
+    and words.without_numbers(entry.warning.message) == look.wording
+}
+
+spec fn are_alike(before: Entry, after: Entry) -> Bool {
+  before.path != after.path
+    and before.warning.rule == after.warning.rule
+    and before.content == after.content
+    and words.without_numbers(before.warning.message)
+      == words.without_numbers(after.warning.message)
 }

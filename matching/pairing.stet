@@ -36,7 +36,7 @@ pub fn Pairing.new(
   min_likeness: Percent,
 ) -> Pairing {
   claim result.holds(old baseline, old current) and result.min_likeness == min_likeness
-  claim result.is_balanced()
+  claim result.is_balanced() and result.matches.is_empty()
 
   Pairing {
     baseline: baseline.map(entry => Slot { entry }),
@@ -53,6 +53,14 @@ pub fn Pairing.link(edit self, before: Size, after: Size, take evidence: Evidenc
   require @baseline[before].entry.warning.rule == @current[after].entry.warning.rule
   proved require @baseline[before].entry.may_excuse(@current[after].entry, evidence, @min_likeness)
   claim @extends(old self)
+  claim @matches
+    == old @matches + [
+      Match {
+        before: @baseline[before].entry.warning,
+        after: @current[after].entry.warning,
+        evidence: old evidence,
+      },
+    ]
   claim @baseline
     == (old @baseline).with_item_at(before, Slot { ..old @baseline[before], is_matched: true })
   claim @current
@@ -75,7 +83,7 @@ pub fn Pairing.link(edit self, before: Size, after: Size, take evidence: Evidenc
 
 // Records that the warnings at two indexes could be a move.
 pub fn Pairing.foresee_move(edit self, before: Size, after: Size) {
-  claim @extends(old self)
+  claim @extends_without_moves(old self)
   claim if (old self).is_balanced() { @is_balanced() }
 
   @baseline[before].may_move = true
@@ -85,7 +93,7 @@ pub fn Pairing.foresee_move(edit self, before: Size, after: Size) {
 // Links unmatched warnings that have the same kind and the same hint, the first with the first. A
 // warning that has no hint is left for later.
 pub fn Pairing.link_alike<Hint: Key + Owned + Copy>(edit self, hint_of: pure fn(Slot) -> Hint?) {
-  claim @extends(old self)
+  claim @extends_without_moves(old self)
   claim if (old self).is_balanced() { @is_balanced() }
   claim every before in @baseline {
     every after in @current {
@@ -115,7 +123,7 @@ pub fn Pairing.link_alike<Hint: Key + Owned + Copy>(edit self, hint_of: pure fn(
   }
 
   for after in 0..@current.size {
-    invariant @extends(old self)
+    invariant @extends_without_moves(old self)
     invariant if (old self).is_balanced() { @is_balanced() }
     invariant every key, queue in waiting {
       every at in queue { at < @baseline.size and @baseline[at].entry.kind() == key.0 }
@@ -212,6 +220,13 @@ pub spec fn Pairing.holds(self, baseline: [Entry], current: [Entry]) -> Bool {
 pub spec fn Pairing.extends(self, earlier: Pairing) -> Bool {
   @holds(entries_of(earlier.baseline), entries_of(earlier.current))
     and @min_likeness == earlier.min_likeness
+}
+
+// The same, and it has no move that the earlier one didn't.
+pub spec fn Pairing.extends_without_moves(self, earlier: Pairing) -> Bool {
+  @extends(earlier) and every found in @matches {
+    found.evidence is not :move(_, _) or earlier.matches.has(found)
+  }
 }
 
 // Whether a match is between two of these entries, and the old one may excuse the current one.

@@ -35,6 +35,9 @@ pub fn run(take entries: Entries, texts: Texts, options: Options) -> Pairing {
   claim result.holds(old entries.baseline, old entries.current)
   claim result.min_likeness == options.min_line_likeness
   claim result.leaves_only_surplus()
+  claim every found in result.matches {
+    moves.is_allowed(found, texts.baseline, texts.current, texts.successors, options)
+  }
 
   var pairing = Pairing(entries.baseline, entries.current, options.min_line_likeness)
   contested = foresee_moves(edit pairing, texts, options)
@@ -51,7 +54,7 @@ pub fn run(take entries: Entries, texts: Texts, options: Options) -> Pairing {
 // inserted blank line can change its guess. The one that moved would then look new, so the
 // witnesses are asked first.
 fn foresee_moves(edit pairing: Pairing, texts: Texts, options: Options) -> Contested {
-  claim pairing.extends(old pairing)
+  claim pairing.extends_without_moves(old pairing)
   claim if (old pairing).is_balanced() { pairing.is_balanced() }
 
   needed = options.min_moved_witnesses else return Contested()
@@ -65,7 +68,7 @@ fn foresee_moves(edit pairing: Pairing, texts: Texts, options: Options) -> Conte
 }
 
 fn match_by_sure_position(edit pairing: Pairing) {
-  claim pairing.extends(old pairing)
+  claim pairing.extends_without_moves(old pairing)
   claim if (old pairing).is_balanced() { pairing.is_balanced() }
 
   for detail in Detail.all {
@@ -79,7 +82,7 @@ fn match_by_sure_position(edit pairing: Pairing) {
 // Where several lines have the same content, those in the same surroundings are paired first. The
 // diff only guessed among those, so its choice counts for less than the warnings' details.
 fn match_by_content(edit pairing: Pairing, details: [Detail], contested: Contested) {
-  claim pairing.extends(old pairing)
+  claim pairing.extends_without_moves(old pairing)
   claim if (old pairing).is_balanced() { pairing.is_balanced() }
   claim if details.last() == :nothing { pairing.has_no_pair_left() }
 
@@ -110,7 +113,7 @@ fn guessed_position(entry: Entry, contested: Contested) -> (Size, Surroundings)?
 }
 
 fn link_in_surroundings(edit pairing: Pairing, sides: Sides, detail: Detail) {
-  claim pairing.extends(old pairing)
+  claim pairing.extends_without_moves(old pairing)
   claim if (old pairing).is_balanced() { pairing.is_balanced() }
 
   link_by_content(
@@ -124,6 +127,18 @@ fn link_by_content<Shared: Key + Owned + Copy>(
   edit pairing: Pairing,
   hint_of: pure fn(Entry) -> Shared?,
 ) {
+  claim pairing.extends_without_moves(old pairing)
+  claim if (old pairing).is_balanced() { pairing.is_balanced() }
+  claim every before in pairing.baseline {
+    every after in pairing.current {
+      if not before.is_matched
+          and not after.is_matched
+          and before.entry.kind() == after.entry.kind() {
+        hint_of(after.entry) is none or hint_of(before.entry) != hint_of(after.entry)
+      }
+    }
+  }
+
   if pairing.baseline.any(slot => slot.may_move) { link_staying(edit pairing, hint_of) }
   pairing.link_alike(slot => hint_of(slot.entry))
 }
@@ -132,10 +147,20 @@ fn link_staying<Shared: Key + Owned + Copy>(
   edit pairing: Pairing,
   hint_of: pure fn(Entry) -> Shared?,
 ) {
+  claim pairing.extends_without_moves(old pairing)
+  claim if (old pairing).is_balanced() { pairing.is_balanced() }
+
   pairing.link_alike(slot => if slot.may_move { none } else { hint_of(slot.entry) })
 }
 
 fn match_moves(edit pairing: Pairing, texts: Texts, options: Options) {
+  claim pairing.extends(old pairing)
+  claim if (old pairing).leaves_only_surplus() { pairing.leaves_only_surplus() }
+  claim every found in pairing.matches {
+    (old pairing).matches.has(found)
+      or moves.is_allowed(found, texts.baseline, texts.current, texts.successors, options)
+  }
+
   needed = options.min_moved_witnesses else return
   for found in moves.find(pairing, Spare(pairing), texts, needed) {
     written = pairing.current[found.after].entry.written
@@ -144,7 +169,7 @@ fn match_moves(edit pairing: Pairing, texts: Texts, options: Options) {
 }
 
 fn match_by_surroundings(edit pairing: Pairing, copies: Copies) {
-  claim pairing.extends(old pairing)
+  claim pairing.extends_without_moves(old pairing)
   claim if (old pairing).leaves_only_surplus() { pairing.leaves_only_surplus() }
 
   min_likeness = pairing.min_likeness
@@ -162,7 +187,7 @@ fn link_edited(edit pairing: Pairing, edited: [Found]) {
     found.is_sound(entries_of(pairing.baseline), entries_of(pairing.current), pairing.min_likeness)
   }
 
-  claim pairing.extends(old pairing)
+  claim pairing.extends_without_moves(old pairing)
   claim if (old pairing).leaves_only_surplus() { pairing.leaves_only_surplus() }
 
   for found in edited {

@@ -1,7 +1,8 @@
 // Follows a warned line's witnesses from its old text to others. They're the nearest lines that
 // have a word and occur exactly once in that text, so they tell moved code from code that's common.
+import ./identity { distinct_lines, has_lost_a_line, is_on_a_line }
 import ./lines { Lines }
-import ./snapshot { Snapshot }
+import ./snapshot { Snapshot, Warning }
 import ./words
 
 const witnesses_per_side = 5
@@ -19,9 +20,13 @@ pub type Witness { arrival: Size, side: Side }
 data Span { first: Size, last: Size }
 
 fn spans(text: Str) -> Map<List<u8>, Span> {
+  claim result.keys() == distinct_lines(text)
+
   all = Lines(text)
   var found = Map<List<u8>, Span>()
   for line in 1..all.end() {
+    invariant found.keys() == identity.distinct_up_to(all.lines, line - 1)
+
     found.get_or_insert(all.content(line), Span { first: line, last: line }).last = line
   }
 
@@ -86,9 +91,11 @@ pub fn Trail.moved_with(self, receiver: Size, line: Size) -> Size {
 data Marker { line: Size, arrival: Size? }
 
 // An old text, with its markers from the top down.
-pub type Source { end: Size, markers: List<Marker> }
+pub type Source { pub readonly end: Size, markers: List<Marker> }
 
 pub fn Source.new(old_path: Text, texts: Texts, trail: Trail) -> Source {
+  claim result.describes(old_path, texts)
+
   text = texts.baseline.texts[old_path]
   var source = Source { end: Lines(text).end(), markers: [] }
   staying = spans(texts.remains_of(old_path) else return source)
@@ -109,7 +116,9 @@ fn Texts.remains_of(self, old_path: Text) -> Str? {
 
 // Those of a line's witnesses that can have moved with it. The whole text and its end have none.
 pub fn Source.witnesses(self, line: Size) -> List<Witness> {
-  if line == 0 or line == @end { return [] }
+  claim result.is_empty() or (0 < line < @end and @has_departure())
+
+  if line == 0 or line >= @end { return [] }
 
   start = @markers.partition_point(marker => marker.line < line)
   end = @markers.partition_point(marker => marker.line <= line)
@@ -119,5 +128,25 @@ pub fn Source.witnesses(self, line: Size) -> List<Witness> {
 }
 
 fn departed(markers: [Marker], side: Side) -> List<Witness> {
+  claim result.is_empty() or any marker in markers { marker.arrival is not none }
+
   markers.filter_map(marker => some(Witness { arrival: try marker.arrival, side }))
+}
+
+// The rest is for the proofs.
+
+pub spec fn Source.has_departure(self) -> Bool {
+  any marker in @markers { marker.arrival is not none }
+}
+
+pub spec fn Source.describes(self, old_path: Text, texts: Texts) -> Bool {
+  texts.baseline.texts.get(old_path) is some(text)
+    and @end == text.lines().size + 1
+    and (not @has_departure()
+      or has_lost_a_line(old_path, texts.baseline, texts.current, texts.successors))
+}
+
+pub spec fn Texts.may_have_left(self, warning: Warning) -> Bool {
+  is_on_a_line(warning, @baseline)
+    and has_lost_a_line(warning.path, @baseline, @current, @successors)
 }
