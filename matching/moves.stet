@@ -167,6 +167,7 @@ fn best_target(
   alike = try targets.get(Look(was))
   var best: (Size, Fit)? = none
   for receiver in trail.reached {
+    if best is some((_, to_beat)) and trail.held_by(receiver) < to_beat.witnesses { continue }
     for after in alike.get(receiver) else continue {
       if not spare.can_arrive(after) { continue }
       now = current[after].entry

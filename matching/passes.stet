@@ -59,6 +59,8 @@ fn foresee_moves(edit pairing: Pairing, texts: Texts, options: Options) -> Conte
 
   needed = options.min_moved_witnesses else return Contested()
   spare = Spare(pairing)
+  if not spare.has_choice { return Contested() }
+
   contested = spare.contested()
   for found in moves.find(pairing, spare, texts, needed) {
     pairing.foresee_move(found.before, found.after)

@@ -13,13 +13,19 @@ pub type Spare {
   // The positions of each warning's two groups, or none if it's matched or has moved.
   baseline: List<(Size, Size)?>,
   current: List<(Size, Size)?>,
+  // Whether any text has lost or gained some of its like warnings, and has kept others.
+  pub readonly has_choice: Bool,
 }
 
 pub fn Spare.new(pairing: Pairing) -> Spare {
   var growth = Map<Group, Int>()
   baseline = pairing.baseline.map(slot => count(slot, edit growth, -1))
+  old_groups = growth.size
   current = pairing.current.map(slot => count(slot, edit growth, 1))
-  Spare { growth, baseline, current }
+  has_choice = current.any(
+    groups => groups is some((wide, _)) and wide < old_groups and growth.value_at(wide) != 0
+  )
+  Spare { growth, baseline, current, has_choice }
 }
 
 fn count(slot: Slot, edit growth: Map<Group, Int>, change: Int) -> (Size, Size)? {

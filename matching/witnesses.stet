@@ -82,7 +82,10 @@ pub fn Trail.follow(edit self, witnesses: [Witness]) {
   }
 }
 
-// How many of the witnesses that were last followed have moved with this line of a receiver.
+// How many of the witnesses that were last followed a receiver has, on any side.
+pub fn Trail.held_by(self, receiver: Size) -> Size { @stretches[receiver].size }
+
+// How many of those have moved with one of its lines.
 pub fn Trail.moved_with(self, receiver: Size, line: Size) -> Size {
   @stretches[receiver].count(between => between.top < line < between.bottom)
 }

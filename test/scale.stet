@@ -130,6 +130,12 @@ fn measure_moves() {
     all,
   )
   measure(
+    "identical code moved, and all made different",
+    spread(_ => ["open()", "lock()"] + boilerplate(0)[2..], name => name),
+    spread(name => ["open()", "lock()"] + boilerplate(name)[2..], name => crowd + name),
+    all,
+  )
+  measure(
     "identical code moved between texts",
     spread(_ => boilerplate(0), name => name),
     spread(_ => boilerplate(0), name => crowd + name),
