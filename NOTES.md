@@ -21,7 +21,7 @@
 - Where moves compete, the one with the most moved witnesses wins, then the same message, then the same column. Last comes the earliest current warning, by path and line, and then the earliest old one.
 - Witnesses count at any distance. So if neighbors with like warnings go to different places, one can take the other's match, and leave a warning that looks new.
 - A text only gives a warning to a move, or gets one, if it has lost or gained one of that rule on such a line. If one leaves and a like one arrives, content pairs those two, and the one that left looks new where it went.
-- Where a text has lost or gained like warnings between two landmarks, position and content leave the ones that make the best moves, unless a message or a column says otherwise. And if one text has lost like warnings while another gained some, the diff's guess doesn't count across a landmark.
+- Where a text has lost or gained like warnings between two landmarks, position and content leave the ones that make the best moves, unless a message or a column says otherwise. And once enough witnesses of such a warning are in a text that gained one, the diff's guess doesn't count across a landmark.
 - A warning about a whole text that's given line 1 is taken to be about that line, so it looks new once a line is inserted above.
 - A position settles a match only if the line is in the same surroundings, and no identical line came or went there. Among other lines that read the same, a message that's the same apart from numbers counts most. Then come the surroundings, the column and the exact message, the diff's guess, and last the earliest with the earliest.
 - Among edited lines in the same surroundings, the most alike wins, then the same message, the same column and the earliest. The order of the input decides nothing.

@@ -64,6 +64,11 @@ fn comes_first(a: Mover, b: Mover) -> Bool {
 // The indexes of an old warning and a current one, which no other Found has.
 pub data Found { before: Size, after: Size, witnesses: WitnessCount }
 
+// The rules and the contents of the warnings that may have moved, whether or not they're chosen.
+pub type Contested = Set<(Text, Size)>
+
+pub fn contest_of(entry: Entry) -> (Text, Size) { (entry.warning.rule, entry.content) }
+
 // Always takes the best pair that's left. There can be an offer for every pair, so they aren't
 // kept. Instead an old warning that finds less than it hoped for goes back in the queue.
 pub fn find(
@@ -71,16 +76,18 @@ pub fn find(
   take spare: Spare,
   texts: Texts,
   needed: WitnessCount,
-) -> List<Found> {
-  claim every found in result {
+) -> (List<Found>, Contested) {
+  claim every found in result.0 {
     found.is_sound(entries_of(pairing.baseline), entries_of(pairing.current), texts, needed)
   }
 
   (targets, receivers) = find_targets(pairing, spare)
-  if targets.is_empty() { return [] }
+  if targets.is_empty() { return ([], Contested()) }
 
   var trail = Trail(receivers, texts), found = List<Found>()
   var queue = Heap.of(movers(pairing.baseline, spare, targets, texts, trail, needed), comes_first)
+  contested =
+    Set.of(queue.unordered().map(mover => contest_of(pairing.baseline[mover.before].entry)))
   while queue.pop(comes_first) is some(mover) {
     invariant every waiting in queue.items() { waiting.may_have_left(pairing.baseline, texts) }
     invariant every done in found {
@@ -99,7 +106,7 @@ pub fn find(
     }
   }
 
-  found
+  (found, contested)
 }
 
 // Also returns the paths of the texts that they're in. Most comparisons have none, and then no text
@@ -109,12 +116,12 @@ fn find_targets(pairing: Pairing, spare: Spare) -> (Targets, Set<Text>) {
 
   var looks = Set<Look>(), targets = Targets(), receivers = Set<Text>()
   for before, slot in pairing.baseline {
-    if spare.can_leave(before) { looks.add(Look(slot.entry)) }
+    if spare.is_lost(before) { looks.add(Look(slot.entry)) }
   }
 
   for after, slot in pairing.current {
     now = slot.entry
-    if not spare.can_arrive(after) or not looks.has(Look(now)) { continue }
+    if not spare.is_gained(after) or not looks.has(Look(now)) { continue }
     receivers.add(now.warning.path)
     receiver = receivers.position(now.warning.path) else panic("it was just added")
     targets.get_or_insert(Look(now), Map()).get_or_insert(receiver, []).push(after)
@@ -138,7 +145,7 @@ fn movers(
   for before, slot in baseline {
     invariant every path, source in sources { source.describes(path, texts) }
 
-    if not spare.can_leave(before) or not targets.has(Look(slot.entry)) { continue }
+    if not spare.is_lost(before) or not targets.has(Look(slot.entry)) { continue }
     Warning { path, line, .. } = slot.entry.warning
     if not sources.has(path) { sources[path] = Source(path, texts, trail) }
     witnesses = sources[path].witnesses(line)

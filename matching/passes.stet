@@ -2,11 +2,11 @@
 import ./alignment { Sides, Surroundings }
 import ./edited_lines { Found }
 import ./entry { Copies, Entries, Entry }
-import ./moves
+import ./moves { Contested }
 import ./options { Options }
 import ./pairing { Pairing, entries_of, only_surplus_is_left }
 import ./snapshot { Warning }
-import ./spare { Contested, Spare }
+import ./spare { Spare }
 import ./witnesses { Texts }
 import ./words
 
@@ -61,11 +61,8 @@ fn foresee_moves(edit pairing: Pairing, texts: Texts, options: Options) -> Conte
   spare = Spare(pairing)
   if not spare.has_choice { return Contested() }
 
-  contested = spare.contested()
-  for found in moves.find(pairing, spare, texts, needed) {
-    pairing.foresee_move(found.before, found.after)
-  }
-
+  (foreseen, contested) = moves.find(pairing, spare, texts, needed)
+  for found in foreseen { pairing.foresee_move(found.before, found.after) }
   contested
 }
 
@@ -110,7 +107,7 @@ fn match_by_content(edit pairing: Pairing, details: [Detail], contested: Contest
 // Where the guess could decide what's left to move, it doesn't count across landmarks.
 fn guessed_position(entry: Entry, contested: Contested) -> (Size, Surroundings)? {
   place = try entry.place
-  is_contested = contested.has((entry.warning.rule, entry.content))
+  is_contested = contested.has(moves.contest_of(entry))
   (try place.kept_line, if is_contested { place.surroundings(:both) } else { Surroundings {} })
 }
 
@@ -164,7 +161,7 @@ fn match_moves(edit pairing: Pairing, texts: Texts, options: Options) {
   }
 
   needed = options.min_moved_witnesses else return
-  for found in moves.find(pairing, Spare(pairing), texts, needed) {
+  for found in moves.find(pairing, Spare(pairing), texts, needed).0 {
     written = pairing.current[found.after].entry.written
     pairing.link(found.before, found.after, :move(written, found.witnesses))
   }

@@ -9,7 +9,7 @@ data Group { kind: Kind, surroundings: Surroundings? = none }
 
 pub type Spare {
   // How many more open warnings each group has now than it had in the baseline.
-  growth: Map<Group, Int>,
+  growth: List<Int>,
   // The positions of each warning's two groups, or none if it's matched or has moved.
   baseline: List<(Size, Size)?>,
   current: List<(Size, Size)?>,
@@ -25,7 +25,7 @@ pub fn Spare.new(pairing: Pairing) -> Spare {
   has_choice = current.any(
     groups => groups is some((wide, _)) and wide < old_groups and growth.value_at(wide) != 0
   )
-  Spare { growth, baseline, current, has_choice }
+  Spare { growth: growth.values(), baseline, current, has_choice }
 }
 
 fn count(slot: Slot, edit growth: Map<Group, Int>, change: Int) -> (Size, Size)? {
@@ -42,35 +42,27 @@ fn count(slot: Slot, edit growth: Map<Group, Int>, change: Int) -> (Size, Size)?
   groups
 }
 
+// Whether an old warning is open, and its text has lost one like it.
+pub fn Spare.is_lost(self, before: Size) -> Bool {
+  @baseline[before] is some((wide, _)) and @growth[wide] < 0
+}
+
+pub fn Spare.is_gained(self, after: Size) -> Bool {
+  @current[after] is some((wide, _)) and @growth[wide] > 0
+}
+
+// Whether its text has lost one, and so have its own surroundings.
 pub fn Spare.can_leave(self, before: Size) -> Bool {
-  @baseline[before] is some((wide, narrow))
-    and @growth.value_at(wide) < 0
-    and @growth.value_at(narrow) < 0
+  @is_lost(before) and @baseline[before] is some((_, narrow)) and @growth[narrow] < 0
 }
 
 pub fn Spare.can_arrive(self, after: Size) -> Bool {
-  @current[after] is some((wide, narrow))
-    and @growth.value_at(wide) > 0
-    and @growth.value_at(narrow) > 0
+  @is_gained(after) and @current[after] is some((_, narrow)) and @growth[narrow] > 0
 }
 
 pub fn Spare.record_move(edit self, before: Size, after: Size) {
   left = @baseline[before].take() else panic("only an open warning can leave")
   arrived = @current[after].take() else panic("only an open warning can arrive")
-  for group in [left.0, left.1] { @growth.value_at(group) += 1 }
-  for group in [arrived.0, arrived.1] { @growth.value_at(group) -= 1 }
-}
-
-// The rules and the contents of the open warnings that one text has fewer of, and another has more.
-pub type Contested = Set<(Text, Size)>
-
-pub fn Spare.contested(self) -> Contested {
-  var lost = Contested(), gained = Contested()
-  for group, growth in @growth {
-    if group.surroundings is not none { continue }
-    if growth < 0 { lost.add((group.kind.rule, group.kind.content)) }
-    if growth > 0 { gained.add((group.kind.rule, group.kind.content)) }
-  }
-
-  lost.intersection(gained)
+  for group in [left.0, left.1] { @growth[group] += 1 }
+  for group in [arrived.0, arrived.1] { @growth[group] -= 1 }
 }

@@ -212,6 +212,14 @@ test "the first of two functions that begin with the same warned line can move" 
   expect moved(baseline, split("H, @task!, f", "@task!, g1, g2, g3")) == "a:7->b:1 with 3"
 }
 
+test "a fix and a fresh warning without witnesses change no match" {
+  baseline = texts([("a", "H, x!, k, , , x!, end")])
+  current = split("H, , , x!, k, end", "x!")
+  expect summary(findings.compare(baseline, current))
+    == summary(findings.compare(baseline, current, moves_off))
+  expect moved(baseline, current) == "new b:1, fixed a:7"
+}
+
 test "a warning that stayed doesn't move with its neighbor's lines because another was fixed" {
   baseline = texts([("a", "x!, H, f, x!, g1, g2, g3, x!, g4, g5, g6")])
   current = split("H, f, x!", "x!, g1, g2, g3, x!, g4, g5, g6")
