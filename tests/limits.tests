@@ -23,6 +23,12 @@ test "a line that moves to another text with too few witnesses looks new" {
   expect summary(findings.compare(marked("1\n2\n3\nx !r"), current)) == "new 1, fixed 4"
 }
 
+test "a warning that's fixed as its code moves can excuse a like one elsewhere in that text" {
+  baseline = listed_texts([("a", "1, 2, 3, 4, 5, f1, f2, f3, x!")])
+  current = listed_texts([("a", "1, 2, 3, 4, 5"), ("b", "f1, f2, f3, mended, g1, g2, x!")])
+  expect summary(findings.compare(baseline, current)) == "9->7 move"
+}
+
 test "a moved line can take its neighbor's place, if enough of its witnesses went there" {
   stays = "1, 2, 3, 4, 5, 6, 7, 8, 9"
   (f, g, h) = ("f1, f2, f3, x!", "g1, x!, g2, g3", "x!, h1, h2, h3")
