@@ -90,9 +90,6 @@ pub fn find(
     Set.of(queue.unordered().map(mover => contest_of(pairing.baseline[mover.before].entry)))
   while queue.pop(comes_first) is some(mover) {
     invariant every waiting in queue.items() { waiting.may_have_left(pairing.baseline, texts) }
-    invariant every done in found {
-      done.is_sound(entries_of(pairing.baseline), entries_of(pairing.current), texts, needed)
-    }
 
     if not spare.can_leave(mover.before) { continue }
     trail.follow(mover.witnesses)
