@@ -11,6 +11,7 @@ import ./matching/options as settings
 import ./matching/pairing
 import ./matching/passes
 import ./matching/renames
+import ./matching/skipping
 import ./matching/snapshot
 import ./matching/witnesses { Texts }
 
@@ -46,7 +47,8 @@ pub fn compare(baseline: Snapshot, current: Snapshot, options: Options = Options
   claim succeeds
     == (baseline.fits_its_texts()
       and current.fits_its_texts()
-      and identity.is_one_to_one(options.renames))
+      and identity.is_one_to_one(options.renames)
+      and current.warnings.all(warning => not options.skipped_rules.has(warning.rule)))
 
   // Each old warning is either fixed or in one match, so it excuses at most one current warning.
   // These count, since a checker may report the very same warning twice.
@@ -118,6 +120,7 @@ pub fn compare(baseline: Snapshot, current: Snapshot, options: Options = Options
     result.checked.warnings == current.warnings and result.checked.has_texts_from(current)
   }
 
+  skipping.check_not_run(options.skipped_rules, current)
   successors = renames.successors(baseline, current, options)
   located = entry.locate(baseline, current, successors)
   spec contents = located.contents

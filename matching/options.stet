@@ -16,4 +16,6 @@ pub data Options {
   // How many of a warned line's witnesses must have moved with it to another text. With none, moves
   // aren't followed.
   min_moved_witnesses: WitnessCount? = 3,
+  // The rules that weren't run for the current snapshot. Their old warnings are kept.
+  skipped_rules: Set<Text> = Set(),
 }

@@ -30,11 +30,13 @@ pub type Side = baseline | current
 
 // A warning that doesn't fit its texts means that the two are from different times. Matching it
 // anyway could excuse a new warning, so it's refused. So are two renames to the same path, since
-// only one of the old texts can be the one that's there.
+// only one of the old texts can be the one that's there. So is a current warning from a rule that's
+// said to have been skipped, since then the rule did run.
 pub type InputError =
   | missing_text(side: Side, path: Text)
   | missing_line(side: Side, path: Text, line: Size)
   | renamed_twice(path: Text)
+  | not_skipped(rule: Text)
 
 pub InputError is Shown {
   fn text(self) -> Text {
@@ -43,6 +45,7 @@ pub InputError is Shown {
       :missing_line(side, path, line) =>
         "a {side.name} warning is on line {line} of {path}, which is past the end of its text"
       :renamed_twice(path) => "two texts are said to have been renamed to {path}"
+      :not_skipped(rule) => "the rule {rule} is said to be skipped, but has a current warning"
     }
   }
 }
