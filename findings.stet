@@ -11,7 +11,7 @@ import ./matching/options as settings
 import ./matching/pairing
 import ./matching/passes
 import ./matching/renames
-import ./matching/skipping
+import ./matching/skipping { Unmatched }
 import ./matching/snapshot
 import ./matching/witnesses { Texts }
 
@@ -32,16 +32,21 @@ pub type Report {
   // The current warnings that no old one excuses.
   pub readonly new: List<Warning>,
   pub readonly persisting: List<Match>,
-  // The old warnings that excuse no current one.
+  // The old warnings that excuse no current one, apart from the skipped ones.
   pub readonly fixed: List<Warning>,
+  // The old warnings from rules that weren't run, whose lines are still there.
+  pub readonly skipped: List<Warning>,
+  // The same warnings, each at the path and the line that it has now.
+  carried: List<Warning>,
   // The current path of each of the baseline's texts that still exists.
   successors: Map<Text, Text>,
-  // The current texts that have a warning, from which a baseline can be refreshed.
+  // The texts that have a current or a skipped warning, from which a baseline can be refreshed.
   checked: Snapshot,
 }
 
-// Sorts the warnings of two runs of a checker into new, persisting and fixed. Both snapshots have
-// to cover the whole project, since the warnings of a text that's left out count as fixed.
+// Sorts the warnings of two runs of a checker into new, persisting, fixed and skipped. Both
+// snapshots have to cover the whole project, since the warnings of a text that's left out count as
+// fixed.
 pub fn compare(baseline: Snapshot, current: Snapshot, options: Options = Options {}) -> Report
     fails InputError {
   claim succeeds
@@ -50,11 +55,13 @@ pub fn compare(baseline: Snapshot, current: Snapshot, options: Options = Options
       and identity.is_one_to_one(options.renames)
       and current.warnings.all(warning => not options.skipped_rules.has(warning.rule)))
 
-  // Each old warning is either fixed or in one match, so it excuses at most one current warning.
+  // Each old warning is fixed, skipped or in one match, so it excuses at most one current warning.
   // These count, since a checker may report the very same warning twice.
   claim if succeeds {
     every warning: Warning {
-      result.fixed.count_of(warning) + result.persisting.count(found => found.before == warning)
+      result.fixed.count_of(warning)
+          + result.skipped.count_of(warning)
+          + result.persisting.count(found => found.before == warning)
         == baseline.warnings.count_of(warning)
     }
   }
@@ -124,14 +131,20 @@ pub fn compare(baseline: Snapshot, current: Snapshot, options: Options = Options
   successors = renames.successors(baseline, current, options)
   located = entry.locate(baseline, current, successors)
   spec contents = located.contents
-  paired = passes.run(located, Texts { baseline, current, successors }, options)
+  texts = Texts { baseline, current, successors }
+  paired = passes.run(located, texts, options)
   proof pairing.left_over_is_growth(paired, baseline, current, successors, contents)
+
+  // The skipped warnings are only set aside now, so that they can't change any other's verdict.
+  Unmatched { fixed, skipped, carried, listed } = skipping.set_aside(paired.fixed(), texts, options)
   Report {
     new: paired.unexcused(),
     persisting: paired.persisting(),
-    fixed: paired.fixed(),
+    fixed,
+    skipped,
+    carried,
     successors,
-    checked: snapshot.with_warnings(current, current.warnings),
+    checked: snapshot.with_warnings(current, current.warnings + carried, listed),
   }
 }
 
@@ -147,11 +160,13 @@ pub fn Report.renames(self) -> Map<Text, Text> {
 // How many warnings moved from each old text to each current one, sorted by those two paths.
 pub fn Report.moves(self) -> List<Move> { moves.between_texts(@persisting) }
 
-// The baseline to use next time: the persisting warnings, as they are now, and their current texts.
-// The fixed ones are left out, so that they can't come back unnoticed, and so are the new ones.
+// The baseline to use next time: the persisting and the skipped warnings where they are now, and
+// their texts. The fixed ones are left out, so that they can't come back unnoticed, and so are the
+// new ones.
 pub fn Report.refreshed(self) -> Snapshot {
   claim every warning: Warning {
-    result.warnings.count_of(warning) == @persisting.count(found => found.after == warning)
+    result.warnings.count_of(warning)
+      == @persisting.count(found => found.after == warning) + @carried.count_of(warning)
   }
 
   claim result.has_texts_from(@checked)
@@ -164,11 +179,12 @@ pub fn Report.refreshed_admitting(self, admits: pure fn(Warning) -> Bool) -> Sna
   claim every warning: Warning {
     result.warnings.count_of(warning)
       == @persisting.count(found => found.after == warning)
+        + @carried.count_of(warning)
         + if admits(warning) { @new.count_of(warning) } else { 0 }
   }
 
   claim result.has_texts_from(@checked)
 
-  accepted = @persisting.map(found => found.after) + @new.filter(admits)
+  accepted = @persisting.map(found => found.after) + @carried + @new.filter(admits)
   snapshot.with_warnings(@checked, accepted.sorted())
 }

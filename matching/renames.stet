@@ -217,6 +217,6 @@ pub fn changed(successors: Map<Text, Text>) -> Map<Text, Text> {
 }
 
 // Whether an old text is still under its path, as far as the snapshot tells.
-fn is_unchanged(path: Str, text: Str, current: Snapshot) -> Bool {
+pub fn is_unchanged(path: Str, text: Str, current: Snapshot) -> Bool {
   if current.texts.get(path) is some(now) { now == text } else { current.other_paths.has(path) }
 }

@@ -72,8 +72,13 @@ pub fn warned_texts(snapshot: Snapshot, side: Side) -> Map<Text, Lines> fails In
 }
 
 // Returns a snapshot of other warnings about the same texts. It keeps only the contents that they
-// need, in order, so that a saved baseline is small and changes little.
-pub fn with_warnings(snapshot: Snapshot, take warnings: List<Warning>) -> Snapshot {
+// need, in order, so that a saved baseline is small and changes little. `listed` has contents for
+// texts that are only among the snapshot's other paths.
+pub fn with_warnings(
+  snapshot: Snapshot,
+  take warnings: List<Warning>,
+  listed: Map<Text, Text> = Map(),
+) -> Snapshot {
   claim result.warnings == old warnings
   claim result.has_texts_from(snapshot)
 
@@ -90,7 +95,11 @@ pub fn with_warnings(snapshot: Snapshot, take warnings: List<Warning>) -> Snapsh
     invariant every other, text in texts { snapshot.texts.get(other) == text }
     invariant every other in other_paths { not warned.has(other) }
 
-    if warned.has(path) { texts[path] = snapshot.texts[path] } else { other_paths.add(path) }
+    if warned.has(path) {
+      texts[path] = snapshot.texts.get(path) else listed[path]
+    } else {
+      other_paths.add(path)
+    }
   }
 
   Snapshot { warnings, texts, other_paths }

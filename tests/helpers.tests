@@ -47,6 +47,7 @@ pub fn summary(report: Report) -> Text {
   }
 
   parts.append(report.fixed.map(warning => "fixed {warning.line}"))
+  parts.append(report.skipped.map(warning => "skipped {warning.line}"))
   parts.join(", ")
 }
 

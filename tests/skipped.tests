@@ -1,5 +1,6 @@
 // Rules that weren't run. The rule s is the slow one, and q the quick one.
-import findings { InputError, Options, Snapshot }
+import findings { InputError, Options, Report, Snapshot, Warning }
+import json
 import ./helpers { marked_texts, summary }
 
 // Texts whose lines are separated by commas, as in "one!q, two!s, three".
@@ -11,6 +12,93 @@ fn project(texts: [(Str, Str)]) -> Snapshot {
 fn just_a(lines: Str) -> Snapshot { project([("a", lines)]) }
 
 fn skipping(rules: [Text]) -> Options { Options { skipped_rules: Set.of(rules) } }
+
+fn quick(baseline: Snapshot, current: Snapshot) -> Report {
+  findings.compare(baseline, current, skipping(["s"]))
+}
+
+test "a quick run skips the slow rule's warning, and a refresh keeps it" {
+  (baseline, current) = (just_a("one!q, two!s, three"), just_a("one!q, two, three"))
+  expect summary(quick(baseline, current)) == "1->1 position, skipped 2"
+  expect quick(baseline, current).skipped == [baseline.warnings[1]]
+  expect json.encode(quick(baseline, current).refreshed()) == json.encode(baseline)
+
+  plain = findings.compare(baseline, current)
+  expect summary(plain) == "1->1 position, fixed 2"
+  expect plain.refreshed() == current
+}
+
+test "it's still there after the next quick run, and is accepted when its rule runs" {
+  current = just_a("one!q, two, three")
+  refreshed = quick(just_a("one!q, two!s, three"), current).refreshed()
+  expect summary(quick(refreshed, current)) == "1->1 position, skipped 2"
+  expect quick(refreshed, current).refreshed() == refreshed
+  expect summary(findings.compare(refreshed, just_a("one!q, two!s, three")))
+    == "1->1 position, 2->2 position"
+  expect summary(findings.compare(refreshed, just_a("one!q, two, three!s")))
+    == "new 3, 1->1 position, fixed 2"
+}
+
+test "the other rules go on" {
+  report = quick(just_a("one!q, two!s, three"), just_a("one, two, three!q"))
+  expect summary(report) == "new 3, fixed 1, skipped 2"
+  expect report.refreshed() == just_a("one, two!s, three")
+  expect report.refreshed_admitting(_ => true) == just_a("one, two!s, three!q")
+}
+
+test "a text that the quick run finds clean keeps its contents" {
+  baseline = just_a("one, two!s, three")
+  report = quick(baseline, each(Snapshot { other_paths: Set.of(["a"]) }, just_a("one, two, three")))
+  expect summary(report) == "skipped 2"
+  expect report.refreshed() == baseline and report.refreshed_admitting(_ => true) == baseline
+}
+
+test "it keeps them under its new path, if it's only listed and its rename is stated" {
+  options = Options { ..skipping(["s"]), renames: Map.of_pairs([("a", "b")]) }
+  baseline = project([("a", "one, two!s"), ("b", "other!s")])
+  report = findings.compare(baseline, Snapshot { other_paths: Set.of(["b", "c"]) }, options)
+  expect summary(report) == "fixed 1, skipped 2"
+  expect report.refreshed()
+    == Snapshot { ..project([("b", "one, two!s")]), other_paths: Set.of(["c"]) }
+}
+
+test "a deleted text's warning is fixed" {
+  baseline = project([("a", "one, two!s, three"), ("b", "x!q, y!s")])
+  report = quick(baseline, project([("b", "x!q, y")]))
+  expect report.fixed == [baseline.warnings[0]] and report.skipped == [baseline.warnings[2]]
+  expect report.refreshed() == project([("b", "x!q, y!s")])
+}
+
+test "several warnings are skipped in order, and a refresh keeps them all" {
+  var baseline = just_a("one!s!s, two!q")
+  baseline.warnings.push(Warning { path: "a", line: 0, rule: "s" })
+  report = findings.compare(baseline, just_a("one, two"), skipping(["q", "s"]))
+  expect summary(report) == "skipped 0, skipped 1, skipped 1, skipped 2"
+  expect report.skipped.map(warning => warning.rule) == ["s", "s", "s", "q"]
+  expect report.refreshed() == Snapshot { ..baseline, warnings: report.skipped }
+}
+
+test "the report has a skipped warning where it was, and a refresh has it where it is" {
+  baseline = just_a("one!q, two!s, three")
+  path = each("a", "b")
+  report = quick(baseline, project([(path, "zero, one!q,   two, three")]))
+  expect report.skipped == [baseline.warnings[1]]
+  expect report.refreshed() == project([(path, "zero, one!q,   two!s, three")])
+}
+
+test "warnings on the whole text and on its end stay there, however it's rewritten" {
+  on = Warning { path: "a", line: 0, column: 4, rule: "s", message: "m" }
+  baseline = Snapshot { ..just_a("one, two, three"), warnings: [on, Warning { ..on, line: 4 }] }
+  expect quick(baseline, just_a("other")).refreshed()
+    == Snapshot { ..just_a("other"), warnings: [on, Warning { ..on, line: 2 }] }
+}
+
+test "a warning whose line is gone is fixed, so that it can't excuse one on another line" {
+  current = just_a(each("one!q", "one!q, three", "one!q, other, three"))
+  report = quick(just_a("one!q, two!s, three"), current)
+  expect summary(report) == "1->1 position, fixed 2"
+  expect report.refreshed() == current
+}
 
 test "a current warning from a skipped rule is refused" {
   run = just_a("one!q, two!s, three")
