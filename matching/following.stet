@@ -1,6 +1,10 @@
 // Follows old warnings through changed texts, when there's no current warning to match them with.
+// Stand-ins are put on the lines that may be the same, and the usual passes match those.
+import ./entry
 import ./lines { Lines }
-import ./snapshot { Warning }
+import ./options { Options }
+import ./passes
+import ./snapshot { Snapshot, Warning }
 import ./witnesses { Texts }
 
 data Spot { path: Text, line: Size }
@@ -9,27 +13,92 @@ fn Spot.new(warning: Warning) -> Spot { Spot { path: warning.path, line: warning
 
 // Where the lines of some old warnings are now.
 pub type Leads {
+  // The line that the passes take the old one to have become.
+  matched: Map<Spot, Spot>,
   // The first line that reads the same, in the text that the old one became.
   alike: Map<Spot, Spot>,
 }
 
-pub fn Leads.new(warnings: [Warning], texts: Texts) -> Leads {
-  Leads { alike: first_alike(warnings, texts) }
+pub fn Leads.new(warnings: [Warning], texts: Texts, options: Options) -> Leads {
+  warned = warned_lines(warnings)
+  Leads { matched: match_lines(warned, texts, options), alike: first_alike(warned, texts) }
 }
 
-// The warning at the path and the line that it has now, or none if its line is gone.
+// The warning at the path and the line that it has now, or none if its line is gone. A diff
+// can only guess which of several like lines went, so it isn't gone while one of them is left.
 pub fn Leads.follow(self, warning: Warning) -> Warning? {
-  Spot { path, line } = try @alike.get(Spot(warning))
+  Spot { path, line } = try (@matched.get(Spot(warning)) else @alike.get(Spot(warning)))
   Warning { ..warning, path, line }
 }
 
-fn first_alike(warnings: [Warning], texts: Texts) -> Map<Spot, Spot> {
+fn match_lines(warned: WarnedLines, texts: Texts, options: Options) -> Map<Spot, Spot> {
+  if warned.is_empty() { return Map() }
+
+  (before, after) = stand_ins(warned, texts)
+  located = entry.locate(before, after, texts.successors) catch _ {
+    panic("each stand-in is on a line of its text")
+  }
+
+  matches = passes.run(located, texts, options).matches
+  Map.of(matches, found => (Spot(found.before), Spot(found.after)))
+}
+
+// An old line that reads like a warned one gets a stand-in too, so that it takes its own new
+// version, and doesn't leave that for a warned line that was edited or moved away.
+fn stand_ins(warned: WarnedLines, texts: Texts) -> (Snapshot, Snapshot) {
+  Texts { baseline, current, successors } = texts
+  var before = Snapshot {}, after = Snapshot {}, sought = Set<List<u8>>()
+  for old_path, numbers in warned {
+    was = Lines(baseline.texts[old_path])
+    contents = Set.of(numbers.map(line => was.content(line)))
+    add_stand_ins(edit before, old_path, baseline.texts[old_path], line => contents.has(line))
+    sought.add_all(contents)
+  }
+
+  old_paths = Map.of(successors.keys(), old_path => (successors[old_path], old_path))
+  for path, text in current.texts {
+    var edits = Set<List<u8>>()
+    if old_paths.get(path) is some(old_path) {
+      if warned.has(old_path) {
+        edits = gained_lines(baseline.texts[old_path], text)
+      } else if baseline.texts[old_path] == text {
+        continue
+      }
+    }
+
+    add_stand_ins(edit after, path, text, line => sought.has(line) or edits.has(line))
+  }
+
+  (before, after)
+}
+
+fn add_stand_ins(edit snapshot: Snapshot, path: Text, text: Text, is_wanted: fn([u8]) -> Bool) {
+  all = Lines(text)
+  for line in 0..=all.end() {
+    if not is_wanted(all.content(line)) { continue }
+    if not snapshot.texts.has(path) { snapshot.texts[path] = text }
+    snapshot.warnings.push(Warning { path, line, rule: "" })
+  }
+}
+
+// The contents that a text has more often than it had. What an edit made of a line is among them.
+fn gained_lines(before: Str, after: Str) -> Set<List<u8>> {
+  var growth = Map<List<u8>, Int>()
+  for (text, change) in [(before, -1), (after, 1)] {
+    all = Lines(text)
+    for line in 1..all.end() { growth.get_or_insert(all.content(line), 0) += change }
+  }
+
+  Set.of(growth.filter((_, count) => count > 0).keys())
+}
+
+fn first_alike(warned: WarnedLines, texts: Texts) -> Map<Spot, Spot> {
   var found = Map<Spot, Spot>()
-  for old_path, warned in warned_lines(warnings) {
+  for old_path, numbers in warned {
     path = texts.successors.get(old_path) else continue
     was = Lines(texts.baseline.texts[old_path])
     first = first_lines(texts.current.texts.get(path) else continue)
-    for old_line in warned {
+    for old_line in numbers {
       line = first.get(was.content(old_line)) else continue
       found[Spot { path: old_path, line: old_line }] = Spot { path, line }
     }
@@ -39,8 +108,10 @@ fn first_alike(warnings: [Warning], texts: Texts) -> Map<Spot, Spot> {
 }
 
 // The lines that have a warning, by path. A long line is then read once, however many it has.
-fn warned_lines(warnings: [Warning]) -> Map<Text, Set<Size>> {
-  var found = Map<Text, Set<Size>>()
+type WarnedLines = Map<Text, Set<Size>>
+
+fn warned_lines(warnings: [Warning]) -> WarnedLines {
+  var found = WarnedLines()
   for warning in warnings { found.get_or_insert(warning.path, Set()).add(warning.line) }
   found
 }

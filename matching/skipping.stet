@@ -28,7 +28,7 @@ pub data Unmatched {
 pub fn set_aside(warnings: [Warning], texts: Texts, options: Options) -> Unmatched {
   waiting = warnings.filter(warning => options.skipped_rules.has(warning.rule))
   unchanged = unchanged_texts(Set.of(waiting.map(warning => warning.path)), texts)
-  leads = Leads(waiting.filter(warning => not unchanged.has(warning.path)), texts)
+  leads = Leads(waiting.filter(warning => not unchanged.has(warning.path)), texts, options)
 
   var unmatched = Unmatched { listed: listed_contents(unchanged, texts) }
   for warning in warnings {

@@ -100,6 +100,60 @@ test "a warning whose line is gone is fixed, so that it can't excuse one on anot
   expect report.refreshed() == current
 }
 
+// Checks that a quick run and a refresh leave just the warnings that a full run of the same texts
+// would find, when none of those is new.
+fn check_followed(baseline: Snapshot, full: Snapshot) {
+  report = quick(baseline, Snapshot { ..full, warnings: full.warnings.filter(w => w.rule != "s") })
+  expect report.fixed == []
+  expect report.refreshed() == findings.compare(full, full).refreshed()
+}
+
+test "a skipped warning keeps to its own line among those that read the same" {
+  baseline = just_a("f, x, g, x!s, h, x")
+  check_followed(baseline, just_a("x, new, f, x, g, x!s, h, x"))
+  check_followed(baseline, just_a("g, x!s, h, x, f, x"))
+  check_followed(baseline, just_a("f, g, x!s, h"))
+}
+
+test "it's kept on a like line if the diff guesses that its own was the one that went" {
+  check_followed(just_a("f, x, x!s, g"), just_a("f, x!s, g"))
+  check_followed(just_a("f, x!s, x, g"), just_a("f, x!s, g"))
+}
+
+test "it follows an edit of its line, even if a line like the old one is left" {
+  check_followed(just_a("top, f(a b)!s!s, end"), just_a("top, new, f(a c)!s!s, end"))
+  check_followed(just_a("f(a b), top, f(a b)!s!q"), just_a("f(a b), top, f(a c)!s!q"))
+}
+
+test "it doesn't follow one that leaves the line less alike than the options allow" {
+  options = Options { ..skipping(["s"]), min_line_likeness: 70 }
+  expect summary(findings.compare(just_a("f(a b)!s"), just_a("f(a c)"), options)) == "fixed 1"
+}
+
+const stays = "1, 2, 3, 4, 5, 6, 7, 8"
+
+test "it follows its code to another text, even if a like line stays behind" {
+  baseline = just_a("x, {stays}, f1, f2, x!s, f3")
+  check_followed(baseline, project([("a", "x, {stays}"), ("b", "x, f1, f2, x!s, f3")]))
+}
+
+test "it's skipped if its text is gone but its code isn't, unless moves are off" {
+  baseline = project([("a", "{stays}, f1, f2, x!s, f3"), ("b", "y!q")])
+  check_followed(baseline, project([("b", "y!q, f1, f2, x!s, f3")]))
+
+  current = project([("b", "y!q, f1, f2, x, f3")])
+  expect quick(baseline, current).moves() == []
+  options = Options { ..skipping(["s"]), min_moved_witnesses: none }
+  expect summary(findings.compare(baseline, current, options)) == "1->1 position, fixed 11"
+}
+
+test "it doesn't go to a copy of its code, or to a like line that has none of its witnesses" {
+  code = "f1, f2, x, f3"
+  baseline = just_a("{stays}, f1, f2, x!s, f3")
+  check_followed(baseline, project([("a", "new, {stays}, f1, f2, x!s, f3"), ("b", code)]))
+  expect summary(quick(baseline, project([("a", stays), ("b", "g1, g2, x, g3")]))) == "fixed 11"
+}
+
 test "a current warning from a skipped rule is refused" {
   run = just_a("one!q, two!s, three")
   expect findings.compare(run, run, skipping(["s"])) fails :not_skipped("s")
