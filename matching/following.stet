@@ -1,20 +1,37 @@
 // Follows old warnings through changed texts, when there's no current warning to match them with.
 // Stand-ins are put on the lines that may be the same, and the usual passes match those.
 import ./entry
+import ./evidence { Match }
 import ./lines { Lines }
 import ./options { Options }
 import ./passes
 import ./snapshot { Snapshot, Warning }
 import ./witnesses { Texts }
+import ./words
 
 data Spot { path: Text, line: Size }
 
 fn Spot.new(warning: Warning) -> Spot { Spot { path: warning.path, line: warning.line } }
 
+// The line that an old one became, and the words that it lost if it was edited.
+data Lead { spot: Spot, lost_words: Set<List<u8>> = Set() }
+
+fn Lead.new(found: Match) -> Lead {
+  :surroundings(edited) = found.evidence else return Lead { spot: Spot(found.after) }
+  lost_words = words.distinct(edited.was.value).difference(words.distinct(edited.now.value))
+  Lead { spot: Spot(found.after), lost_words }
+}
+
+// A warning about a name that the edit removed wouldn't be given again in the same words. If it
+// were kept, one unused import would excuse another that took its place.
+fn Lead.suits(self, warning: Warning) -> Bool {
+  not @lost_words.has_any(words.distinct(words.wording(warning.message)))
+}
+
 // Where the lines of some old warnings are now.
 pub type Leads {
   // The line that the passes take the old one to have become.
-  matched: Map<Spot, Spot>,
+  matched: Map<Spot, Lead>,
   // The first line that reads the same, in the text that the old one became.
   alike: Map<Spot, Spot>,
 }
@@ -27,11 +44,16 @@ pub fn Leads.new(warnings: [Warning], texts: Texts, options: Options) -> Leads {
 // The warning at the path and the line that it has now, or none if its line is gone. A diff
 // can only guess which of several like lines went, so it isn't gone while one of them is left.
 pub fn Leads.follow(self, warning: Warning) -> Warning? {
-  Spot { path, line } = try (@matched.get(Spot(warning)) else @alike.get(Spot(warning)))
+  Spot { path, line } = if @matched.get(Spot(warning)) is some(lead) and lead.suits(warning) {
+    lead.spot
+  } else {
+    try @alike.get(Spot(warning))
+  }
+
   Warning { ..warning, path, line }
 }
 
-fn match_lines(warned: WarnedLines, texts: Texts, options: Options) -> Map<Spot, Spot> {
+fn match_lines(warned: WarnedLines, texts: Texts, options: Options) -> Map<Spot, Lead> {
   if warned.is_empty() { return Map() }
 
   (before, after) = stand_ins(warned, texts)
@@ -40,7 +62,7 @@ fn match_lines(warned: WarnedLines, texts: Texts, options: Options) -> Map<Spot,
   }
 
   matches = passes.run(located, texts, options).matches
-  Map.of(matches, found => (Spot(found.before), Spot(found.after)))
+  Map.of(matches, found => (Spot(found.before), Lead(found)))
 }
 
 // An old line that reads like a warned one gets a stand-in too, so that it takes its own new

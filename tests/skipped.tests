@@ -130,6 +130,20 @@ test "it doesn't follow one that leaves the line less alike than the options all
   expect summary(findings.compare(just_a("f(a b)!s"), just_a("f(a c)"), options)) == "fixed 1"
 }
 
+test "it doesn't follow an edit that removed a word of its message" {
+  report = quick(just_a("import a b!s:a is unused!s:b is unused"), just_a("import c b"))
+  expect report.fixed.map(warning => warning.message) == ["a is unused"]
+  expect report.refreshed() == just_a("import c b!s:b is unused")
+
+  night = just_a("import c b!s:b is unused!s:c is unused")
+  expect findings.compare(report.refreshed(), night).new == [night.warnings[1]]
+}
+
+test "a number in its message isn't such a word" {
+  expect quick(just_a("wait(a 80)!s:80 is too long"), just_a("wait(a 90)")).refreshed()
+    == just_a("wait(a 90)!s:80 is too long")
+}
+
 const stays = "1, 2, 3, 4, 5, 6, 7, 8"
 
 test "it follows its code to another text, even if a like line stays behind" {
