@@ -5,6 +5,7 @@ import ./evidence { Match }
 import ./lines { Lines }
 import ./options { Options }
 import ./passes
+import ./renames
 import ./snapshot { Snapshot, Warning }
 import ./witnesses { Texts }
 import ./words
@@ -31,14 +32,33 @@ fn Lead.suits(self, warning: Warning) -> Bool {
 // Where the lines of some old warnings are now.
 pub type Leads {
   // The line that the passes take the old one to have become.
-  matched: Map<Spot, Lead>,
+  matched: Map<Spot, Lead> = Map(),
   // The first line that reads the same, in the text that the old one became.
-  alike: Map<Spot, Spot>,
+  alike: Map<Spot, Spot> = Map(),
 }
 
+// The renames that were found stand, since real warnings may have shown them.
 pub fn Leads.new(warnings: [Warning], texts: Texts, options: Options) -> Leads {
   warned = warned_lines(warnings)
-  Leads { matched: match_lines(warned, texts, options), alike: first_alike(warned, texts) }
+  var leads = Leads {}
+  if warned.is_empty() { return leads }
+
+  renamed = renames.changed(texts.successors)
+  successors = likely_successors(warned, texts, options)
+  leads.add(warned.filter((path, _) => renamed.has(path)), texts, options)
+  leads.add(
+    warned.filter((path, _) => not renamed.has(path)),
+    Texts { ..texts, successors },
+    options,
+  )
+  leads
+}
+
+fn Leads.add(edit self, warned: WarnedLines, texts: Texts, options: Options) {
+  if warned.is_empty() { return }
+
+  for found in match_lines(warned, texts, options) { @matched[Spot(found.before)] = Lead(found) }
+  for was, now in first_alike(warned, texts) { @alike[was] = now }
 }
 
 // The warning at the path and the line that it has now, or none if its line is gone. A diff
@@ -53,16 +73,23 @@ pub fn Leads.follow(self, warning: Warning) -> Warning? {
   Warning { ..warning, path, line }
 }
 
-fn match_lines(warned: WarnedLines, texts: Texts, options: Options) -> Map<Spot, Lead> {
-  if warned.is_empty() { return Map() }
+// Which text became which depends on the warnings that they share, and so on the missing ones too.
+fn likely_successors(warned: WarnedLines, texts: Texts, options: Options) -> Map<Text, Text> {
+  (before, after) = stand_ins(warned, texts)
+  baseline = Snapshot { ..texts.baseline, warnings: texts.baseline.warnings + before.warnings }
+  current = Snapshot { ..texts.current, warnings: texts.current.warnings + after.warnings }
+  renames.successors(baseline, current, options) catch _ {
+    panic("the stated renames were checked already")
+  }
+}
 
+fn match_lines(warned: WarnedLines, texts: Texts, options: Options) -> List<Match> {
   (before, after) = stand_ins(warned, texts)
   located = entry.locate(before, after, texts.successors) catch _ {
     panic("each stand-in is on a line of its text")
   }
 
-  matches = passes.run(located, texts, options).matches
-  Map.of(matches, found => (Spot(found.before), Lead(found)))
+  passes.run(located, texts, options).matches
 }
 
 // An old line that reads like a warned one gets a stand-in too, so that it takes its own new

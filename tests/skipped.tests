@@ -168,6 +168,32 @@ test "it doesn't go to a copy of its code, or to a like line that has none of it
   expect summary(quick(baseline, project([("a", stays), ("b", "g1, g2, x, g3")]))) == "fixed 11"
 }
 
+test "it follows a rename that only the skipped warnings would have shown" {
+  check_followed(
+    just_a("h1, h2, h3, x!s, y!s"),
+    project([("a", "h1, h2, h3, import b"), ("b", "h1, h2, h3, x!s, y!s")]),
+  )
+
+  check_followed(
+    project([("a", "h1, h2, h3, f(x)!s"), ("b", "h1, h2, h3, f(y)")]),
+    project([("a", "h1, h2, h3, f(y)"), ("b", "h1, h2, h3, f(x)!s")]),
+  )
+}
+
+test "it stays in a text that only it would have kept from another that was merged in" {
+  check_followed(
+    project([("a", "p!q, q, r, s!s, t"), ("b", "import a, u!s")]),
+    project([("b", "u!s, p!q, q, r, s!s, t")]),
+  )
+}
+
+test "it follows a rename that the other rules show, though the old path has a like line" {
+  check_followed(
+    project([("a", "h1, h2!s, h3, x!q"), ("b", "h1, h2, h3, y")]),
+    project([("a", "h1, h2, h3, y"), ("b", "h1, h2!s, h3, x!q")]),
+  )
+}
+
 test "a current warning from a skipped rule is refused" {
   run = just_a("one!q, two!s, three")
   expect findings.compare(run, run, skipping(["s"])) fails :not_skipped("s")
