@@ -37,28 +37,17 @@ pub type Leads {
   alike: Map<Spot, Spot> = Map(),
 }
 
-// The renames that were found stand, since real warnings may have shown them.
 pub fn Leads.new(warnings: [Warning], texts: Texts, options: Options) -> Leads {
   warned = warned_lines(warnings)
-  var leads = Leads {}
-  if warned.is_empty() { return leads }
+  if warned.is_empty() { return Leads {} }
 
-  renamed = renames.changed(texts.successors)
   successors = likely_successors(warned, texts, options)
-  leads.add(warned.filter((path, _) => renamed.has(path)), texts, options)
-  leads.add(
-    warned.filter((path, _) => not renamed.has(path)),
-    Texts { ..texts, successors },
-    options,
-  )
-  leads
-}
-
-fn Leads.add(edit self, warned: WarnedLines, texts: Texts, options: Options) {
-  if warned.is_empty() { return }
-
-  for found in match_lines(warned, texts, options) { @matched[Spot(found.before)] = Lead(found) }
-  for was, now in first_alike(warned, texts) { @alike[was] = now }
+  likely = Texts { ..texts, successors }
+  matches = match_lines(warned, likely, options)
+  Leads {
+    matched: Map.of(matches, found => (Spot(found.before), Lead(found))),
+    alike: first_alike(warned, likely),
+  }
 }
 
 // The warning at the path and the line that it has now, or none if its line is gone. A diff

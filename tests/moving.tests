@@ -36,7 +36,7 @@ fn reshuffled(edit rng: random.Rng, take project: Project) -> Project {
   project
 }
 
-fn some_change(edit rng: random.Rng) -> (Project, Project) {
+pub fn some_change(edit rng: random.Rng) -> (Project, Project) {
   var before = Project()
   for path in paths { before[path] = some_code(edit rng) }
   after = reshuffled(edit rng, before)
@@ -44,7 +44,7 @@ fn some_change(edit rng: random.Rng) -> (Project, Project) {
 }
 
 // Half of the time, the texts without a warning are only listed.
-fn given(edit rng: random.Rng, project: Project) -> Snapshot {
+pub fn given(edit rng: random.Rng, project: Project) -> Snapshot {
   all = snapshot_of(project)
   if rng.below(2) == 0 { all } else { findings.compare(all, all).refreshed() }
 }

@@ -194,6 +194,17 @@ test "it follows a rename that the other rules show, though the old path has a l
   )
 }
 
+test "if both texts were also edited, such a rename has to be stated" {
+  baseline = project([("a", "h1, h2!s, h3, x!q"), ("b", "h1, h2, h3, y")])
+  current = project([("a", "h1, h2, h3, y, z"), ("b", "h1, h2, h3, x!q, z")])
+  expect quick(baseline, current).refreshed()
+    == project([("a", "h1, h2!s, h3, y, z"), ("b", "h1, h2, h3, x!q, z")])
+
+  options = Options { ..skipping(["s"]), renames: Map.of_pairs([("a", "b"), ("b", "a")]) }
+  expect findings.compare(baseline, current, options).refreshed().warnings.map(w => w.path)
+    == ["b", "b"]
+}
+
 test "a current warning from a skipped rule is refused" {
   run = just_a("one!q, two!s, three")
   expect findings.compare(run, run, skipping(["s"])) fails :not_skipped("s")
