@@ -1,6 +1,6 @@
 // Compares large projects, and checks the size of each group and how long that took. An argument
 // multiplies the number of texts in the first two, which start at the spec's 2,000 warnings.
-import findings { Snapshot, Warning }
+import findings { Options, Snapshot, Warning }
 
 data WrongGroups { scenario: Text, sizes: (Size, Size, Size) }
 data TooSlow { scenario: Text }
@@ -172,6 +172,47 @@ fn measure(scenario: Str, baseline: Snapshot, current: Snapshot, expected: (Int,
   if sizes != expected or refreshed.warnings.size != expected.1 {
     fail WrongGroups { scenario, sizes }
   }
+
+  measure_skipped("{scenario}, with the rule skipped", baseline, current, expected)
+}
+
+// What persists in a full run is skipped in a quick one, and is accepted after that one's refresh.
+fn measure_skipped(scenario: Str, baseline: Snapshot, full: Snapshot, expected: (Int, Int, Int)) {
+  options = Options { skipped_rules: Set.of(["todo", "r"]) }
+  current = Snapshot { texts: full.texts }
+  start = Clock.monotonic()
+  report = findings.compare(baseline, current, options)
+  refreshed = report.refreshed()
+  elapsed = Clock.monotonic() - start
+  Console.print("{scenario}: {elapsed}")
+
+  // Following the skipped warnings takes about two more comparisons.
+  if elapsed > 3 * time_limit { fail TooSlow { scenario } }
+
+  sizes = (findings.compare(refreshed, full).new.size, report.skipped.size, report.fixed.size)
+  if sizes != expected { fail WrongGroups { scenario, sizes } }
+}
+
+// Only the first of its many closing brackets has a warning, but a quick run follows them all.
+fn bracketed(path: Str, name: Str, bracket: Str) -> Snapshot {
+  lines = List.filled_by(20_000, line => if line % 4 == 0 { "{bracket}" } else { "{name}({line})" })
+  Snapshot {
+    warnings: [Warning { path, line: 1, rule: "r" }],
+    texts: Map.of_pairs([("{path}", lines.join("\n"))]),
+  }
+}
+
+fn measure_common_lines() {
+  baseline = bracketed("a.x", "old", "}")
+  measure(
+    "a common line, and every line edited",
+    baseline,
+    bracketed("a.x", "new", "};"),
+    (0, 1, 0),
+  )
+
+  listed = Snapshot { ..baseline, other_paths: Set.of(["b.x"]) }
+  measure("a common line, and all its code moved", listed, bracketed("b.x", "old", "}"), (0, 1, 0))
 }
 
 fn main() {
@@ -257,6 +298,7 @@ fn main() {
   )
 
   measure_moves()
+  measure_common_lines()
 
   // This is the slowest case, since no unchanged line is left to keep the warnings apart.
   measure(
