@@ -104,6 +104,34 @@ pub fn compare(baseline: Snapshot, current: Snapshot, options: Options = Options
     }
   }
 
+  // Only a skipped rule's warning is skipped, and it's kept with its rule, message and column.
+  claim if succeeds {
+    every warning in result.skipped { options.skipped_rules.has(warning.rule) }
+  }
+
+  claim if succeeds {
+    skipping.differ_only_in_place(result.skipped, result.carried)
+  }
+
+  // Such a warning isn't fixed while its text is as it was, as far as the current snapshot tells.
+  claim if succeeds {
+    every warning in result.fixed {
+      not options.skipped_rules.has(warning.rule)
+        or not skipping.is_as_it_was(warning.path, baseline, current, result.successors)
+    }
+  }
+
+  // And then it's kept on the same line.
+  claim if succeeds {
+    every at, was in result.skipped {
+      if skipping.is_as_it_was(was.path, baseline, current, result.successors) {
+        result.carried.get(at) is some(now)
+          and result.successors.get(was.path) == now.path
+          and now.line == was.line
+      }
+    }
+  }
+
   // No two old texts become one. Stated renames are followed, and so is a text that plainly stayed.
   claim if succeeds { identity.is_one_to_one(result.successors) }
   claim if succeeds {
@@ -124,7 +152,9 @@ pub fn compare(baseline: Snapshot, current: Snapshot, options: Options = Options
   }
 
   claim if succeeds {
-    result.checked.warnings == current.warnings and result.checked.has_texts_from(current)
+    result.checked.warnings == current.warnings + result.carried
+      and result.checked.has_given_texts_from(current)
+      and result.checked.fits_its_texts()
   }
 
   skipping.check_not_run(options.skipped_rules, current)
@@ -136,7 +166,18 @@ pub fn compare(baseline: Snapshot, current: Snapshot, options: Options = Options
   proof pairing.left_over_is_growth(paired, baseline, current, successors, contents)
 
   // The skipped warnings are only set aside now, so that they can't change any other's verdict.
-  Unmatched { fixed, skipped, carried, listed } = skipping.set_aside(paired.fixed(), texts, options)
+  unmatched = paired.fixed()
+  prove every warning in unmatched { snapshot.fits(warning, baseline.texts) } by {
+    prove unmatched.count_of(warning) > 0
+    prove baseline.warnings.count_of(warning) > 0
+    prove baseline.warnings.has(warning)
+  }
+
+  Unmatched { fixed, skipped, carried, listed } = skipping.set_aside(unmatched, texts, options)
+  prove every warning in current.warnings + carried {
+    snapshot.fits_either(warning, current, listed)
+  }
+
   Report {
     new: paired.unexcused(),
     persisting: paired.persisting(),
@@ -185,6 +226,12 @@ pub fn Report.refreshed_admitting(self, admits: pure fn(Warning) -> Bool) -> Sna
 
   claim result.has_texts_from(@checked)
 
-  accepted = @persisting.map(found => found.after) + @carried + @new.filter(admits)
-  snapshot.with_warnings(@checked, accepted.sorted())
+  accepted = @persisting.map(found => found.after) + @new.filter(admits)
+  prove every warning: Warning {
+    accepted.count_of(warning)
+      == @persisting.count(found => found.after == warning)
+        + if admits(warning) { @new.count_of(warning) } else { 0 }
+  }
+
+  snapshot.with_warnings(@checked, (accepted + @carried).sorted())
 }

@@ -116,15 +116,23 @@ pub fn compare_then_refresh(
 ) -> (findings.Report, Snapshot) {
   claim if succeeds {
     every warning: Warning {
-      result.1.warnings.count_of(warning)
-        == current.warnings.count_of(warning)
-          - if picked.has(warning) { 0 } else { result.0.new.count_of(warning) }
+      options.skipped_rules.has(warning.rule)
+        or result.1.warnings.count_of(warning)
+          == current.warnings.count_of(warning)
+            - if picked.has(warning) { 0 } else { result.0.new.count_of(warning) }
+    }
+  }
+
+  // No skipped warning is dropped.
+  claim if succeeds {
+    every was in result.0.skipped {
+      any kept in result.1.warnings { kept == Warning { ..was, path: kept.path, line: kept.line } }
     }
   }
 
   // Each warning is saved with the text that it's about, so the next comparison accepts it.
   claim if succeeds {
-    result.1.has_texts_from(current) and result.1.fits_its_texts()
+    result.1.has_given_texts_from(current) and result.1.fits_its_texts()
   }
 
   report = findings.compare(baseline, current, options)

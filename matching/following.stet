@@ -38,6 +38,8 @@ pub type Leads {
 }
 
 pub fn Leads.new(warnings: [Warning], texts: Texts, options: Options) -> Leads {
+  claim result.lead_into(texts.current)
+
   warned = warned_lines(warnings)
   if warned.is_empty() { return Leads {} }
 
@@ -73,17 +75,27 @@ fn likely_successors(warned: WarnedLines, texts: Texts, options: Options) -> Map
 }
 
 fn match_lines(warned: WarnedLines, texts: Texts, options: Options) -> List<Match> {
+  claim every found in result { Spot(found.after).is_in(texts.current) }
+
   (before, after) = stand_ins(warned, texts)
   located = entry.locate(before, after, texts.successors) catch _ {
     panic("each stand-in is on a line of its text")
   }
 
-  passes.run(located, texts, options).matches
+  paired = passes.run(located, texts, options)
+  prove every found in paired.matches { after.warnings.has(found.after) } by {
+    prove paired.matches.count(other => other.after == found.after) > 0
+    prove after.warnings.count_of(found.after) > 0
+  }
+
+  paired.matches
 }
 
 // An old line that reads like a warned one gets a stand-in too, so that it takes its own new
 // version, and doesn't leave that for a warned line that was edited or moved away.
 fn stand_ins(warned: WarnedLines, texts: Texts) -> (Snapshot, Snapshot) {
+  claim every warning in result.1.warnings { Spot(warning).is_in(texts.current) }
+
   Texts { baseline, current, successors } = texts
   var before = Snapshot {}, after = Snapshot {}, sought = Set<List<u8>>()
   for old_path, numbers in warned {
@@ -95,6 +107,8 @@ fn stand_ins(warned: WarnedLines, texts: Texts) -> (Snapshot, Snapshot) {
 
   old_paths = Map.of(successors.keys(), old_path => (successors[old_path], old_path))
   for path, text in current.texts {
+    invariant every warning in after.warnings { Spot(warning).is_in(current) }
+
     var edits = Set<List<u8>>()
     if old_paths.get(path) is some(old_path) {
       if warned.has(old_path) {
@@ -111,6 +125,11 @@ fn stand_ins(warned: WarnedLines, texts: Texts) -> (Snapshot, Snapshot) {
 }
 
 fn add_stand_ins(edit snapshot: Snapshot, path: Text, text: Text, is_wanted: fn([u8]) -> Bool) {
+  claim every warning in snapshot.warnings {
+    (old snapshot).warnings.has(warning)
+      or (warning.path == path and warning.line <= text.lines().size + 1)
+  }
+
   all = Lines(text)
   for line in 0..=all.end() {
     if not is_wanted(all.content(line)) { continue }
@@ -131,6 +150,8 @@ fn gained_lines(before: Str, after: Str) -> Set<List<u8>> {
 }
 
 fn first_alike(warned: WarnedLines, texts: Texts) -> Map<Spot, Spot> {
+  claim every _, spot in result { spot.is_in(texts.current) }
+
   var found = Map<Spot, Spot>()
   for old_path, numbers in warned {
     path = texts.successors.get(old_path) else continue
@@ -156,8 +177,21 @@ fn warned_lines(warnings: [Warning]) -> WarnedLines {
 
 // The first line that has each content, counting the whole text and its end as lines.
 fn first_lines(text: Str) -> Map<List<u8>, Size> {
+  claim every _, line in result { line <= text.lines().size + 1 }
+
   all = Lines(text)
   var found = Map<List<u8>, Size>()
   for line in 0..=all.end() { _ = found.get_or_insert(all.content(line), line) }
   found
+}
+
+// The rest is for the proofs.
+
+spec fn Spot.is_in(self, snapshot: Snapshot) -> Bool {
+  snapshot.texts.get(@path) is some(text) and @line <= text.lines().size + 1
+}
+
+pub spec fn Leads.lead_into(self, current: Snapshot) -> Bool {
+  (every _, lead in @matched { lead.spot.is_in(current) })
+    and every _, spot in @alike { spot.is_in(current) }
 }

@@ -1,8 +1,9 @@
 // Keeps the old warnings of the rules that weren't run.
 import ./following { Leads }
+import ./identity
 import ./options { Options }
 import ./renames
-import ./snapshot { InputError, Snapshot, Warning }
+import ./snapshot { InputError, Snapshot, Warning, fits, fits_either }
 import ./witnesses { Texts }
 
 // If several of the rules did run, the first by name is given, whatever the order of the input.
@@ -26,6 +27,30 @@ pub data Unmatched {
 // A skipped rule's warning is only fixed if its line is gone. No run would match it then, and on
 // any other line it could excuse a fresh warning.
 pub fn set_aside(warnings: [Warning], texts: Texts, options: Options) -> Unmatched {
+  claim every warning: Warning {
+    result.fixed.count_of(warning) + result.skipped.count_of(warning) == warnings.count_of(warning)
+  }
+
+  claim every warning in result.skipped { options.skipped_rules.has(warning.rule) }
+  claim differ_only_in_place(result.skipped, result.carried)
+  claim every warning in result.fixed {
+    not options.skipped_rules.has(warning.rule)
+      or not is_as_it_was(warning.path, texts.baseline, texts.current, texts.successors)
+  }
+
+  claim every at, was in result.skipped {
+    if is_as_it_was(was.path, texts.baseline, texts.current, texts.successors) {
+      result.carried.get(at) is some(now)
+        and texts.successors.get(was.path) == now.path
+        and now.line == was.line
+    }
+  }
+
+  claim if identity.is_one_to_one(texts.successors)
+      and every warning in warnings { fits(warning, texts.baseline.texts) } {
+    every warning in result.carried { fits_either(warning, texts.current, result.listed) }
+  }
+
   waiting = warnings.filter(warning => options.skipped_rules.has(warning.rule))
   unchanged = unchanged_texts(Set.of(waiting.map(warning => warning.path)), texts)
   leads = Leads(waiting.filter(warning => not unchanged.has(warning.path)), texts, options)
@@ -61,10 +86,36 @@ fn unchanged_texts(old_paths: Set<Text>, texts: Texts) -> Map<Text, Text> {
 }
 
 fn listed_contents(unchanged: Map<Text, Text>, texts: Texts) -> Map<Text, Text> {
+  claim if identity.is_one_to_one(unchanged) {
+    every old_path, path in unchanged {
+      texts.current.texts.has(path) or result.get(path) == texts.baseline.texts.get(old_path)
+    }
+  }
+
   var listed = Map<Text, Text>()
   for old_path, path in unchanged {
     if not texts.current.texts.has(path) { listed[path] = texts.baseline.texts[old_path] }
   }
 
   listed
+}
+
+// The rest is for the proofs.
+
+pub spec fn differ_only_in_place(before: [Warning], after: [Warning]) -> Bool {
+  before.size == after.size and every at, was in before {
+    after[at] == Warning { ..was, path: after[at].path, line: after[at].line }
+  }
+}
+
+// Whether what an old text became has the same contents, or is only listed.
+pub spec fn is_as_it_was(
+  old_path: Text,
+  baseline: Snapshot,
+  current: Snapshot,
+  successors: Map<Text, Text>,
+) -> Bool {
+  text = baseline.texts.get(old_path) else return false
+  path = successors.get(old_path) else return false
+  if current.texts.get(path) is some(now) { now == text } else { current.other_paths.has(path) }
 }

@@ -80,7 +80,11 @@ pub fn with_warnings(
   listed: Map<Text, Text> = Map(),
 ) -> Snapshot {
   claim result.warnings == old warnings
-  claim result.has_texts_from(snapshot)
+  claim result.has_given_texts_from(snapshot)
+  claim if listed.is_empty() { result.has_texts_from(snapshot) }
+  claim if every warning in old warnings { fits_either(warning, snapshot, listed) } {
+    result.fits_its_texts()
+  }
 
   warned = Set.of(warnings.map(warning => warning.path))
   var texts = Map<Text, Text>(), other_paths = Set<Text>()
@@ -92,7 +96,10 @@ pub fn with_warnings(
       (texts.has(other) or other_paths.has(other)) == paths[..at].has(other)
     }
 
-    invariant every other, text in texts { snapshot.texts.get(other) == text }
+    invariant every other, text in texts {
+      (snapshot.texts.get(other) else listed.get(other)) == text
+    }
+
     invariant every other in other_paths { not warned.has(other) }
 
     if warned.has(path) {
@@ -109,8 +116,19 @@ pub fn with_warnings(
 pub spec fn Snapshot.fits_its_texts(self) -> Bool {
   opaque
 
-  every warning in @warnings {
-    @texts.get(warning.path) is some(text) and warning.line <= text.lines().size + 1
+  every warning in @warnings { fits(warning, @texts) }
+}
+
+pub spec fn fits(warning: Warning, texts: Map<Text, Text>) -> Bool {
+  texts.get(warning.path) is some(text) and warning.line <= text.lines().size + 1
+}
+
+// Whether a warning fits a snapshot's text, or the contents in `listed` for one that it only lists.
+pub spec fn fits_either(warning: Warning, snapshot: Snapshot, listed: Map<Text, Text>) -> Bool {
+  if snapshot.texts.has(warning.path) {
+    fits(warning, snapshot.texts)
+  } else {
+    snapshot.other_paths.has(warning.path) and fits(warning, listed)
   }
 }
 
@@ -120,6 +138,13 @@ pub spec fn Snapshot.has_texts_from(self, other: Snapshot) -> Bool {
 
   (every path: Text { @has_path(path) == other.has_path(path) })
     and every warning in @warnings { @texts.get(warning.path) == other.texts.get(warning.path) }
+}
+
+// The same, but it says nothing of the contents that the other snapshot doesn't have.
+pub spec fn Snapshot.has_given_texts_from(self, other: Snapshot) -> Bool {
+  (every path: Text { @has_path(path) == other.has_path(path) }) and every warning in @warnings {
+    not other.texts.has(warning.path) or @texts.get(warning.path) == other.texts.get(warning.path)
+  }
 }
 
 // What a warning's line says, without its white space.
