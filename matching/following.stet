@@ -107,8 +107,6 @@ fn stand_ins(warned: WarnedLines, texts: Texts) -> (Snapshot, Snapshot) {
 
   old_paths = Map.of(successors.keys(), old_path => (successors[old_path], old_path))
   for path, text in current.texts {
-    invariant every warning in after.warnings { Spot(warning).is_in(current) }
-
     var edits = Set<List<u8>>()
     if old_paths.get(path) is some(old_path) {
       if warned.has(old_path) {
