@@ -14,7 +14,7 @@
 7. Unless I state a rename, a text that keeps its path, enough of its lines and one of its warnings is taken for itself, even if inserted lines made it so.
 8. Copying isn't moving: if the text that an old one became still has all of its lines, its warnings excuse none elsewhere.
 9. Skipping a rule changes no verdict or evidence for the other rules' warnings.
-10. A refresh keeps every skipped warning, on the line that its own became.
+10. A refresh keeps every skipped warning, with its text, and at the line that its own is taken to have become.
 
 ## Other rules that a user would notice
 - A warning whose own line was edited may look new if an insertion puts back its old line or another that was removed, or if the edited line can be confused with another warned line. Other insertions, including copies of lines that are still there, have to leave it matched.
@@ -26,9 +26,10 @@
 - A text only gives a warning to a move, or gets one, if it has lost or gained one of that rule on such a line. If one leaves and a like one arrives, content pairs those two, and the one that left looks new where it went.
 - Where a text has lost or gained like warnings between two landmarks, position and content leave the ones that make the best moves, unless a message or a column says otherwise. And once enough witnesses of such a warning are in a text that gained one, the diff's guess doesn't count across a landmark.
 - Witnesses outrank a diff's guess, but not the messages, columns or landmarks. So where a text's like warnings were also reordered, or both came and went, an insertion such as a copy of a landmark can change which one is left to move, and make the moved one look new.
-- A skipped warning's text and line are followed as if its rule had warned about every line that reads the same, and about any edit of one. If the rule tells such lines apart, the warning can be kept on the wrong one and look new, as when its line moves away and a like one arrives, or is edited and a more alike one is inserted beside it.
+- A skipped warning's text and line are followed as if its rule had warned about every line that reads the same, and about any edit of one. If the rule tells such lines apart, the warning can be kept on the wrong one and look new, as when its line moves away and a like one arrives, or is edited and a more alike one is inserted beside it. So edited texts that are alike, and take each other's paths, need their renames stated if both have such a line.
 - If a skipped warning's line can't be followed, but its text still has one that reads the same, it's kept on the first of those. An edited line only takes the skipped warnings of one old line.
-- A skipped warning can't be followed into or out of a text that's only in `other_paths`, unless a rename is stated. It may be called fixed, and look new when its rule next runs.
+- A skipped warning can't be followed into or out of a text that's only in `other_paths`, unless a rename is stated. So it can look new when its rule next runs.
+- If several skipped rules have current warnings, the error names the first by name.
 - A warning about a whole text that's given line 1 is taken to be about that line, so it looks new once a line is inserted above.
 - A position settles a match only if the line is in the same surroundings, and no identical line came or went there. Among other lines that read the same, a message that's the same apart from numbers counts most. Then come the surroundings, the column and the exact message, the diff's guess, and last the earliest with the earliest.
 - Among edited lines in the same surroundings, the most alike wins, then the same message, the same column and the earliest. The order of the input decides nothing.

@@ -1,5 +1,5 @@
 // Matches a checker's warnings against an accepted baseline, across edited and renamed texts and
-// moved code, and sorts them into new, persisting and fixed.
+// moved code, and sorts them into new, persisting, fixed and skipped.
 
 pub module
 

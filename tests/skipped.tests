@@ -217,3 +217,27 @@ test "names are compared exactly, and one that no warning has does nothing" {
   run = just_a("one!q, two!s, three")
   expect summary(findings.compare(run, run, skipping(["S", "t"]))) == "1->1 position, 2->2 position"
 }
+
+// The limits in README.md and NOTES.md, so that none of them changes unnoticed.
+
+test "on an edited line, the next run accepts the rule's warning whatever its message" {
+  (baseline, night) = (just_a("f(a b)!s:slow"), just_a("f(a c)!s:unsafe"))
+  expect summary(findings.compare(baseline, night)) == "new 1, fixed 1"
+  expect summary(findings.compare(quick(baseline, just_a("f(a c)")).refreshed(), night))
+    == "1->1 position"
+}
+
+test "an inserted line that's more alike takes the warning from an edited one" {
+  expect quick(just_a("f(a b)!s"), just_a("f(a c), f(a b d)")).refreshed()
+    == just_a("f(a c), f(a b d)!s")
+}
+
+test "a like line that arrives takes the warning from one that moved away" {
+  current = project([("a", "x, {stays}"), ("b", "f1, f2, x, f3")])
+  expect quick(just_a("{stays}, f1, f2, x!s, f3"), current).refreshed().warnings
+    == [Warning { path: "a", line: 1, rule: "s" }]
+}
+
+test "a rename that isn't stated can't be followed to a text that's only listed" {
+  expect summary(quick(just_a("one, two!s"), Snapshot { other_paths: Set.of(["b"]) })) == "fixed 2"
+}
