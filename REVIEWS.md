@@ -73,3 +73,69 @@ These make an old warning look new:
 - **A quick run guesses the wrong line or text.** That happened to 0 to 6 of about 5,000 warnings in each Python release, often where a warned line was split in two. It also happens if only one of two identical texts has an s warning, and that one is renamed as the other is deleted.
 - **A text is renamed to a path that the quick run only lists,** and the rename isn't stated. Its skipped warnings are dropped.
 - **A line is both moved and edited,** or two alike texts that share a warning swap paths without a stated rename.
+
+## 2027-01-07, at 77656af
+Four more bugs, and none needs `skipped_rules`. The code is the same as in the review above, so its four are still open.
+
+**What I tried,** through a caller that isn't committed, and mostly with every rule run:
+- 270,000 small random changes, each compared with and without inserted lines: blank ones, fresh ones, and copies of lines that are still there. That found bugs 1 and 2.
+- 40,000 small projects with the options at their limits, listed texts and random stated renames. Nothing panicked, the order of the input changed nothing, and what was new was still new after a refresh.
+- The renames that are detected between nine releases of Python's standard library, and a change of quotes in four of its files.
+- Saving and loading a baseline with NUL, a lone CR, U+2028, odd paths and the largest column. It came back the same.
+- Times for shuffled, regenerated, split and merged texts.
+
+Below, `!r` marks a warning from the rule r. The options are the defaults, unless I give them.
+
+### 1. A deleted blank text takes the path of an edited one, whose warnings all look new
+The baseline also has `old/__init__.py`, which is a single newline, and is now deleted. conf.py has its quotes changed, and gains a blank line.
+```
+conf.py before            conf.py now
+import os  !u             import os  !u
+HOST = 'a'
+print('x', HOST)  !p      HOST = "a"
+                          print("x", HOST)  !p
+```
+- **Right:** both persist, by rule 4. NOTES.md says that such a text "counts as rewritten in place", and its limit for a text that another is merged into can hardly mean one blank line. Both do persist without the blank line, or without `old/__init__.py`.
+- **Seen:** `renames()` says that `old/__init__.py` became conf.py. Both warnings are new, even the one on the untouched line, and a refresh drops the old ones. If u and p are skipped, both are called fixed.
+
+With Python 3.11's html/entities.py, a rule on the spaces before a comment, and every `'` changed to `"`, all 287 warnings persist. With that blank text deleted too, all 287 are new.
+
+It can hide a new warning as well. A blank `pkg/__init__.py` has a warning on the whole text, and its one line is then replaced by `VERSION = 1`. An unrelated new text, `import os`, a blank line and `run()`, has a like warning. That one is accepted, and the old one is called new.
+
+### 2. An inserted blank line makes an edited line's warning look new
+Two functions change places, and the warned line is edited. The other function has a line like its old version, with no warning.
+```
+Before          Now                Now, with one more blank line
+def f():        def g():           def g():
+run(a)          run(a, b)  !r      run(a, b)  !r
+(blank)         def f():           def f():
+def g():        run(a)             (blank)
+run(a)  !r      (blank)            run(a)
+                                   (blank)
+```
+- **Right:** it persists in both, since it's still just below `def g():`. Rule 4's limits in NOTES.md don't apply: no removed line is put back, and no other line is warned. "Other insertions … have to leave it matched."
+- **Seen:** it persists by surroundings in the first. In the second it's new, and the old one is fixed.
+
+Inserting a copy of a line that's still there can do the same. So can such a move and edit with no insertion, as in about 5% of the random ones.
+
+### 3. Stating that a text was renamed twice makes its warnings look new
+Before, a is `import os !u`, `run()`. Since the baseline it was renamed to b, and then to c, and it's unchanged. `renames` has both steps, a to b and b to c, as a version control system's log gives them.
+- **Right:** the warning persists in c, as it does with no rename stated, or else the input is refused. README.md says that "you can pass a version control system's whole list", and neither of its two limits is this.
+- **Seen:** it's new and the old one is fixed, with no error, and `renames()` is empty. The same happens if a was renamed to b and back, though the two snapshots are then identical. In a longer text, moves save only the unedited lines that have enough witnesses.
+
+### 4. Splitting a large text into many takes time that grows with the square
+Before is one text of n classes, as a code generator writes it. Class i is `class M{i}:` and 39 lines `f{i}_{j} = field({j})`, one of them warned. Now each class is in a text of its own.
+
+| n | Lines | Split | With a rename to the first part stated | Merged back |
+|-|-|-|-|-|
+| 2,000 | 80,000 | 1.1 s | 0.08 s | 0.1 s |
+| 8,000 | 320,000 | 19 s | 0.3 s | 0.5 s |
+| 16,000 | 640,000 | 84 s | 0.7 s | not tried |
+
+- **Right:** about a second for the largest. README.md lists three cases that grow with the square, and this is none of them, since no two lines read the same.
+- **Seen:** the times above. The groups are right.
+
+### More known gaps, for the owner to decide
+- **A text that's mostly rewritten can lose its path to a smaller one.** From Python 2.7.18 to 3.6.15, test/test_str.py is taken to have become test/test_unicode.py, which was there all along. That has 67 new warnings then, against 31 when it's compared alone. And a three-line cElementTree.py is reported as renamed to ElementTree.py, though both paths are still there. A deleted text that's just `import os` does the same to conf.py in bug 1.
+- **The last pass is slow on a regenerated table.** With 40 numbers on a line and a warning on each comma, 1,000 lines take 33 s, and 2,000 take over a minute. Reformatting a minified text with 8,000 warnings takes 6 s, and four times as long for twice as many.
+- **Any two lines without a word are 100% alike.** A warning on `}` excuses a like one on `]);` in its place, even with `min_line_likeness` at 100. Only a comment in the code says so.
