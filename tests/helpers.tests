@@ -32,6 +32,14 @@ pub fn listed_texts(texts: [(Str, Str)]) -> Snapshot {
   marked_texts(List.filled_by(texts.size, at => (texts[at].0, spelled_out[at][..])))
 }
 
+// The same as `marked_texts`, but the lines are separated by slashes, as in "one / two !r".
+pub fn slashed_texts(texts: [(Str, Str)]) -> Snapshot {
+  spelled_out = texts.map(((_, lines)) => "{lines.replace(" / ", "\n")}\n")
+  marked_texts(List.filled_by(texts.size, at => (texts[at].0, spelled_out[at][..])))
+}
+
+pub fn slashed(lines: Str) -> Snapshot { slashed_texts([("a", lines)]) }
+
 // Lists a report's groups by line, as in "new 3, 1->2 content, fixed 4".
 pub fn summary(report: Report) -> Text {
   var parts = report.new.map(warning => "new {warning.line}")

@@ -1,0 +1,88 @@
+// Lines that are edited while the rule s is skipped, and what its next run then says.
+import findings { Options, Report, Snapshot }
+import json
+import ./helpers { slashed, summary }
+
+fn quick(baseline: Snapshot, current: Snapshot) -> Report {
+  findings.compare(baseline, current, Options { skipped_rules: Set.of(["s"]) })
+}
+
+// The baseline after some quick runs, each with a refresh that's saved and loaded again.
+fn after_runs(before: Str, runs: [Snapshot]) -> Snapshot {
+  var baseline = slashed(before)
+  for current in runs {
+    baseline = json.decode<Snapshot>(json.encode(quick(baseline, current).refreshed()))
+  }
+
+  baseline
+}
+
+fn night(baseline: Snapshot, lines: Str) -> Text {
+  summary(findings.compare(baseline, slashed(lines)))
+}
+
+const unused_os = "one / import os !s:os is unused / three"
+
+test "a warning that's kept on an edited line only excuses one with its wording" {
+  edited = slashed("one / import os, sys / three")
+  expect summary(quick(slashed(unused_os), edited)) == "skipped 2"
+
+  baseline = after_runs(unused_os, [edited])
+  expect night(baseline, "one / import os, sys !s:sys is unused / three") == "new 2, fixed 2"
+  expect night(baseline, "one / import os, sys !s:os is unused / three") == "2->2 position"
+
+  both = slashed("one / import os, sys !s:os is unused !s:sys is unused / three")
+  expect summary(findings.compare(baseline, both)) == "new 2, 2->2 position"
+  expect findings.compare(baseline, both).new == [both.warnings[1]]
+}
+
+test "that lasts through more quick runs, even one that only lists its text" {
+  baseline = after_runs(unused_os, [
+    slashed("one / import os, sys / three"),
+    slashed("zero / one / import os, sys / three"),
+    Snapshot { other_paths: Set.of(["a"]) },
+  ])
+
+  expect night(baseline, "zero / one / import os, sys !s:sys is unused / three") == "new 3, fixed 3"
+  expect night(baseline, "zero / one / import os, sys !s:os is unused / three") == "3->3 position"
+
+  both = slashed("zero / one / import os, sys !s:os is unused !s:sys is unused / three")
+  expect summary(findings.compare(baseline, both)) == "new 3, 3->3 position"
+  expect findings.compare(baseline, both).new == [both.warnings[1]]
+}
+
+test "it ends once its rule has run" {
+  checked = slashed("one / import os, sys !s:os is unused / three")
+  baseline = after_runs(unused_os, [slashed("one / import os, sys / three")])
+  expect findings.compare(baseline, checked).refreshed() == checked
+}
+
+test "a line that was only shifted or indented still accepts any message" {
+  shifted = slashed("zero / one / {each("", "  ")}import os, sys / three")
+  baseline = after_runs("one / import os, sys !s:os is unused / three", [shifted])
+  expect night(baseline, "zero / one / import os, sys !s:sys is unused / three") == "3->3 position"
+}
+
+test "a warning that's kept on a neighbor's edited line hides no other there" {
+  before = `def f(): / user = load(cfg, "user") !s:bad type / path = load(cfg, "dir") / return path`
+  baseline = after_runs(before, [slashed(`def f(): / path = load(cfg, "folder") / return path`)])
+  expect night(baseline, `def f(): / path = load(cfg, "folder") !s:unsafe call / return path`)
+    == "new 2, fixed 2"
+}
+
+test "a warning follows an edit that removed a word of its message" {
+  before = "top / # this line does the real work !s:line too long (81) / end"
+  edited = slashed("top / # this call does the real work / end")
+  expect summary(quick(slashed(before), edited)) == "skipped 2"
+
+  baseline = after_runs(before, [edited])
+  expect night(baseline, "top / # this call does the real work !s:line too long (83) / end")
+    == "2->2 position"
+}
+
+test "if that word was what it was about, it's fixed at night" {
+  edited = slashed("one / import sys / three")
+  expect summary(quick(slashed(unused_os), edited)) == "skipped 2"
+  expect night(after_runs(unused_os, [edited]), "one / import sys !s:sys is unused / three")
+    == "new 2, fixed 2"
+}
