@@ -18,7 +18,7 @@ fn some_code(edit rng: random.Rng) -> List<Line> {
 }
 
 // Cuts or copies some blocks, and pastes each into any text, or into two.
-fn reshuffled(edit rng: random.Rng, take project: Project) -> Project {
+pub fn reshuffled(edit rng: random.Rng, take project: Project) -> Project {
   for _ in 0..=rng.below(4) {
     edit source = project[pick(edit rng, project.keys())]
     cuts = List.filled_by(2, _ => rng.below(source.size + 1)).sorted()

@@ -1,5 +1,6 @@
 // Quick runs, which skip the rule s, on generated projects.
 import findings { Options, Report, Snapshot, Warning }
+import json
 import random
 import ./moving { given, some_change }
 import ./projects { Line, Mark, Project, paths, pick, pool, snapshot_of, some_project }
@@ -102,8 +103,7 @@ test "none looks new at night, after days of insertions, moved blocks and rename
 test "a warning is only kept where the old baseline would have accepted it" (seed: u32) {
   var rng = random.new(seed)
   (before, after) = any_change(edit rng)
-  var baseline = snapshot_of(before)
-  for at in 0..baseline.warnings.size { baseline.warnings[at].column = at }
+  baseline = numbered(snapshot_of(before))
 
   // Stating the renames keeps them the same when the other warnings are left out.
   stated = Options { renames: Map.of(paths, path => (path, path)), min_moved_witnesses: 2 }
@@ -112,6 +112,78 @@ test "a warning is only kept where the old baseline would have accepted it" (see
   for kept in report.refreshed().warnings.filter(is_slow) {
     was = Snapshot { ..baseline, warnings: [baseline.warnings[kept.column]] }
     expect findings.compare(was, Snapshot { ..current, warnings: [kept] }, stated).new == []
+  }
+}
+
+test "where a skipped warning goes doesn't depend on its message" (seed: u32) {
+  var rng = random.new(seed)
+  before = some_project(edit rng)
+  current = snapshot_of(quick_run(reworked(edit rng, before)))
+  plain = numbered(snapshot_of(before))
+  var quoting = copy plain
+  for edit warning in quoting.warnings {
+    if is_slow(warning) { warning.message = projects.line_of(before, warning) }
+  }
+
+  expect kept_places(quoting, current) == kept_places(plain, current)
+}
+
+fn reworked(edit rng: random.Rng, project: Project) -> Project {
+  Project.of(project.keys(), path => (path, projects.reworked(edit rng, project[path])))
+}
+
+// Gives each warning a column of its own, by which it's known after a refresh.
+fn numbered(take snapshot: Snapshot) -> Snapshot {
+  for at in 0..snapshot.warnings.size { snapshot.warnings[at].column = at }
+  snapshot
+}
+
+fn kept_places(baseline: Snapshot, current: Snapshot) -> List<(Text, Size, Size)> {
+  kept = findings.compare(baseline, current, quick).refreshed().warnings.filter(is_slow)
+  kept.map(warning => (warning.path, warning.line, warning.column))
+}
+
+// How the line of each of a numbered baseline's slow warnings reads, by its column.
+fn slow_lines(baseline: Snapshot) -> Map<Size, Text> {
+  Map.of(
+    baseline.warnings.filter(is_slow),
+    w => (w.column, projects.squeezed(baseline.texts[w.path].lines()[w.line - 1])),
+  )
+}
+
+fn with_messages(take snapshot: Snapshot, message_of: fn(Text) -> Text) -> Snapshot {
+  for edit warning in snapshot.warnings { warning.message = message_of(warning.message) }
+  snapshot
+}
+
+// Generated messages only differ in their numbers, unless one is empty.
+test "a skipped warning excuses other wording unless its line was ever edited" (seed: u32) {
+  var rng = random.new(seed)
+  var project = some_project(edit rng), edited = Set<Size>()
+  var baseline = numbered(snapshot_of(project))
+  for _ in 0..=rng.below(3) {
+    project = reworked(edit rng, project)
+    was = slow_lines(baseline)
+    report = findings.compare(baseline, given(edit rng, quick_run(project)), quick)
+    baseline = json.decode<Snapshot>(json.encode(report.refreshed_admitting(_ => true)))
+    edited.extend(slow_lines(baseline).filter((column, line) => line != was[column]).keys())
+  }
+
+  same = Snapshot { warnings: baseline.warnings.filter(is_slow), texts: baseline.texts }
+  renumbered = findings.compare(baseline, with_messages(same, text => text.replace("1", "30")))
+  expect renumbered.new == [] and renumbered.refreshed().warnings.size == same.warnings.size
+
+  reworded = findings.compare(baseline, with_messages(same, _ => "other"))
+  expect Set.of(reworded.fixed.filter(is_slow).map(warning => warning.column))
+    == edited.intersection(Set.of(same.warnings.map(warning => warning.column)))
+
+  // That also holds if the code is edited or moved again before the rule runs.
+  if project.is_empty() { return }
+  night = snapshot_of(moving.reshuffled(edit rng, project))
+  for found in findings.compare(baseline, night, Options { min_moved_witnesses: 1 }).persisting {
+    if is_slow(found.before) and edited.has(found.before.column) {
+      expect found.before.message.is_empty() == found.after.message.is_empty()
+    }
   }
 }
 
