@@ -1,8 +1,7 @@
 # Notes
 
 ## Open questions about the spec
-- **Is a skipped rule's warning fixed if its line is gone, though its text isn't?** It's taken to be. A full run would say so whatever the rule reported, and a refresh could only keep it on some other line, where it would excuse a fresh warning against rule 5.
-- **Should a skipped warning follow an edit of its line?** It does, so that it's still accepted at night, unless the edit removed a word that its message has. But a saved baseline can't say that the line was edited. So the next run accepts the rule's warning there whatever its message, where a comparison without the refresh would want the same message. Closing that takes a new field in the baseline, or else every such warning looks new.
+None.
 
 ## Rules that must always hold
 1. No warning is lost or made up. Each current one is new or persisting, and each old one is persisting, fixed or skipped.
@@ -15,6 +14,7 @@
 8. Copying isn't moving: if the text that an old one became still has all of its lines, its warnings excuse none elsewhere.
 9. Skipping a rule changes no verdict or evidence for the other rules' warnings.
 10. A refresh keeps every skipped warning, with its text, and at the line that its own is taken to have become.
+11. A warning that was carried across an edit while its rule was skipped never excuses one with other wording.
 
 ## Other rules that a user would notice
 - A warning whose own line was edited may look new if an insertion puts back its old line or another that was removed, or if the edited line can be confused with another warned line. Other insertions, including copies of lines that are still there, have to leave it matched.
@@ -23,11 +23,12 @@
 - Each old text has at most one successor. If most of a text is split off, it follows that part, and the warnings that stayed behind persist only as moves.
 - Where moves compete, the one with the most moved witnesses wins, then the same message, then the same column. Last comes the earliest current warning, by path and line, and then the earliest old one.
 - Witnesses count at any distance. So if neighbors with like warnings go to different places, one can take the other's match, and leave a warning that looks new.
-- A text only gives a warning to a move, or gets one, if it has lost or gained one of that rule on such a line. If one leaves and a like one arrives, content pairs those two, and the one that left looks new where it went.
+- A text only gives a warning to a move, or gets one, if it has lost or gained one of that rule on such a line. If one leaves and a like one arrives, content pairs those two unless rule 11 forbids it, and the one that left looks new where it went.
 - Where a text has lost or gained like warnings between two landmarks, position and content leave the ones that make the best moves, unless a message or a column says otherwise. And once enough witnesses of such a warning are in a text that gained one, the diff's guess doesn't count across a landmark.
 - Witnesses outrank a diff's guess, but not the messages, columns or landmarks. So where a text's like warnings were also reordered, or both came and went, an insertion such as a copy of a landmark can change which one is left to move, and make the moved one look new.
 - A skipped warning's text and line are followed as if its rule had warned about every line that reads the same, and about any edit of one. If the rule tells such lines apart, the warning can be kept on the wrong one and look new, as when its line moves away and a like one arrives, or is edited and a more alike one is inserted beside it. So edited texts that are alike, and take each other's paths, need their renames stated if both have such a line.
 - If a skipped warning's line can't be followed, but its text still has one that reads the same, it's kept on the first of those. An edited line only takes the skipped warnings of one old line.
+- Rule 11 still applies if a later edit puts the old line back. It doesn't apply after a change of white space, or to a warning that's kept on another line that reads like its old one.
 - A skipped warning can't be followed into or out of a text that's only in `other_paths`, unless a rename is stated. So it can look new when its rule next runs.
 - If several skipped rules have current warnings, the error names the first by name.
 - A warning about a whole text that's given line 1 is taken to be about that line, so it looks new once a line is inserted above.

@@ -78,6 +78,11 @@ pub fn compare(baseline: Snapshot, current: Snapshot, options: Options = Options
     every found in result.persisting { found.before.rule == found.after.rule }
   }
 
+  // A warning that was kept on an edited line never excuses one with other wording.
+  claim if succeeds {
+    every found in result.persisting { baseline.allows_wording(found.before, found.after) }
+  }
+
   // A match is between an old text and the one that it became, unless it's a move, which never is.
   // Its evidence is true.
   claim if succeeds {
@@ -96,7 +101,8 @@ pub fn compare(baseline: Snapshot, current: Snapshot, options: Options = Options
   }
 
   // No more warnings are new than their text has gained, from the same rule and on lines that read
-  // the same. Unrelated lines change neither count, wherever they're inserted.
+  // the same. Unrelated lines change neither count, wherever they're inserted. An old warning that
+  // was kept on an edited line only counts for those with its wording.
   claim if succeeds {
     every warning in result.new {
       result.new.count(other => entry.is_like(other, warning, current))
@@ -111,6 +117,13 @@ pub fn compare(baseline: Snapshot, current: Snapshot, options: Options = Options
 
   claim if succeeds {
     skipping.differ_only_in_place(result.skipped, result.carried)
+  }
+
+  // If its line has been edited, in this run or an earlier one, the next baseline says so.
+  claim if succeeds {
+    skipping.are_edits_noted(
+      result.skipped, result.carried, result.checked.on_edited_lines, baseline, current,
+    )
   }
 
   // Such a warning isn't fixed while its text is as it was, as far as the current snapshot tells.
@@ -173,7 +186,8 @@ pub fn compare(baseline: Snapshot, current: Snapshot, options: Options = Options
     prove baseline.warnings.has(warning)
   }
 
-  Unmatched { fixed, skipped, carried, listed } = skipping.set_aside(unmatched, texts, options)
+  Unmatched { fixed, skipped, carried, on_edited_lines, listed } =
+    skipping.set_aside(unmatched, texts, options)
   prove every warning in current.warnings + carried {
     snapshot.fits_either(warning, current, listed)
   }
@@ -185,7 +199,7 @@ pub fn compare(baseline: Snapshot, current: Snapshot, options: Options = Options
     skipped,
     carried,
     successors,
-    checked: snapshot.with_warnings(current, current.warnings + carried, listed),
+    checked: snapshot.with_warnings(current, current.warnings + carried, on_edited_lines, listed),
   }
 }
 
@@ -211,6 +225,9 @@ pub fn Report.refreshed(self) -> Snapshot {
   }
 
   claim result.has_texts_from(@checked)
+  claim every warning: Warning {
+    result.on_edited_lines.has(warning) == @checked.on_edited_lines.has(warning)
+  }
 
   @refreshed_admitting(_ => false)
 }
@@ -225,6 +242,9 @@ pub fn Report.refreshed_admitting(self, admits: pure fn(Warning) -> Bool) -> Sna
   }
 
   claim result.has_texts_from(@checked)
+  claim every warning: Warning {
+    result.on_edited_lines.has(warning) == @checked.on_edited_lines.has(warning)
+  }
 
   accepted = @persisting.map(found => found.after) + @new.filter(admits)
   prove every warning: Warning {
@@ -233,5 +253,6 @@ pub fn Report.refreshed_admitting(self, admits: pure fn(Warning) -> Bool) -> Sna
         + if admits(warning) { @new.count_of(warning) } else { 0 }
   }
 
-  snapshot.with_warnings(@checked, (accepted + @carried).sorted())
+  on_edited_lines = Set.of(@checked.on_edited_lines.keys().sorted())
+  snapshot.with_warnings(@checked, (accepted + @carried).sorted(), on_edited_lines)
 }

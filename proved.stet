@@ -3,6 +3,7 @@ import ./findings { Options, Snapshot, Warning }
 import ./matching/entry { is_like }
 import ./matching/identity { has_every_line, may_have_become, plainly_became }
 import ./matching/snapshot { content_under }
+import ./matching/words { without_numbers }
 
 // What must never happen, in terms of the caller's input alone. These don't rely on the report's
 // own account of which text became which.
@@ -11,7 +12,8 @@ pub fn compare_without_harm(
   current: Snapshot,
   options: Options,
 ) -> findings.Report {
-  // An old warning doesn't look new, wherever its line now is and whatever lines are around it.
+  // An old warning doesn't look new, wherever its line now is and whatever lines are around it. One
+  // that was kept on an edited line only vouches for its own wording.
   claim if succeeds {
     every warning in result.new {
       every old_path: Text {
@@ -19,7 +21,7 @@ pub fn compare_without_harm(
           result.new.count(other => is_like(other, warning, current))
             <= current.warnings.count(other => is_like(other, warning, current))
               - baseline.warnings.count(
-                other => other.path == old_path and reads_like(other, baseline, warning, current)
+                other => other.path == old_path and vouches_for(other, baseline, warning, current)
               )
         }
       }
@@ -67,13 +69,13 @@ pub fn compare_without_harm(
           current.warnings,
           baseline.warnings,
           other => is_like(other, warning, current),
-          other => other.path == old_path and reads_like(other, baseline, warning, current),
+          other => other.path == old_path and vouches_for(other, baseline, warning, current),
         )
         prove report.new.count(other => is_like(other, warning, current)) > 0
         prove report.new.count(other => is_like(other, warning, current))
           <= current.warnings.count(other => is_like(other, warning, current))
             - baseline.warnings.count(
-              other => other.path == old_path and reads_like(other, baseline, warning, current)
+              other => other.path == old_path and vouches_for(other, baseline, warning, current)
             )
       }
     }
@@ -98,11 +100,24 @@ spec fn reads_like(before: Warning, baseline: Snapshot, after: Warning, current:
   before.rule == after.rule and content_under(baseline, before) == content_under(current, after)
 }
 
-// Whether the checker reported the same warnings again, each on a line that reads the same.
+spec fn vouches_for(
+  before: Warning,
+  baseline: Snapshot,
+  after: Warning,
+  current: Snapshot,
+) -> Bool {
+  reads_like(before, baseline, after, current) and baseline.allows_wording(before, after)
+}
+
+// Whether the checker reported the same warnings again, each on a line that reads the same. If one
+// was kept on an edited line, the warnings that are like it have to have its wording.
 spec fn are_carried_over(baseline: Snapshot, current: Snapshot, options: Options) -> Bool {
   baseline.warnings.size == current.warnings.size and every at, before in baseline.warnings {
     plainly_became(before.path, current.warnings[at].path, baseline, current, options)
       and reads_like(before, baseline, current.warnings[at], current)
+      and every after in current.warnings {
+        not is_like(current.warnings[at], after, current) or baseline.allows_wording(before, after)
+      }
   }
 }
 
@@ -138,4 +153,43 @@ pub fn compare_then_refresh(
   report = findings.compare(baseline, current, options)
   refreshed = report.refreshed_admitting(warning => picked.has(warning))
   (report, refreshed)
+}
+
+// A quick run, its refresh, and then any later run.
+pub fn compare_again(
+  baseline: Snapshot,
+  current: Snapshot,
+  options: Options,
+  later: Snapshot,
+  later_options: Options,
+) -> (findings.Report, Snapshot, findings.Report) {
+  // Each skipped warning is kept. If its line was edited, or had been, it excuses no other wording.
+  claim if succeeds {
+    every was in result.0.skipped {
+      any kept in result.1.warnings {
+        kept == Warning { ..was, path: kept.path, line: kept.line }
+          and every found in result.2.persisting {
+            if found.before == kept and is_edited(was, baseline, kept, current) {
+              without_numbers(found.after.message) == without_numbers(was.message)
+            }
+          }
+      }
+    }
+  }
+
+  report = findings.compare(baseline, current, options)
+  refreshed = report.refreshed()
+  prove every was in report.skipped {
+    any kept in refreshed.warnings {
+      kept == Warning { ..was, path: kept.path, line: kept.line }
+        and (refreshed.on_edited_lines.has(kept) or not is_edited(was, baseline, kept, current))
+    }
+  }
+
+  (report, refreshed, findings.compare(refreshed, later, later_options))
+}
+
+spec fn is_edited(was: Warning, baseline: Snapshot, kept: Warning, current: Snapshot) -> Bool {
+  baseline.on_edited_lines.has(was)
+    or (current.texts.has(kept.path) and not reads_like(was, baseline, kept, current))
 }

@@ -15,6 +15,8 @@ pub data Entry {
   content: Size,
   // This is none if the other version of the text has no warning to match.
   place: Place?,
+  // Whether it's an old warning that only excuses one with the same message apart from numbers.
+  needs_wording: Bool,
 }
 
 pub fn Entry.is_on_line_of(self, warning: Warning) -> Bool {
@@ -51,20 +53,24 @@ pub fn locate(baseline: Snapshot, current: Snapshot, successors: Map<Text, Text>
 
   claim if succeeds {
     every entry in result.current {
-      kind_count(result.current, entry.kind()) - kind_count(result.baseline, entry.kind())
+      kind_count(result.current, entry.kind()) - excuser_count(result.baseline, entry)
         == growth(entry.warning, baseline, current, successors)
     }
   }
 
   claim if succeeds {
     every entry in result.baseline {
-      entry.path == successors.get(entry.warning.path) and entry.is_from(baseline, result.contents)
+      entry.path == successors.get(entry.warning.path)
+        and entry.is_from(baseline, result.contents)
+        and entry.needs_wording == baseline.on_edited_lines.has(entry.warning)
     }
   }
 
   claim if succeeds {
     every entry in result.current {
-      entry.path == entry.warning.path and entry.is_from(current, result.contents)
+      entry.path == entry.warning.path
+        and entry.is_from(current, result.contents)
+        and not entry.needs_wording
     }
   }
 
@@ -83,9 +89,16 @@ pub fn locate(baseline: Snapshot, current: Snapshot, successors: Map<Text, Text>
   }
 
   var contents = Contents()
-  old_entries =
-    entries(baseline.warnings, old_texts, old_places, edit contents, path => successors.get(path))
-  new_entries = entries(current.warnings, new_texts, new_places, edit contents, path => some(path))
+  old_entries = entries(
+    baseline.warnings,
+    baseline.on_edited_lines,
+    old_texts,
+    old_places,
+    edit contents,
+    path => successors.get(path),
+  )
+  new_entries =
+    entries(current.warnings, Set(), new_texts, new_places, edit contents, path => some(path))
   located = Entries { baseline: old_entries, current: new_entries, contents, copies }
   proof kinds_count_warnings(located, baseline, current, successors)
   located
@@ -94,6 +107,7 @@ pub fn locate(baseline: Snapshot, current: Snapshot, successors: Map<Text, Text>
 // The warnings are sorted, so that the order in which a checker reports them decides no tie.
 fn entries(
   warnings: [Warning],
+  on_edited_lines: Set<Warning>,
   texts: Map<Text, Lines>,
   places: Map<Text, List<Place>>,
   edit contents: Contents,
@@ -103,6 +117,7 @@ fn entries(
   claim is_permutation(result.map(entry => entry.warning), warnings)
   claim every entry in result {
     entry.path == current_path(entry.warning.path)
+      and entry.needs_wording == on_edited_lines.has(entry.warning)
       and texts.has(entry.warning.path)
       and contents.position(content_at(texts[entry.warning.path].lines, entry.warning.line))
         == entry.content
@@ -118,8 +133,9 @@ fn entries(
   for at, warning in sorted {
     invariant found.map(entry => entry.warning) == sorted[..at]
 
+    needs_wording = on_edited_lines.has(warning)
     if found.last() is some(last) and last.is_on_line_of(warning) {
-      found.push(Entry { ..last, warning })
+      found.push(Entry { ..last, warning, needs_wording })
       continue
     }
 
@@ -131,6 +147,7 @@ fn entries(
       written: Frozen.of("{texts[warning.path].written(warning.line)}"),
       content: contents.position(content) else panic("it was just added"),
       place: if places.get(warning.path) is some(in_text) { in_text[warning.line] } else { none },
+      needs_wording,
     })
   }
 
@@ -142,12 +159,18 @@ pub spec fn Entry.is_from(self, snapshot: Snapshot, contents: Contents) -> Bool 
     and @written.value == written_under(snapshot, @warning)
 }
 
+pub spec fn Entry.allows_wording(self, after: Entry) -> Bool {
+  not @needs_wording
+    or words.without_numbers(@warning.message) == words.without_numbers(after.warning.message)
+}
+
 // Whether one warning may excuse another, for this reason.
 pub spec fn Entry.may_excuse(self, after: Entry, evidence: Evidence, min_likeness: Int) -> Bool {
   opaque
 
   (@path == after.path) != (evidence is :move(_, _))
     and @warning.rule == after.warning.rule
+    and @allows_wording(after)
     and match evidence {
       :position(shift) => @content == after.content and @warning.line + shift == after.warning.line
       :content(written) => @content == after.content and written == after.written
@@ -173,6 +196,17 @@ pub spec fn kind_count(entries: [Entry], kind: Kind) -> Int {
   entries.count(entry => entry.kind() == kind)
 }
 
+// Whether position or content could match an old warning with a current one.
+pub spec fn Entry.could_stay_as(self, after: Entry) -> Bool {
+  @kind() == after.kind() and @allows_wording(after)
+}
+
+pub spec fn excuser_count(baseline: [Entry], after: Entry) -> Int {
+  opaque
+
+  baseline.count(before => before.could_stay_as(after))
+}
+
 // Whether two current warnings are from the same rule and text, on lines that read the same.
 pub spec fn is_like(other: Warning, warning: Warning, current: Snapshot) -> Bool {
   other.path == warning.path
@@ -180,7 +214,8 @@ pub spec fn is_like(other: Warning, warning: Warning, current: Snapshot) -> Bool
     and content_under(current, other) == content_under(current, warning)
 }
 
-// How many more warnings like this current one its text has than it had in the baseline.
+// How many more warnings like this current one its text has than it had in the baseline. An old
+// one doesn't count if it needs other wording.
 pub spec fn growth(
   warning: Warning,
   baseline: Snapshot,
@@ -194,6 +229,7 @@ pub spec fn growth(
     other => successors.get(other.path) == warning.path
       and other.rule == warning.rule
       and content_under(baseline, other) == content_under(current, warning)
+      and baseline.allows_wording(other, warning)
   )
   now - then
 }
@@ -207,7 +243,9 @@ proof fn kinds_count_warnings(
   require is_permutation(located.baseline.map(entry => entry.warning), baseline.warnings)
   require is_permutation(located.current.map(entry => entry.warning), current.warnings)
   require every entry in located.baseline {
-    entry.path == successors.get(entry.warning.path) and entry.is_from(baseline, located.contents)
+    entry.path == successors.get(entry.warning.path)
+      and entry.is_from(baseline, located.contents)
+      and entry.needs_wording == baseline.on_edited_lines.has(entry.warning)
   }
 
   require every entry in located.current {
@@ -215,35 +253,36 @@ proof fn kinds_count_warnings(
   }
 
   claim every entry in located.current {
-    kind_count(located.current, entry.kind()) - kind_count(located.baseline, entry.kind())
+    kind_count(located.current, entry.kind()) - excuser_count(located.baseline, entry)
       == growth(entry.warning, baseline, current, successors)
   } by {
-    kind_counts_warnings(
+    entries_count_warnings(
       located.baseline,
       baseline.warnings,
-      entry.kind(),
+      other => other.could_stay_as(entry),
       other => successors.get(other.path) == entry.warning.path
         and other.rule == entry.warning.rule
-        and content_under(baseline, other) == content_under(current, entry.warning),
+        and content_under(baseline, other) == content_under(current, entry.warning)
+        and baseline.allows_wording(other, entry.warning),
     )
-    kind_counts_warnings(
+    entries_count_warnings(
       located.current,
       current.warnings,
-      entry.kind(),
+      other => other.kind() == entry.kind(),
       other => is_like(other, entry.warning, current),
     )
   }
 }
 
-proof fn kind_counts_warnings(
+proof fn entries_count_warnings(
   entries: [Entry],
   warnings: [Warning],
-  kind: Kind,
+  is_counted: fn(Entry) -> Bool,
   is_of_kind: fn(Warning) -> Bool,
 ) {
   require is_permutation(entries.map(entry => entry.warning), warnings)
-  require every entry in entries { (entry.kind() == kind) == is_of_kind(entry.warning) }
-  claim kind_count(entries, kind) == warnings.count(is_of_kind)
+  require every entry in entries { is_counted(entry) == is_of_kind(entry.warning) }
+  claim entries.count(is_counted) == warnings.count(is_of_kind)
 
   prove entries.map(entry => entry.warning).count(is_of_kind)
     == entries.count(entry => is_of_kind(entry.warning))

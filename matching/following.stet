@@ -2,31 +2,22 @@
 // Stand-ins are put on the lines that may be the same, and the usual passes match those.
 import ./entry
 import ./evidence { Match }
-import ./lines { Lines }
+import ./lines { Lines, content_at }
 import ./options { Options }
 import ./passes
 import ./renames
-import ./snapshot { Snapshot, Warning }
+import ./snapshot { Snapshot, Warning, content_under }
 import ./witnesses { Texts }
-import ./words
 
 data Spot { path: Text, line: Size }
 
 fn Spot.new(warning: Warning) -> Spot { Spot { path: warning.path, line: warning.line } }
 
-// The line that an old one became, and the words that it lost if it was edited.
-data Lead { spot: Spot, lost_words: Set<List<u8>> = Set() }
+// The line that an old one became.
+data Lead { spot: Spot, is_edited: Bool }
 
 fn Lead.new(found: Match) -> Lead {
-  :surroundings(edited) = found.evidence else return Lead { spot: Spot(found.after) }
-  lost_words = words.distinct(edited.was.value).difference(words.distinct(edited.now.value))
-  Lead { spot: Spot(found.after), lost_words }
-}
-
-// A warning about a name that the edit removed wouldn't be given again in the same words. If it
-// were kept, one unused import would excuse another that took its place.
-fn Lead.suits(self, warning: Warning) -> Bool {
-  not @lost_words.has_any(words.distinct(words.wording(warning.message)))
+  Lead { spot: Spot(found.after), is_edited: found.evidence is :surroundings(_) }
 }
 
 // Where the lines of some old warnings are now.
@@ -39,6 +30,7 @@ pub type Leads {
 
 pub fn Leads.new(warnings: [Warning], texts: Texts, options: Options) -> Leads {
   claim result.lead_into(texts.current)
+  claim result.tell_edits(texts)
 
   warned = warned_lines(warnings)
   if warned.is_empty() { return Leads {} }
@@ -55,13 +47,18 @@ pub fn Leads.new(warnings: [Warning], texts: Texts, options: Options) -> Leads {
 // The warning at the path and the line that it has now, or none if its line is gone. A diff
 // can only guess which of several like lines went, so it isn't gone while one of them is left.
 pub fn Leads.follow(self, warning: Warning) -> Warning? {
-  Spot { path, line } = if @matched.get(Spot(warning)) is some(lead) and lead.suits(warning) {
+  Spot { path, line } = if @matched.get(Spot(warning)) is some(lead) {
     lead.spot
   } else {
     try @alike.get(Spot(warning))
   }
 
   Warning { ..warning, path, line }
+}
+
+// Whether a warning is followed to a line that doesn't read like its old one.
+pub fn Leads.is_edited(self, warning: Warning) -> Bool {
+  @matched.get(Spot(warning)) is some(lead) and lead.is_edited
 }
 
 // Which text became which depends on the warnings that they share, and so on the missing ones too.
@@ -76,6 +73,9 @@ fn likely_successors(warned: WarnedLines, texts: Texts, options: Options) -> Map
 
 fn match_lines(warned: WarnedLines, texts: Texts, options: Options) -> List<Match> {
   claim every found in result { Spot(found.after).is_in(texts.current) }
+  claim every found in result {
+    found.evidence is :surroundings(_) or Spot(found.before).reads_like(Spot(found.after), texts)
+  }
 
   (before, after) = stand_ins(warned, texts)
   located = entry.locate(before, after, texts.successors) catch _ {
@@ -88,6 +88,20 @@ fn match_lines(warned: WarnedLines, texts: Texts, options: Options) -> List<Matc
     prove after.warnings.count_of(found.after) > 0
   }
 
+  prove every found in paired.matches { before.warnings.has(found.before) } by {
+    prove paired.matches.count(other => other.before == found.before) > 0
+    prove before.warnings.count_of(found.before) > 0
+  }
+
+  prove every found in paired.matches {
+    found.evidence is :surroundings(_)
+      or content_under(before, found.before) == content_under(after, found.after)
+  }
+
+  prove every found in paired.matches {
+    before.texts.has(found.before.path) and after.texts.has(found.after.path)
+  }
+
   paired.matches
 }
 
@@ -95,6 +109,8 @@ fn match_lines(warned: WarnedLines, texts: Texts, options: Options) -> List<Matc
 // version, and doesn't leave that for a warned line that was edited or moved away.
 fn stand_ins(warned: WarnedLines, texts: Texts) -> (Snapshot, Snapshot) {
   claim every warning in result.1.warnings { Spot(warning).is_in(texts.current) }
+  claim every path, text in result.0.texts { texts.baseline.texts.get(path) == text }
+  claim every path, text in result.1.texts { texts.current.texts.get(path) == text }
 
   Texts { baseline, current, successors } = texts
   var before = Snapshot {}, after = Snapshot {}, sought = Set<List<u8>>()
@@ -128,6 +144,10 @@ fn add_stand_ins(edit snapshot: Snapshot, path: Text, text: Text, is_wanted: fn(
       or (warning.path == path and warning.line <= text.lines().size + 1)
   }
 
+  claim every other, contents in snapshot.texts {
+    (old snapshot).texts.get(other) == contents or (other == path and contents == text)
+  }
+
   all = Lines(text)
   for line in 0..=all.end() {
     if not is_wanted(all.content(line)) { continue }
@@ -148,7 +168,7 @@ fn gained_lines(before: Str, after: Str) -> Set<List<u8>> {
 }
 
 fn first_alike(warned: WarnedLines, texts: Texts) -> Map<Spot, Spot> {
-  claim every _, spot in result { spot.is_in(texts.current) }
+  claim every was, spot in result { spot.is_in(texts.current) and was.reads_like(spot, texts) }
 
   var found = Map<Spot, Spot>()
   for old_path, numbers in warned {
@@ -175,7 +195,9 @@ fn warned_lines(warnings: [Warning]) -> WarnedLines {
 
 // The first line that has each content, counting the whole text and its end as lines.
 fn first_lines(text: Str) -> Map<List<u8>, Size> {
-  claim every _, line in result { line <= text.lines().size + 1 }
+  claim every content, line in result {
+    line <= text.lines().size + 1 and content_at(text.lines(), line) == content
+  }
 
   all = Lines(text)
   var found = Map<List<u8>, Size>()
@@ -192,4 +214,16 @@ spec fn Spot.is_in(self, snapshot: Snapshot) -> Bool {
 pub spec fn Leads.lead_into(self, current: Snapshot) -> Bool {
   (every _, lead in @matched { lead.spot.is_in(current) })
     and every _, spot in @alike { spot.is_in(current) }
+}
+
+// Whether this line of the baseline reads like a current one.
+spec fn Spot.reads_like(self, now: Spot, texts: Texts) -> Bool {
+  before = texts.baseline.texts.get(@path) else return false
+  after = texts.current.texts.get(now.path) else return false
+  content_at(before.lines(), @line) == content_at(after.lines(), now.line)
+}
+
+pub spec fn Leads.tell_edits(self, texts: Texts) -> Bool {
+  (every was, lead in @matched { lead.is_edited or was.reads_like(lead.spot, texts) })
+    and every was, spot in @alike { was.reads_like(spot, texts) }
 }

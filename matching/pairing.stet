@@ -1,6 +1,6 @@
 // Keeps track of which old warning excuses which current one. The passes choose the pairs, but only
 // this module can record one.
-import ./entry { Contents, Entry, Kind, growth, is_like, kind_count, warning_count }
+import ./entry { Contents, Entry, Kind, excuser_count, growth, is_like, kind_count, warning_count }
 import ./evidence { Evidence, Match }
 import ./options { Percent }
 import ./snapshot { Snapshot, Warning }
@@ -93,6 +93,14 @@ pub fn Pairing.foresee_move(edit self, before: Size, after: Size) {
 // Links unmatched warnings that have the same kind and the same hint, the first with the first. A
 // warning that has no hint is left for later.
 pub fn Pairing.link_alike<Hint: Key + Owned + Copy>(edit self, hint_of: pure fn(Slot) -> Hint?) {
+  proved require every before: Slot {
+    every after: Slot {
+      hint_of(before) is none
+        or hint_of(before) != hint_of(after)
+        or before.entry.allows_wording(after.entry)
+    }
+  }
+
   claim @extends_without_moves(old self)
   claim if (old self).is_balanced() { @is_balanced() }
   claim every before in @baseline {
@@ -108,7 +116,11 @@ pub fn Pairing.link_alike<Hint: Key + Owned + Copy>(edit self, hint_of: pure fn(
   var waiting = Map<(Kind, Hint), List<Size>>()
   for before, slot in reverse @baseline {
     invariant every key, queue in waiting {
-      every at in queue { at < @baseline.size and @baseline[at].entry.kind() == key.0 }
+      every at in queue {
+        at < @baseline.size
+          and @baseline[at].entry.kind() == key.0
+          and hint_of((old @baseline)[at]) == key.1
+      }
     }
 
     invariant every at in before..@baseline.size {
@@ -126,7 +138,11 @@ pub fn Pairing.link_alike<Hint: Key + Owned + Copy>(edit self, hint_of: pure fn(
     invariant @extends_without_moves(old self)
     invariant if (old self).is_balanced() { @is_balanced() }
     invariant every key, queue in waiting {
-      every at in queue { at < @baseline.size and @baseline[at].entry.kind() == key.0 }
+      every at in queue {
+        at < @baseline.size
+          and @baseline[at].entry.kind() == key.0
+          and hint_of((old @baseline)[at]) == key.1
+      }
     }
 
     invariant every at in 0..@baseline.size {
@@ -145,6 +161,8 @@ pub fn Pairing.link_alike<Hint: Key + Owned + Copy>(edit self, hint_of: pure fn(
     hint = hint_of(@current[after]) else continue
     edit queue = waiting.get((@current[after].entry.kind(), hint)) else continue
     before = queue.pop() else continue
+    prove (old @baseline)[before].entry.allows_wording(@current[after].entry)
+    prove (old @baseline)[before].entry == @baseline[before].entry
     @link(before, after, evidence_for(@baseline[before].entry, @current[after].entry))
   }
 }
@@ -216,10 +234,17 @@ pub spec fn Pairing.holds(self, baseline: [Entry], current: [Entry]) -> Bool {
   entries_of(@baseline) == baseline and entries_of(@current) == current
 }
 
-// Whether this pairing is of the same warnings as an earlier one.
+spec fn keeps_matched(slots: [Slot], earlier: [Slot]) -> Bool {
+  slots.size == earlier.size
+    and every at, slot in earlier { not slot.is_matched or slots[at].is_matched }
+}
+
+// Whether this pairing is of the same warnings as an earlier one, and has undone no match.
 pub spec fn Pairing.extends(self, earlier: Pairing) -> Bool {
   @holds(entries_of(earlier.baseline), entries_of(earlier.current))
     and @min_likeness == earlier.min_likeness
+    and keeps_matched(@baseline, earlier.baseline)
+    and keeps_matched(@current, earlier.current)
 }
 
 // The same, and it has no move that the earlier one didn't.
@@ -257,32 +282,40 @@ pub spec fn Pairing.is_balanced(self) -> Bool {
 
 // Whether no kind has more unmatched current warnings than it grew by.
 pub spec fn Pairing.leaves_only_surplus(self) -> Bool {
-  every kind: Kind { unmatched_count(@current, kind) <= max(0, @growth_of(kind)) }
+  every slot in @current {
+    slot.is_matched or unmatched_count(@current, slot.entry.kind()) <= @growth_of(slot.entry)
+  }
 }
 
-pub spec fn Pairing.growth_of(self, kind: Kind) -> Int {
-  kind_count(entries_of(@current), kind) - kind_count(entries_of(@baseline), kind)
+pub spec fn Pairing.growth_of(self, after: Entry) -> Int {
+  kind_count(entries_of(@current), after.kind()) - excuser_count(entries_of(@baseline), after)
 }
 
-pub spec fn Pairing.has_no_pair_left(self) -> Bool {
+// Whether no pair could still be linked, among the old warnings that need their wording or else
+// among those that don't.
+pub spec fn Pairing.has_no_pair_left(self, needs_wording: Bool) -> Bool {
   every before in @baseline {
     every after in @current {
-      before.is_matched or after.is_matched or before.entry.kind() != after.entry.kind()
+      before.is_matched
+        or after.is_matched
+        or before.entry.needs_wording != needs_wording
+        or not before.entry.could_stay_as(after.entry)
     }
   }
 }
 
-// If a current warning is left over, all the old ones of its kind were matched, with as many
-// others.
+// If a current warning is left over, all the old ones that could excuse it were matched, with as
+// many others.
 pub proof fn only_surplus_is_left(pairing: Pairing) {
-  claim if pairing.is_balanced() and pairing.has_no_pair_left() { pairing.leaves_only_surplus() }
+  require pairing.is_balanced(), pairing.has_no_pair_left(true), pairing.has_no_pair_left(false)
+  claim pairing.leaves_only_surplus()
 
-  if pairing.is_balanced() and pairing.has_no_pair_left() {
-    prove every kind: Kind {
-      unmatched_count(pairing.current, kind) <= max(0, pairing.growth_of(kind))
-    } by {
-      split_count(pairing.baseline, kind)
-    }
+  prove every slot in pairing.current {
+    slot.is_matched
+      or unmatched_count(pairing.current, slot.entry.kind()) <= pairing.growth_of(slot.entry)
+  } by {
+    split_count(pairing.current, slot.entry.kind())
+    if not slot.is_matched { excusers_are_matched(pairing.baseline, slot.entry) }
   }
 }
 
@@ -298,7 +331,7 @@ pub proof fn left_over_is_growth(
   require every entry in entries_of(pairing.current) {
     entry.path == entry.warning.path
       and entry.is_from(current, contents)
-      and pairing.growth_of(entry.kind()) == growth(entry.warning, baseline, current, successors)
+      and pairing.growth_of(entry) == growth(entry.warning, baseline, current, successors)
   }
 
   claim every warning in left_over(pairing.current) {
@@ -320,4 +353,10 @@ proof fn split_count(slots: [Slot], kind: Kind) {
   claim kind_count(entries_of(slots), kind)
     == slots.count(slot => slot.is_matched and slot.entry.kind() == kind)
       + slots.count(slot => not slot.is_matched and slot.entry.kind() == kind)
+}
+
+proof fn excusers_are_matched(slots: [Slot], after: Entry) {
+  require every slot in slots { slot.is_matched or not slot.entry.could_stay_as(after) }
+  claim excuser_count(entries_of(slots), after)
+    <= slots.count(slot => slot.is_matched and slot.entry.kind() == after.kind())
 }

@@ -5,7 +5,6 @@ import ./entry { Copies, Entries, Entry }
 import ./moves { Contested }
 import ./options { Options }
 import ./pairing { Pairing, entries_of, only_surplus_is_left }
-import ./snapshot { Warning }
 import ./spare { Spare }
 import ./witnesses { Texts }
 import ./words
@@ -20,7 +19,11 @@ const without_wording: List<Detail> = [:column, :nothing]
 // What two warnings have to share, beside their kind, to be paired in one round of a pass.
 data Hint { message: List<u8> = [], column: Size = 0 }
 
-fn hint(warning: Warning, detail: Detail) -> Hint {
+// A warning that needs its wording sits out the rounds that don't compare that.
+fn hint(entry: Entry, detail: Detail) -> Hint? {
+  if entry.needs_wording and detail is :column | :nothing { return none }
+
+  warning = entry.warning
   match detail {
     :message_and_column => Hint { message: copy warning.message.bytes, column: warning.column }
     :wording_and_column => Hint { message: words.wording(warning.message), column: warning.column }
@@ -32,6 +35,7 @@ fn hint(warning: Warning, detail: Detail) -> Hint {
 }
 
 pub fn run(take entries: Entries, texts: Texts, options: Options) -> Pairing {
+  proved require every entry in entries.current { not entry.needs_wording }
   claim result.holds(old entries.baseline, old entries.current)
   claim result.min_likeness == options.min_line_likeness
   claim result.leaves_only_surplus()
@@ -73,7 +77,7 @@ fn match_by_sure_position(edit pairing: Pairing) {
   for detail in Detail.all {
     link_staying(
       edit pairing,
-      entry => some((try (try entry.place).sure_position(), hint(entry.warning, detail))),
+      entry => some((try (try entry.place).sure_position(), try hint(entry, detail))),
     )
   }
 }
@@ -81,14 +85,16 @@ fn match_by_sure_position(edit pairing: Pairing) {
 // Where several lines have the same content, those in the same surroundings are paired first. The
 // diff only guessed among those, so its choice counts for less than the warnings' details.
 fn match_by_content(edit pairing: Pairing, details: [Detail], contested: Contested) {
+  proved require every entry in entries_of(pairing.current) { not entry.needs_wording }
   claim pairing.extends_without_moves(old pairing)
   claim if (old pairing).is_balanced() { pairing.is_balanced() }
-  claim if details.last() == :nothing { pairing.has_no_pair_left() }
+  claim if details.last() == :wording { pairing.has_no_pair_left(needs_wording: true) }
+  claim if details.last() == :nothing { pairing.has_no_pair_left(needs_wording: false) }
 
   for detail in details {
     link_staying(
       edit pairing,
-      entry => some((try guessed_position(entry, contested), hint(entry.warning, detail))),
+      entry => some((try guessed_position(entry, contested), try hint(entry, detail))),
     )
     link_in_surroundings(edit pairing, :both, detail)
   }
@@ -98,9 +104,15 @@ fn match_by_content(edit pairing: Pairing, details: [Detail], contested: Contest
   }
 
   for done, detail in details {
-    invariant if details[..done].last() == :nothing { pairing.has_no_pair_left() }
+    invariant if details[..done].last() == :wording {
+      pairing.has_no_pair_left(needs_wording: true)
+    }
 
-    link_by_content(edit pairing, entry => some(hint(entry.warning, detail)))
+    invariant if details[..done].last() == :nothing {
+      pairing.has_no_pair_left(needs_wording: false)
+    }
+
+    link_by_content(edit pairing, entry => hint(entry, detail))
   }
 }
 
@@ -117,7 +129,7 @@ fn link_in_surroundings(edit pairing: Pairing, sides: Sides, detail: Detail) {
 
   link_by_content(
     edit pairing,
-    entry => some(((try entry.place).surroundings(sides), hint(entry.warning, detail))),
+    entry => some(((try entry.place).surroundings(sides), try hint(entry, detail))),
   )
 }
 
@@ -126,6 +138,12 @@ fn link_by_content<Shared: Key + Owned + Copy>(
   edit pairing: Pairing,
   hint_of: pure fn(Entry) -> Shared?,
 ) {
+  proved require every before: Entry {
+    every after: Entry {
+      hint_of(before) is none or hint_of(before) != hint_of(after) or before.allows_wording(after)
+    }
+  }
+
   claim pairing.extends_without_moves(old pairing)
   claim if (old pairing).is_balanced() { pairing.is_balanced() }
   claim every before in pairing.baseline {
@@ -146,6 +164,12 @@ fn link_staying<Shared: Key + Owned + Copy>(
   edit pairing: Pairing,
   hint_of: pure fn(Entry) -> Shared?,
 ) {
+  proved require every before: Entry {
+    every after: Entry {
+      hint_of(before) is none or hint_of(before) != hint_of(after) or before.allows_wording(after)
+    }
+  }
+
   claim pairing.extends_without_moves(old pairing)
   claim if (old pairing).is_balanced() { pairing.is_balanced() }
 

@@ -3,7 +3,7 @@ import ./following { Leads }
 import ./identity
 import ./options { Options }
 import ./renames
-import ./snapshot { InputError, Snapshot, Warning, fits, fits_either }
+import ./snapshot { InputError, Snapshot, Warning, content_under, fits, fits_either }
 import ./witnesses { Texts }
 
 // If several of the rules did run, the first by name is given, whatever the order of the input.
@@ -20,6 +20,8 @@ pub data Unmatched {
   skipped: List<Warning> = [],
   // The skipped warnings again, each at the path and the line that it has now.
   carried: List<Warning> = [],
+  // Those of them whose lines have been edited since their rules last ran.
+  on_edited_lines: Set<Warning> = Set(),
   // The baseline's contents for those of their texts that the current snapshot only lists.
   listed: Map<Text, Text> = Map(),
 }
@@ -33,6 +35,9 @@ pub fn set_aside(warnings: [Warning], texts: Texts, options: Options) -> Unmatch
 
   claim every warning in result.skipped { options.skipped_rules.has(warning.rule) }
   claim differ_only_in_place(result.skipped, result.carried)
+  claim are_edits_noted(
+    result.skipped, result.carried, result.on_edited_lines, texts.baseline, texts.current,
+  )
   claim every warning in result.fixed {
     not options.skipped_rules.has(warning.rule)
       or not is_as_it_was(warning.path, texts.baseline, texts.current, texts.successors)
@@ -68,6 +73,9 @@ pub fn set_aside(warnings: [Warning], texts: Texts, options: Options) -> Unmatch
     if carried is some(now) {
       unmatched.skipped.push(warning)
       unmatched.carried.push(now)
+      if leads.is_edited(warning) or texts.baseline.on_edited_lines.has(warning) {
+        unmatched.on_edited_lines.add(now)
+      }
     } else {
       unmatched.fixed.push(warning)
     }
@@ -105,6 +113,23 @@ fn listed_contents(unchanged: Map<Text, Text>, texts: Texts) -> Map<Text, Text> 
 pub spec fn differ_only_in_place(before: [Warning], after: [Warning]) -> Bool {
   before.size == after.size and every at, was in before {
     after[at] == Warning { ..was, path: after[at].path, line: after[at].line }
+  }
+}
+
+// Whether each warning that's kept is among `noted` if its line reads otherwise now, or if the
+// baseline had it on an edited line. A text that's only listed keeps the baseline's contents.
+pub spec fn are_edits_noted(
+  before: [Warning],
+  after: [Warning],
+  noted: Set<Warning>,
+  baseline: Snapshot,
+  current: Snapshot,
+) -> Bool {
+  before.size == after.size and every at, was in before {
+    noted.has(after[at])
+      or (not baseline.on_edited_lines.has(was)
+        and (not current.texts.has(after[at].path)
+          or content_under(current, after[at]) == content_under(baseline, was)))
   }
 }
 

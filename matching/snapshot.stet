@@ -1,6 +1,7 @@
 // What a checker reported at one time, with the texts that it read.
 import json { Json }
 import ./lines { Lines, content_at, written_at }
+import ./words
 
 // Warnings are ordered by their fields, so a sorted list goes through each text from its top.
 pub data Warning {
@@ -20,6 +21,9 @@ pub data Snapshot {
   texts: Map<Text, Text> = Map(),
   // The other texts that exist. Listing one stops it from being taken for half of a rename.
   other_paths: Set<Text> = Set(),
+  // Those of a baseline's warnings whose lines were edited while their rules were skipped. Each
+  // only excuses a warning with the same message apart from numbers. A refresh fills this in.
+  on_edited_lines: Set<Warning> = Set(),
 }
 
 pub Snapshot is Json
@@ -77,9 +81,10 @@ pub fn warned_texts(snapshot: Snapshot, side: Side) -> Map<Text, Lines> fails In
 pub fn with_warnings(
   snapshot: Snapshot,
   take warnings: List<Warning>,
+  take on_edited_lines: Set<Warning>,
   listed: Map<Text, Text> = Map(),
 ) -> Snapshot {
-  claim result.warnings == old warnings
+  claim result.warnings == old warnings and identical(result.on_edited_lines, old on_edited_lines)
   claim result.has_given_texts_from(snapshot)
   claim if listed.is_empty() { result.has_texts_from(snapshot) }
   claim if every warning in old warnings { fits_either(warning, snapshot, listed) } {
@@ -109,7 +114,7 @@ pub fn with_warnings(
     }
   }
 
-  Snapshot { warnings, texts, other_paths }
+  Snapshot { warnings, texts, other_paths, on_edited_lines }
 }
 
 // Whether each warning's text is there, and is long enough for it.
@@ -145,6 +150,12 @@ pub spec fn Snapshot.has_given_texts_from(self, other: Snapshot) -> Bool {
   (every path: Text { @has_path(path) == other.has_path(path) }) and every warning in @warnings {
     not other.texts.has(warning.path) or @texts.get(warning.path) == other.texts.get(warning.path)
   }
+}
+
+// Whether one of a baseline's warnings may excuse one that has this other's message.
+pub spec fn Snapshot.allows_wording(self, before: Warning, after: Warning) -> Bool {
+  not @on_edited_lines.has(before)
+    or words.without_numbers(before.message) == words.without_numbers(after.message)
 }
 
 // What a warning's line says, without its white space.

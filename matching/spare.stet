@@ -3,9 +3,11 @@
 import ./alignment { Surroundings }
 import ./entry { Kind }
 import ./pairing { Pairing, Slot }
+import ./words
 
 // A warning is counted with all of its kind, and again with just those between the same landmarks.
-data Group { kind: Kind, surroundings: Surroundings? = none }
+// Old warnings are counted apart if they need a wording that no current one of their kind has.
+data Group { kind: Kind, is_apart: Bool, surroundings: Surroundings? = none }
 
 pub type Spare {
   // How many more open warnings each group has now than it had in the baseline.
@@ -19,21 +21,36 @@ pub type Spare {
 
 pub fn Spare.new(pairing: Pairing) -> Spare {
   var growth = Map<Group, Int>()
-  baseline = pairing.baseline.map(slot => count(slot, edit growth, -1))
+  wordings = open_wordings(pairing)
+  baseline = pairing.baseline.map(slot => {
+    is_apart = slot.entry.needs_wording and not wordings.has(kind_and_wording(slot))
+    count(slot, is_apart, edit growth, -1)
+  })
+
   old_groups = growth.size
-  current = pairing.current.map(slot => count(slot, edit growth, 1))
+  current = pairing.current.map(slot => count(slot, is_apart: false, edit growth, 1))
   has_choice = current.any(
     groups => groups is some((wide, _)) and wide < old_groups and growth.value_at(wide) != 0
   )
   Spare { growth: growth.values(), baseline, current, has_choice }
 }
 
-fn count(slot: Slot, edit growth: Map<Group, Int>, change: Int) -> (Size, Size)? {
+// Those of the open current warnings, if any old one needs its wording.
+fn open_wordings(pairing: Pairing) -> Set<(Kind, List<u8>)> {
+  if not pairing.baseline.any(slot => slot.entry.needs_wording) { return Set() }
+  Set.of(pairing.current.filter(slot => not slot.is_matched).map(kind_and_wording))
+}
+
+fn kind_and_wording(slot: Slot) -> (Kind, List<u8>) {
+  (slot.entry.kind(), words.wording(slot.entry.warning.message))
+}
+
+fn count(slot: Slot, is_apart: Bool, edit growth: Map<Group, Int>, change: Int) -> (Size, Size)? {
   if slot.is_matched { return none }
 
-  wide = Group { kind: slot.entry.kind() }
+  wide = Group { kind: slot.entry.kind(), is_apart }
   narrow = Group {
-    kind: slot.entry.kind(),
+    ..wide,
     surroundings: slot.entry.place?.surroundings(:both) else Surroundings {},
   }
 

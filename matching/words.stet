@@ -12,15 +12,6 @@ pub fn has_word(line: [u8]) -> Bool {
   line.any(byte => is_word_byte(byte))
 }
 
-pub fn distinct(line: [u8]) -> Set<List<u8>> {
-  var found = Set<List<u8>>()
-  for run in line.chunks_by(byte => is_word_byte(byte)) {
-    if is_word_byte(run[0]) { found.add(run) }
-  }
-
-  found
-}
-
 // Gives each word a small number, so that many lines can be compared quickly.
 pub type Vocabulary { ids: Map<List<u8>, Size> = Map() }
 

@@ -131,7 +131,17 @@ test "the old warnings persist as they were, whatever warned lines are inserted"
     == described(snapshot_of(before).warnings, before)
 }
 
-test "they also do when their lines are edited and gain warnings" (seed: u32) {
+test "so do those that were kept on edited lines, among like ones that weren't" (seed: u32) {
+  var rng = random.new(seed)
+  before = projects.some_project(edit rng)
+  var baseline = snapshot_of(before)
+  baseline.on_edited_lines = Set.of(baseline.warnings.filter(_ => rng.below(2) == 0))
+  after = padded(edit rng, before, (edit dice, _) => Line { text: pick(edit dice, pool) })
+  report = findings.compare(baseline, snapshot_of(after))
+  expect report.new == [] and report.fixed == []
+}
+
+test "the old warnings persist when their lines are edited and gain warnings" (seed: u32) {
   var rng = random.new(seed)
   lines = told_apart(edit rng, 0)
   edited = lines.map(line => Line {

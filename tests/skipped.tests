@@ -11,6 +11,11 @@ fn project(texts: [(Str, Str)]) -> Snapshot {
 
 fn just_a(lines: Str) -> Snapshot { project([("a", lines)]) }
 
+// The same, as a refresh has it if each of the slow rule's warnings is on an edited line.
+fn edited(snapshot: Snapshot) -> Snapshot {
+  Snapshot { ..snapshot, on_edited_lines: Set.of(snapshot.warnings.filter(w => w.rule == "s")) }
+}
+
 fn skipping(rules: [Text]) -> Options { Options { skipped_rules: Set.of(rules) } }
 
 fn quick(baseline: Snapshot, current: Snapshot) -> Report {
@@ -105,7 +110,10 @@ test "a warning whose line is gone is fixed, so that it can't excuse one on anot
 fn check_followed(baseline: Snapshot, full: Snapshot) {
   report = quick(baseline, Snapshot { ..full, warnings: full.warnings.filter(w => w.rule != "s") })
   expect report.fixed == []
-  expect report.refreshed() == findings.compare(full, full).refreshed()
+  expect report.refreshed() == Snapshot {
+    ..findings.compare(full, full).refreshed(),
+    on_edited_lines: full.on_edited_lines,
+  }
 }
 
 test "a skipped warning keeps to its own line among those that read the same" {
@@ -121,8 +129,8 @@ test "it's kept on a like line if the diff guesses that its own was the one that
 }
 
 test "it follows an edit of its line, even if a line like the old one is left" {
-  check_followed(just_a("top, f(a b)!s!s, end"), just_a("top, new, f(a c)!s!s, end"))
-  check_followed(just_a("f(a b), top, f(a b)!s!q"), just_a("f(a b), top, f(a c)!s!q"))
+  check_followed(just_a("top, f(a b)!s!s, end"), edited(just_a("top, new, f(a c)!s!s, end")))
+  check_followed(just_a("f(a b), top, f(a b)!s!q"), edited(just_a("f(a b), top, f(a c)!s!q")))
 }
 
 test "it doesn't follow one that leaves the line less alike than the options allow" {
@@ -130,18 +138,19 @@ test "it doesn't follow one that leaves the line less alike than the options all
   expect summary(findings.compare(just_a("f(a b)!s"), just_a("f(a c)"), options)) == "fixed 1"
 }
 
-test "it doesn't follow an edit that removed a word of its message" {
+test "it follows an edit that removed a word of its message, and is judged at night" {
   report = quick(just_a("import a b!s:a is unused!s:b is unused"), just_a("import c b"))
-  expect report.fixed.map(warning => warning.message) == ["a is unused"]
-  expect report.refreshed() == just_a("import c b!s:b is unused")
+  expect report.refreshed() == edited(just_a("import c b!s:a is unused!s:b is unused"))
 
-  night = just_a("import c b!s:b is unused!s:c is unused")
-  expect findings.compare(report.refreshed(), night).new == [night.warnings[1]]
+  current = just_a("import c b!s:b is unused!s:c is unused")
+  night = findings.compare(report.refreshed(), current)
+  expect night.new == [current.warnings[1]]
+  expect night.fixed.map(warning => warning.message) == ["a is unused"]
 }
 
-test "a number in its message isn't such a word" {
+test "it keeps its message, even if the edit changed a number that's quoted there" {
   expect quick(just_a("wait(a 80)!s:80 is too long"), just_a("wait(a 90)")).refreshed()
-    == just_a("wait(a 90)!s:80 is too long")
+    == edited(just_a("wait(a 90)!s:80 is too long"))
 }
 
 const stays = "1, 2, 3, 4, 5, 6, 7, 8"
@@ -220,16 +229,9 @@ test "names are compared exactly, and one that no warning has does nothing" {
 
 // The limits in README.md and NOTES.md, so that none of them changes unnoticed.
 
-test "on an edited line, the next run accepts the rule's warning whatever its message" {
-  (baseline, night) = (just_a("f(a b)!s:slow"), just_a("f(a c)!s:unsafe"))
-  expect summary(findings.compare(baseline, night)) == "new 1, fixed 1"
-  expect summary(findings.compare(quick(baseline, just_a("f(a c)")).refreshed(), night))
-    == "1->1 position"
-}
-
 test "an inserted line that's more alike takes the warning from an edited one" {
   expect quick(just_a("f(a b)!s"), just_a("f(a c), f(a b d)")).refreshed()
-    == just_a("f(a c), f(a b d)!s")
+    == edited(just_a("f(a c), f(a b d)!s"))
 }
 
 test "a like line that arrives takes the warning from one that moved away" {

@@ -1,7 +1,7 @@
 // Lines that are edited while the rule s is skipped, and what its next run then says.
 import findings { Options, Report, Snapshot }
 import json
-import ./helpers { slashed, summary }
+import ./helpers { slashed, slashed_texts, summary }
 
 fn quick(baseline: Snapshot, current: Snapshot) -> Report {
   findings.compare(baseline, current, Options { skipped_rules: Set.of(["s"]) })
@@ -85,4 +85,34 @@ test "if that word was what it was about, it's fixed at night" {
   expect summary(quick(slashed(unused_os), edited)) == "skipped 2"
   expect night(after_runs(unused_os, [edited]), "one / import sys !s:sys is unused / three")
     == "new 2, fixed 2"
+}
+
+test "it doesn't matter to a like warning on a line that wasn't edited" {
+  before = "f / import os !s:os is unused / g / import os, sys !s:os is unused"
+  baseline = after_runs(before, [slashed("f / import os, sys / g / import os, sys")])
+  expect night(baseline, "f / import os, sys !s:os is unused / g / import os, sys !s:other")
+    == "2->2 position, 4->4 position"
+  expect night(baseline, "f / import os, sys !s:other / g / import os, sys !s:os is unused")
+    == "new 2, 4->4 position, fixed 2"
+}
+
+const stays = "1 / 2 / 3 / 4 / 5"
+
+test "it can move away, though a like line with another message arrives" {
+  edited = slashed("{stays} / f1 / f2 / x(a, c) / f3")
+  baseline = after_runs("{stays} / f1 / f2 / x(a, b) !s:slow / f3", [edited])
+  current =
+    slashed_texts([("a", "{stays} / x(a, c) !s:unsafe"), ("b", "f1 / f2 / x(a, c) !s:slow / f3")])
+
+  expect summary(findings.compare(baseline, current)) == "new 6, 8->3 move"
+}
+
+test "it doesn't stop a like line with another message from moving in" {
+  code = "f1 / f2 / x(a, c) !s:unsafe / f3"
+  baseline = quick(
+    slashed_texts([("a", "{stays} / x(a, b) !s:slow"), ("b", "{stays} / {code}")]),
+    slashed_texts([("a", "{stays} / x(a, c)"), ("b", "{stays} / f1 / f2 / x(a, c) / f3")]),
+  ).refreshed()
+  current = slashed_texts([("a", "{stays} / {code}"), ("b", stays)])
+  expect summary(findings.compare(baseline, current)) == "8->8 move, fixed 6"
 }
