@@ -1,5 +1,5 @@
 import findings { Options, Snapshot, Warning }
-import ./helpers { listed_texts, marked, marked_texts, moves_off, summary }
+import ./helpers { listed_texts, marked, marked_texts, moves_off, slashed, slashed_texts, summary }
 
 const body = "one\ntwo !r\nthree\nfour"
 
@@ -204,6 +204,44 @@ test "a warning on the whole text or on its end doesn't keep it in place" {
 test "a small text with a warning doesn't take the path of an edited one that always had it" {
   baseline = marked_texts([("a", body), ("b", "two !r")])
   expect followed(baseline, marked("one\ntwo !r\nthree")) == ": 2->2 position, fixed 1"
+}
+
+test "a deleted text doesn't take the path of an edited one that has as many lines there" {
+  baseline = slashed_texts([
+    ("conf", "import os !u / HOST = 'a' / print('x', HOST) !p"),
+    ("old", each("", "import os", "import os !u")),
+  ])
+
+  current = slashed_texts([("conf", `import os !u /  / HOST = "a" / print("x", HOST) !p`)])
+  report = findings.compare(baseline, current)
+  expect report.renames().is_empty() and report.new == []
+  expect report.persisting.map(found => found.before) == baseline.warnings[..2]
+}
+
+test "one that has more lines there does" {
+  baseline = slashed_texts([("a", "h / x1 / x2 !r"), ("b", "h / y1 / y2 / y3")])
+  expect followed(baseline, slashed_texts([("b", "h / x1 / x2 !r")])) == "a->b: 3->3 position"
+}
+
+test "a text without a word isn't taken for a new one that has its blank line" {
+  whole = Warning { path: "init", line: 0, rule: "r" }
+  baseline = Snapshot { ..slashed_texts([("init", "")]), warnings: [whole] }
+  current = Snapshot {
+    ..slashed_texts([("init", "VERSION = 1"), ("tool", "import os /  / run()")]),
+    warnings: [whole, Warning { ..whole, path: "tool" }],
+  }
+
+  expect followed(baseline, current) == ": new 0, 0->0 position"
+  expect unmatched(baseline, current) == "new tool:0"
+}
+
+test "if it's renamed and gains a word, that has to be stated" {
+  baseline = slashed("\{ !r / }")
+  expect followed(baseline, slashed_texts([("b", "\{ !r / }")])) == "a->b: 1->1 position"
+
+  filled = slashed_texts([("b", "\{ !r / x / }")])
+  expect followed(baseline, filled) == ": new 1, fixed 1"
+  expect followed(baseline, filled, stating([("a", "b")])) == "a->b: 1->1 position"
 }
 
 test "renamed texts with the same distinct lines are told apart by their warnings" {
