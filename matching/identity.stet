@@ -28,7 +28,7 @@ pub spec fn plainly_became(
 }
 
 // Whether an old text can have become the one at a current path. Either the caller says so, or it's
-// the same path, or enough of its lines are there.
+// the same path, or enough of its lines are there. If it had no word, the other can't have one.
 pub spec fn may_have_become(
   old_path: Text,
   path: Text,
@@ -110,7 +110,13 @@ pub spec fn resembles(
 ) -> Bool {
   text = baseline.texts.get(old_path) else return false
   now = current.texts.get(path) else return false
-  has_enough_lines(now, text, options.min_text_likeness)
+  has_enough_lines(now, text, options.min_text_likeness) and (has_a_word(text) or not has_a_word(now))
+}
+
+pub spec fn has_a_word(text: Str) -> Bool {
+  opaque
+
+  distinct_lines(text).filter(line => is_worded(line)).size > 0
 }
 
 pub spec fn has_enough_lines(now: Str, text: Str, percent: Int) -> Bool {

@@ -110,6 +110,10 @@ pub fn words_in(line: Str) -> List<Text> {
 
 const separators = ascii_set_where(c => c is not 'a'..='z' | '0'..='9')
 
+pub fn worded_lines(lines: [Line]) -> Set<Text> {
+  Set.of(lines.map(line => squeezed(line.text)).filter(line => not words_in(line).is_empty()))
+}
+
 // Whether a text has this percentage of an old one's telling lines, and one of its warnings.
 pub fn keeps_enough_and_a_warning(now: [Line], was: [Line], percent: Int) -> Bool {
   distinct = Set.of(was.map(line => squeezed(line.text))).keys()

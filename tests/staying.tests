@@ -1,8 +1,11 @@
-// Rule 7, on generated projects whose texts are edited, and copied or merged into each other.
+// Rules 7 and 12, on generated projects whose texts are edited, and copied or merged into each
+// other.
 import findings { Options, Report }
 import random
 import ./helpers { moves_off }
-import ./projects { Project, keeps_enough_and_a_warning, paths, pick, reworked, snapshot_of }
+import ./projects {
+  Line, Project, keeps_enough_and_a_warning, paths, pick, reworked, snapshot_of, worded_lines,
+}
 
 // Deletes or edits each text, and then pastes whole old texts under used and unused paths.
 fn mixed_up(edit rng: random.Rng, before: Project) -> Project {
@@ -48,6 +51,55 @@ test "a text that keeps enough lines and a warning is judged as if it were alone
       if not keeps_enough_and_a_warning(now, was, options.min_text_likeness) { continue }
       expect not report.renames().any((from, to) => from == path or to == path)
       check_same_verdicts(path, report, findings.compare(only(before, path), only(after, path)))
+    }
+  }
+}
+
+// Many of its texts have just a line or two, and some have no word.
+fn some_small_texts(edit rng: random.Rng) -> Project {
+  var project = Project()
+  for path in paths + ["c", "d"] {
+    if rng.below(4) == 0 { continue }
+    project[path] = copy projects.some_lines(edit rng).first_items(1 + rng.below(5))
+  }
+
+  project
+}
+
+fn shared_lines(was: [Line], now: [Line]) -> Size {
+  worded_lines(was).intersection(worded_lines(now)).size
+}
+
+test "a text that went nowhere only loses its path to one with more lines there" (seed: u32) {
+  var rng = random.new(seed)
+  for _ in 0..10 {
+    (before, after) = (some_small_texts(edit rng), some_small_texts(edit rng))
+    options = Options { min_text_likeness: [0, 25, 50, 50, 75, 100][rng.below(6)] }
+    renames = findings.compare(snapshot_of(before), snapshot_of(after), options).renames()
+    for old_path, path in renames {
+      expect not worded_lines(before[old_path]).is_empty() or worded_lines(after[path]).is_empty()
+      if before.has(path) and not renames.has(path) {
+        expect shared_lines(before[old_path], after[path]) > shared_lines(before[path], after[path])
+      }
+    }
+  }
+}
+
+test "a deleted text only matters to an edited one if it has more lines there" (seed: u32) {
+  var rng = random.new(seed)
+  for _ in 0..10 {
+    (was, now) = (projects.some_lines(edit rng), projects.some_lines(edit rng))
+    small =
+      projects.some_lines(edit rng).first_items(rng.below(4)).map(line => Line { text: line.text })
+    (before, after) =
+      (Project.of_pairs([("a", was), ("gone", small)]), Project.of_pairs([("a", now)]))
+    report = projects.compared(before, after)
+    (own, rival) = (shared_lines(was, now), shared_lines(small, now))
+    if rival <= own or 2 * rival < worded_lines(small).size {
+      expect report.renames().is_empty()
+      check_same_verdicts("a", report, findings.compare(only(before, "a"), only(after, "a")))
+    } else if 2 * own < worded_lines(was).size {
+      expect report.renames().get("gone") == "a"
     }
   }
 }
