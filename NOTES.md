@@ -15,11 +15,12 @@ None.
 9. Skipping a rule changes no verdict or evidence for the other rules' warnings.
 10. A refresh keeps every skipped warning, with its text, and at the line that its own is taken to have become.
 11. A warning that was carried across an edit while its rule was skipped never excuses one with other wording.
+12. Unless I state a rename, a text that isn't taken to have gone elsewhere only loses its path to one that has more lines there than it has itself, counting distinct lines that have a word.
 
 ## Other rules that a user would notice
 - A warning whose own line was edited may look new if an insertion puts back its old line or another that was removed, or if the edited line can be confused with another warned line. Other insertions, including copies of lines that are still there, have to leave it matched.
-- A rename has to be stated when the old path still has all the old lines, is kept by rule 7, or is only in `other_paths`; when the new path was only in the baseline's `other_paths`, is kept by rule 7, or still has all of its own old lines, as an empty text does; when the renamed text lost lines and a similar one took its path; and when too few of its lines are left.
-- Copying an old text's lines into another text can change which one it's taken for. So a text that lost a line, and that rule 7 doesn't keep, can lose its path to one that's merged into it.
+- A rename has to be stated when the old path still has all the old lines, is kept by rule 7, or is only in `other_paths`; when the new path was only in the baseline's `other_paths`, is kept by rule 7, or still has all of its own old lines, as an empty text does; when the text that had the new path is kept by rule 12; when the renamed text lost lines and a similar one took its path; when it had no word and has gained one, even by an insertion; and when too few of its lines are left.
+- Copying an old text's lines into another text can change which one it's taken for. So a text that lost a line, and that rule 7 doesn't keep, can lose its path to one that's merged into it and has more lines there.
 - Each old text has at most one successor. If most of a text is split off, it follows that part, and the warnings that stayed behind persist only as moves.
 - Where moves compete, the one with the most moved witnesses wins, then the same message, then the same column. Last comes the earliest current warning, by path and line, and then the earliest old one.
 - Witnesses count at any distance. So if neighbors with like warnings go to different places, one can take the other's match, and leave a warning that looks new.
@@ -35,7 +36,7 @@ None.
 - A position settles a match only if the line is in the same surroundings, and no identical line came or went there. Among other lines that read the same, a message that's the same apart from numbers counts most. Then come the surroundings, the column and the exact message, the diff's guess, and last the earliest with the earliest.
 - Among edited lines in the same surroundings, the most alike wins, then the same message, the same column and the earliest. The order of the input decides nothing.
 - A line's surroundings are its landmarks: the nearest lines above and below that have a word and occur exactly once in each version, or else the ends of the text. Sharing both is tried first, and then either. Last, a line that would be one of those, had it not been copied, counts at each of its copies.
-- Rename detection counts only the lines that have a word, unless the text has none. An empty text is only taken for another empty one, so one that's renamed and filled needs a stated rename.
+- Rename detection counts only the lines that have a word, unless the text has none. Such a text is only taken for renamed to another without a word. An empty text is only taken for another empty one, so one that's renamed and filled needs a stated rename.
 - Of several possible renames, the one with the most of the old lines wins, then the one with the most of the old warnings, then the one whose path ends the same way, and then the one that differs least. An old text without a word chooses last. The warnings in other copies are new.
 - Where rule 7 doesn't decide, a text stays under its own path while enough of its lines do. Otherwise it follows them to a new or rewritten text, and if there's none, it counts as rewritten in place.
 - The exception is for texts that are much alike and take each other's paths. If a text has lost a line, and all its lines and some of its warnings are under another path, both paths go to the texts that fit them best, apart from one that rule 7 keeps. A new path only counts if it has more of the warnings than the text kept.

@@ -1,7 +1,8 @@
 // Finds renamed texts by their lines.
 import ./best_first { Choices, Offer }
 import ./identity {
-  distinct_lines, has_enough_lines, has_every_line, is_one_to_one, keeps_a_warning, telling_lines,
+  distinct_lines, has_a_word, has_enough_lines, has_every_line, is_one_to_one, keeps_a_warning,
+  telling_lines,
 }
 import ./lines { Lines, content_at }
 import ./options { Percent }
@@ -49,7 +50,9 @@ pub fn detect(
       and paths.has(path)
       and baseline.texts.has(old_path)
       and current.texts.has(path)
-      and has_enough_lines(current.texts[path], baseline.texts[old_path], min_likeness)
+      and (path == old_path
+        or (has_enough_lines(current.texts[path], baseline.texts[old_path], min_likeness)
+          and (has_a_word(baseline.texts[old_path]) or not has_a_word(current.texts[path]))))
   }
 
   claim every kept in old_paths {
@@ -112,23 +115,29 @@ fn best_fits(edited: [Profile], arrived: [Profile], min_likeness: Percent) -> Ma
   claim every old_path, path in result {
     any text in edited {
       any now in arrived {
-        text.path == old_path and now.path == path and text.fits(now, min_likeness)
+        text.path == old_path and now.path == path and text.may_go_to(now, min_likeness)
       }
     }
   }
 
   index = Index(arrived)
+  at_path = by_path(arrived)
   var choices = Choices<Fit>.new(edited.size)
   while choices.next_turn() is some(left) {
     invariant choices.chosen.size == edited.size
     invariant every at, choice in choices.chosen {
       if choice is some(offer) {
-        offer.right < arrived.size and edited[at].fits(arrived[offer.right], min_likeness)
+        offer.right < arrived.size and edited[at].may_go_to(arrived[offer.right], min_likeness)
       }
     }
 
-    offer = edited[left].best_offer(left, choices, arrived, index, min_likeness) else continue
-    choices.choose(left, offer)
+    text = edited[left]
+    if text.best_offer(left, choices, arrived, index, min_likeness) is some(offer) {
+      choices.choose(left, offer)
+    } else if at_path.get(text.path) is some(right) {
+      staying = Offer { right, score: text.fit_in_place(arrived[right]) }
+      if choices.improves_on(left, staying, none) { choices.choose(left, staying) }
+    }
   }
 
   chosen = choices.chosen
@@ -222,7 +231,7 @@ fn settled_paths(edited: [Profile], arrived: [Profile], min_likeness: Percent) -
     for at in index.holders_by_rarity(text)[0] {
       other = arrived[at]
       is_at_stake = settled.has(text.path) or settled.has(other.path)
-      if other.path == text.path or not is_at_stake { continue }
+      if other.path == text.path or not is_at_stake or not text.is_comparable(other) { continue }
 
       // A text that was copied and then edited isn't taken for its copy, if it kept its warnings.
       to_beat = if staying.has(other.path) { 0 } else { kept_warnings }
@@ -241,6 +250,9 @@ fn profiles(paths: [Text], snapshot: Snapshot) -> List<Profile> {
   claim is_permutation(result.map(text => text.path), paths)
   claim every text in result { text.describes(snapshot) }
   claim every text in result { text.has_warnings_of(snapshot) }
+  claim every text in result {
+    snapshot.texts.get(text.path) is some(contents) and text.has_words == has_a_word(contents)
+  }
 
   warnings = snapshot.warnings.group_by(warning => warning.path)
   paths.sorted().map(path => Profile(path, snapshot.texts[path], warnings.get(path) else []))
@@ -250,6 +262,7 @@ fn Profile.new(path: Str, text: Str, warnings: [Warning] = []) -> Profile {
   claim result.path == path
   claim result.lines.keys() == distinct_lines(text)
   claim result.telling_contents() == telling_lines(text)
+  claim result.has_words == has_a_word(text)
   claim every warning in warnings { result.has_warning(warning, text) }
 
   all = Lines(text)
@@ -305,7 +318,7 @@ fn Profile.best_offer(
   min_likeness: Percent,
 ) -> Offer<Fit>? {
   claim if result is some(offer) {
-    offer.right < arrived.size and @fits(arrived[offer.right], min_likeness)
+    offer.right < arrived.size and @may_go_to(arrived[offer.right], min_likeness)
   }
 
   needed = @lines_needed(min_likeness)
@@ -314,7 +327,7 @@ fn Profile.best_offer(
     // A text that hasn't been seen yet lacks all the rarer lines.
     if @telling.size - lacking < (best?.score.shared_lines else needed) { break }
     for right in holders {
-      if not seen.add(right) { continue }
+      if not @is_comparable(arrived[right]) or not seen.add(right) { continue }
       at_best = Offer { right, score: @fit_at_best(arrived[right], lacking) }
       if not choices.improves_on(left, at_best, best) { continue }
 
@@ -326,6 +339,12 @@ fn Profile.best_offer(
   }
 
   best
+}
+
+// Any text can have a blank line or a bracket, so one that has nothing else isn't taken for renamed
+// to one with a word.
+fn Profile.is_comparable(self, now: Profile) -> Bool {
+  @has_words or not now.has_words or now.path == @path
 }
 
 // It's a share of the old text alone, so that inserting lines can't hide a rename.
@@ -367,6 +386,18 @@ fn Profile.fit(self, other: Profile) -> Fit {
   claim result.shared_lines == @telling_contents().count(line => other.lines.has(line))
 
   @fit_sharing(other, @shared_with(other), @lines.count(line => other.lines.has(line)))
+}
+
+// A text that has nowhere else to go keeps its path, however few of its lines are left, unless
+// another has more lines with a word there. So it wins every tie.
+fn Profile.fit_in_place(self, now: Profile) -> Fit {
+  Fit {
+    has_words: true,
+    shared_lines: if @has_words { @shared_with(now) } else { 0 },
+    shared_warnings: Int.max_value(),
+    shared_path_parts: 0,
+    minus_differing_lines: 0,
+  }
 }
 
 // No text that lacks this many of the telling lines fits better.
@@ -415,6 +446,10 @@ spec fn Profile.fits(self, other: Profile, min_likeness: Int) -> Bool {
   opaque
 
   100 * @telling_contents().count(line => other.lines.has(line)) >= min_likeness * @telling.size
+}
+
+spec fn Profile.may_go_to(self, now: Profile, min_likeness: Int) -> Bool {
+  now.path == @path or (@fits(now, min_likeness) and (@has_words or not now.has_words))
 }
 
 spec fn Profile.telling_contents(self) -> [[u8]] {

@@ -43,17 +43,46 @@ test "the search chooses what comparing every pair of texts would" (
     for right, now in arrived {
       fit = text.fit(now)
       has_enough = fit.shared_lines >= max(1, text.lines_needed(min_likeness))
-      if has_enough or (text.lines.is_empty() and now.lines.is_empty()) {
+      is_allowed = text.has_words or not now.has_words or text.path == now.path
+      if is_allowed and (has_enough or (text.lines.is_empty() and now.lines.is_empty())) {
         offers.push((fit, -left, -right))
       }
     }
   }
 
-  var expected = Map<Text, Text>()
-  for (_, left, right) in offers.sorted().reversed() {
-    (old_path, path) = (edited[-left].path, arrived[-right].path)
-    if not expected.has(old_path) and not expected.values().has(path) { expected[old_path] = path }
+  // A rename is ruled out if it takes the path of a text that went nowhere, and has no more lines
+  // there. That can leave another text with nowhere to go.
+  var expected = best_pairs(offers, edited, arrived)
+  loop {
+    allowed = offers.filter(((_, left, right)) => {
+      (text, now) = (edited[-left], arrived[-right])
+      owner = edited.first_where(other => other.path == now.path) else return true
+      expected.has(owner.path) or worded_in(text, now) > worded_in(owner, now)
+    })
+
+    if allowed.size == offers.size { break }
+    offers = allowed
+    expected = best_pairs(offers, edited, arrived)
   }
 
-  expect best_fits(edited, arrived, min_likeness) == expected
+  expect renamed(best_fits(edited, arrived, min_likeness)) == renamed(expected)
+}
+
+fn best_pairs(offers: [(Fit, Int, Int)], edited: [Profile], arrived: [Profile]) -> Map<Text, Text> {
+  var pairs = Map<Text, Text>()
+  for (_, left, right) in offers.sorted().reversed() {
+    (old_path, path) = (edited[-left].path, arrived[-right].path)
+    if not pairs.has(old_path) and not pairs.values().has(path) { pairs[old_path] = path }
+  }
+
+  pairs
+}
+
+fn worded_in(text: Profile, now: Profile) -> Size {
+  text.lines.count(line => words.has_word(line) and now.lines.has(line))
+}
+
+// `detect` may leave out a text that stayed.
+fn renamed(successors: Map<Text, Text>) -> Map<Text, Text> {
+  successors.filter((old_path, path) => old_path != path)
 }

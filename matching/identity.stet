@@ -110,7 +110,8 @@ pub spec fn resembles(
 ) -> Bool {
   text = baseline.texts.get(old_path) else return false
   now = current.texts.get(path) else return false
-  has_enough_lines(now, text, options.min_text_likeness) and (has_a_word(text) or not has_a_word(now))
+  has_enough_lines(now, text, options.min_text_likeness)
+    and (has_a_word(text) or not has_a_word(now))
 }
 
 pub spec fn has_a_word(text: Str) -> Bool {

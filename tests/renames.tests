@@ -34,8 +34,8 @@ test "brackets and blank lines don't make two texts alike" {
   expect followed(marked("\{ !r\n\nthis\n}"), current) == ": new 1, fixed 1"
 }
 
-test "a text without a word is still found after lines were inserted" {
-  current = marked_texts([("b", "inserted\n} !r")])
+test "a text without a word is still found after lines without one were inserted" {
+  current = marked_texts([("b", "]\n} !r")])
   expect followed(marked("\n\n} !r"), current) == "a->b: 3->2 position"
 }
 

@@ -1,7 +1,7 @@
 // Rule 6, on generated projects whose texts take each other's paths.
 import findings { Options, Snapshot }
 import random
-import ./projects { Line, Project, paths, snapshot_of, squeezed, with_inserted }
+import ./projects { Line, Project, paths, snapshot_of, squeezed, with_inserted, worded_lines }
 
 // Gives each text a path, which may be its own, another text's or one that's unused.
 fn some_moves(edit rng: random.Rng, project: Project) -> Map<Text, Text> {
@@ -19,7 +19,8 @@ fn has_every_line(now: [Line], was: [Line]) -> Bool {
 }
 
 // States some of the moves. Those always include a move whose old path still has every line of the
-// old text, or enough of them and one of its warnings, as a text does when it stayed.
+// old text, or enough of them and one of its warnings, as a text does when it stayed. They also
+// include the move of a text that gained its first word.
 fn some_stated(
   edit rng: random.Rng,
   before: Project,
@@ -31,7 +32,11 @@ fn some_stated(
     looks_kept = after.get(old_path) is some(now)
       and (has_every_line(now, before[old_path])
         or projects.keeps_enough_and_a_warning(now, before[old_path], options.min_text_likeness))
-    if (looks_kept and path != old_path) or rng.below(4) == 0 { options.renames[old_path] = path }
+    is_filled =
+      worded_lines(before[old_path]).is_empty() and not worded_lines(after[path]).is_empty()
+    if ((looks_kept or is_filled) and path != old_path) or rng.below(4) == 0 {
+      options.renames[old_path] = path
+    }
   }
 
   options

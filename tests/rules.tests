@@ -56,7 +56,12 @@ test "unrelated lines change no verdict, whatever else was edited" (seed: u32) {
   edited = Project.of_pairs([(pick(edit rng, paths), some_lines(edit rng))])
   padded = with_inserted(edit rng, edited, (edit dice) => Line { text: "inserted {dice.below(3)}" })
 
-  (plain, report) = (compared(before, edited), compared(before, padded))
+  // If a text without a word is renamed and gains one, that has to be stated.
+  var options = findings.Options {}
+  if projects.worded_lines(before["a"]).is_empty() { options.renames["a"] = edited.keys()[0] }
+
+  plain = findings.compare(snapshot_of(before), snapshot_of(edited), options)
+  report = findings.compare(snapshot_of(before), snapshot_of(padded), options)
   expect report.fixed == plain.fixed
   expect report.new.map(w => (line_of(padded, w), w.rule, w.message))
     == plain.new.map(w => (line_of(edited, w), w.rule, w.message))
