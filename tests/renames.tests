@@ -349,6 +349,40 @@ test "a clean text overwrites another, if the baseline lists it" {
   expect findings.compare(baseline, current, options).persisting[0].evidence is :move(_, 5)
 }
 
+test "a rename that's stated in steps counts as one" {
+  options = stating([("a", "b"), ("b", "c"), ("c", "d")])
+  expect followed(slashed("x !r / p / q"), slashed_texts([("d", "x !r / z")]), options)
+    == "a->d: 1->1 position"
+}
+
+test "a text that's renamed and renamed back stays" {
+  text = slashed("x !r / p")
+  expect followed(text, text, stating([("a", "b"), ("b", "a")])) == ": 1->1 position"
+}
+
+test "two renames aren't steps if a snapshot has the path between them" {
+  options = stating([("a", "b"), ("b", "c")])
+  baseline = slashed_texts([("a", "x !r"), ("b", "y !r")])
+  expect followed(baseline, slashed_texts([("b", "x !r"), ("c", "y !r")]), options)
+    == "a->b b->c: 1->1 position, 1->1 position"
+
+  (before, after) = (slashed("x !r"), slashed_texts([("c", "x !r")]))
+  listed = Set<Text>.of(["b"])
+  expect followed(Snapshot { ..before, other_paths: listed }, after, options) == ": new 1, fixed 1"
+  expect followed(before, Snapshot { ..after, other_paths: listed }, options)
+    == "a->b: new 1, fixed 1"
+}
+
+test "renames that go round among paths that no snapshot has are ignored" {
+  options = stating([("x", "y"), ("y", "x"), ("z", "z")])
+  expect followed(marked(body), marked(body), options) == ": 2->2 position"
+}
+
+test "steps that pass through one path twice are refused" {
+  options = stating([("a", "x"), ("x", "y"), ("y", "x")])
+  expect findings.compare(marked(body), marked(body), options) fails :renamed_twice("x")
+}
+
 test "two renames to one path are refused" {
   options = stating([("a", "c"), ("b", "c")])
   expect findings.compare(marked(body), marked(body), options) fails :renamed_twice("c")
