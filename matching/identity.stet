@@ -18,9 +18,9 @@ pub spec fn plainly_became(
 
   text = baseline.texts.get(old_path) else return false
   now = current.texts.get(path) else return false
-  if options.renames.get(old_path) is some(stated) { return path == stated }
+  if stated_path(old_path, baseline, current, options) is some(stated) { return path == stated }
   path == old_path
-    and not is_stated_target(path, baseline, options)
+    and not is_stated_target(path, baseline, current, options)
     and (has_every_line(now, text)
       or (has_enough_lines(now, text, options.min_text_likeness)
         and keeps_a_warning(path, baseline, current))
@@ -38,14 +38,48 @@ pub spec fn may_have_become(
 ) -> Bool {
   opaque
 
-  if options.renames.get(old_path) is some(stated) { return path == stated }
-  not is_stated_target(path, baseline, options)
+  if stated_path(old_path, baseline, current, options) is some(stated) { return path == stated }
+  not is_stated_target(path, baseline, current, options)
     and (path == old_path or resembles(old_path, path, baseline, current, options))
 }
 
 // Whether the caller says that a text that the baseline knows of was renamed to this path.
-pub spec fn is_stated_target(path: Text, baseline: Snapshot, options: Options) -> Bool {
-  any old_path, stated in options.renames { stated == path and baseline.has_path(old_path) }
+pub spec fn is_stated_target(
+  path: Text,
+  baseline: Snapshot,
+  current: Snapshot,
+  options: Options,
+) -> Bool {
+  any old_path, _ in options.renames {
+    stated_path(old_path, baseline, current, options) == path and baseline.has_path(old_path)
+  }
+}
+
+// Where the caller says that a text went, in one step or in several.
+pub spec fn stated_path(
+  old_path: Text,
+  baseline: Snapshot,
+  current: Snapshot,
+  options: Options,
+) -> Text? {
+  first = try options.renames.get(old_path)
+  after_steps(first, options.renames.size, baseline, current, options)
+}
+
+// Goes on by the stated renames, at most this many times, while neither snapshot has the path.
+pub spec fn after_steps(
+  first: Text,
+  steps: Int,
+  baseline: Snapshot,
+  current: Snapshot,
+  options: Options,
+) -> Text {
+  decreases steps
+
+  if steps <= 0 { return first }
+  path = after_steps(first, steps - 1, baseline, current, options)
+  if baseline.has_path(path) or current.has_path(path) { return path }
+  options.renames.get(path) else path
 }
 
 pub spec fn has_every_line(now: Str, text: Str) -> Bool {

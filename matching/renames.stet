@@ -63,7 +63,7 @@ fn stated(baseline: Snapshot, current: Snapshot, options: Options) -> Known {
   claim fails == not is_one_to_one(options.renames)
   claim if succeeds {
     every path: Text {
-      result.claimed.has(path) == is_stated_target(path, baseline, options)
+      result.claimed.has(path) == is_stated_target(path, baseline, current, options)
     }
   }
 

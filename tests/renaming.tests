@@ -1,6 +1,7 @@
 // Rule 6, on generated projects whose texts take each other's paths.
 import findings { Options, Snapshot }
 import random
+import ./moving
 import ./projects { Line, Project, paths, snapshot_of, squeezed, with_inserted, worded_lines }
 
 // Gives each text a path, which may be its own, another text's or one that's unused.
@@ -81,6 +82,46 @@ test "a rename from a path that the baseline doesn't know changes nothing" (seed
   plain = findings.compare(baseline, snapshot_of(after), known)
   expect (report.new, report.persisting, report.fixed) == (plain.new, plain.persisting, plain.fixed)
   expect report.renames() == plain.renames()
+}
+
+// Each rename goes through up to three paths of its own, and the steps are in any order.
+fn in_steps(edit rng: random.Rng, renames: Map<Text, Text>) -> Map<Text, Text> {
+  var steps = List<(Text, Text)>()
+  for old_path, path in renames {
+    stops = [old_path] + List.filled_by(rng.below(4), at => "{old_path} on its way {at}") + [path]
+    for at in 1..stops.size { steps.push((stops[at - 1], stops[at])) }
+  }
+
+  rng.shuffle(edit steps)
+  Map.of_pairs(steps)
+}
+
+test "stating renames in steps gives the same report as stating them in one" (seed: u32) {
+  var rng = random.new(seed)
+  (before, after) = (projects.some_project(edit rng), projects.some_project(edit rng))
+  var current = snapshot_of(after), options = Options {}
+  if rng.below(2) == 0 {
+    options.skipped_rules.add("s")
+    current.warnings.retain(warning => warning.rule != "s")
+  }
+
+  // Some of these are from a path that the baseline lacks, or to one that's gone.
+  var targets = paths + ["c"]
+  rng.shuffle(edit targets)
+  for at, old_path in paths {
+    if rng.below(3) > 0 { options.renames[old_path] = targets[at] }
+  }
+
+  baseline = moving.given(edit rng, before)
+  plain = findings.compare(baseline, current, options)
+  report = findings.compare(baseline, current, Options {
+    ..options,
+    renames: in_steps(edit rng, options.renames),
+  })
+
+  expect (report.new, report.persisting, report.fixed) == (plain.new, plain.persisting, plain.fixed)
+  expect (report.skipped, report.renames()) == (plain.skipped, plain.renames())
+  expect report.refreshed() == plain.refreshed()
 }
 
 test "a refresh loses nothing when a folder's move is stated again" (seed: u32) {
