@@ -16,6 +16,7 @@ None.
 10. A refresh keeps every skipped warning, with its text, and at the line that its own is taken to have become.
 11. A warning that was carried across an edit while its rule was skipped never excuses one with other wording.
 12. Unless I state a rename, a text that isn't taken to have gone elsewhere only loses its path to one that has more lines there than it has itself, counting distinct lines that have a word.
+13. Stating a rename in steps, through paths that neither snapshot has, gives the same report as stating it in one.
 
 ## Other rules that a user would notice
 - A warning whose own line was edited may look new if an insertion puts back its old line or another that was removed, or if the edited line can be confused with another warned line. Other insertions, including copies of lines that are still there, have to leave it matched.

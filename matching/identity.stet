@@ -78,8 +78,12 @@ pub spec fn after_steps(
 
   if steps <= 0 { return first }
   path = after_steps(first, steps - 1, baseline, current, options)
-  if baseline.has_path(path) or current.has_path(path) { return path }
+  if is_known(path, baseline) or is_known(path, current) { return path }
   options.renames.get(path) else path
+}
+
+pub spec fn is_known(path: Text, snapshot: Snapshot) -> Bool {
+  snapshot.texts.has(path) or snapshot.other_paths.has(path)
 }
 
 pub spec fn has_every_line(now: Str, text: Str) -> Bool {

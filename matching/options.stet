@@ -7,7 +7,8 @@ pub type WitnessCount = Int where 1 <= it <= 11
 
 pub data Options {
   // Renames that the caller knows of, from the old path to the current one. They overrule
-  // detection. One is ignored if the baseline doesn't know its old path.
+  // detection. One is ignored if the baseline doesn't know its old path. Renames through a path
+  // that neither snapshot has count as one.
   renames: Map<Text, Text> = Map(),
   // How many of an old text's distinct lines a text must have to be taken for it under a new path.
   min_text_likeness: Percent = 50,

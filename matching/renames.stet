@@ -1,6 +1,6 @@
 // Works out which current text each of the baseline's texts became.
 import ./detection
-import ./identity { is_one_to_one, is_stated_target }
+import ./identity { after_steps, is_known, is_one_to_one, is_stated_target, stated_path }
 import ./options { Options }
 import ./snapshot { InputError, Snapshot }
 
@@ -70,7 +70,7 @@ fn stated(baseline: Snapshot, current: Snapshot, options: Options) -> Known {
   claim if succeeds {
     every old_path: Text {
       result.paths.get(old_path)
-        == if options.renames.get(old_path) is some(path)
+        == if stated_path(old_path, baseline, current, options) is some(path)
             and baseline.texts.has(old_path)
             and current.has_path(path) {
               some(path)
@@ -80,29 +80,33 @@ fn stated(baseline: Snapshot, current: Snapshot, options: Options) -> Known {
     }
   }
 
-  var known = Known {}, targets = Set<Text>()
-  for old_path, path in options.renames {
+  check_one_to_one(options.renames)
+  var known = Known {}
+  for old_path, first in options.renames {
     invariant every target: Text {
-      targets.has(target)
-        == any source, other in options.renames { not _rest.has(source) and other == target }
-    }
-
-    invariant every target: Text {
-      known.claimed.has(target) == any source, other in options.renames {
-        not _rest.has(source) and other == target and baseline.has_path(source)
+      known.claimed.has(target) == any source, _ in options.renames {
+        not _rest.has(source)
+          and stated_path(source, baseline, current, options) == target
+          and baseline.has_path(source)
       }
     }
-
-    invariant every a, first in options.renames {
-      every b, second in options.renames {
-        _rest.has(a) or _rest.has(b) or a == b or first != second
-      }
-    }
-
-    if not targets.add(path) { fail InputError.renamed_twice(path) }
 
     // The rename may be from before the last refresh, and then it has overwritten nothing since.
     if not baseline.has_path(old_path) { continue }
+
+    path = last_step(first, baseline, current, options)
+    prove every source, _ in options.renames {
+      source == old_path
+        or not baseline.has_path(source)
+        or stated_path(source, baseline, current, options) != path
+    } by {
+      if source != old_path and baseline.has_path(source) {
+        steps_never_meet(
+          source, options.renames.size, old_path, options.renames.size, baseline, current, options,
+        )
+      }
+    }
+
     if baseline.texts.has(old_path) and current.has_path(path) {
       known.add(old_path, path)
     } else {
@@ -111,6 +115,45 @@ fn stated(baseline: Snapshot, current: Snapshot, options: Options) -> Known {
   }
 
   known
+}
+
+fn check_one_to_one(renames: Map<Text, Text>) {
+  claim fails == not is_one_to_one(renames)
+
+  var targets = Set<Text>()
+  for _, path in renames {
+    invariant every target: Text {
+      targets.has(target)
+        == any source, other in renames { not _rest.has(source) and other == target }
+    }
+
+    invariant every a, first in renames {
+      every b, second in renames { _rest.has(a) or _rest.has(b) or a == b or first != second }
+    }
+
+    if not targets.add(path) { fail InputError.renamed_twice(path) }
+  }
+}
+
+// Goes on by the stated renames while neither snapshot has the path. No two lead to one path, so
+// the steps from a path that the baseline has can only repeat by coming back to it, which ends
+// them.
+fn last_step(first: Text, baseline: Snapshot, current: Snapshot, options: Options) -> Text {
+  claim result == after_steps(first, options.renames.size, baseline, current, options)
+
+  var path = first
+  for steps in 0..options.renames.size {
+    invariant path == after_steps(first, steps, baseline, current, options)
+
+    if baseline.has_path(path) or current.has_path(path) or not options.renames.has(path) {
+      proof steps_have_ended(first, steps, options.renames.size, baseline, current, options)
+      return path
+    }
+
+    path = options.renames[path]
+  }
+
+  path
 }
 
 // Returns the other old texts, apart from those that the caller says were renamed.
@@ -219,4 +262,60 @@ pub fn changed(successors: Map<Text, Text>) -> Map<Text, Text> {
 // Whether an old text is still under its path, as far as the snapshot tells.
 pub fn is_unchanged(path: Str, text: Str, current: Snapshot) -> Bool {
   if current.texts.get(path) is some(now) { now == text } else { current.other_paths.has(path) }
+}
+
+// The rest is for the proofs.
+
+proof fn steps_have_ended(
+  first: Text,
+  steps: Int,
+  more: Int,
+  baseline: Snapshot,
+  current: Snapshot,
+  options: Options,
+) {
+  spec path = after_steps(first, steps, baseline, current, options)
+
+  require 0 <= steps <= more
+  require is_known(path, baseline) or is_known(path, current) or not options.renames.has(path)
+
+  claim after_steps(first, more, baseline, current, options) == path
+
+  decreases more
+
+  if more > steps {
+    steps_have_ended(first, steps, more - 1, baseline, current, options)
+  }
+}
+
+// Two of the baseline's texts are never at one path, however many steps each has taken.
+proof fn steps_never_meet(
+  a: Text,
+  a_steps: Int,
+  b: Text,
+  b_steps: Int,
+  baseline: Snapshot,
+  current: Snapshot,
+  options: Options,
+) {
+  require is_one_to_one(options.renames), a != b, a_steps >= 0, b_steps >= 0
+  require is_known(a, baseline),
+    is_known(b, baseline),
+    options.renames.has(a),
+    options.renames.has(b)
+  claim after_steps(options.renames[a], a_steps, baseline, current, options)
+    != after_steps(options.renames[b], b_steps, baseline, current, options)
+  decreases a_steps + b_steps
+
+  if a_steps > 0 {
+    steps_never_meet(a, a_steps - 1, b, b_steps, baseline, current, options)
+  }
+
+  if b_steps > 0 {
+    steps_never_meet(a, a_steps, b, b_steps - 1, baseline, current, options)
+  }
+
+  if a_steps > 0 and b_steps > 0 {
+    steps_never_meet(a, a_steps - 1, b, b_steps - 1, baseline, current, options)
+  }
 }
