@@ -1,6 +1,6 @@
 import findings { EditedLine, Options, Snapshot, Warning }
 import json
-import ./helpers { marked, marked_texts, outcome, summary }
+import ./helpers { marked, marked_texts, outcome, slashed, summary }
 
 test "a warning follows its line through an edit" {
   baseline = marked("open\nsend(a, b) !long:81 > 80\nclose")
@@ -142,4 +142,35 @@ test "a line that's still there wasn't edited into its neighbor" {
 
 test "nor was a line that moved away" {
   expect outcome("f(a, b) !r\n1\n2", "f(a, c) !r\n1\n2\nf(a, b)") == "new 1, fixed 1"
+}
+
+// A text with one more line, and the number that one of its other lines then has.
+fn with_one_inserted(lines: [Text], line: Size, inserted: Text, at: Size) -> (Snapshot, Int) {
+  (
+    slashed((lines[..at] + [inserted] + lines[at..]).join(" / ")),
+    if at < line { line + 1 } else { line },
+  )
+}
+
+test "an edited line in a moved function isn't taken for a clean one that reads as it did" {
+  baseline = slashed("def f(): / run(a) /  / def g(): / run(a) !r")
+  lines: List<Text> = ["def g():", "run(a, b) !r", "def f():", "run(a)", ""]
+  expect summary(findings.compare(baseline, slashed(lines.join(" / ")))) == "5->2 surroundings"
+
+  (current, line) = with_one_inserted(lines, 2, each("", "def f():", "def g():"), each(0..6))
+  expect summary(findings.compare(baseline, current)) == "5->{line} surroundings"
+}
+
+test "nor is it taken for a clean one that read as it does now" {
+  baseline = slashed("def f(): / run(a, b) /  / def g(): / run(a) !r")
+  lines: List<Text> = ["def g():", "run(a, b) !r", "", "def f():", "run(a, b)"]
+  (current, line) = with_one_inserted(lines, 2, each("", "def f():", "def g():"), each(0..6))
+  expect summary(findings.compare(baseline, current)) == "5->{line} surroundings"
+}
+
+test "a line that moved with its function wasn't edited, though it has a twin" {
+  baseline = slashed("def f(): / run(a) /  / def g(): / run(a) !r")
+  lines: List<Text> = ["def g():", "run(a)", "run(a, b) !r", "def f():", "run(a)", ""]
+  (current, line) = with_one_inserted(lines, 3, "", each(0..7))
+  expect summary(findings.compare(baseline, current)) == "new {line}, fixed 5"
 }
