@@ -35,6 +35,8 @@ None.
 - If several skipped rules have current warnings, the error names the first by name.
 - A warning about a whole text that's given line 1 is taken to be about that line, so it looks new once a line is inserted above.
 - A position settles a match only if the line is in the same surroundings, and no identical line came or went there. Among other lines that read the same, a message that's the same apart from numbers counts most. Then come the surroundings, the column and the exact message, the diff's guess, and last the earliest with the earliest.
+- A line isn't an edit of another if either is still there, which goes by counting and not by the diff. It is if it's a landmark, or if the other's surroundings have as many lines like it as its own do. It also is if as many are right beside one of its own landmarks in the other version, and that version has no fewer in all. For those counts, a copied landmark ends the other version's surroundings.
+- Where a text has both lost and gained warnings from one rule, the diff's guess among those on like lines doesn't count across a landmark.
 - Among edited lines in the same surroundings, the most alike wins, then the same message, the same column and the earliest. The order of the input decides nothing.
 - A line's surroundings are its landmarks: the nearest lines above and below that have a word and occur exactly once in each version, or else the ends of the text. Sharing both is tried first, and then either. Last, a line that would be one of those, had it not been copied, counts at each of its copies.
 - Rename detection counts only the lines that have a word, unless the text has none. Such a text is only taken for renamed to another without a word. An empty text is only taken for another empty one, so one that's renamed and filled needs a stated rename.

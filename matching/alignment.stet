@@ -1,6 +1,7 @@
 // Lines up two versions of a text.
 import diff
 import ./lines { Lines }
+import ./twins { Role, Twins, Version }
 import ./words
 
 // Where a line is, in terms that mean the same in both versions: the current one's line numbers.
@@ -11,7 +12,10 @@ pub data Place {
   // an end of the text. A line that's like no old one is never one, so it changes no surroundings.
   above: Size = 0,
   below: Size = 0,
-  may_be_edited: Bool = false,
+  // Whether the diff didn't keep it, or can only have guessed that it did.
+  is_unsure: Bool = false,
+  // This is none for a line that can't be half of an edit.
+  twins: Twins? = none,
 }
 
 // The landmarks that two lines have to share, in the order that they're tried. One is enough at the
@@ -31,7 +35,7 @@ pub fn Place.surroundings(self, sides: Sides) -> Surroundings {
 // Two lines that have the same sure position are one line. The diff kept it, between the same
 // landmarks, and no identical line came or went there for it to be mistaken for.
 pub fn Place.sure_position(self) -> (Size, Surroundings)? {
-  if @may_be_edited { none } else { (try @kept_line, @surroundings(:both)) }
+  if @is_unsure { none } else { (try @kept_line, @surroundings(:both)) }
 }
 
 // A line that would be a landmark, if the current version didn't have it more than once. Any of
@@ -53,10 +57,11 @@ pub fn align(before: Lines, after: Lines) -> Alignment {
   before_counts = occurrences(before_ids, ids.size)
   after_counts = occurrences(after_ids, ids.size)
 
-  var landmarks = List<Size?>.filled(ids.size, none)
+  var landmarks = List<Size?>.filled(ids.size, none), roles = List.filled(ids.size, Role.in_one)
   for line, id in after_ids {
     is_distinctive = line == 0 or line == after.end() or words.has_word(after.written(line))
-    if is_distinctive and before_counts[id] == 1 and after_counts[id] == 1 { landmarks[id] = line }
+    roles[id] = role(is_distinctive, before_counts[id], after_counts[id])
+    if roles[id] is :landmark { landmarks[id] = line }
   }
 
   var before_places = among(landmarks, before_ids), after_places = among(landmarks, after_ids)
@@ -77,19 +82,33 @@ pub fn align(before: Lines, after: Lines) -> Alignment {
     after_places[line].kept_line = line
   }
 
-  mark_edits(edit before_places, before_ids, landmarks)
-  mark_edits(edit after_places, after_ids, landmarks)
+  mark_unsure(edit before_places, before_ids, landmarks)
+  mark_unsure(edit after_places, after_ids, landmarks)
+
+  if before_ids != after_ids {
+    (was, now) = (Version(before_ids, roles), Version(after_ids, roles))
+    for line, edit place in before_places { place.twins = was.twins_of(line, now) }
+    for line, edit place in after_places { place.twins = now.twins_of(line, was) }
+  }
 
   var old_lines = List<Size>.filled(ids.size, 0), copies = Map<Size, List<CopiedLine>>()
   for line, id in before_ids { old_lines[id] = line }
   for line, id in after_ids {
-    if before_counts[id] == 1 and after_counts[id] > 1 and words.has_word(after.written(line)) {
+    if roles[id] is :copied {
       copied = CopiedLine { old_line: old_lines[id], line, above: after_places[line].above }
       copies.get_or_insert(before_places[copied.old_line].above, []).push(copied)
     }
   }
 
   Alignment { before: before_places, after: after_places, copies }
+}
+
+// The role of one of the current version's lines, by how often each version has it.
+table role(is_distinctive: Bool, before: Int, after: Int) -> Role {
+  _    | 0 | _ => :in_one
+  true | 1 | 1 => :landmark
+  true | 1 | _ => :copied
+  _    | _ | _ => :in_both
 }
 
 // Places each line between the landmarks, which are given by content.
@@ -108,9 +127,9 @@ fn among(landmarks: [Size?], ids: [Size]) -> List<Place> {
   places
 }
 
-// A line may have been edited if it was neither kept nor moved as a landmark. So may its twins in
-// the same surroundings, since a diff can't tell which of those was the one.
-fn mark_edits(edit places: List<Place>, ids: [Size], landmarks: [Size?]) {
+// If a line was neither kept nor moved as a landmark, a diff can't tell it from its twins in the
+// same surroundings.
+fn mark_unsure(edit places: List<Place>, ids: [Size], landmarks: [Size?]) {
   var changed = Set<(Size, Size)>()
   for line, id in ids {
     if places[line].kept_line is none and landmarks[id] is none {
@@ -119,7 +138,7 @@ fn mark_edits(edit places: List<Place>, ids: [Size], landmarks: [Size?]) {
   }
 
   for line, id in ids {
-    places[line].may_be_edited = changed.has((id, places[line].above))
+    places[line].is_unsure = changed.has((id, places[line].above))
   }
 }
 

@@ -6,6 +6,7 @@ import ./evidence { EditedLine }
 import ./options { Percent }
 import ./pairing { Slot, entries_of }
 import ./snapshot { Warning }
+import ./twins
 import ./words { Vocabulary, Words }
 
 // The indexes of an old warning and a current one, which no other Found has.
@@ -95,7 +96,8 @@ fn best_neighbors(
       likeness = comparer.likeness(before, after)
       if likeness < min_likeness { continue }
       score = Fit(baseline[before].entry.warning, current[after].entry.warning, likeness)
-      if choices.improves_on(before, Offer { right: after, score }, best) {
+      if choices.improves_on(before, Offer { right: after, score }, best)
+          and may_be_edit(baseline[before].entry, current[after].entry) {
         best = Offer { right: after, score }
         beside[before] = surroundings
       }
@@ -179,8 +181,14 @@ fn edited_line(was: Entry, now: Entry, likeness: Percent, beside: Surroundings) 
   }
 }
 
+fn may_be_edit(before: Entry, after: Entry) -> Bool {
+  before.place?.twins is some(was)
+    and after.place?.twins is some(now)
+    and twins.may_be_edit(was, now)
+}
+
 fn is_open(slot: Slot) -> Bool {
-  not slot.is_matched and slot.entry.place is some(place) and place.may_be_edited
+  not slot.is_matched and slot.entry.place is some(place) and place.twins is not none
 }
 
 // Compares the lines of open warnings. A minified text has thousands of them on one long line, so

@@ -1,7 +1,7 @@
 // The passes that match old warnings with current ones, from the strongest evidence to the weakest.
 import ./alignment { Sides, Surroundings }
 import ./edited_lines { Found }
-import ./entry { Copies, Entries, Entry }
+import ./entry { Copies, Entries, Entry, Kind }
 import ./moves { Contested }
 import ./options { Options }
 import ./pairing { Pairing, entries_of, only_surplus_is_left }
@@ -34,6 +34,13 @@ fn hint(entry: Entry, detail: Detail) -> Hint? {
   }
 }
 
+// The warnings among which the diff's guess could decide what's left for an edit or a move.
+data Contests { edits: Set<Kind>, moves: Contested }
+
+fn Contests.has(self, entry: Entry) -> Bool {
+  @edits.has(entry.kind()) or @moves.has(moves.contest_of(entry))
+}
+
 pub fn run(take entries: Entries, texts: Texts, options: Options) -> Pairing {
   proved require every entry in entries.current { not entry.needs_wording }
   claim result.holds(old entries.baseline, old entries.current)
@@ -44,10 +51,12 @@ pub fn run(take entries: Entries, texts: Texts, options: Options) -> Pairing {
   }
 
   var pairing = Pairing(entries.baseline, entries.current, options.min_line_likeness)
-  contested = foresee_moves(edit pairing, texts, options)
+  spare = Spare(pairing)
+  edits = spare.kinds_in_edits(pairing)
+  contests = Contests { edits, moves: foresee_moves(edit pairing, spare, texts, options) }
   match_by_sure_position(edit pairing)
-  match_by_content(edit pairing, with_wording, contested)
-  match_by_content(edit pairing, without_wording, contested)
+  match_by_content(edit pairing, with_wording, contests)
+  match_by_content(edit pairing, without_wording, contests)
   proof only_surplus_is_left(pairing)
   match_moves(edit pairing, texts, options)
   match_by_surroundings(edit pairing, entries.copies)
@@ -57,12 +66,16 @@ pub fn run(take entries: Entries, texts: Texts, options: Options) -> Pairing {
 // If one of two like warnings has left a text or arrived in it, a diff can only guess which, and an
 // inserted blank line can change its guess. The one that moved would then look new, so the
 // witnesses are asked first.
-fn foresee_moves(edit pairing: Pairing, texts: Texts, options: Options) -> Contested {
+fn foresee_moves(
+  edit pairing: Pairing,
+  take spare: Spare,
+  texts: Texts,
+  options: Options,
+) -> Contested {
   claim pairing.extends_without_moves(old pairing)
   claim if (old pairing).is_balanced() { pairing.is_balanced() }
 
   needed = options.min_moved_witnesses else return Contested()
-  spare = Spare(pairing)
   if not spare.has_choice { return Contested() }
 
   (foreseen, contested) = moves.find(pairing, spare, texts, needed)
@@ -84,7 +97,7 @@ fn match_by_sure_position(edit pairing: Pairing) {
 
 // Where several lines have the same content, those in the same surroundings are paired first. The
 // diff only guessed among those, so its choice counts for less than the warnings' details.
-fn match_by_content(edit pairing: Pairing, details: [Detail], contested: Contested) {
+fn match_by_content(edit pairing: Pairing, details: [Detail], contests: Contests) {
   proved require every entry in entries_of(pairing.current) { not entry.needs_wording }
   claim pairing.extends_without_moves(old pairing)
   claim if (old pairing).is_balanced() { pairing.is_balanced() }
@@ -94,7 +107,7 @@ fn match_by_content(edit pairing: Pairing, details: [Detail], contested: Contest
   for detail in details {
     link_staying(
       edit pairing,
-      entry => some((try guessed_position(entry, contested), try hint(entry, detail))),
+      entry => some((try guessed_position(entry, contests), try hint(entry, detail))),
     )
     link_in_surroundings(edit pairing, :both, detail)
   }
@@ -116,10 +129,10 @@ fn match_by_content(edit pairing: Pairing, details: [Detail], contested: Contest
   }
 }
 
-// Where the guess could decide what's left to move, it doesn't count across landmarks.
-fn guessed_position(entry: Entry, contested: Contested) -> (Size, Surroundings)? {
+// In a contest the guess doesn't count across landmarks, since an inserted line can change it.
+fn guessed_position(entry: Entry, contests: Contests) -> (Size, Surroundings)? {
   place = try entry.place
-  is_contested = contested.has(moves.contest_of(entry))
+  is_contested = contests.has(entry)
   (try place.kept_line, if is_contested { place.surroundings(:both) } else { Surroundings {} })
 }
 

@@ -77,6 +77,26 @@ pub fn Spare.can_arrive(self, after: Size) -> Bool {
   @is_gained(after) and @current[after] is some((_, narrow)) and @growth[narrow] > 0
 }
 
+// The kinds that a text has lost or gained some of, if it has both lost and gained warnings from
+// their rule. What's left over of them may be the two halves of an edit.
+pub fn Spare.kinds_in_edits(self, pairing: Pairing) -> Set<Kind> {
+  var lost = Set<Kind>(), gained = Set<Kind>()
+  for before, slot in pairing.baseline {
+    if @is_lost(before) { lost.add(slot.entry.kind()) }
+  }
+
+  for after, slot in pairing.current {
+    if @is_gained(after) { gained.add(slot.entry.kind()) }
+  }
+
+  in_both = paths_and_rules(lost).intersection(paths_and_rules(gained))
+  lost.union(gained).filter(kind => in_both.has((kind.path, kind.rule)))
+}
+
+fn paths_and_rules(kinds: Set<Kind>) -> Set<(Text?, Text)> {
+  Set.of(kinds.map(kind => (kind.path, kind.rule)))
+}
+
 pub fn Spare.record_move(edit self, before: Size, after: Size) {
   left = @baseline[before].take() else panic("only an open warning can leave")
   arrived = @current[after].take() else panic("only an open warning can arrive")

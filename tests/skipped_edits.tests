@@ -116,3 +116,13 @@ test "it doesn't stop a like line with another message from moving in" {
   current = slashed_texts([("a", "{stays} / {code}"), ("b", stays)])
   expect summary(findings.compare(baseline, current)) == "8->8 move, fixed 6"
 }
+
+test "it follows an edit in a function that moved, past a clean line that reads as it did" {
+  (gap, other) = (each("", " / "), each("", " / "))
+  baseline = after_runs("def f(): / run(a) /  / def g(): / run(a) !s", [
+    slashed("{gap}def g(): / run(a, b) / def f(): / {other}run(a) / "),
+  ])
+
+  current = slashed("{gap}def g(): / run(a, b) !s / def f(): / {other}run(a) / ")
+  expect findings.compare(baseline, current).new == []
+}

@@ -174,3 +174,10 @@ test "a line that moved with its function wasn't edited, though it has a twin" {
   (current, line) = with_one_inserted(lines, 3, "", each(0..7))
   expect summary(findings.compare(baseline, current)) == "new {line}, fixed 5"
 }
+
+test "an edited line in a moved function isn't taken for a warned twin either" {
+  baseline = slashed("def f(): / run(a) !r /  / def g(): / run(a) !r")
+  lines: List<Text> = ["def g():", "run(a, b) !r", "def f():", "run(a) !r", ""]
+  (current, line) = with_one_inserted(lines, 2, "", each(0..6))
+  expect summary(findings.compare(baseline, current)).starts_with("5->{line} surroundings, 2->")
+}
