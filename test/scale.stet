@@ -143,9 +143,34 @@ fn measure_moves() {
   )
 }
 
+fn statements(count: Size) -> List<Text> {
+  List.filled_by(count, at => "var v{at}=f(a,b{at % 7})==null?c{at}:d;")
+}
+
 // A script of a megabyte on one line, as a minifier writes it.
-fn minified(version: Str) -> Text {
-  List.filled_by(30_000, at => "var v{at}=f(a,b{at % 7})==null?c{at}:d;").join("") + version
+fn minified(version: Str) -> Text { statements(30_000).join("") + version }
+
+// This takes a small part of a second, but minutes if each short line is read against the long one.
+const reformatting_limit = 5s
+
+// A minified script with one skipped warning is written out with a statement on each line.
+fn measure_reformatted(count: Size) {
+  scenario = "{count} minified statements reformatted, with the rule skipped"
+  warning = Warning { path: "a.js", line: 1, rule: "r" }
+  baseline = Snapshot {
+    warnings: [warning],
+    texts: Map.of_pairs([("a.js", statements(count).join(""))]),
+  }
+
+  current = Snapshot { texts: Map.of_pairs([("a.js", statements(count).join("\n"))]) }
+  start = Clock.monotonic()
+  report = findings.compare(baseline, current, Options { skipped_rules: Set.of(["r"]) })
+  elapsed = Clock.monotonic() - start
+  Console.print("{scenario}: {elapsed}")
+  if elapsed > reformatting_limit { fail TooSlow { scenario } }
+  if report.fixed != [warning] {
+    fail WrongGroups { scenario, sizes: (0, report.skipped.size, report.fixed.size) }
+  }
 }
 
 // A text with thousands of warnings on one of its lines.
@@ -297,6 +322,7 @@ fn main() {
     (0, crowd, 0),
   )
 
+  for count in [20_000, 40_000] { measure_reformatted(count) }
   measure_moves()
   measure_common_lines()
 
