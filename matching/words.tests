@@ -15,6 +15,24 @@ expect line_likeness("a a a", "a") == 50
 expect line_likeness("}", "};") == 100
 expect line_likeness("", "a") == 0
 
+type WordId = Int where 0 <= it < 8
+
+fn line_of(ids: [WordId]) -> Text { ids.map(id => "w{id} ").join("") }
+
+test "likeness counts the words in both lines, however much longer one is" (
+  short: List<WordId>,
+  piece: List<WordId>,
+  repeats: u8,
+) {
+  (a, b) = (line_of(short), line_of(piece).repeat(repeats))
+  shared = Set.of(short)
+    .keys()
+    .sum(id => min(short.count(other => other == id), piece.count(other => other == id) * repeats))
+  total = short.size + piece.size * repeats
+  expected = if total == 0 { 100 } else { 200 * shared / total }
+  expect line_likeness(a, b) == expected and line_likeness(b, a) == expected
+}
+
 const name_ends: List<Text> = ["a", "z", "A", "Z", "_", "第x"]
 const other_ends: List<Text> = [" ", "#", ".", "-", "@", "[", "‘", "行", "é", "٣", "x "]
 

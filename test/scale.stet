@@ -1,6 +1,6 @@
 // Compares large projects, and checks the size of each group and how long that took. An argument
 // multiplies the number of texts in the first two, which start at the spec's 2,000 warnings.
-import findings { Options, Snapshot, Warning }
+import findings { Options, Percent, Snapshot, Warning }
 
 data WrongGroups { scenario: Text, sizes: (Size, Size, Size) }
 data TooSlow { scenario: Text }
@@ -150,26 +150,48 @@ fn statements(count: Size) -> List<Text> {
 // A script of a megabyte on one line, as a minifier writes it.
 fn minified(version: Str) -> Text { statements(30_000).join("") + version }
 
-// This takes a small part of a second, but minutes if each short line is read against the long one.
-const reformatting_limit = 5s
-
-// A minified script with one skipped warning is written out with a statement on each line.
-fn measure_reformatted(count: Size) {
-  scenario = "{count} minified statements reformatted, with the rule skipped"
-  warning = Warning { path: "a.js", line: 1, rule: "r" }
-  baseline = Snapshot {
-    warnings: [warning],
-    texts: Map.of_pairs([("a.js", statements(count).join(""))]),
+// A script whose statements are joined by this, with a warning on each line.
+fn script(count: Size, separator: Str) -> Snapshot {
+  text = statements(count).join(separator)
+  Snapshot {
+    warnings: List.filled_by(text.lines().size, at => Warning {
+      path: "a.js",
+      line: at + 1,
+      rule: "r",
+    }),
+    texts: Map.of_pairs([("a.js", text)]),
   }
+}
 
-  current = Snapshot { texts: Map.of_pairs([("a.js", statements(count).join("\n"))]) }
-  start = Clock.monotonic()
-  report = findings.compare(baseline, current, Options { skipped_rules: Set.of(["r"]) })
-  elapsed = Clock.monotonic() - start
-  Console.print("{scenario}: {elapsed}")
-  if elapsed > reformatting_limit { fail TooSlow { scenario } }
-  if report.fixed != [warning] {
-    fail WrongGroups { scenario, sizes: (0, report.skipped.size, report.fixed.size) }
+// This leaves room for a slow machine, but not for reading a long line again for each short one.
+const time_per_statement = 250us
+
+// A script is reformatted or minified, with its rule run or skipped.
+fn measure_reformatted(count: Size) {
+  (long, short) = (script(count, ""), script(count, "\n"))
+  for (change, baseline, full) in [("reformatted", long, short), ("minified", short, long)] {
+    for is_skipped in [true, false] {
+      for likeness in [Percent(50), 0] {
+        scenario = "{count} statements {change}, at a likeness of {likeness}, skipped: {is_skipped}"
+        var current = copy full, options = Options { min_line_likeness: likeness }
+        if is_skipped {
+          current.warnings.clear()
+          options.skipped_rules.add("r")
+        }
+
+        start = Clock.monotonic()
+        report = findings.compare(baseline, current, options)
+        elapsed = Clock.monotonic() - start
+        Console.print("{scenario}: {elapsed}")
+        if elapsed > time_per_statement * count { fail TooSlow { scenario } }
+
+        // At a likeness of 0, the long line is taken for an edit of one short one.
+        kept = report.persisting.size + report.skipped.size
+        if kept != if likeness == 0 { 1 } else { 0 } {
+          fail WrongGroups { scenario, sizes: (report.new.size, kept, report.fixed.size) }
+        }
+      }
+    }
   }
 }
 
@@ -322,7 +344,7 @@ fn main() {
     (0, crowd, 0),
   )
 
-  for count in [20_000, 40_000] { measure_reformatted(count) }
+  for count in [20_000, 40_000, 160_000] { measure_reformatted(count) }
   measure_moves()
   measure_common_lines()
 
