@@ -33,16 +33,47 @@ pub fn Vocabulary.words_of(edit self, line: Str) -> Words {
 
 // How many of two lines' words are in both, rounded down. Two lines of punctuation are alike.
 pub fn likeness(a: Words, b: Words) -> Percent {
+  total = a.ids.size + b.ids.size
+  if total == 0 { return 100 }
+
+  shared = if a.ids.size > searching_ratio * b.ids.size {
+    shared_by_search(b.ids, a.ids)
+  } else if b.ids.size > searching_ratio * a.ids.size {
+    shared_by_search(a.ids, b.ids)
+  } else {
+    shared_by_merge(a.ids, b.ids)
+  }
+
+  200 * shared / total
+}
+
+// A minified line may be compared with thousands of short ones, so it isn't read through for each.
+// A line is searched if it has more than this many times the other's words.
+const searching_ratio = 16
+
+fn shared_by_search(short: [Size], long: [Size]) -> Int {
+  var shared = 0, at = 0
+  for id in short {
+    at += long[at..].partition_point(other => other < id)
+    if long.get(at) == id {
+      shared += 1
+      at += 1
+    }
+  }
+
+  shared
+}
+
+fn shared_by_merge(a: [Size], b: [Size]) -> Int {
   var shared = 0, i = 0, j = 0
-  while i < a.ids.size and j < b.ids.size {
-    (left, right) = (a.ids[i], b.ids[j])
-    if left == right { shared += 2 }
+  while i < a.size and j < b.size {
+    (left, right) = (a[i], b[j])
+    if left == right { shared += 1 }
     if left <= right { i += 1 }
     if right <= left { j += 1 }
   }
 
-  total = a.ids.size + b.ids.size
-  if total == 0 { 100 } else { 100 * shared / total }
+  shared
 }
 
 // What stands for a number in a wording. No text has this byte, since it isn't valid in UTF-8.
