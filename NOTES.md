@@ -39,7 +39,7 @@ None.
 - Where a text has both lost and gained warnings from one rule, the diff's guess among those on like lines doesn't count across a landmark.
 - Among edited lines in the same surroundings, the most alike wins, then the same message, the same column and the earliest. The order of the input decides nothing.
 - A line's surroundings are its landmarks: the nearest lines above and below that have a word and occur exactly once in each version, or else the ends of the text. Sharing both is tried first, and then either. Last, a line that would be one of those, had it not been copied, counts at each of its copies.
-- Rename detection counts only the lines that have a word, unless the text has none. Such a text is only taken for renamed to another without a word. An empty text is only taken for another empty one, so one that's renamed and filled needs a stated rename.
+- Rename detection counts only the lines that have a word, unless the text has none. An empty text is only taken for another empty one, so one that's renamed and filled needs a stated rename.
 - Of several possible renames, the one with the most of the old lines wins, then the one with the most of the old warnings, then the one whose path ends the same way, and then the one that differs least. An old text without a word chooses last. The warnings in other copies are new.
 - Where rule 7 doesn't decide, a text stays under its own path while enough of its lines do. Otherwise it follows them to a new or rewritten text, and if there's none, it counts as rewritten in place.
 - The exception is for texts that are much alike and take each other's paths. If a text has lost a line, and all its lines and some of its warnings are under another path, both paths go to the texts that fit them best, apart from one that rule 7 keeps. A new path only counts if it has more of the warnings than the text kept.

@@ -69,3 +69,27 @@ test "lines that are put back under a renamed text's old path can make rule 7 ke
   expect summary(findings.compare(marked(text), marked_texts([("a", padded), ("b", text)])))
     == "new 4, new 5, 4->3 position, fixed 5"
 }
+
+test "a text that's mostly rewritten can lose its path to a smaller one with more lines there" {
+  baseline = listed_texts([("a", "p!, q, r, s, t"), ("small", "import x, import y")])
+  current = listed_texts([("a", "import x, import y, p!, 1, 2, 3")])
+  expect summary(findings.compare(baseline, current)) == "new 3, fixed 1"
+}
+
+test "any two lines without a word are alike" {
+  options = findings.Options { min_line_likeness: 100 }
+  expect summary(findings.compare(marked("} !r"), marked("]); !r"), options)) == "1->1 surroundings"
+}
+
+test "a detected rename needs a shared line, even at a likeness of 0" {
+  options = findings.Options { min_text_likeness: 0 }
+  expect findings.compare(marked("p !r"), marked_texts([("b", "q !r")]), options)
+    .renames()
+    .is_empty()
+}
+
+test "a copied landmark can let a line that's still there excuse an alike one" {
+  before = "open\nf(a, b) !r\nk\nclose\nf(a, b)"
+  expect outcome(before, "open\nf(a, b)\nk\nf(a, c) !r\nclose") == "new 4, fixed 2"
+  expect outcome(before, "open\nf(a, b)\nk\nf(a, c) !r\nclose\nk") == "2->4 surroundings"
+}

@@ -126,3 +126,25 @@ test "it follows an edit in a function that moved, past a clean line that reads 
   current = slashed("{gap}def g(): / run(a, b) !s / def f(): / {other}run(a) / ")
   expect findings.compare(baseline, current).new == []
 }
+
+// The limits in README.md, so that none of them changes unnoticed.
+
+test "a warning can be kept on a neighbor's edited line, and then looks new on its own" {
+  baseline = after_runs("top / log(user) / log(token) !s / end", [
+    slashed("top / log(account) / log(secret) / end"),
+  ])
+  expect night(baseline, "top / log(account) / log(secret) !s / end") == "new 3, fixed 2"
+}
+
+test "it's dropped if its edited line reads like one that's deleted elsewhere" {
+  baseline = slashed("def f(): / run(a) !s / def g(): / run(a, b) / def h(): / run(a, b)")
+  expect summary(quick(baseline, slashed("def f(): / run(a, b) / def g(): / run(a, b)")))
+    == "fixed 2"
+}
+
+test "it can leave its edited text for an exact copy, with the other rules' warnings" {
+  baseline = slashed("h1 / h2 / h3 / x !q / y !s")
+  current = slashed_texts([("a", "h1 / h2 / h3 / z / y"), ("b", "h1 / h2 / h3 / x !q / y")])
+  report = quick(baseline, current)
+  expect report.new == [] and report.refreshed().warnings.map(warning => warning.path) == ["b", "b"]
+}
