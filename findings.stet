@@ -177,6 +177,7 @@ pub fn compare(baseline: Snapshot, current: Snapshot, options: Options = Options
   texts = Texts { baseline, current, successors }
   paired = passes.run(located, texts, options)
   proof pairing.left_over_is_growth(paired, baseline, current, successors, contents)
+  prove every found in paired.matches { baseline.allows_wording(found.before, found.after) }
 
   // The skipped warnings are only set aside now, so that they can't change any other's verdict.
   unmatched = paired.fixed()

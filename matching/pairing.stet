@@ -315,7 +315,6 @@ pub proof fn only_surplus_is_left(pairing: Pairing) {
       or unmatched_count(pairing.current, slot.entry.kind()) <= pairing.growth_of(slot.entry)
   } by {
     split_count(pairing.current, slot.entry.kind())
-    if not slot.is_matched { excusers_are_matched(pairing.baseline, slot.entry) }
   }
 }
 
@@ -343,9 +342,6 @@ pub proof fn left_over_is_growth(
     slot.is_matched
       or left_over(pairing.current).count(other => is_like(other, slot.entry.warning, current))
         <= growth(slot.entry.warning, baseline, current, successors)
-  } by {
-    prove left_over(pairing.current).count(other => is_like(other, slot.entry.warning, current))
-      == unmatched_count(pairing.current, slot.entry.kind())
   }
 }
 
@@ -353,10 +349,4 @@ proof fn split_count(slots: [Slot], kind: Kind) {
   claim kind_count(entries_of(slots), kind)
     == slots.count(slot => slot.is_matched and slot.entry.kind() == kind)
       + slots.count(slot => not slot.is_matched and slot.entry.kind() == kind)
-}
-
-proof fn excusers_are_matched(slots: [Slot], after: Entry) {
-  require every slot in slots { slot.is_matched or not slot.entry.could_stay_as(after) }
-  claim excuser_count(entries_of(slots), after)
-    <= slots.count(slot => slot.is_matched and slot.entry.kind() == after.kind())
 }
