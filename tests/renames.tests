@@ -360,6 +360,12 @@ test "a text that's renamed and renamed back stays" {
   expect followed(text, text, stating([("a", "b"), ("b", "a")])) == ": 1->1 position"
 }
 
+test "a listed text overwrites another in steps too" {
+  current = slashed_texts([("c", "x !r")])
+  baseline = Snapshot { ..current, other_paths: Set.of(["a"]) }
+  expect followed(baseline, current, stating([("a", "b"), ("b", "c")])) == ": new 1, fixed 1"
+}
+
 test "two renames aren't steps if a snapshot has the path between them" {
   options = stating([("a", "b"), ("b", "c")])
   baseline = slashed_texts([("a", "x !r"), ("b", "y !r")])

@@ -78,6 +78,13 @@ test "a rename from a path that the baseline doesn't know changes nothing" (seed
     if before.has(old_path) or old_path == "clean" { known.renames[old_path] = targets[at] }
   }
 
+  // That's unless it's the next step of one that's followed.
+  for _ in paths {
+    for path in known.renames.values() {
+      if not after.has(path) and all.renames.get(path) is some(next) { known.renames[path] = next }
+    }
+  }
+
   report = findings.compare(baseline, snapshot_of(after), all)
   plain = findings.compare(baseline, snapshot_of(after), known)
   expect (report.new, report.persisting, report.fixed) == (plain.new, plain.persisting, plain.fixed)
