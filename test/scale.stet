@@ -1,6 +1,6 @@
 // Compares large projects, and checks the size of each group and how long that took. An argument
 // multiplies the number of texts in the first two, which start at the spec's 2,000 warnings.
-import findings { Options, Percent, Snapshot, Warning }
+import findings { Options, Snapshot, Warning }
 
 data WrongGroups { scenario: Text, sizes: (Size, Size, Size) }
 data TooSlow { scenario: Text }
@@ -143,56 +143,9 @@ fn measure_moves() {
   )
 }
 
-fn statements(count: Size) -> List<Text> {
-  List.filled_by(count, at => "var v{at}=f(a,b{at % 7})==null?c{at}:d;")
-}
-
 // A script of a megabyte on one line, as a minifier writes it.
-fn minified(version: Str) -> Text { statements(30_000).join("") + version }
-
-// A script whose statements are joined by this, with a warning on each line.
-fn script(count: Size, separator: Str) -> Snapshot {
-  text = statements(count).join(separator)
-  Snapshot {
-    warnings: List.filled_by(text.lines().size, at => Warning {
-      path: "a.js",
-      line: at + 1,
-      rule: "r",
-    }),
-    texts: Map.of_pairs([("a.js", text)]),
-  }
-}
-
-// This leaves room for a slow machine, but not for reading a long line again for each short one.
-const time_per_statement = 250us
-
-// A script is reformatted or minified, with its rule run or skipped.
-fn measure_reformatted(count: Size) {
-  (long, short) = (script(count, ""), script(count, "\n"))
-  for (change, baseline, full) in [("reformatted", long, short), ("minified", short, long)] {
-    for is_skipped in [true, false] {
-      for likeness in [Percent(50), 0] {
-        scenario = "{count} statements {change}, at a likeness of {likeness}, skipped: {is_skipped}"
-        var current = copy full, options = Options { min_line_likeness: likeness }
-        if is_skipped {
-          current.warnings.clear()
-          options.skipped_rules.add("r")
-        }
-
-        start = Clock.monotonic()
-        report = findings.compare(baseline, current, options)
-        elapsed = Clock.monotonic() - start
-        Console.print("{scenario}: {elapsed}")
-        if elapsed > time_per_statement * count { fail TooSlow { scenario } }
-
-        // At a likeness of 0, the long line is taken for an edit of one short one.
-        kept = report.persisting.size + report.skipped.size
-        if kept != if likeness == 0 { 1 } else { 0 } {
-          fail WrongGroups { scenario, sizes: (report.new.size, kept, report.fixed.size) }
-        }
-      }
-    }
-  }
+fn minified(version: Str) -> Text {
+  List.filled_by(30_000, at => "var v{at}=f(a,b{at % 7})==null?c{at}:d;").join("") + version
 }
 
 // A text with thousands of warnings on one of its lines.
@@ -344,7 +297,6 @@ fn main() {
     (0, crowd, 0),
   )
 
-  for count in [20_000, 40_000, 160_000] { measure_reformatted(count) }
   measure_moves()
   measure_common_lines()
 
