@@ -2,7 +2,7 @@ import findings { Snapshot, Warning }
 import ./helpers { marked, marked_texts, outcome, summary }
 
 test "a warning follows a line that was moved and indented" {
-  report = findings.compare(marked("f(x) !r\none\ntwo"), marked("one\ntwo\n  f( x ) !r"))
+  report = findings.compare(marked("f(x) !r / one / two"), marked("one / two /   f( x ) !r"))
   expect summary(report) == "1->3 content"
   expect report.persisting[0].evidence == :content(Frozen.of("  f( x )"))
 }
@@ -18,12 +18,12 @@ test "a warning in another text isn't excused" {
 }
 
 test "one old warning excuses only one of two copies" {
-  expect outcome("x !r\none\ntwo", "one\ntwo\nx !r\nx !r") == "new 4, 1->3 content"
+  expect outcome("x !r / one / two", "one / two / x !r / x !r") == "new 4, 1->3 content"
 }
 
 test "the message says which warning is new, even if its numbers changed" {
-  baseline = marked("f(a, b) !r:b hides line 7\none\ntwo")
-  current = marked("one\ntwo\nf(a, b) !r:a hides line 7 !r:b hides line 9")
+  baseline = marked("f(a, b) !r:b hides line 7 / one / two")
+  current = marked("one / two / f(a, b) !r:a hides line 7 !r:b hides line 9")
   expect findings.compare(baseline, current).new.map(w => w.message) == ["a hides line 7"]
 }
 
@@ -36,6 +36,6 @@ test "the column says which warning is new, if the messages don't" {
 }
 
 test "surroundings say which of two identical lines was moved, and which is new" {
-  before = "open\nx !r\nclose\n1\n2\n3\n4"
-  expect outcome(before, "1\nx !r\n2\n3\n4\nopen\nx !r\nclose") == "new 2, 2->7 content"
+  before = "open / x !r / close / 1 / 2 / 3 / 4"
+  expect outcome(before, "1 / x !r / 2 / 3 / 4 / open / x !r / close") == "new 2, 2->7 content"
 }

@@ -2,14 +2,15 @@ import findings { Options, Report, Snapshot, Warning }
 
 pub const moves_off = Options { min_moved_witnesses: none }
 
-// Builds a snapshot from texts whose lines carry their own warnings. "x = 1 !unused:x !style" is
-// the line "x = 1", with a warning from the rule "unused" whose message is "x", and one from
-// "style".
+// Builds a snapshot from texts whose lines are separated by slashes, and carry their own warnings.
+// "top / x = 1 !unused:x !style" has two lines. The second is "x = 1", with a warning from the rule
+// "unused" whose message is "x", and one from "style". Each line ends with a newline, so "" is a
+// text with one blank line.
 pub fn marked_texts(texts: [(Str, Str)]) -> Snapshot {
   var snapshot = Snapshot {}
   for (path, marked_text) in texts {
     var text = ""
-    for index, marked_line in marked_text.lines() {
+    for index, marked_line in marked_text.split_text(" / ").list() {
       pieces = marked_line.split_text(" !").list()
       text.add("{pieces[0]}\n")
       for mark in pieces[1..] {
@@ -24,21 +25,14 @@ pub fn marked_texts(texts: [(Str, Str)]) -> Snapshot {
   snapshot
 }
 
+// A snapshot of one such text, at the path a.
 pub fn marked(text: Str) -> Snapshot { marked_texts([("a", text)]) }
 
 // A text whose lines are separated by commas. Each `!` is a warning from the same rule.
 pub fn listed_texts(texts: [(Str, Str)]) -> Snapshot {
-  spelled_out = texts.map(((_, lines)) => lines.replace(", ", "\n").replace("!", " !r"))
+  spelled_out = texts.map(((_, lines)) => lines.replace(", ", " / ").replace("!", " !r"))
   marked_texts(List.filled_by(texts.size, at => (texts[at].0, spelled_out[at][..])))
 }
-
-// The same as `marked_texts`, but the lines are separated by slashes, as in "one / two !r".
-pub fn slashed_texts(texts: [(Str, Str)]) -> Snapshot {
-  spelled_out = texts.map(((_, lines)) => "{lines.replace(" / ", "\n")}\n")
-  marked_texts(List.filled_by(texts.size, at => (texts[at].0, spelled_out[at][..])))
-}
-
-pub fn slashed(lines: Str) -> Snapshot { slashed_texts([("a", lines)]) }
 
 // Lists a report's groups by line, as in "new 3, 1->2 content, fixed 4".
 pub fn summary(report: Report) -> Text {

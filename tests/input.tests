@@ -10,7 +10,7 @@ test "a warning whose text is missing is refused" {
 }
 
 test "a warning may be at the end of its text, but not past it" {
-  at_end = Snapshot { ..marked("one\ntwo"), warnings: [Warning { path: "a", line: 3, rule: "r" }] }
+  at_end = Snapshot { ..marked("one / two"), warnings: [Warning { path: "a", line: 3, rule: "r" }] }
   expect summary(findings.compare(Snapshot {}, at_end)) == "new 3"
 
   stale = Snapshot { ..at_end, texts: marked("one").texts }

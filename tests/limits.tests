@@ -4,12 +4,12 @@ import ./helpers { listed_texts, marked, marked_texts, outcome, summary }
 
 test "a fix excuses a warning on an identical line, whatever its message" {
   expect outcome("import a, b !unused:a", "import a, b !unused:b") == "1->1 position"
-  expect outcome("1\n !spaces\n2\n\n3", "1\n\n2\n !spaces\n3") == "2->4 content"
+  expect outcome("1 /  !spaces / 2 /  / 3", "1 /  / 2 /  !spaces / 3") == "2->4 content"
 }
 
 test "a shared header can be enough for a rename" {
-  current = marked_texts([("b", "license\nimport db !r\nsomething\nelse")])
-  expect summary(findings.compare(marked("license\nimport db !r\nx\ny"), current))
+  current = marked_texts([("b", "license / import db !r / something / else")])
+  expect summary(findings.compare(marked("license / import db !r / x / y"), current))
     == "2->2 position"
 }
 
@@ -19,8 +19,8 @@ test "a line of Chinese is one word" {
 }
 
 test "a line that moves to another text with too few witnesses looks new" {
-  current = marked_texts([("a", "1\n2\n3"), ("b", "x !r")])
-  expect summary(findings.compare(marked("1\n2\n3\nx !r"), current)) == "new 1, fixed 4"
+  current = marked_texts([("a", "1 / 2 / 3"), ("b", "x !r")])
+  expect summary(findings.compare(marked("1 / 2 / 3 / x !r"), current)) == "new 1, fixed 4"
 }
 
 test "a warning that's fixed as its code moves can excuse a like one elsewhere in that text" {
@@ -54,17 +54,17 @@ test "a copy of a landmark can give a moved warning to a like one that was reord
 }
 
 test "a text that rule 7 doesn't keep can lose its path to one that's merged into it" {
-  baseline = marked_texts([("a", "p !r\nq\nr"), ("b", "open\nf(a, b) !r\nclose")])
-  edited = "open\nf(a, c) !r\nclose"
+  baseline = marked_texts([("a", "p !r / q / r"), ("b", "open / f(a, b) !r / close")])
+  edited = "open / f(a, c) !r / close"
   expect findings.compare(baseline, marked_texts([("b", edited)])).new == []
 
-  merged = marked_texts([("b", "{edited}\np !r\nq\nr")])
+  merged = marked_texts([("b", "{edited} / p !r / q / r")])
   expect summary(findings.compare(baseline, merged)) == "new 2, 1->4 position, fixed 2"
 }
 
 test "lines that are put back under a renamed text's old path can make rule 7 keep it there" {
-  text = "h1\nh2\nh3\nx !r\ny !r"
-  (stub, padded) = ("x !r", "h1\nh2\nx !r")
+  text = "h1 / h2 / h3 / x !r / y !r"
+  (stub, padded) = ("x !r", "h1 / h2 / x !r")
   expect findings.compare(marked(text), marked_texts([("a", stub), ("b", text)])).renames().has("a")
   expect summary(findings.compare(marked(text), marked_texts([("a", padded), ("b", text)])))
     == "new 4, new 5, 4->3 position, fixed 5"
@@ -89,7 +89,7 @@ test "a detected rename needs a shared line, even at a likeness of 0" {
 }
 
 test "a copied landmark can let a line that's still there excuse an alike one" {
-  before = "open\nf(a, b) !r\nk\nclose\nf(a, b)"
-  expect outcome(before, "open\nf(a, b)\nk\nf(a, c) !r\nclose") == "new 4, fixed 2"
-  expect outcome(before, "open\nf(a, b)\nk\nf(a, c) !r\nclose\nk") == "2->4 surroundings"
+  before = "open / f(a, b) !r / k / close / f(a, b)"
+  expect outcome(before, "open / f(a, b) / k / f(a, c) !r / close") == "new 4, fixed 2"
+  expect outcome(before, "open / f(a, b) / k / f(a, c) !r / close / k") == "2->4 surroundings"
 }

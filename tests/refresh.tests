@@ -2,15 +2,15 @@ import findings
 import ./helpers { marked, marked_texts, summary }
 
 test "a refresh moves what persists, drops what's fixed and admits nothing" {
-  current = marked("fresh !r\nmended\nstays !r")
-  refreshed = findings.compare(marked("mended !r\nstays !r"), current).refreshed()
-  expect refreshed == marked("fresh\nmended\nstays !r")
+  current = marked("fresh !r / mended / stays !r")
+  refreshed = findings.compare(marked("mended !r / stays !r"), current).refreshed()
+  expect refreshed == marked("fresh / mended / stays !r")
   expect summary(findings.compare(refreshed, current)) == "new 1, 3->3 position"
 }
 
 test "a fixed warning that comes back after a refresh is new" {
-  refreshed = findings.compare(marked("a !r\nb !r"), marked("a\nb !r")).refreshed()
-  expect summary(findings.compare(refreshed, marked("a !r\nb !r"))) == "new 1, 2->2 position"
+  refreshed = findings.compare(marked("a !r / b !r"), marked("a / b !r")).refreshed()
+  expect summary(findings.compare(refreshed, marked("a !r / b !r"))) == "new 1, 2->2 position"
 }
 
 test "a second copy of a warning isn't admitted" {
@@ -18,9 +18,9 @@ test "a second copy of a warning isn't admitted" {
 }
 
 test "a refresh admits just the new warnings that the caller picks" {
-  current = marked("a !r\nb !adopted\nc !r")
+  current = marked("a !r / b !adopted / c !r")
   report = findings.compare(marked("c !r"), current)
-  expect report.refreshed_admitting(w => w.rule == "adopted") == marked("a\nb !adopted\nc !r")
+  expect report.refreshed_admitting(w => w.rule == "adopted") == marked("a / b !adopted / c !r")
   expect report.refreshed_admitting(_ => true) == current
 }
 

@@ -1,7 +1,7 @@
 import findings { Options, Snapshot, Warning }
-import ./helpers { listed_texts, marked, marked_texts, moves_off, slashed, slashed_texts, summary }
+import ./helpers { listed_texts, marked, marked_texts, moves_off, summary }
 
-const body = "one\ntwo !r\nthree\nfour"
+const body = "one / two !r / three / four"
 
 // The renames and then the groups, as in "a->b: 2->2 position".
 fn followed(baseline: Snapshot, current: Snapshot, options: Options = Options {}) -> Text {
@@ -12,43 +12,47 @@ fn followed(baseline: Snapshot, current: Snapshot, options: Options = Options {}
 fn stating(renames: [(Text, Text)]) -> Options { Options { renames: Map.of_pairs(renames) } }
 
 test "a renamed text is found by its lines, and refreshed under its new path" {
-  current = marked_texts([("b", "zero\none\ntwo !r\n3\n4")])
+  current = marked_texts([("b", "zero / one / two !r / 3 / 4")])
   expect followed(marked(body), current) == "a->b: 2->3 position"
   expect findings.compare(marked(body), current).refreshed() == current
 }
 
 test "a rename is found however many lines were inserted" {
-  inserted = List.filled_by(500, n => "inserted {n}\n").join("")
+  inserted = List.filled_by(500, n => "inserted {n} / ").join("")
   expect followed(marked(body), marked_texts([("b", inserted + body)])) == "a->b: 2->502 position"
 }
 
 test "a text that shares too little isn't a rename, unless the caller says so" {
-  current = marked_texts([("b", "1\ntwo !r\n3\n4")])
+  current = marked_texts([("b", "1 / two !r / 3 / 4")])
   expect followed(marked(body), current) == ": new 2, fixed 2"
   expect followed(marked(body), current, stating([("a", "b")])) == "a->b: 2->2 position"
   expect followed(marked(body), current, Options { min_text_likeness: 25 }) == "a->b: 2->2 position"
 }
 
 test "brackets and blank lines don't make two texts alike" {
-  current = marked_texts([("b", "\{ !r\n\nother\n}")])
-  expect followed(marked("\{ !r\n\nthis\n}"), current) == ": new 1, fixed 1"
+  current = marked_texts([("b", "\{ !r /  / other / }")])
+  expect followed(marked("\{ !r /  / this / }"), current) == ": new 1, fixed 1"
 }
 
 test "a text without a word is still found after lines without one were inserted" {
-  current = marked_texts([("b", "]\n} !r")])
-  expect followed(marked("\n\n} !r"), current) == "a->b: 3->2 position"
+  current = marked_texts([("b", "] / } !r")])
+  expect followed(marked(" /  / } !r"), current) == "a->b: 3->2 position"
 }
 
 test "an empty text is only taken for another empty one" {
-  expect followed(marked(""), marked_texts([("b", "one"), ("c", "")])) == "a->c: "
-  expect followed(marked(""), marked_texts([("b", "one")])) == ": "
+  baseline = Snapshot { texts: Map.of_pairs([("a", "")]) }
+  var current = marked_texts([("b", "one")])
+  expect followed(baseline, current) == ": "
+
+  current.texts["c"] = ""
+  expect followed(baseline, current) == "a->c: "
 }
 
 test "a copy's warnings are new" {
   both = marked_texts([("a", body), ("copy", body)])
   expect followed(marked(body), both) == ": new 2, 2->2 position"
 
-  renamed_twice = marked_texts([("b", body + "\nfive"), ("c", body)])
+  renamed_twice = marked_texts([("b", body + " / five"), ("c", body)])
   expect followed(marked(body), renamed_twice) == "a->c: new 2, 2->2 position"
 }
 
@@ -66,7 +70,7 @@ test "two texts can swap paths" {
 }
 
 // Any two of these texts share most of their lines.
-fn step(name: Str, mark: Str = " !r") -> Text { "license\nimport db\nup\n{name}{mark}" }
+fn step(name: Str, mark: Str = " !r") -> Text { "license / import db / up / {name}{mark}" }
 
 test "texts that are much alike can swap paths" {
   baseline = marked_texts([("a", step("x")), ("b", step("y", each(" !r", "")))])
@@ -84,24 +88,24 @@ test "texts that are much alike can swap paths" {
 
 test "texts that are much alike can each move up by one, to make room for another" {
   baseline = marked_texts([("1", step("x")), ("2", step("y"))])
-  current = marked_texts([("1", step("fresh")), ("2", "new\n" + step("x")), ("3", step("y"))])
+  current = marked_texts([("1", step("fresh")), ("2", "new / " + step("x")), ("3", step("y"))])
   expect followed(baseline, current) == "1->2 2->3: new 4, 4->5 position, 4->4 position"
 }
 
 test "a text that's pushed from its path by one that shares a warning needs its rename stated" {
-  baseline = marked_texts([("a", "one\nx !r\nfour"), ("b", "two\nx !r"), ("c", "two\nthree")])
-  current = marked_texts([("b", "one\nx !r\nfour"), ("c", "two\nx !r"), ("d", "two\nthree")])
+  baseline = marked_texts([("a", "one / x !r / four"), ("b", "two / x !r"), ("c", "two / three")])
+  current = marked_texts([("b", "one / x !r / four"), ("c", "two / x !r"), ("d", "two / three")])
   expect followed(baseline, current) == "c->d: new 2, 2->2 position, fixed 2"
   expect followed(baseline, current, each(stating([("a", "b")]), stating([("b", "c")])))
     == "a->b b->c c->d: 2->2 position, 2->2 position"
 }
 
 test "a text that's copied and then edited stays, if it keeps its warnings" {
-  current = marked_texts([("a", "1\ntwo !r\nthree\nfour"), ("copy", body)])
+  current = marked_texts([("a", "1 / two !r / three / four"), ("copy", body)])
   listed = Snapshot { ..marked(body), other_paths: Set.of(["a"]) }
   expect followed(each(marked(body), listed), current) == ": new 2, 2->2 position"
 
-  bracketed = body + "\n}"
+  bracketed = body + " / }"
   expect followed(marked(bracketed), marked_texts([("a", body), ("dir/a", bracketed)]))
     == ": new 2, 2->2 position"
 }
@@ -118,20 +122,20 @@ test "it also stays if its only warning is on the whole text, and it keeps that"
 }
 
 test "a text that loses a warning only leaves for a copy that has all its lines" {
-  mended = "one\nthree"
-  expect followed(marked(body), marked_texts([("a", mended), ("b", "one\ntwo !r\nthree")]))
+  mended = "one / three"
+  expect followed(marked(body), marked_texts([("a", mended), ("b", "one / two !r / three")]))
     == ": new 2, fixed 2"
   expect followed(marked(body), marked_texts([("a", mended), ("b", body)])) == "a->b: 2->2 position"
 }
 
 test "a text that has all its lines stays, even if its warnings are only in a copy" {
-  current = marked_texts([("a", "zero\n" + body.replace(" !r", "")), ("copy", body)])
+  current = marked_texts([("a", "zero / " + body.replace(" !r", "")), ("copy", body)])
   expect followed(marked(body), current) == ": new 2, fixed 2"
 }
 
 test "an edited text stays when a larger one without warnings is merged into it" {
-  baseline = marked_texts([("a", body), ("b", "1\n2\n3\n4\n5")])
-  expect followed(baseline, marked("1\n2\n3\n4\n5\ntwo !r\nthree")) == ": 2->6 position"
+  baseline = marked_texts([("a", body), ("b", "1 / 2 / 3 / 4 / 5")])
+  expect followed(baseline, marked("1 / 2 / 3 / 4 / 5 / two !r / three")) == ": 2->6 position"
 }
 
 // Where the new and the fixed warnings are, as in "new b:4, fixed a:1".
@@ -203,31 +207,31 @@ test "a warning on the whole text or on its end doesn't keep it in place" {
 
 test "a small text with a warning doesn't take the path of an edited one that always had it" {
   baseline = marked_texts([("a", body), ("b", "two !r")])
-  expect followed(baseline, marked("one\ntwo !r\nthree")) == ": 2->2 position, fixed 1"
+  expect followed(baseline, marked("one / two !r / three")) == ": 2->2 position, fixed 1"
 }
 
 test "a deleted text doesn't take the path of an edited one that has as many lines there" {
-  baseline = slashed_texts([
+  baseline = marked_texts([
     ("conf", "import os !u / HOST = 'a' / print('x', HOST) !p"),
     ("old", each("", "import os", "import os !u")),
   ])
 
-  current = slashed_texts([("conf", `import os !u /  / HOST = "a" / print("x", HOST) !p`)])
+  current = marked_texts([("conf", `import os !u /  / HOST = "a" / print("x", HOST) !p`)])
   report = findings.compare(baseline, current)
   expect report.renames().is_empty() and report.new == []
   expect report.persisting.map(found => found.before) == baseline.warnings[..2]
 }
 
 test "one that has more lines there does" {
-  baseline = slashed_texts([("a", "h / x1 / x2 !r"), ("b", "h / y1 / y2 / y3")])
-  expect followed(baseline, slashed_texts([("b", "h / x1 / x2 !r")])) == "a->b: 3->3 position"
+  baseline = marked_texts([("a", "h / x1 / x2 !r"), ("b", "h / y1 / y2 / y3")])
+  expect followed(baseline, marked_texts([("b", "h / x1 / x2 !r")])) == "a->b: 3->3 position"
 }
 
 test "a text without a word isn't taken for a new one that has its blank line" {
   whole = Warning { path: "init", line: 0, rule: "r" }
-  baseline = Snapshot { ..slashed_texts([("init", "")]), warnings: [whole] }
+  baseline = Snapshot { ..marked_texts([("init", "")]), warnings: [whole] }
   current = Snapshot {
-    ..slashed_texts([("init", "VERSION = 1"), ("tool", "import os /  / run()")]),
+    ..marked_texts([("init", "VERSION = 1"), ("tool", "import os /  / run()")]),
     warnings: [whole, Warning { ..whole, path: "tool" }],
   }
 
@@ -236,17 +240,17 @@ test "a text without a word isn't taken for a new one that has its blank line" {
 }
 
 test "if it's renamed and gains a word, that has to be stated" {
-  baseline = slashed("\{ !r / }")
-  expect followed(baseline, slashed_texts([("b", "\{ !r / }")])) == "a->b: 1->1 position"
+  baseline = marked("\{ !r / }")
+  expect followed(baseline, marked_texts([("b", "\{ !r / }")])) == "a->b: 1->1 position"
 
-  filled = slashed_texts([("b", "\{ !r / x / }")])
+  filled = marked_texts([("b", "\{ !r / x / }")])
   expect followed(baseline, filled) == ": new 1, fixed 1"
   expect followed(baseline, filled, stating([("a", "b")])) == "a->b: 1->1 position"
 }
 
 test "renamed texts with the same distinct lines are told apart by their warnings" {
-  baseline = marked_texts([("a", "x !r\nx !r"), ("b", "x !r")])
-  current = marked_texts([("c", "x !r"), ("d", "x !r\nx !r")])
+  baseline = marked_texts([("a", "x !r / x !r"), ("b", "x !r")])
+  current = marked_texts([("c", "x !r"), ("d", "x !r / x !r")])
   expect followed(baseline, current) == "a->d b->c: 1->1 position, 1->1 position, 2->2 position"
 }
 
@@ -267,21 +271,22 @@ test "that goes by the rule too, and counts a warning at a text's end" {
 }
 
 test "a text without a word doesn't take the place of a renamed one that has its brackets" {
-  baseline = marked_texts([("a", "\n}"), ("b", "x !r\n\n}")])
-  expect followed(baseline, marked_texts([("dir/a", "x !r\n\n}")])) == "b->dir/a: 1->1 position"
+  baseline = marked_texts([("a", " / }"), ("b", "x !r /  / }")])
+  expect followed(baseline, marked_texts([("dir/a", "x !r /  / }")])) == "b->dir/a: 1->1 position"
 }
 
 test "a deleted text doesn't take a renamed one's place, however many others it resembles" {
-  header = "1\n2\n3\n4\n5\n6\n7\n8\n9\n"
-  (a, b, c) = (header + "u\nv\nw\nx\ny\nz\n", header + "u\nv\nw\nx\n", header + "u\nv\n")
-  (a_text, b_text, c_text, d_text) = (a + "own a", b + "own b", c + "own c", header + "own d !r")
+  header = "1 / 2 / 3 / 4 / 5 / 6 / 7 / 8 / 9"
+  (a, b, c) = ("{header} / u / v / w / x / y / z", "{header} / u / v / w / x", "{header} / u / v")
+  (a_text, b_text, c_text) = ("{a} / own a", "{b} / own b", "{c} / own c")
+  d_text = "{header} / own d !r"
   baseline = marked_texts([("a", a_text), ("b", b_text), ("c", c_text), ("d", d_text), ("gone", a)])
   current = marked_texts([("a2", a_text), ("b2", b_text), ("c2", c_text), ("d2", d_text)])
   expect followed(baseline, current) == "a->a2 b->b2 c->c2 d->d2: 10->10 position"
 }
 
 test "a text that's mostly rewritten in place keeps its warnings" {
-  expect followed(marked(body), marked("1\ntwo !r\n3\n4")) == ": 2->2 position"
+  expect followed(marked(body), marked("1 / two !r / 3 / 4")) == ": 2->2 position"
 }
 
 test "identical texts in a moved folder are told apart by their paths" {
@@ -351,28 +356,28 @@ test "a clean text overwrites another, if the baseline lists it" {
 
 test "a rename that's stated in steps counts as one" {
   options = stating([("a", "b"), ("b", "c"), ("c", "d")])
-  expect followed(slashed("x !r / p / q"), slashed_texts([("d", "x !r / z")]), options)
+  expect followed(marked("x !r / p / q"), marked_texts([("d", "x !r / z")]), options)
     == "a->d: 1->1 position"
 }
 
 test "a text that's renamed and renamed back stays" {
-  text = slashed("x !r / p")
+  text = marked("x !r / p")
   expect followed(text, text, stating([("a", "b"), ("b", "a")])) == ": 1->1 position"
 }
 
 test "a listed text overwrites another in steps too" {
-  current = slashed_texts([("c", "x !r")])
+  current = marked_texts([("c", "x !r")])
   baseline = Snapshot { ..current, other_paths: Set.of(["a"]) }
   expect followed(baseline, current, stating([("a", "b"), ("b", "c")])) == ": new 1, fixed 1"
 }
 
 test "two renames aren't steps if a snapshot has the path between them" {
   options = stating([("a", "b"), ("b", "c")])
-  baseline = slashed_texts([("a", "x !r"), ("b", "y !r")])
-  expect followed(baseline, slashed_texts([("b", "x !r"), ("c", "y !r")]), options)
+  baseline = marked_texts([("a", "x !r"), ("b", "y !r")])
+  expect followed(baseline, marked_texts([("b", "x !r"), ("c", "y !r")]), options)
     == "a->b b->c: 1->1 position, 1->1 position"
 
-  (before, after) = (slashed("x !r"), slashed_texts([("c", "x !r")]))
+  (before, after) = (marked("x !r"), marked_texts([("c", "x !r")]))
   listed = Set<Text>.of(["b"])
   expect followed(Snapshot { ..before, other_paths: listed }, after, options) == ": new 1, fixed 1"
   expect followed(before, Snapshot { ..after, other_paths: listed }, options)

@@ -5,7 +5,7 @@ import ./helpers { marked_texts, summary }
 
 // Texts whose lines are separated by commas, as in "one!q, two!s, three".
 fn project(texts: [(Str, Str)]) -> Snapshot {
-  spelled_out = texts.map(((_, lines)) => lines.replace(", ", "\n").replace("!", " !"))
+  spelled_out = texts.map(((_, lines)) => lines.replace(", ", " / ").replace("!", " !"))
   marked_texts(List.filled_by(texts.size, at => (texts[at].0, spelled_out[at][..])))
 }
 

@@ -1,7 +1,7 @@
 // Lines that are edited while the rule s is skipped, and what its next run then says.
 import findings { Options, Report, Snapshot }
 import json
-import ./helpers { slashed, slashed_texts, summary }
+import ./helpers { marked, marked_texts, summary }
 
 fn quick(baseline: Snapshot, current: Snapshot) -> Report {
   findings.compare(baseline, current, Options { skipped_rules: Set.of(["s"]) })
@@ -9,7 +9,7 @@ fn quick(baseline: Snapshot, current: Snapshot) -> Report {
 
 // The baseline after some quick runs, each with a refresh that's saved and loaded again.
 fn after_runs(before: Str, runs: [Snapshot]) -> Snapshot {
-  var baseline = slashed(before)
+  var baseline = marked(before)
   for current in runs {
     baseline = json.decode<Snapshot>(json.encode(quick(baseline, current).refreshed()))
   }
@@ -18,62 +18,62 @@ fn after_runs(before: Str, runs: [Snapshot]) -> Snapshot {
 }
 
 fn night(baseline: Snapshot, lines: Str) -> Text {
-  summary(findings.compare(baseline, slashed(lines)))
+  summary(findings.compare(baseline, marked(lines)))
 }
 
 const unused_os = "one / import os !s:os is unused / three"
 
 test "a warning that's kept on an edited line only excuses one with its wording" {
-  edited = slashed("one / import os, sys / three")
-  expect summary(quick(slashed(unused_os), edited)) == "skipped 2"
+  edited = marked("one / import os, sys / three")
+  expect summary(quick(marked(unused_os), edited)) == "skipped 2"
 
   baseline = after_runs(unused_os, [edited])
   expect night(baseline, "one / import os, sys !s:sys is unused / three") == "new 2, fixed 2"
   expect night(baseline, "one / import os, sys !s:os is unused / three") == "2->2 position"
 
-  both = slashed("one / import os, sys !s:os is unused !s:sys is unused / three")
+  both = marked("one / import os, sys !s:os is unused !s:sys is unused / three")
   expect summary(findings.compare(baseline, both)) == "new 2, 2->2 position"
   expect findings.compare(baseline, both).new == [both.warnings[1]]
 }
 
 test "that lasts through more quick runs, even one that only lists its text" {
   baseline = after_runs(unused_os, [
-    slashed("one / import os, sys / three"),
-    slashed("zero / one / import os, sys / three"),
+    marked("one / import os, sys / three"),
+    marked("zero / one / import os, sys / three"),
     Snapshot { other_paths: Set.of(["a"]) },
   ])
 
   expect night(baseline, "zero / one / import os, sys !s:sys is unused / three") == "new 3, fixed 3"
   expect night(baseline, "zero / one / import os, sys !s:os is unused / three") == "3->3 position"
 
-  both = slashed("zero / one / import os, sys !s:os is unused !s:sys is unused / three")
+  both = marked("zero / one / import os, sys !s:os is unused !s:sys is unused / three")
   expect summary(findings.compare(baseline, both)) == "new 3, 3->3 position"
   expect findings.compare(baseline, both).new == [both.warnings[1]]
 }
 
 test "it ends once its rule has run" {
-  checked = slashed("one / import os, sys !s:os is unused / three")
-  baseline = after_runs(unused_os, [slashed("one / import os, sys / three")])
+  checked = marked("one / import os, sys !s:os is unused / three")
+  baseline = after_runs(unused_os, [marked("one / import os, sys / three")])
   expect findings.compare(baseline, checked).refreshed() == checked
 }
 
 test "a line that was only shifted or indented still accepts any message" {
-  shifted = slashed("zero / one / {each("", "  ")}import os, sys / three")
+  shifted = marked("zero / one / {each("", "  ")}import os, sys / three")
   baseline = after_runs("one / import os, sys !s:os is unused / three", [shifted])
   expect night(baseline, "zero / one / import os, sys !s:sys is unused / three") == "3->3 position"
 }
 
 test "a warning that's kept on a neighbor's edited line hides no other there" {
   before = `def f(): / user = load(cfg, "user") !s:bad type / path = load(cfg, "dir") / return path`
-  baseline = after_runs(before, [slashed(`def f(): / path = load(cfg, "folder") / return path`)])
+  baseline = after_runs(before, [marked(`def f(): / path = load(cfg, "folder") / return path`)])
   expect night(baseline, `def f(): / path = load(cfg, "folder") !s:unsafe call / return path`)
     == "new 2, fixed 2"
 }
 
 test "a warning follows an edit that removed a word of its message" {
   before = "top / # this line does the real work !s:line too long (81) / end"
-  edited = slashed("top / # this call does the real work / end")
-  expect summary(quick(slashed(before), edited)) == "skipped 2"
+  edited = marked("top / # this call does the real work / end")
+  expect summary(quick(marked(before), edited)) == "skipped 2"
 
   baseline = after_runs(before, [edited])
   expect night(baseline, "top / # this call does the real work !s:line too long (83) / end")
@@ -81,15 +81,15 @@ test "a warning follows an edit that removed a word of its message" {
 }
 
 test "if that word was what it was about, it's fixed at night" {
-  edited = slashed("one / import sys / three")
-  expect summary(quick(slashed(unused_os), edited)) == "skipped 2"
+  edited = marked("one / import sys / three")
+  expect summary(quick(marked(unused_os), edited)) == "skipped 2"
   expect night(after_runs(unused_os, [edited]), "one / import sys !s:sys is unused / three")
     == "new 2, fixed 2"
 }
 
 test "it doesn't matter to a like warning on a line that wasn't edited" {
   before = "f / import os !s:os is unused / g / import os, sys !s:os is unused"
-  baseline = after_runs(before, [slashed("f / import os, sys / g / import os, sys")])
+  baseline = after_runs(before, [marked("f / import os, sys / g / import os, sys")])
   expect night(baseline, "f / import os, sys !s:os is unused / g / import os, sys !s:other")
     == "2->2 position, 4->4 position"
   expect night(baseline, "f / import os, sys !s:other / g / import os, sys !s:os is unused")
@@ -99,10 +99,10 @@ test "it doesn't matter to a like warning on a line that wasn't edited" {
 const stays = "1 / 2 / 3 / 4 / 5"
 
 test "it can move away, though a like line with another message arrives" {
-  edited = slashed("{stays} / f1 / f2 / x(a, c) / f3")
+  edited = marked("{stays} / f1 / f2 / x(a, c) / f3")
   baseline = after_runs("{stays} / f1 / f2 / x(a, b) !s:slow / f3", [edited])
   current =
-    slashed_texts([("a", "{stays} / x(a, c) !s:unsafe"), ("b", "f1 / f2 / x(a, c) !s:slow / f3")])
+    marked_texts([("a", "{stays} / x(a, c) !s:unsafe"), ("b", "f1 / f2 / x(a, c) !s:slow / f3")])
 
   expect summary(findings.compare(baseline, current)) == "new 6, 8->3 move"
 }
@@ -110,20 +110,20 @@ test "it can move away, though a like line with another message arrives" {
 test "it doesn't stop a like line with another message from moving in" {
   code = "f1 / f2 / x(a, c) !s:unsafe / f3"
   baseline = quick(
-    slashed_texts([("a", "{stays} / x(a, b) !s:slow"), ("b", "{stays} / {code}")]),
-    slashed_texts([("a", "{stays} / x(a, c)"), ("b", "{stays} / f1 / f2 / x(a, c) / f3")]),
+    marked_texts([("a", "{stays} / x(a, b) !s:slow"), ("b", "{stays} / {code}")]),
+    marked_texts([("a", "{stays} / x(a, c)"), ("b", "{stays} / f1 / f2 / x(a, c) / f3")]),
   ).refreshed()
-  current = slashed_texts([("a", "{stays} / {code}"), ("b", stays)])
+  current = marked_texts([("a", "{stays} / {code}"), ("b", stays)])
   expect summary(findings.compare(baseline, current)) == "8->8 move, fixed 6"
 }
 
 test "it follows an edit in a function that moved, past a clean line that reads as it did" {
   (gap, other) = (each("", " / "), each("", " / "))
   baseline = after_runs("def f(): / run(a) /  / def g(): / run(a) !s", [
-    slashed("{gap}def g(): / run(a, b) / def f(): / {other}run(a) / "),
+    marked("{gap}def g(): / run(a, b) / def f(): / {other}run(a) / "),
   ])
 
-  current = slashed("{gap}def g(): / run(a, b) !s / def f(): / {other}run(a) / ")
+  current = marked("{gap}def g(): / run(a, b) !s / def f(): / {other}run(a) / ")
   expect findings.compare(baseline, current).new == []
 }
 
@@ -131,20 +131,20 @@ test "it follows an edit in a function that moved, past a clean line that reads 
 
 test "a warning can be kept on a neighbor's edited line, and then looks new on its own" {
   baseline = after_runs("top / log(user) / log(token) !s / end", [
-    slashed("top / log(account) / log(secret) / end"),
+    marked("top / log(account) / log(secret) / end"),
   ])
   expect night(baseline, "top / log(account) / log(secret) !s / end") == "new 3, fixed 2"
 }
 
 test "it's dropped if its edited line reads like one that's deleted elsewhere" {
-  baseline = slashed("def f(): / run(a) !s / def g(): / run(a, b) / def h(): / run(a, b)")
-  expect summary(quick(baseline, slashed("def f(): / run(a, b) / def g(): / run(a, b)")))
+  baseline = marked("def f(): / run(a) !s / def g(): / run(a, b) / def h(): / run(a, b)")
+  expect summary(quick(baseline, marked("def f(): / run(a, b) / def g(): / run(a, b)")))
     == "fixed 2"
 }
 
 test "it can leave its edited text for an exact copy, with the other rules' warnings" {
-  baseline = slashed("h1 / h2 / h3 / x !q / y !s")
-  current = slashed_texts([("a", "h1 / h2 / h3 / z / y"), ("b", "h1 / h2 / h3 / x !q / y")])
+  baseline = marked("h1 / h2 / h3 / x !q / y !s")
+  current = marked_texts([("a", "h1 / h2 / h3 / z / y"), ("b", "h1 / h2 / h3 / x !q / y")])
   report = quick(baseline, current)
   expect report.new == [] and report.refreshed().warnings.map(warning => warning.path) == ["b", "b"]
 }

@@ -1,10 +1,10 @@
 import findings { EditedLine, Options, Snapshot, Warning }
 import json
-import ./helpers { marked, marked_texts, outcome, slashed, summary }
+import ./helpers { marked, marked_texts, outcome, summary }
 
 test "a warning follows its line through an edit" {
-  baseline = marked("open\nsend(a, b) !long:81 > 80\nclose")
-  current = marked("fresh\nopen\nsend(a, c) !long:95 > 80\nclose")
+  baseline = marked("open / send(a, b) !long:81 > 80 / close")
+  current = marked("fresh / open / send(a, c) !long:95 > 80 / close")
   [found] = findings.compare(baseline, current).persisting else panic("expected one match")
   edited = EditedLine {
     was: Frozen.of("send(a, b)"),
@@ -21,13 +21,14 @@ test "a warning follows its line through an edit" {
 }
 
 test "lines inserted around an edited line don't change its surroundings" {
-  before = "open\nf(a, b) !r\n\nclose"
-  expect outcome(before, "open\nthis !r\n\nf(a, c) !r\nthat\n\nclose") == "new 2, 2->4 surroundings"
+  before = "open / f(a, b) !r /  / close"
+  expect outcome(before, "open / this !r /  / f(a, c) !r / that /  / close")
+    == "new 2, 2->4 surroundings"
 }
 
 test "a line can be edited in a block that moved, in a text that was renamed" {
-  baseline = marked("open\nf(a, b) !r\n1\n2\n3")
-  report = findings.compare(baseline, marked_texts([("b", "1\n2\n3\nopen\nf(a, c) !r")]))
+  baseline = marked("open / f(a, b) !r / 1 / 2 / 3")
+  report = findings.compare(baseline, marked_texts([("b", "1 / 2 / 3 / open / f(a, c) !r")]))
   expect summary(report) == "2->5 surroundings"
   expect report.persisting[0].evidence is :surroundings(edited)
     and edited.line_above == 4
@@ -35,17 +36,17 @@ test "a line can be edited in a block that moved, in a text that was renamed" {
 }
 
 test "the landmark below is enough too" {
-  expect outcome("f(a, b) !r\nclose\n1\n2", "1\n2\nf(a, c) !r\nclose") == "1->3 surroundings"
+  expect outcome("f(a, b) !r / close / 1 / 2", "1 / 2 / f(a, c) !r / close") == "1->3 surroundings"
 }
 
 test "the most alike of several edited lines is the one that persists" {
-  expect outcome("f(a, b, c) !r", "f(a, x, y) !r\nf(a, b, z) !r") == "new 1, 1->2 surroundings"
-  expect outcome("f(a, x, y) !r\nf(a, b, z) !r", "f(a, b, c) !r") == "2->1 surroundings, fixed 1"
+  expect outcome("f(a, b, c) !r", "f(a, x, y) !r / f(a, b, z) !r") == "new 1, 1->2 surroundings"
+  expect outcome("f(a, x, y) !r / f(a, b, z) !r", "f(a, b, c) !r") == "2->1 surroundings, fixed 1"
 }
 
 test "the message says which of an edited line's warnings is new" {
-  current = marked("{each("other", "open")}\n1\n2\nopen\nwait(x, 7, 30) !magic:7 !magic:30")
-  report = findings.compare(marked("open\nwait(x, 7) !magic:7\n1\n2"), current)
+  current = marked("{each("other", "open")} / 1 / 2 / open / wait(x, 7, 30) !magic:7 !magic:30")
+  report = findings.compare(marked("open / wait(x, 7) !magic:7 / 1 / 2"), current)
   expect report.new.map(warning => warning.message) == ["30"]
 }
 
@@ -58,16 +59,16 @@ test "it counts for more than the column, which the edit shifts" {
 }
 
 test "either of two identical lines can be the edited one" {
-  expect outcome("f(a, b) !r\nf(a, b)", "f(a, c) !r\nf(a, b)") == "1->1 surroundings"
-  expect outcome("f(a, b)\nf(a, b) !r", "f(a, b)\nf(a, c) !r") == "2->2 surroundings"
+  expect outcome("f(a, b) !r / f(a, b)", "f(a, c) !r / f(a, b)") == "1->1 surroundings"
+  expect outcome("f(a, b) / f(a, b) !r", "f(a, b) / f(a, c) !r") == "2->2 surroundings"
 }
 
 test "content is stronger evidence than surroundings" {
-  expect outcome("f(a, b) !r\n1\n2", "f(a, c) !r\n1\n2\nf(a, b) !r") == "new 1, 1->4 content"
+  expect outcome("f(a, b) !r / 1 / 2", "f(a, c) !r / 1 / 2 / f(a, b) !r") == "new 1, 1->4 content"
 }
 
 test "a different line in the same place is new, unless the caller allows it" {
-  (baseline, current) = (marked("open\nf(a) !r\nclose"), marked("open\ng(b) !r\nclose"))
+  (baseline, current) = (marked("open / f(a) !r / close"), marked("open / g(b) !r / close"))
   expect summary(findings.compare(baseline, current)) == "new 2, fixed 2"
   expect summary(findings.compare(baseline, current, Options { min_line_likeness: 0 }))
     == "2->2 surroundings"
@@ -80,7 +81,7 @@ test "a warning about something else in the same place is new" {
 
 // The warned line is edited and a line is inserted above it, while its message changes.
 fn outcome_of_messages(was: Str, now: Str) -> Text {
-  outcome("top\ncall(a, b) !r:{was}\nend", "added\ntop\ncall(a, c) !r:{now}\nend")
+  outcome("top / call(a, b) !r:{was} / end", "added / top / call(a, c) !r:{now} / end")
 }
 
 test "a number in a message may change, even if it touches a unit or a character outside ASCII" {
@@ -101,82 +102,84 @@ test "a number sign isn't a number" {
 }
 
 test "a similar line in other surroundings is new" {
-  expect outcome("1\nf(a, b) !r\n2\n3", "1\n2\n3\nf(a, c) !r") == "new 4, fixed 2"
+  expect outcome("1 / f(a, b) !r / 2 / 3", "1 / 2 / 3 / f(a, c) !r") == "new 4, fixed 2"
 }
 
 test "a copy of the only landmark that two lines share doesn't part them" {
-  before = "open\nf(a, b) !r\n1\n2\n3"
-  report = findings.compare(marked(before), marked("open\n1\n2\n3\nopen\nf(a, c) !r"))
+  before = "open / f(a, b) !r / 1 / 2 / 3"
+  report = findings.compare(marked(before), marked("open / 1 / 2 / 3 / open / f(a, c) !r"))
   expect summary(report) == "2->6 surroundings"
   expect report.persisting[0].evidence is :surroundings(edited)
     and edited.line_above == 5
     and edited.line_below is none
 
-  expect outcome("f(a, b) !r\nclose\n1\n2", "1\n2\nf(a, c) !r\nclose\nclose") == "1->3 surroundings"
+  expect outcome("f(a, b) !r / close / 1 / 2", "1 / 2 / f(a, c) !r / close / close")
+    == "1->3 surroundings"
 }
 
 test "half of the words are enough, beside a landmark or a copy of one" {
-  before = "open\nf(a) !r\n1\n2\n3"
+  before = "open / f(a) !r / 1 / 2 / 3"
   top = each("other", "open")
-  expect outcome(before, "{top}\n1\n2\n3\nopen\nf(b) !r") == "2->6 surroundings"
-  expect outcome(before, "{top}\n1\n2\n3\nopen\nf(b, c) !r") == "new 6, fixed 2"
+  expect outcome(before, "{top} / 1 / 2 / 3 / open / f(b) !r") == "2->6 surroundings"
+  expect outcome(before, "{top} / 1 / 2 / 3 / open / f(b, c) !r") == "new 6, fixed 2"
 }
 
 test "a copied line only joins two lines that are on the same side of it" {
-  before = "1\nopen\nf(a, b) !r\n2\n3\n4"
-  expect outcome(before, "1\nopen\n2\n3\nf(a, c) !r\nopen\n4") == "new 5, fixed 3"
-  expect outcome(before, "1\nopen\n2\nopen\n3\nf(a, c) !r\n4") == "new 6, fixed 3"
+  before = "1 / open / f(a, b) !r / 2 / 3 / 4"
+  expect outcome(before, "1 / open / 2 / 3 / f(a, c) !r / open / 4") == "new 5, fixed 3"
+  expect outcome(before, "1 / open / 2 / open / 3 / f(a, c) !r / 4") == "new 6, fixed 3"
 }
 
 test "a line without a word is no landmark, so it neither parts two lines nor joins them" {
   bare = each("}", "", "});")
-  expect outcome("open\n{bare}\nf(a, b) !r\nclose", "open\nf(a, c) !r\n{bare}\nclose")
+  expect outcome("open / {bare} / f(a, b) !r / close", "open / f(a, c) !r / {bare} / close")
     == "3->2 surroundings"
-  expect outcome("1\n{bare}\nf(a, b) !r\n2\n3", "1\n2\n{bare}\nf(a, c) !r\n3") == "new 4, fixed 3"
+  expect outcome("1 / {bare} / f(a, b) !r / 2 / 3", "1 / 2 / {bare} / f(a, c) !r / 3")
+    == "new 4, fixed 3"
 }
 
 test "a line that's still there wasn't edited into its neighbor" {
-  expect outcome("f(a, b) !r", "f(a, b)\nf(a, c) !r") == "new 2, fixed 1"
-  expect outcome("f(a, b) !r\nf(a, c)", "f(a, c) !r") == "new 1, fixed 1"
+  expect outcome("f(a, b) !r", "f(a, b) / f(a, c) !r") == "new 2, fixed 1"
+  expect outcome("f(a, b) !r / f(a, c)", "f(a, c) !r") == "new 1, fixed 1"
 }
 
 test "nor was a line that moved away" {
-  expect outcome("f(a, b) !r\n1\n2", "f(a, c) !r\n1\n2\nf(a, b)") == "new 1, fixed 1"
+  expect outcome("f(a, b) !r / 1 / 2", "f(a, c) !r / 1 / 2 / f(a, b)") == "new 1, fixed 1"
 }
 
 // A text with one more line, and the number that one of its other lines then has.
 fn with_one_inserted(lines: [Text], line: Size, inserted: Text, at: Size) -> (Snapshot, Int) {
   (
-    slashed((lines[..at] + [inserted] + lines[at..]).join(" / ")),
+    marked((lines[..at] + [inserted] + lines[at..]).join(" / ")),
     if at < line { line + 1 } else { line },
   )
 }
 
 test "an edited line in a moved function isn't taken for a clean one that reads as it did" {
-  baseline = slashed("def f(): / run(a) /  / def g(): / run(a) !r")
+  baseline = marked("def f(): / run(a) /  / def g(): / run(a) !r")
   lines: List<Text> = ["def g():", "run(a, b) !r", "def f():", "run(a)", ""]
-  expect summary(findings.compare(baseline, slashed(lines.join(" / ")))) == "5->2 surroundings"
+  expect summary(findings.compare(baseline, marked(lines.join(" / ")))) == "5->2 surroundings"
 
   (current, line) = with_one_inserted(lines, 2, each("", "def f():", "def g():"), each(0..6))
   expect summary(findings.compare(baseline, current)) == "5->{line} surroundings"
 }
 
 test "nor is it taken for a clean one that read as it does now" {
-  baseline = slashed("def f(): / run(a, b) /  / def g(): / run(a) !r")
+  baseline = marked("def f(): / run(a, b) /  / def g(): / run(a) !r")
   lines: List<Text> = ["def g():", "run(a, b) !r", "", "def f():", "run(a, b)"]
   (current, line) = with_one_inserted(lines, 2, each("", "def f():", "def g():"), each(0..6))
   expect summary(findings.compare(baseline, current)) == "5->{line} surroundings"
 }
 
 test "a line that moved with its function wasn't edited, though it has a twin" {
-  baseline = slashed("def f(): / run(a) /  / def g(): / run(a) !r")
+  baseline = marked("def f(): / run(a) /  / def g(): / run(a) !r")
   lines: List<Text> = ["def g():", "run(a)", "run(a, b) !r", "def f():", "run(a)", ""]
   (current, line) = with_one_inserted(lines, 3, "", each(0..7))
   expect summary(findings.compare(baseline, current)) == "new {line}, fixed 5"
 }
 
 test "an edited line in a moved function isn't taken for a warned twin either" {
-  baseline = slashed("def f(): / run(a) !r /  / def g(): / run(a) !r")
+  baseline = marked("def f(): / run(a) !r /  / def g(): / run(a) !r")
   lines: List<Text> = ["def g():", "run(a, b) !r", "def f():", "run(a) !r", ""]
   (current, line) = with_one_inserted(lines, 2, "", each(0..6))
   expect summary(findings.compare(baseline, current)).starts_with("5->{line} surroundings, 2->")
