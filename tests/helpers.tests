@@ -28,12 +28,6 @@ pub fn marked_texts(texts: [(Str, Str)]) -> Snapshot {
 // A snapshot of one such text, at the path a.
 pub fn marked(text: Str) -> Snapshot { marked_texts([("a", text)]) }
 
-// A text whose lines are separated by commas. Each `!` is a warning from the same rule.
-pub fn listed_texts(texts: [(Str, Str)]) -> Snapshot {
-  spelled_out = texts.map(((_, lines)) => lines.replace(", ", " / ").replace("!", " !r"))
-  marked_texts(List.filled_by(texts.size, at => (texts[at].0, spelled_out[at][..])))
-}
-
 // Lists a report's groups by line, as in "new 3, 1->2 content, fixed 4".
 pub fn summary(report: Report) -> Text {
   var parts = report.new.map(warning => "new {warning.line}")

@@ -1,6 +1,6 @@
 // The limits in README.md and NOTES.md, so that none of them changes unnoticed.
 import findings
-import ./helpers { listed_texts, marked, marked_texts, outcome, summary }
+import ./helpers { marked, marked_texts, outcome, summary }
 
 test "a fix excuses a warning on an identical line, whatever its message" {
   expect outcome("import a, b !unused:a", "import a, b !unused:b") == "1->1 position"
@@ -24,32 +24,33 @@ test "a line that moves to another text with too few witnesses looks new" {
 }
 
 test "a warning that's fixed as its code moves can excuse a like one elsewhere in that text" {
-  baseline = listed_texts([("a", "1, 2, 3, 4, 5, f1, f2, f3, x!")])
-  current = listed_texts([("a", "1, 2, 3, 4, 5"), ("b", "f1, f2, f3, mended, g1, g2, x!")])
+  baseline = marked("1 / 2 / 3 / 4 / 5 / f1 / f2 / f3 / x !r")
+  current =
+    marked_texts([("a", "1 / 2 / 3 / 4 / 5"), ("b", "f1 / f2 / f3 / mended / g1 / g2 / x !r")])
   expect summary(findings.compare(baseline, current)) == "9->7 move"
 }
 
 test "a moved line can take its neighbor's place, if enough of its witnesses went there" {
-  stays = "1, 2, 3, 4, 5, 6, 7, 8, 9"
-  (f, g, h) = ("f1, f2, f3, x!", "g1, x!, g2, g3", "x!, h1, h2, h3")
-  baseline = listed_texts([("a", "{stays}, {f}, {g}, {h}")])
-  current = listed_texts([("a", stays), ("b", "{f}, {h}"), ("c", g)])
+  stays = "1 / 2 / 3 / 4 / 5 / 6 / 7 / 8 / 9"
+  (f, g, h) = ("f1 / f2 / f3 / x !r", "g1 / x !r / g2 / g3", "x !r / h1 / h2 / h3")
+  baseline = marked("{stays} / {f} / {g} / {h}")
+  current = marked_texts([("a", stays), ("b", "{f} / {h}"), ("c", g)])
   expect summary(findings.compare(baseline, current)) == "new 2, 15->4 move, 13->5 move, fixed 18"
 }
 
 test "a warning that arrives in a text is paired with a like one that left, which then looks new" {
-  (f, g, stays) = ("f1, f2, x!, f3", "g1, g2, x!, g3", "1, 2, 3, 4, 5")
-  baseline = listed_texts([("a", "{stays}, {f}"), ("b", "{stays}, {g}")])
-  current = listed_texts([("a", "{stays}, {g}"), ("b", stays), ("c", f)])
+  (f, g, stays) = ("f1 / f2 / x !r / f3", "g1 / g2 / x !r / g3", "1 / 2 / 3 / 4 / 5")
+  baseline = marked_texts([("a", "{stays} / {f}"), ("b", "{stays} / {g}")])
+  current = marked_texts([("a", "{stays} / {g}"), ("b", stays), ("c", f)])
   expect summary(findings.compare(baseline, current)) == "new 3, 8->8 position, fixed 8"
 }
 
 test "a copy of a landmark can give a moved warning to a like one that was reordered in its text" {
-  baseline = listed_texts([("a", "x!, 1, 2, 3, 4, k, g1, g2, x!, g3")])
-  (kept, block) = ("1, 2, 3, 4, x!, k", "g1, g2, x!, g3")
-  expect summary(findings.compare(baseline, listed_texts([("a", kept), ("b", block)])))
+  baseline = marked("x !r / 1 / 2 / 3 / 4 / k / g1 / g2 / x !r / g3")
+  (kept, block) = ("1 / 2 / 3 / 4 / x !r / k", "g1 / g2 / x !r / g3")
+  expect summary(findings.compare(baseline, marked_texts([("a", kept), ("b", block)])))
     == "1->5 content, 9->3 move"
-  expect summary(findings.compare(baseline, listed_texts([("a", "k, {kept}"), ("b", block)])))
+  expect summary(findings.compare(baseline, marked_texts([("a", "k / {kept}"), ("b", block)])))
     == "new 3, 9->6 position, fixed 1"
 }
 
@@ -71,8 +72,8 @@ test "lines that are put back under a renamed text's old path can make rule 7 ke
 }
 
 test "a text that's mostly rewritten can lose its path to a smaller one with more lines there" {
-  baseline = listed_texts([("a", "p!, q, r, s, t"), ("small", "import x, import y")])
-  current = listed_texts([("a", "import x, import y, p!, 1, 2, 3")])
+  baseline = marked_texts([("a", "p !r / q / r / s / t"), ("small", "import x / import y")])
+  current = marked("import x / import y / p !r / 1 / 2 / 3")
   expect summary(findings.compare(baseline, current)) == "new 3, fixed 1"
 }
 

@@ -1,17 +1,12 @@
 import findings { Evidence, Move, Options, Snapshot, Warning }
 import json
-import ./helpers { listed_texts, moves_off, summary }
+import ./helpers { marked, marked_texts, moves_off, summary }
 
-const header = "h1, h2, h3, h4, h5, h6"
+// Six lines are enough to keep a text under its path.
+const top = "h1 / h2 / h3 / h4 / h5 / h6"
 
 fn needing(witnesses: findings.WitnessCount) -> Options {
   Options { min_moved_witnesses: witnesses }
-}
-
-// As in `listed_texts`, but H stands for six lines, which are enough to keep a text under its path.
-fn texts(listed: [(Str, Str)]) -> Snapshot {
-  spelled_out = listed.map(((_, lines)) => lines.replace("H", header))
-  listed_texts(List.filled_by(listed.size, at => (listed[at].0, spelled_out[at][..])))
 }
 
 fn place(warning: Warning) -> Text { "{warning.path}:{warning.line}" }
@@ -28,9 +23,11 @@ fn moved(baseline: Snapshot, current: Snapshot, options: Options = Options {}) -
   (parts + report.fixed.map(warning => "fixed {place(warning)}")).join(", ")
 }
 
-fn whole() -> Snapshot { texts([("a", "H, f1, f2!, f3")]) }
+fn whole() -> Snapshot { marked("{top} / f1 / f2 !r / f3") }
 
-fn split(a: Str = "H", b: Str = "f1, f2!, f3") -> Snapshot { texts([("a", a), ("b", b)]) }
+fn split(a: Str = top, b: Str = "f1 / f2 !r / f3") -> Snapshot {
+  marked_texts([("a", a), ("b", b)])
+}
 
 fn saying(take snapshot: Snapshot, messages: [Text]) -> Snapshot {
   for at, message in messages { snapshot.warnings[at].message = message }
@@ -43,12 +40,12 @@ test "a warning follows the part of its text that's split off, and is refreshed 
   expect report.renames().is_empty()
   expect report.moves() == [Move { old_path: "a", path: "b", warnings: 1 }]
   expect report.refreshed()
-    == Snapshot { ..texts([("b", "f1, f2!, f3")]), other_paths: Set.of(["a"]) }
+    == Snapshot { ..marked_texts([("b", "f1 / f2 !r / f3")]), other_paths: Set.of(["a"]) }
   expect summary(findings.compare(report.refreshed(), split())) == "2->2 position"
 }
 
 test "lines may be inserted in moved code" {
-  expect moved(whole(), split(b: "x, f1, y, f2!, z, f3")) == "a:8->b:4 with 3"
+  expect moved(whole(), split(b: "x / f1 / y / f2 !r / z / f3")) == "a:8->b:4 with 3"
 }
 
 test "the caller may ask for more witnesses, or switch moves off" {
@@ -56,7 +53,8 @@ test "the caller may ask for more witnesses, or switch moves off" {
 }
 
 test "a move's evidence quotes the line as it's now written, and prints and saves" {
-  [found] = findings.compare(whole(), split(b: "f1,   f2!, f3")).persisting else panic("no match")
+  [found] =
+    findings.compare(whole(), split(b: "f1 /   f2 !r / f3")).persisting else panic("no match")
   expect found.evidence == :move(Frozen.of("  f2"), 3)
   expect "{found.evidence}" == "a line that moved from another text, with 3 witnesses"
   expect "{Evidence.move(Frozen.of("x"), 1)}".ends_with("with 1 witness")
@@ -65,40 +63,41 @@ test "a move's evidence quotes the line as it's now written, and prints and save
 }
 
 test "a witness that's still in its text hasn't moved" {
-  expect moved(whole(), split(a: each("H, f1, f2, f3", "H, f1"))) == "new b:2, fixed a:8"
+  expect moved(whole(), split(a: each("{top} / f1 / f2 / f3", "{top} / f1")))
+    == "new b:2, fixed a:8"
 }
 
 test "nothing has left a text whose contents weren't given" {
-  current = Snapshot { ..texts([("b", "f1, f2!, f3")]), other_paths: Set.of(["a"]) }
+  current = Snapshot { ..marked_texts([("b", "f1 / f2 !r / f3")]), other_paths: Set.of(["a"]) }
   expect moved(whole(), current) == "new b:2, fixed a:8"
 }
 
 test "a witness has to be on the same side" {
-  expect moved(whole(), split(b: "f3, f2!, f1")) == "new b:2, fixed a:8"
-  expect moved(whole(), split(b: "f3, f1, f2!, f3, f1")) == "a:8->b:3 with 3"
+  expect moved(whole(), split(b: "f3 / f2 !r / f1")) == "new b:2, fixed a:8"
+  expect moved(whole(), split(b: "f3 / f1 / f2 !r / f3 / f1")) == "a:8->b:3 with 3"
 }
 
 test "a line that's both moved and edited looks new" {
-  expect moved(whole(), split(b: "f1, f2 x!, f3"), needing(each(1, 3))) == "new b:2, fixed a:8"
+  expect moved(whole(), split(b: "f1 / f2 x !r / f3"), needing(each(1, 3))) == "new b:2, fixed a:8"
 }
 
 test "a move keeps its rule, and its message apart from numbers" {
   expect moved(saying(whole(), ["x is unused"]), saying(split(), ["y is unused"]))
     == "new b:2, fixed a:8"
   expect moved(saying(whole(), ["88 > 79"]), saying(split(), ["92 > 79"])) == "a:8->b:2 with 3"
-  expect moved(whole(), split(b: "f1, f2!s, f3")) == "new b:2, fixed a:8"
+  expect moved(whole(), split(b: "f1 / f2 !s / f3")) == "new b:2, fixed a:8"
 }
 
 test "a warning on a whole text or its end never moves" {
   (line, now) = each((0, 0), (10, 7))
-  lines = "f1, f2, f3"
+  lines = "f1 / f2 / f3"
   baseline = Snapshot {
-    ..texts([("a", if line == 0 { "{lines}, H" } else { "H, {lines}" })]),
+    ..marked_texts([("a", if line == 0 { "{lines} / {top}" } else { "{top} / {lines}" })]),
     warnings: [Warning { path: "a", line, rule: "r" }],
   }
 
   current = Snapshot {
-    ..split(b: "{lines}, {lines}"),
+    ..split(b: "{lines} / {lines}"),
     warnings: [Warning { path: "b", line: now, rule: "r" }],
   }
 
@@ -106,8 +105,8 @@ test "a warning on a whole text or its end never moves" {
 }
 
 test "the warnings that stay behind when most of a text is split off have moved" {
-  baseline = texts([("a", "f1, f2!, f3, g1, g2!, g3, g4, g5")])
-  current = split("f1, f2!, f3", "g1, g2!, g3, g4, g5")
+  baseline = marked("f1 / f2 !r / f3 / g1 / g2 !r / g3 / g4 / g5")
+  current = split("f1 / f2 !r / f3", "g1 / g2 !r / g3 / g4 / g5")
   expect moved(baseline, current) == "a:2->a:2 with 3"
   report = findings.compare(baseline, current)
   expect report.renames() == Map.of_pairs([("a", "b")])
@@ -115,76 +114,89 @@ test "the warnings that stay behind when most of a text is split off have moved"
 }
 
 test "common lines are no witnesses" {
-  baseline = texts([("a", "H, try, one, except!, pass, try, two, except, pass")])
-  expect moved(baseline, split(b: "try, three, except!, pass"), needing(each(1, 3)))
+  baseline = marked("{top} / try / one / except !r / pass / try / two / except / pass")
+  expect moved(baseline, split(b: "try / three / except !r / pass"), needing(each(1, 3)))
     == "new b:3, fixed a:9"
 
-  current = split(b: "try, one, except!, pass, try, two")
+  current = split(b: "try / one / except !r / pass / try / two")
   expect moved(baseline, current) == "new b:3, fixed a:9"
   expect moved(baseline, current, needing(2)) == "a:9->b:3 with 2"
 }
 
 test "the witnesses are the five nearest on each side, however many other lines are between" {
-  (above, below) = ("u6, u5, u4, u3, u2, u1, x, }", "x, , d1, d2, d3, d4, d5, d6")
-  stays = List.filled_by(20, n => "stays {n}").join(", ")
-  baseline = texts([("a", "{stays}, {above}, f!, {below}")])
-  expect moved(baseline, split(stays, "{above}, f!, {below}"), needing(11)) == "a:29->b:9 with 11"
-  expect moved(baseline, split(stays, "u6, u5, f!, d5, d6")) == "a:29->b:3 with 3"
+  (above, below) = ("u6 / u5 / u4 / u3 / u2 / u1 / x / }", "x /  / d1 / d2 / d3 / d4 / d5 / d6")
+  stays = List.filled_by(20, n => "stays {n}").join(" / ")
+  baseline = marked("{stays} / {above} / f !r / {below}")
+  expect moved(baseline, split(stays, "{above} / f !r / {below}"), needing(11))
+    == "a:29->b:9 with 11"
+  expect moved(baseline, split(stays, "u6 / u5 / f !r / d5 / d6")) == "a:29->b:3 with 3"
 }
 
 test "lines that the receiving text already had haven't moved, if the baseline says so" {
-  current = split(b: "f1, f2!, f3, k")
-  expect moved(split("H, f1, f2!, f3", "f1, f2, f3, k"), current) == "new b:2, fixed a:8"
+  current = split(b: "f1 / f2 !r / f3 / k")
+  expect moved(split("{top} / f1 / f2 !r / f3", "f1 / f2 / f3 / k"), current)
+    == "new b:2, fixed a:8"
   expect moved(Snapshot { ..whole(), other_paths: Set.of(["b"]) }, current) == "a:8->b:2 with 3"
 }
 
 test "that goes by the text that it was, and not by its path" {
-  had_them = texts([("a", "H, f1, f2!, f3"), ("c", "f1, f2, f3, k")])
-  expect moved(had_them, split(b: "f1, f2!, f3, k")) == "new b:2, fixed a:8"
+  had_them = marked_texts([("a", "{top} / f1 / f2 !r / f3"), ("c", "f1 / f2 / f3 / k")])
+  expect moved(had_them, split(b: "f1 / f2 !r / f3 / k")) == "new b:2, fixed a:8"
 
-  overwritten = texts([("a", "H, f1, f2!, f3"), ("b", "f1, f2, f3"), ("c", "k")])
+  overwritten = marked_texts([("a", "{top} / f1 / f2 !r / f3"), ("b", "f1 / f2 / f3"), ("c", "k")])
   options = Options { renames: Map.of_pairs([("c", "b")]) }
-  expect moved(overwritten, split(b: "f1, f2!, f3, k"), options) == "a:8->b:2 with 3"
+  expect moved(overwritten, split(b: "f1 / f2 !r / f3 / k"), options) == "a:8->b:2 with 3"
 }
 
 test "of two receivers, the one with more witnesses wins, and then the earlier" {
-  baseline = texts([("a", "H, f1, f2!, f3, f4")])
-  all = "f1, f2!, f3, f4"
-  expect moved(baseline, texts([("a", "H"), ("b", "f1, f2!, f3"), ("c", all)]))
+  baseline = marked("{top} / f1 / f2 !r / f3 / f4")
+  all = "f1 / f2 !r / f3 / f4"
+  expect moved(baseline, marked_texts([("a", top), ("b", "f1 / f2 !r / f3"), ("c", all)]))
     == "new b:2, a:8->c:2 with 4"
-  expect moved(baseline, texts([("a", "H"), ("c", all), ("b", all)])) == "new c:2, a:8->b:2 with 4"
+  expect moved(baseline, marked_texts([("a", top), ("c", all), ("b", all)]))
+    == "new c:2, a:8->b:2 with 4"
 }
 
 test "between those come the message and then the column" {
   baseline = saying(whole(), ["1"])
-  var current = texts([("a", "H"), ("b", "f1, f2!, f3"), ("c", "f1, f2!, f3")])
+  var current = marked_texts([("a", top), ("b", "f1 / f2 !r / f3"), ("c", "f1 / f2 !r / f3")])
   current.warnings[0].column = 7
   expect moved(baseline, saying(current, ["2", "3"])) == "new b:2, a:8->c:2 with 3"
   expect moved(baseline, saying(current, ["1", "3"])) == "new c:2, a:8->b:2 with 3"
 }
 
 test "of two old warnings, the one with more witnesses wins, and then the earlier" {
-  current = texts([("a", "H"), ("b", "H"), ("c", "f1, f2!, f3, f4")])
-  expect moved(split("H, f1, f2!, f3", "H, f1, f2!, f3, f4"), current)
+  current = marked_texts([("a", top), ("b", top), ("c", "f1 / f2 !r / f3 / f4")])
+  expect moved(split("{top} / f1 / f2 !r / f3", "{top} / f1 / f2 !r / f3 / f4"), current)
     == "b:8->c:2 with 4, fixed a:8"
-  expect moved(split("H, f1, f2!, f3", "H, f1, f2!, f3"), current) == "a:8->c:2 with 3, fixed b:8"
+  expect moved(split("{top} / f1 / f2 !r / f3", "{top} / f1 / f2 !r / f3"), current)
+    == "a:8->c:2 with 3, fixed b:8"
 }
 
 test "position and content outrank a move" {
-  baseline = texts([("a", "H, f1, f2!, f3, f4")])
-  expect moved(baseline, split(each("H, f2!", "f2!, H"), "f1, f2!, f3, f4")) == "new b:2"
+  baseline = marked("{top} / f1 / f2 !r / f3 / f4")
+  expect moved(baseline, split(each("{top} / f2 !r", "f2 !r / {top}"), "f1 / f2 !r / f3 / f4"))
+    == "new b:2"
 }
 
 test "a move outranks an edit" {
-  baseline = texts([("a", "H, f1, call(x y)!, f3, end")])
-  current = split("H, call(x z)!, end", "f1, call(x y)!, f3")
+  baseline = marked("{top} / f1 / call(x y) !r / f3 / end")
+  current = split("{top} / call(x z) !r / end", "f1 / call(x y) !r / f3")
   expect moved(baseline, current) == "new a:7, a:8->b:2 with 3"
   expect summary(findings.compare(baseline, current, moves_off)) == "new 2, 8->7 surroundings"
 }
 
 test "the report counts the moves between each two paths, in order, and leaves renames out" {
-  baseline = texts([("z", "p!, q!, r!"), ("b", "H, s!, t!, u!, v, w!, x"), ("c", "1!, 2, 3")])
-  current = texts([("a", "v, w!, x"), ("b", "H, p!, q!, r!"), ("c2", "1!, 2, 3, s!, t!, u!")])
+  baseline = marked_texts([
+    ("z", "p !r / q !r / r !r"),
+    ("b", "{top} / s !r / t !r / u !r / v / w !r / x"),
+    ("c", "1 !r / 2 / 3"),
+  ])
+  current = marked_texts([
+    ("a", "v / w !r / x"),
+    ("b", "{top} / p !r / q !r / r !r"),
+    ("c2", "1 !r / 2 / 3 / s !r / t !r / u !r"),
+  ])
   report = findings.compare(baseline, current, Options { renames: Map.of_pairs([("b", "b")]) })
   expect report.renames() == Map.of_pairs([("c", "c2")])
   expect report.moves() == [
@@ -196,32 +208,38 @@ test "the report counts the moves between each two paths, in order, and leaves r
 }
 
 test "an inserted line doesn't change which of two like warnings moved" {
-  baseline = texts([("a", "H, f, x!, , g1, g2, x!, g3")])
-  expect moved(baseline, split(each("H, f, x!", "H, f, , x!", "H, f, x, x!"), "g1, g2, x!, g3"))
-    == "a:12->b:3 with 3"
+  baseline = marked("{top} / f / x !r /  / g1 / g2 / x !r / g3")
+  expect moved(
+    baseline,
+    split(
+      each("{top} / f / x !r", "{top} / f /  / x !r", "{top} / f / x / x !r"),
+      "g1 / g2 / x !r / g3",
+    ),
+  ) == "a:12->b:3 with 3"
 }
 
 test "nor which of two like warnings has arrived" {
-  baseline = split("H, g1, g2, g3, x!", "k, , x!")
-  gap = each("", ", ")
-  expect findings.compare(baseline, split("H", "k, x!, g1, g2, g3, {gap}x!")).new == []
+  baseline = split("{top} / g1 / g2 / g3 / x !r", "k /  / x !r")
+  gap = each("", " / ")
+  expect findings.compare(baseline, split(top, "k / x !r / g1 / g2 / g3 / {gap}x !r")).new == []
 }
 
 test "the first of two functions that begin with the same warned line can move" {
-  baseline = texts([("a", "H, @task!, g1, g2, g3, @task!, f")])
-  expect moved(baseline, split("H, @task!, f", "@task!, g1, g2, g3")) == "a:7->b:1 with 3"
+  baseline = marked("{top} / @task !r / g1 / g2 / g3 / @task !r / f")
+  expect moved(baseline, split("{top} / @task !r / f", "@task !r / g1 / g2 / g3"))
+    == "a:7->b:1 with 3"
 }
 
 test "a fix and a fresh warning without witnesses change no match" {
-  baseline = texts([("a", "H, x!, k, , , x!, end")])
-  current = split("H, , , x!, k, end", "x!")
+  baseline = marked("{top} / x !r / k /  /  / x !r / end")
+  current = split("{top} /  /  / x !r / k / end", "x !r")
   expect summary(findings.compare(baseline, current))
     == summary(findings.compare(baseline, current, moves_off))
   expect moved(baseline, current) == "new b:1, fixed a:7"
 }
 
 test "a warning that stayed doesn't move with its neighbor's lines because another was fixed" {
-  baseline = texts([("a", "x!, H, f, x!, g1, g2, g3, x!, g4, g5, g6")])
-  current = split("H, f, x!", "x!, g1, g2, g3, x!, g4, g5, g6")
+  baseline = marked("x !r / {top} / f / x !r / g1 / g2 / g3 / x !r / g4 / g5 / g6")
+  current = split("{top} / f / x !r", "x !r / g1 / g2 / g3 / x !r / g4 / g5 / g6")
   expect moved(baseline, current) == "new b:1, a:13->b:5 with 6, fixed a:1"
 }

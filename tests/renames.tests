@@ -1,5 +1,5 @@
 import findings { Options, Snapshot, Warning }
-import ./helpers { listed_texts, marked, marked_texts, moves_off, summary }
+import ./helpers { marked, marked_texts, moves_off, summary }
 
 const body = "one / two !r / three / four"
 
@@ -112,9 +112,9 @@ test "a text that's copied and then edited stays, if it keeps its warnings" {
 
 test "it also stays if its only warning is on the whole text, and it keeps that" {
   whole = Warning { path: "a", line: 0, rule: "r" }
-  baseline = Snapshot { ..listed_texts([("a", "p, q, r")]), warnings: [whole] }
+  baseline = Snapshot { ..marked("p / q / r"), warnings: [whole] }
   current = Snapshot {
-    ..listed_texts([("a", "p, q"), ("copy", "p, q, r")]),
+    ..marked_texts([("a", "p / q"), ("copy", "p / q / r")]),
     warnings: [whole, Warning { ..whole, path: "copy" }],
   }
 
@@ -146,8 +146,8 @@ fn unmatched(baseline: Snapshot, current: Snapshot, options: Options = Options {
 }
 
 test "an edited text keeps its warnings when another is merged into it" {
-  baseline = listed_texts([("a", "p!, q, r, s, t"), ("b", "import a, u!, v!, w!")])
-  current = listed_texts([("b", "u!, v!, w!, p!, q, r, s, t")])
+  baseline = marked_texts([("a", "p !r / q / r / s / t"), ("b", "import a / u !r / v !r / w !r")])
+  current = marked_texts([("b", "u !r / v !r / w !r / p !r / q / r / s / t")])
   expect followed(baseline, current) == ": 2->1 position, 3->2 position, 4->3 position, 1->4 move"
   expect findings.compare(baseline, current).persisting[3].evidence is :move(_, 5)
   expect followed(baseline, current, moves_off)
@@ -156,37 +156,40 @@ test "an edited text keeps its warnings when another is merged into it" {
 }
 
 test "two edited texts keep their warnings when one is copied into the other" {
-  baseline = listed_texts([("a", "p!, q, r, s, t"), ("b", "import a, u!, v!, w!")])
-  current = listed_texts([("a", "p!, q, r, s, t2"), ("b", "u!, v!, w!, p!, q, r, s, t")])
+  baseline = marked_texts([("a", "p !r / q / r / s / t"), ("b", "import a / u !r / v !r / w !r")])
+  current = marked_texts([
+    ("a", "p !r / q / r / s / t2"),
+    ("b", "u !r / v !r / w !r / p !r / q / r / s / t"),
+  ])
   expect followed(baseline, current)
     == ": new 4, 1->1 position, 2->1 position, 3->2 position, 4->3 position"
   expect unmatched(baseline, current) == "new b:4"
 }
 
 test "a text that's copied and then mended keeps its other warnings, unless a rename is stated" {
-  baseline = listed_texts([("a", "p!, q!, r, s!, t")])
-  current = listed_texts([("a", "q!, r, s!, t"), ("copy", "p!, q!, r, s!, t")])
+  baseline = marked("p !r / q !r / r / s !r / t")
+  current = marked_texts([("a", "q !r / r / s !r / t"), ("copy", "p !r / q !r / r / s !r / t")])
   expect unmatched(baseline, current) == "new copy:1, new copy:2, new copy:4, fixed a:1"
   expect unmatched(baseline, current, stating([("a", "copy")])) == "new a:1, new a:3"
 }
 
 test "a text that leaves only its header behind is followed" {
-  baseline = listed_texts([("a", "h1, h2, h3, x!, y!")])
-  current = listed_texts([("a", "h1, h2, h3, import b"), ("b", "h1, h2, h3, x!, y!")])
+  baseline = marked("h1 / h2 / h3 / x !r / y !r")
+  current = marked_texts([("a", "h1 / h2 / h3 / import b"), ("b", "h1 / h2 / h3 / x !r / y !r")])
   expect followed(baseline, current) == "a->b: 4->4 position, 5->5 position"
 }
 
 test "a text needs enough of its lines as well as a warning, to stay" {
-  baseline = listed_texts([("a", "p!, q, r, s!")])
-  current = listed_texts([("a", "p!, q"), ("b", "p!, q, r, s!")])
+  baseline = marked("p !r / q / r / s !r")
+  current = marked_texts([("a", "p !r / q"), ("b", "p !r / q / r / s !r")])
   expect unmatched(baseline, current) == "new b:1, new b:4, fixed a:4"
   expect unmatched(baseline, current, Options { min_text_likeness: 51 }) == "new a:1"
 }
 
 // The text a is copied to b, and loses its last line. Each version of a gets one more warning.
 fn renames_after_copying(before: Warning, after: Warning) -> Map<Text, Text> {
-  var baseline = listed_texts([("a", "h1, , h2, x!!")])
-  var current = listed_texts([("a", "  h1, , h2"), ("b", "h1, , h2, x!!")])
+  var baseline = marked("h1 /  / h2 / x !r !r")
+  var current = marked_texts([("a", "  h1 /  / h2"), ("b", "h1 /  / h2 / x !r !r")])
   baseline.warnings.push(before)
   current.warnings.push(after)
   findings.compare(baseline, current).renames()
@@ -331,21 +334,20 @@ test "a stated rename of a text that wasn't given changes nothing" {
 
 test "a rename that's stated again after a refresh is ignored" {
   options = stating([("a", "b")])
-  current = listed_texts([("b", "p!, q, r, s, t")])
-  refreshed =
-    findings.compare(listed_texts([("a", "p!, q, r, s, t")]), current, options).refreshed()
+  current = marked_texts([("b", "p !r / q / r / s / t")])
+  refreshed = findings.compare(marked("p !r / q / r / s / t"), current, options).refreshed()
   expect refreshed == current
   expect followed(refreshed, current, options) == ": 1->1 position"
 }
 
 test "an ignored rename doesn't hide another to the same path" {
-  baseline = listed_texts([("b", "p!, q, r, s, t")])
-  current = listed_texts([("c", "p!, q, r, s, t")])
+  baseline = marked_texts([("b", "p !r / q / r / s / t")])
+  current = marked_texts([("c", "p !r / q / r / s / t")])
   expect followed(baseline, current, stating([("a", "c")])) == "b->c: 1->1 position"
 }
 
 test "a clean text overwrites another, if the baseline lists it" {
-  current = listed_texts([("b", "p!, q, r, s, t")])
+  current = marked_texts([("b", "p !r / q / r / s / t")])
   baseline = Snapshot { ..current, other_paths: Set.of(["a"]) }
   options = stating([("a", "b")])
   expect followed(baseline, current, Options { ..options, min_moved_witnesses: none })

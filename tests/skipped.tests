@@ -1,17 +1,9 @@
 // Rules that weren't run. The rule s is the slow one, and q the quick one.
 import findings { InputError, Options, Report, Snapshot, Warning }
 import json
-import ./helpers { marked_texts, summary }
+import ./helpers { marked, marked_texts, summary }
 
-// Texts whose lines are separated by commas, as in "one!q, two!s, three".
-fn project(texts: [(Str, Str)]) -> Snapshot {
-  spelled_out = texts.map(((_, lines)) => lines.replace(", ", " / ").replace("!", " !"))
-  marked_texts(List.filled_by(texts.size, at => (texts[at].0, spelled_out[at][..])))
-}
-
-fn just_a(lines: Str) -> Snapshot { project([("a", lines)]) }
-
-// The same, as a refresh has it if each of the slow rule's warnings is on an edited line.
+// A snapshot as a refresh has it, if each of the slow rule's warnings is on an edited line.
 fn edited(snapshot: Snapshot) -> Snapshot {
   Snapshot { ..snapshot, on_edited_lines: Set.of(snapshot.warnings.filter(w => w.rule == "s")) }
 }
@@ -23,7 +15,7 @@ fn quick(baseline: Snapshot, current: Snapshot) -> Report {
 }
 
 test "a quick run skips the slow rule's warning, and a refresh keeps it" {
-  (baseline, current) = (just_a("one!q, two!s, three"), just_a("one!q, two, three"))
+  (baseline, current) = (marked("one !q / two !s / three"), marked("one !q / two / three"))
   expect summary(quick(baseline, current)) == "1->1 position, skipped 2"
   expect quick(baseline, current).skipped == [baseline.warnings[1]]
   expect json.encode(quick(baseline, current).refreshed()) == json.encode(baseline)
@@ -34,73 +26,74 @@ test "a quick run skips the slow rule's warning, and a refresh keeps it" {
 }
 
 test "it's still there after the next quick run, and is accepted when its rule runs" {
-  current = just_a("one!q, two, three")
-  refreshed = quick(just_a("one!q, two!s, three"), current).refreshed()
+  current = marked("one !q / two / three")
+  refreshed = quick(marked("one !q / two !s / three"), current).refreshed()
   expect summary(quick(refreshed, current)) == "1->1 position, skipped 2"
   expect quick(refreshed, current).refreshed() == refreshed
-  expect summary(findings.compare(refreshed, just_a("one!q, two!s, three")))
+  expect summary(findings.compare(refreshed, marked("one !q / two !s / three")))
     == "1->1 position, 2->2 position"
-  expect summary(findings.compare(refreshed, just_a("one!q, two, three!s")))
+  expect summary(findings.compare(refreshed, marked("one !q / two / three !s")))
     == "new 3, 1->1 position, fixed 2"
 }
 
 test "the other rules go on" {
-  report = quick(just_a("one!q, two!s, three"), just_a("one, two, three!q"))
+  report = quick(marked("one !q / two !s / three"), marked("one / two / three !q"))
   expect summary(report) == "new 3, fixed 1, skipped 2"
-  expect report.refreshed() == just_a("one, two!s, three")
-  expect report.refreshed_admitting(_ => true) == just_a("one, two!s, three!q")
+  expect report.refreshed() == marked("one / two !s / three")
+  expect report.refreshed_admitting(_ => true) == marked("one / two !s / three !q")
 }
 
 test "a text that the quick run finds clean keeps its contents" {
-  baseline = just_a("one, two!s, three")
-  report = quick(baseline, each(Snapshot { other_paths: Set.of(["a"]) }, just_a("one, two, three")))
+  baseline = marked("one / two !s / three")
+  report =
+    quick(baseline, each(Snapshot { other_paths: Set.of(["a"]) }, marked("one / two / three")))
   expect summary(report) == "skipped 2"
   expect report.refreshed() == baseline and report.refreshed_admitting(_ => true) == baseline
 }
 
 test "it keeps them under its new path, if it's only listed and its rename is stated" {
   options = Options { ..skipping(["s"]), renames: Map.of_pairs([("a", "b")]) }
-  baseline = project([("a", "one, two!s"), ("b", "other!s")])
+  baseline = marked_texts([("a", "one / two !s"), ("b", "other !s")])
   report = findings.compare(baseline, Snapshot { other_paths: Set.of(["b", "c"]) }, options)
   expect summary(report) == "fixed 1, skipped 2"
   expect report.refreshed()
-    == Snapshot { ..project([("b", "one, two!s")]), other_paths: Set.of(["c"]) }
+    == Snapshot { ..marked_texts([("b", "one / two !s")]), other_paths: Set.of(["c"]) }
 }
 
 test "a deleted text's warning is fixed" {
-  baseline = project([("a", "one, two!s, three"), ("b", "x!q, y!s")])
-  report = quick(baseline, project([("b", "x!q, y")]))
+  baseline = marked_texts([("a", "one / two !s / three"), ("b", "x !q / y !s")])
+  report = quick(baseline, marked_texts([("b", "x !q / y")]))
   expect report.fixed == [baseline.warnings[0]] and report.skipped == [baseline.warnings[2]]
-  expect report.refreshed() == project([("b", "x!q, y!s")])
+  expect report.refreshed() == marked_texts([("b", "x !q / y !s")])
 }
 
 test "several warnings are skipped in order, and a refresh keeps them all" {
-  var baseline = just_a("one!s!s, two!q")
+  var baseline = marked("one !s !s / two !q")
   baseline.warnings.push(Warning { path: "a", line: 0, rule: "s" })
-  report = findings.compare(baseline, just_a("one, two"), skipping(["q", "s"]))
+  report = findings.compare(baseline, marked("one / two"), skipping(["q", "s"]))
   expect summary(report) == "skipped 0, skipped 1, skipped 1, skipped 2"
   expect report.skipped.map(warning => warning.rule) == ["s", "s", "s", "q"]
   expect report.refreshed() == Snapshot { ..baseline, warnings: report.skipped }
 }
 
 test "the report has a skipped warning where it was, and a refresh has it where it is" {
-  baseline = just_a("one!q, two!s, three")
+  baseline = marked("one !q / two !s / three")
   path = each("a", "b")
-  report = quick(baseline, project([(path, "zero, one!q,   two, three")]))
+  report = quick(baseline, marked_texts([(path, "zero / one !q /   two / three")]))
   expect report.skipped == [baseline.warnings[1]]
-  expect report.refreshed() == project([(path, "zero, one!q,   two!s, three")])
+  expect report.refreshed() == marked_texts([(path, "zero / one !q /   two !s / three")])
 }
 
 test "warnings on the whole text and on its end stay there, however it's rewritten" {
   on = Warning { path: "a", line: 0, column: 4, rule: "s", message: "m" }
-  baseline = Snapshot { ..just_a("one, two, three"), warnings: [on, Warning { ..on, line: 4 }] }
-  expect quick(baseline, just_a("other")).refreshed()
-    == Snapshot { ..just_a("other"), warnings: [on, Warning { ..on, line: 2 }] }
+  baseline = Snapshot { ..marked("one / two / three"), warnings: [on, Warning { ..on, line: 4 }] }
+  expect quick(baseline, marked("other")).refreshed()
+    == Snapshot { ..marked("other"), warnings: [on, Warning { ..on, line: 2 }] }
 }
 
 test "a warning whose line is gone is fixed, so that it can't excuse one on another line" {
-  current = just_a(each("one!q", "one!q, three", "one!q, other, three"))
-  report = quick(just_a("one!q, two!s, three"), current)
+  current = marked(each("one !q", "one !q / three", "one !q / other / three"))
+  report = quick(marked("one !q / two !s / three"), current)
   expect summary(report) == "1->1 position, fixed 2"
   expect report.refreshed() == current
 }
@@ -117,97 +110,107 @@ fn check_followed(baseline: Snapshot, full: Snapshot) {
 }
 
 test "a skipped warning keeps to its own line among those that read the same" {
-  baseline = just_a("f, x, g, x!s, h, x")
-  check_followed(baseline, just_a("x, new, f, x, g, x!s, h, x"))
-  check_followed(baseline, just_a("g, x!s, h, x, f, x"))
-  check_followed(baseline, just_a("f, g, x!s, h"))
+  baseline = marked("f / x / g / x !s / h / x")
+  check_followed(baseline, marked("x / new / f / x / g / x !s / h / x"))
+  check_followed(baseline, marked("g / x !s / h / x / f / x"))
+  check_followed(baseline, marked("f / g / x !s / h"))
 }
 
 test "it's kept on a like line if the diff guesses that its own was the one that went" {
-  check_followed(just_a("f, x, x!s, g"), just_a("f, x!s, g"))
-  check_followed(just_a("f, x!s, x, g"), just_a("f, x!s, g"))
+  check_followed(marked("f / x / x !s / g"), marked("f / x !s / g"))
+  check_followed(marked("f / x !s / x / g"), marked("f / x !s / g"))
 }
 
 test "it follows an edit of its line, even if a line like the old one is left" {
-  check_followed(just_a("top, f(a b)!s!s, end"), edited(just_a("top, new, f(a c)!s!s, end")))
-  check_followed(just_a("f(a b), top, f(a b)!s!q"), edited(just_a("f(a b), top, f(a c)!s!q")))
+  check_followed(
+    marked("top / f(a b) !s !s / end"),
+    edited(marked("top / new / f(a c) !s !s / end")),
+  )
+  check_followed(
+    marked("f(a b) / top / f(a b) !s !q"),
+    edited(marked("f(a b) / top / f(a c) !s !q")),
+  )
 }
 
 test "it doesn't follow one that leaves the line less alike than the options allow" {
   options = Options { ..skipping(["s"]), min_line_likeness: 70 }
-  expect summary(findings.compare(just_a("f(a b)!s"), just_a("f(a c)"), options)) == "fixed 1"
+  expect summary(findings.compare(marked("f(a b) !s"), marked("f(a c)"), options)) == "fixed 1"
 }
 
 test "it follows an edit that removed a word of its message, and is judged at night" {
-  report = quick(just_a("import a b!s:a is unused!s:b is unused"), just_a("import c b"))
-  expect report.refreshed() == edited(just_a("import c b!s:a is unused!s:b is unused"))
+  report = quick(marked("import a b !s:a is unused !s:b is unused"), marked("import c b"))
+  expect report.refreshed() == edited(marked("import c b !s:a is unused !s:b is unused"))
 
-  current = just_a("import c b!s:b is unused!s:c is unused")
+  current = marked("import c b !s:b is unused !s:c is unused")
   night = findings.compare(report.refreshed(), current)
   expect night.new == [current.warnings[1]]
   expect night.fixed.map(warning => warning.message) == ["a is unused"]
 }
 
 test "it keeps its message, even if the edit changed a number that's quoted there" {
-  expect quick(just_a("wait(a 80)!s:80 is too long"), just_a("wait(a 90)")).refreshed()
-    == edited(just_a("wait(a 90)!s:80 is too long"))
+  expect quick(marked("wait(a 80) !s:80 is too long"), marked("wait(a 90)")).refreshed()
+    == edited(marked("wait(a 90) !s:80 is too long"))
 }
 
-const stays = "1, 2, 3, 4, 5, 6, 7, 8"
+const stays = "1 / 2 / 3 / 4 / 5 / 6 / 7 / 8"
 
 test "it follows its code to another text, even if a like line stays behind" {
-  baseline = just_a("x, {stays}, f1, f2, x!s, f3")
-  check_followed(baseline, project([("a", "x, {stays}"), ("b", "x, f1, f2, x!s, f3")]))
+  baseline = marked("x / {stays} / f1 / f2 / x !s / f3")
+  check_followed(baseline, marked_texts([("a", "x / {stays}"), ("b", "x / f1 / f2 / x !s / f3")]))
 }
 
 test "it's skipped if its text is gone but its code isn't, unless moves are off" {
-  baseline = project([("a", "{stays}, f1, f2, x!s, f3"), ("b", "y!q")])
-  check_followed(baseline, project([("b", "y!q, f1, f2, x!s, f3")]))
+  baseline = marked_texts([("a", "{stays} / f1 / f2 / x !s / f3"), ("b", "y !q")])
+  check_followed(baseline, marked_texts([("b", "y !q / f1 / f2 / x !s / f3")]))
 
-  current = project([("b", "y!q, f1, f2, x, f3")])
+  current = marked_texts([("b", "y !q / f1 / f2 / x / f3")])
   expect quick(baseline, current).moves() == []
   options = Options { ..skipping(["s"]), min_moved_witnesses: none }
   expect summary(findings.compare(baseline, current, options)) == "1->1 position, fixed 11"
 }
 
 test "it doesn't go to a copy of its code, or to a like line that has none of its witnesses" {
-  code = "f1, f2, x, f3"
-  baseline = just_a("{stays}, f1, f2, x!s, f3")
-  check_followed(baseline, project([("a", "new, {stays}, f1, f2, x!s, f3"), ("b", code)]))
-  expect summary(quick(baseline, project([("a", stays), ("b", "g1, g2, x, g3")]))) == "fixed 11"
+  code = "f1 / f2 / x / f3"
+  baseline = marked("{stays} / f1 / f2 / x !s / f3")
+  check_followed(baseline, marked_texts([
+    ("a", "new / {stays} / f1 / f2 / x !s / f3"),
+    ("b", code),
+  ]))
+  expect summary(quick(baseline, marked_texts([("a", stays), ("b", "g1 / g2 / x / g3")])))
+    == "fixed 11"
 }
 
 test "it follows a rename that only the skipped warnings would have shown" {
   check_followed(
-    just_a("h1, h2, h3, x!s, y!s"),
-    project([("a", "h1, h2, h3, import b"), ("b", "h1, h2, h3, x!s, y!s")]),
+    marked("h1 / h2 / h3 / x !s / y !s"),
+    marked_texts([("a", "h1 / h2 / h3 / import b"), ("b", "h1 / h2 / h3 / x !s / y !s")]),
   )
 
   check_followed(
-    project([("a", "h1, h2, h3, f(x)!s"), ("b", "h1, h2, h3, f(y)")]),
-    project([("a", "h1, h2, h3, f(y)"), ("b", "h1, h2, h3, f(x)!s")]),
+    marked_texts([("a", "h1 / h2 / h3 / f(x) !s"), ("b", "h1 / h2 / h3 / f(y)")]),
+    marked_texts([("a", "h1 / h2 / h3 / f(y)"), ("b", "h1 / h2 / h3 / f(x) !s")]),
   )
 }
 
 test "it stays in a text that only it would have kept from another that was merged in" {
   check_followed(
-    project([("a", "p!q, q, r, s!s, t"), ("b", "import a, u!s")]),
-    project([("b", "u!s, p!q, q, r, s!s, t")]),
+    marked_texts([("a", "p !q / q / r / s !s / t"), ("b", "import a / u !s")]),
+    marked_texts([("b", "u !s / p !q / q / r / s !s / t")]),
   )
 }
 
 test "it follows a rename that the other rules show, though the old path has a like line" {
   check_followed(
-    project([("a", "h1, h2!s, h3, x!q"), ("b", "h1, h2, h3, y")]),
-    project([("a", "h1, h2, h3, y"), ("b", "h1, h2!s, h3, x!q")]),
+    marked_texts([("a", "h1 / h2 !s / h3 / x !q"), ("b", "h1 / h2 / h3 / y")]),
+    marked_texts([("a", "h1 / h2 / h3 / y"), ("b", "h1 / h2 !s / h3 / x !q")]),
   )
 }
 
 test "if both texts were also edited, such a rename has to be stated" {
-  baseline = project([("a", "h1, h2!s, h3, x!q"), ("b", "h1, h2, h3, y")])
-  current = project([("a", "h1, h2, h3, y, z"), ("b", "h1, h2, h3, x!q, z")])
+  baseline = marked_texts([("a", "h1 / h2 !s / h3 / x !q"), ("b", "h1 / h2 / h3 / y")])
+  current = marked_texts([("a", "h1 / h2 / h3 / y / z"), ("b", "h1 / h2 / h3 / x !q / z")])
   expect quick(baseline, current).refreshed()
-    == project([("a", "h1, h2!s, h3, y, z"), ("b", "h1, h2, h3, x!q, z")])
+    == marked_texts([("a", "h1 / h2 !s / h3 / y / z"), ("b", "h1 / h2 / h3 / x !q / z")])
 
   options = Options { ..skipping(["s"]), renames: Map.of_pairs([("a", "b"), ("b", "a")]) }
   expect findings.compare(baseline, current, options).refreshed().warnings.map(w => w.path)
@@ -215,7 +218,7 @@ test "if both texts were also edited, such a rename has to be stated" {
 }
 
 test "a current warning from a skipped rule is refused" {
-  run = just_a("one!q, two!s, three")
+  run = marked("one !q / two !s / three")
   expect findings.compare(run, run, skipping(["s"])) fails :not_skipped("s")
   expect findings.compare(Snapshot {}, run, skipping(["s", "q"])) fails :not_skipped("q")
   expect "{InputError.not_skipped("slow")}"
@@ -223,23 +226,24 @@ test "a current warning from a skipped rule is refused" {
 }
 
 test "names are compared exactly, and one that no warning has does nothing" {
-  run = just_a("one!q, two!s, three")
+  run = marked("one !q / two !s / three")
   expect summary(findings.compare(run, run, skipping(["S", "t"]))) == "1->1 position, 2->2 position"
 }
 
 // The limits in README.md and NOTES.md, so that none of them changes unnoticed.
 
 test "an inserted line that's more alike takes the warning from an edited one" {
-  expect quick(just_a("f(a b)!s"), just_a("f(a c), f(a b d)")).refreshed()
-    == edited(just_a("f(a c), f(a b d)!s"))
+  expect quick(marked("f(a b) !s"), marked("f(a c) / f(a b d)")).refreshed()
+    == edited(marked("f(a c) / f(a b d) !s"))
 }
 
 test "a like line that arrives takes the warning from one that moved away" {
-  current = project([("a", "x, {stays}"), ("b", "f1, f2, x, f3")])
-  expect quick(just_a("{stays}, f1, f2, x!s, f3"), current).refreshed().warnings
+  current = marked_texts([("a", "x / {stays}"), ("b", "f1 / f2 / x / f3")])
+  expect quick(marked("{stays} / f1 / f2 / x !s / f3"), current).refreshed().warnings
     == [Warning { path: "a", line: 1, rule: "s" }]
 }
 
 test "a rename that isn't stated can't be followed to a text that's only listed" {
-  expect summary(quick(just_a("one, two!s"), Snapshot { other_paths: Set.of(["b"]) })) == "fixed 2"
+  expect summary(quick(marked("one / two !s"), Snapshot { other_paths: Set.of(["b"]) }))
+    == "fixed 2"
 }
