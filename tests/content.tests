@@ -14,7 +14,7 @@ test "a warning from another rule isn't excused" {
 test "a warning in another text isn't excused" {
   baseline = marked_texts([("a", "f(x) !r"), ("b", "f(x)")])
   current = marked_texts([("a", "f(x)"), ("b", "f(x) !r")])
-  expect summary(findings.compare(baseline, current)) == "new 1, fixed 1"
+  expect summary(findings.compare(baseline, current)) == "new b:1, fixed 1"
 }
 
 test "one old warning excuses only one of two copies" {

@@ -28,23 +28,29 @@ pub fn marked_texts(texts: [(Str, Str)]) -> Snapshot {
 // A snapshot of one such text, at the path a.
 pub fn marked(text: Str) -> Snapshot { marked_texts([("a", text)]) }
 
-// Lists a report's groups by line, as in "new 3, 1->2 content, fixed 4".
+// Spells out a report, as in "renamed b->c, new 3, 1->2 content, 8->c:2 move with 3, fixed b:4". A
+// line is in the text at the path a, unless another is named, and a move has its witnesses.
 pub fn summary(report: Report) -> Text {
-  var parts = report.new.map(warning => "new {warning.line}")
+  var parts = report.renames().map((old_path, path) => "renamed {old_path}->{path}")
+  parts.append(report.new.map(warning => "new {place(warning)}"))
   for found in report.persisting {
     pass = match found.evidence {
       :position(_) => "position"
       :content(_) => "content"
-      :move(_, _) => "move"
+      :move(_, witnesses) => "move with {witnesses}"
       :surroundings(_) => "surroundings"
     }
 
-    parts.push("{found.before.line}->{found.after.line} {pass}")
+    parts.push("{place(found.before)}->{place(found.after)} {pass}")
   }
 
-  parts.append(report.fixed.map(warning => "fixed {warning.line}"))
-  parts.append(report.skipped.map(warning => "skipped {warning.line}"))
+  parts.append(report.fixed.map(warning => "fixed {place(warning)}"))
+  parts.append(report.skipped.map(warning => "skipped {place(warning)}"))
   parts.join(", ")
+}
+
+fn place(warning: Warning) -> Text {
+  if warning.path == "a" { "{warning.line}" } else { "{warning.path}:{warning.line}" }
 }
 
 // Compares two versions of one marked text.

@@ -10,7 +10,7 @@ test "a fix excuses a warning on an identical line, whatever its message" {
 test "a shared header can be enough for a rename" {
   current = marked_texts([("b", "license / import db !r / something / else")])
   expect summary(findings.compare(marked("license / import db !r / x / y"), current))
-    == "2->2 position"
+    == "renamed a->b, 2->b:2 position"
 }
 
 test "a line of Chinese is one word" {
@@ -20,14 +20,14 @@ test "a line of Chinese is one word" {
 
 test "a line that moves to another text with too few witnesses looks new" {
   current = marked_texts([("a", "1 / 2 / 3"), ("b", "x !r")])
-  expect summary(findings.compare(marked("1 / 2 / 3 / x !r"), current)) == "new 1, fixed 4"
+  expect summary(findings.compare(marked("1 / 2 / 3 / x !r"), current)) == "new b:1, fixed 4"
 }
 
 test "a warning that's fixed as its code moves can excuse a like one elsewhere in that text" {
   baseline = marked("1 / 2 / 3 / 4 / 5 / f1 / f2 / f3 / x !r")
   current =
     marked_texts([("a", "1 / 2 / 3 / 4 / 5"), ("b", "f1 / f2 / f3 / mended / g1 / g2 / x !r")])
-  expect summary(findings.compare(baseline, current)) == "9->7 move"
+  expect summary(findings.compare(baseline, current)) == "9->b:7 move with 4"
 }
 
 test "a moved line can take its neighbor's place, if enough of its witnesses went there" {
@@ -35,23 +35,24 @@ test "a moved line can take its neighbor's place, if enough of its witnesses wen
   (f, g, h) = ("f1 / f2 / f3 / x !r", "g1 / x !r / g2 / g3", "x !r / h1 / h2 / h3")
   baseline = marked("{stays} / {f} / {g} / {h}")
   current = marked_texts([("a", stays), ("b", "{f} / {h}"), ("c", g)])
-  expect summary(findings.compare(baseline, current)) == "new 2, 15->4 move, 13->5 move, fixed 18"
+  expect summary(findings.compare(baseline, current))
+    == "new c:2, 15->b:4 move with 6, 13->b:5 move with 5, fixed 18"
 }
 
 test "a warning that arrives in a text is paired with a like one that left, which then looks new" {
   (f, g, stays) = ("f1 / f2 / x !r / f3", "g1 / g2 / x !r / g3", "1 / 2 / 3 / 4 / 5")
   baseline = marked_texts([("a", "{stays} / {f}"), ("b", "{stays} / {g}")])
   current = marked_texts([("a", "{stays} / {g}"), ("b", stays), ("c", f)])
-  expect summary(findings.compare(baseline, current)) == "new 3, 8->8 position, fixed 8"
+  expect summary(findings.compare(baseline, current)) == "new c:3, 8->8 position, fixed b:8"
 }
 
 test "a copy of a landmark can give a moved warning to a like one that was reordered in its text" {
   baseline = marked("x !r / 1 / 2 / 3 / 4 / k / g1 / g2 / x !r / g3")
   (kept, block) = ("1 / 2 / 3 / 4 / x !r / k", "g1 / g2 / x !r / g3")
   expect summary(findings.compare(baseline, marked_texts([("a", kept), ("b", block)])))
-    == "1->5 content, 9->3 move"
+    == "1->5 content, 9->b:3 move with 3"
   expect summary(findings.compare(baseline, marked_texts([("a", "k / {kept}"), ("b", block)])))
-    == "new 3, 9->6 position, fixed 1"
+    == "new b:3, 9->6 position, fixed 1"
 }
 
 test "a text that rule 7 doesn't keep can lose its path to one that's merged into it" {
@@ -60,7 +61,8 @@ test "a text that rule 7 doesn't keep can lose its path to one that's merged int
   expect findings.compare(baseline, marked_texts([("b", edited)])).new == []
 
   merged = marked_texts([("b", "{edited} / p !r / q / r")])
-  expect summary(findings.compare(baseline, merged)) == "new 2, 1->4 position, fixed 2"
+  expect summary(findings.compare(baseline, merged))
+    == "renamed a->b, new b:2, 1->b:4 position, fixed b:2"
 }
 
 test "lines that are put back under a renamed text's old path can make rule 7 keep it there" {
@@ -68,13 +70,13 @@ test "lines that are put back under a renamed text's old path can make rule 7 ke
   (stub, padded) = ("x !r", "h1 / h2 / x !r")
   expect findings.compare(marked(text), marked_texts([("a", stub), ("b", text)])).renames().has("a")
   expect summary(findings.compare(marked(text), marked_texts([("a", padded), ("b", text)])))
-    == "new 4, new 5, 4->3 position, fixed 5"
+    == "new b:4, new b:5, 4->3 position, fixed 5"
 }
 
 test "a text that's mostly rewritten can lose its path to a smaller one with more lines there" {
   baseline = marked_texts([("a", "p !r / q / r / s / t"), ("small", "import x / import y")])
   current = marked("import x / import y / p !r / 1 / 2 / 3")
-  expect summary(findings.compare(baseline, current)) == "new 3, fixed 1"
+  expect summary(findings.compare(baseline, current)) == "renamed small->a, new 3, fixed 1"
 }
 
 test "any two lines without a word are alike" {

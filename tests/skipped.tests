@@ -55,7 +55,7 @@ test "it keeps them under its new path, if it's only listed and its rename is st
   options = Options { ..skipping(["s"]), renames: Map.of_pairs([("a", "b")]) }
   baseline = marked_texts([("a", "one / two !s"), ("b", "other !s")])
   report = findings.compare(baseline, Snapshot { other_paths: Set.of(["b", "c"]) }, options)
-  expect summary(report) == "fixed 1, skipped 2"
+  expect summary(report) == "renamed a->b, fixed b:1, skipped 2"
   expect report.refreshed()
     == Snapshot { ..marked_texts([("b", "one / two !s")]), other_paths: Set.of(["c"]) }
 }
@@ -166,7 +166,7 @@ test "it's skipped if its text is gone but its code isn't, unless moves are off"
   current = marked_texts([("b", "y !q / f1 / f2 / x / f3")])
   expect quick(baseline, current).moves() == []
   options = Options { ..skipping(["s"]), min_moved_witnesses: none }
-  expect summary(findings.compare(baseline, current, options)) == "1->1 position, fixed 11"
+  expect summary(findings.compare(baseline, current, options)) == "b:1->b:1 position, fixed 11"
 }
 
 test "it doesn't go to a copy of its code, or to a like line that has none of its witnesses" {

@@ -104,7 +104,7 @@ test "it can move away, though a like line with another message arrives" {
   current =
     marked_texts([("a", "{stays} / x(a, c) !s:unsafe"), ("b", "f1 / f2 / x(a, c) !s:slow / f3")])
 
-  expect summary(findings.compare(baseline, current)) == "new 6, 8->3 move"
+  expect summary(findings.compare(baseline, current)) == "new 6, 8->b:3 move with 3"
 }
 
 test "it doesn't stop a like line with another message from moving in" {
@@ -114,7 +114,7 @@ test "it doesn't stop a like line with another message from moving in" {
     marked_texts([("a", "{stays} / x(a, c)"), ("b", "{stays} / f1 / f2 / x(a, c) / f3")]),
   ).refreshed()
   current = marked_texts([("a", "{stays} / {code}"), ("b", stays)])
-  expect summary(findings.compare(baseline, current)) == "8->8 move, fixed 6"
+  expect summary(findings.compare(baseline, current)) == "b:8->8 move with 3, fixed 6"
 }
 
 test "it follows an edit in a function that moved, past a clean line that reads as it did" {

@@ -29,7 +29,7 @@ test "lines inserted around an edited line don't change its surroundings" {
 test "a line can be edited in a block that moved, in a text that was renamed" {
   baseline = marked("open / f(a, b) !r / 1 / 2 / 3")
   report = findings.compare(baseline, marked_texts([("b", "1 / 2 / 3 / open / f(a, c) !r")]))
-  expect summary(report) == "2->5 surroundings"
+  expect summary(report) == "renamed a->b, 2->b:5 surroundings"
   expect report.persisting[0].evidence is :surroundings(edited)
     and edited.line_above == 4
     and edited.line_below is none
