@@ -107,7 +107,7 @@ test "the evidence of each match is true of its two lines" (seed: u32) {
     before = some_project(edit rng)
     folder = pick(edit rng, ["", "moved/"])
     edited = Map.of(before.keys(), path => ("{folder}{path}", reworked(edit rng, before[path])))
-    after = projects.with_inserted(edit rng, edited, (edit dice) => Line {
+    after = projects.with_inserted(edit rng, edited, (edit dice, _) => Line {
       text: pick(edit dice, pool),
       marks: projects.some_marks(edit dice),
     })

@@ -2,6 +2,15 @@ import findings { Options, Report, Snapshot, Warning }
 
 pub const moves_off = Options { min_moved_witnesses: none }
 
+pub fn stating(renames: [(Text, Text)]) -> Options { Options { renames: Map.of_pairs(renames) } }
+
+pub fn skipping(rules: [Text]) -> Options { Options { skipped_rules: Set.of(rules) } }
+
+// Compares a quick run, in which the slow rule s was skipped.
+pub fn quick(baseline: Snapshot, current: Snapshot) -> Report {
+  findings.compare(baseline, current, skipping(["s"]))
+}
+
 // Builds a snapshot from texts whose lines are separated by slashes, and carry their own warnings.
 // "top / x = 1 !unused:x !style" has two lines. The second is "x = 1", with a warning from the rule
 // "unused" whose message is "x", and one from "style". Each line ends with a newline, so "" is a

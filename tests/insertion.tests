@@ -1,7 +1,9 @@
 // Rule 4, where lines are inserted among other edits, in several texts that may also be renamed.
 import findings { Options, Report, Warning }
 import random
-import ./projects { Line, Project, line_of, paths, pick, pool, snapshot_of, some_marks, squeezed }
+import ./projects {
+  Line, Project, line_of, paths, pick, pool, snapshot_of, some_marks, squeezed, with_inserted,
+}
 
 // Each warned line has two words of its own, so it can't be taken for another, even once it's
 // edited. The other lines collide, within a text and between texts.
@@ -24,23 +26,6 @@ fn with_calls_edited(edit rng: random.Rng, lines: [Line]) -> List<Line> {
   }
 
   projects.with_block_moved(edit rng, found)
-}
-
-// Inserts up to eight lines into each text. The function is given the text as it was before that.
-fn padded(
-  edit rng: random.Rng,
-  project: Project,
-  some_line: fn(edit random.Rng, [Line]) -> Line,
-) -> Project {
-  var found = copy project
-  for path, original in project {
-    edit lines = found[path]
-    for _ in 0..rng.below(9) {
-      lines.insert(rng.below(lines.size + 1), some_line(edit rng, original))
-    }
-  }
-
-  found
 }
 
 const other_rule = [projects.Mark { rule: "other", message: "", column: 0 }]
@@ -73,7 +58,7 @@ test "what persists through edits and renames still does once lines are copied" 
       if rng.below(2) == 0 { options.renames[path] = "{folder}{path}" }
     }
 
-    after = padded(edit rng, edited, unrelated_line)
+    after = with_inserted(edit rng, edited, unrelated_line)
     plain = findings.compare(snapshot_of(before), snapshot_of(edited), options)
     report = findings.compare(snapshot_of(before), snapshot_of(after), options)
     for found in persisting(plain, edited) { expect persisting(report, after).has(found) }
@@ -100,7 +85,7 @@ test "no warning on an unedited line looks new, whatever is edited and inserted"
     options.renames[path] = new_paths[at]
   }
 
-  after = padded(edit rng, edited, (edit dice, _) => Line { text: pick(edit dice, pool) })
+  after = with_inserted(edit rng, edited, (edit dice, _) => Line { text: pick(edit dice, pool) })
   report = findings.compare(snapshot_of(before), snapshot_of(after), options)
   for old_path, path in options.renames {
     for warning in report.new.filter(warning => warning.path == path) {
@@ -121,7 +106,7 @@ fn described(warnings: [Warning], project: Project) -> List<(Warning, Text)> {
 test "the old warnings persist as they were, whatever warned lines are inserted" (seed: u32) {
   var rng = random.new(seed)
   before = projects.some_project(edit rng)
-  after = padded(edit rng, before, (edit dice, _) => Line {
+  after = with_inserted(edit rng, before, (edit dice, _) => Line {
     text: pick(edit dice, pool),
     marks: some_marks(edit dice),
   })
@@ -136,7 +121,7 @@ test "so do those that were kept on edited lines, among like ones that weren't" 
   before = projects.some_project(edit rng)
   var baseline = snapshot_of(before)
   baseline.on_edited_lines = Set.of(baseline.warnings.filter(_ => rng.below(2) == 0))
-  after = padded(edit rng, before, (edit dice, _) => Line { text: pick(edit dice, pool) })
+  after = with_inserted(edit rng, before, (edit dice, _) => Line { text: pick(edit dice, pool) })
   report = findings.compare(baseline, snapshot_of(after))
   expect report.new == [] and report.fixed == []
 }

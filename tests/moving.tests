@@ -2,54 +2,12 @@
 import findings { Match, Options, Report, Snapshot, Warning }
 import random
 import ./helpers { moves_off }
-import ./projects { Line, Project, paths, pick, snapshot_of, squeezed, words_in }
-
-// Few lines have warnings, so many compete. The others are mostly unique within a text, but are
-// often in other texts too.
-fn some_code(edit rng: random.Rng) -> List<Line> {
-  List.filled_by(rng.below(30), _ => match rng.below(6) {
-    0 => Line {
-      text: pick(edit rng, ["except", " except", "f(a, b)", "}"]),
-      marks: projects.some_marks(edit rng),
-    }
-    1 => Line { text: pick(edit rng, ["", "}", "pass"]) }
-    else => Line { text: "step {rng.below(50)}" }
-  })
+import ./projects {
+  Line, Project, given, paths, pick, snapshot_of, some_change, squeezed, words_in,
 }
 
-// Cuts or copies some blocks, and pastes each into any text, or into two.
-pub fn reshuffled(edit rng: random.Rng, take project: Project) -> Project {
-  for _ in 0..=rng.below(4) {
-    edit source = project[pick(edit rng, project.keys())]
-    cuts = List.filled_by(2, _ => rng.below(source.size + 1)).sorted()
-    block = copy source[cuts[0]..cuts[1]]
-    if rng.below(5) > 0 { source.remove_range(cuts[0], cuts[1]) }
-    for _ in 0..=rng.below(2) {
-      pasted = if rng.below(2) == 0 { copy block } else { projects.reworked(edit rng, block) }
-      edit target = project.get_or_insert(pick(edit rng, paths + ["c", "d"]), [])
-      at = rng.below(target.size + 1)
-      target = target[..at] + pasted + target[at..]
-    }
-  }
-
-  if rng.below(3) == 0 { project.swap_remove(pick(edit rng, paths)) }
-  project
-}
-
-pub fn some_change(edit rng: random.Rng) -> (Project, Project) {
-  var before = Project()
-  for path in paths { before[path] = some_code(edit rng) }
-  after = reshuffled(edit rng, before)
-  (before, after)
-}
-
-// Half of the time, the texts without a warning are only listed.
-pub fn given(edit rng: random.Rng, project: Project) -> Snapshot {
-  all = snapshot_of(project)
-  if rng.below(2) == 0 { all } else { findings.compare(all, all).refreshed() }
-}
-
-// A slow model of the ticket's words, for comparisons in which no rename is stated.
+// A slow model of what README.md and NOTES.md say of moves, for comparisons in which no rename is
+// stated.
 data Model { baseline: Snapshot, current: Snapshot, renames: Map<Text, Text> }
 
 fn lines_of(snapshot: Snapshot, path: Str) -> List<Text> {
@@ -243,7 +201,7 @@ test "unrelated lines change no move, and make no more warnings new" (seed: u32)
   options = Options { renames: Map.of(paths, path => (path, path)) }
   for _ in 0..5 {
     (before, after) = functions_moved(edit rng)
-    padded = projects.with_inserted(edit rng, after, (edit dice) => Line {
+    padded = projects.with_inserted(edit rng, after, (edit dice, _) => Line {
       text: pick(edit dice, ["", "}", "pass", "inserted"]),
     })
 

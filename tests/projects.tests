@@ -60,17 +60,23 @@ pub fn compared(before: Project, after: Project) -> Report {
   findings.compare(snapshot_of(before), snapshot_of(after))
 }
 
+// Inserts some lines into each text. The function is given the text as it was before that.
 pub fn with_inserted(
   edit rng: random.Rng,
-  take project: Project,
-  some_line: fn(edit random.Rng) -> Line,
+  project: Project,
+  some_line: fn(edit random.Rng, [Line]) -> Line,
+  fewest: Size = 0,
+  most: Size = 8,
 ) -> Project {
-  for path in project.keys() {
-    edit lines = project[path]
-    for _ in 0..rng.below(8) { lines.insert(rng.below(lines.size + 1), some_line(edit rng)) }
+  var found = copy project
+  for path, original in project {
+    edit lines = found[path]
+    for _ in 0..fewest + rng.below(most - fewest + 1) {
+      lines.insert(rng.below(lines.size + 1), some_line(edit rng, original))
+    }
   }
 
-  project
+  found
 }
 
 pub fn line_of(project: Project, warning: Warning) -> Text {
@@ -97,6 +103,52 @@ pub fn reworked(edit rng: random.Rng, lines: [Line]) -> List<Line> {
 pub fn with_block_moved(edit rng: random.Rng, lines: [Line]) -> List<Line> {
   cuts = List.filled_by(3, _ => rng.below(lines.size + 1)).sorted()
   lines[..cuts[0]] + lines[cuts[1]..cuts[2]] + lines[cuts[0]..cuts[1]] + lines[cuts[2]..]
+}
+
+// Few lines have warnings, so many compete. The others are mostly unique within a text, but are
+// often in other texts too.
+fn some_code(edit rng: random.Rng) -> List<Line> {
+  List.filled_by(rng.below(30), _ => match rng.below(6) {
+    0 => Line {
+      text: pick(edit rng, ["except", " except", "f(a, b)", "}"]),
+      marks: some_marks(edit rng),
+    }
+    1 => Line { text: pick(edit rng, ["", "}", "pass"]) }
+    else => Line { text: "step {rng.below(50)}" }
+  })
+}
+
+// Cuts or copies some blocks, and pastes each into any text, or into two.
+pub fn reshuffled(edit rng: random.Rng, take project: Project) -> Project {
+  for _ in 0..=rng.below(4) {
+    edit source = project[pick(edit rng, project.keys())]
+    cuts = List.filled_by(2, _ => rng.below(source.size + 1)).sorted()
+    block = copy source[cuts[0]..cuts[1]]
+    if rng.below(5) > 0 { source.remove_range(cuts[0], cuts[1]) }
+    for _ in 0..=rng.below(2) {
+      pasted = if rng.below(2) == 0 { copy block } else { reworked(edit rng, block) }
+      edit target = project.get_or_insert(pick(edit rng, paths + ["c", "d"]), [])
+      at = rng.below(target.size + 1)
+      target = target[..at] + pasted + target[at..]
+    }
+  }
+
+  if rng.below(3) == 0 { project.swap_remove(pick(edit rng, paths)) }
+  project
+}
+
+// Two versions of a project whose code is cut and pasted between texts.
+pub fn some_change(edit rng: random.Rng) -> (Project, Project) {
+  var before = Project()
+  for path in paths { before[path] = some_code(edit rng) }
+  after = reshuffled(edit rng, before)
+  (before, after)
+}
+
+// Half of the time, the texts without a warning are only listed.
+pub fn given(edit rng: random.Rng, project: Project) -> Snapshot {
+  all = snapshot_of(project)
+  if rng.below(2) == 0 { all } else { findings.compare(all, all).refreshed() }
 }
 
 // The rest says what README.md and NOTES.md do, without using the package's code.

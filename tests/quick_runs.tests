@@ -2,10 +2,10 @@
 import findings { Options, Report, Snapshot, Warning }
 import json
 import random
-import ./moving { given, some_change }
-import ./projects { Line, Mark, Project, paths, pick, pool, snapshot_of, some_project }
-
-const quick = Options { skipped_rules: Set.of(["s"]) }
+import ./helpers { quick, skipping }
+import ./projects {
+  Line, Mark, Project, given, paths, pick, pool, snapshot_of, some_change, some_project,
+}
 
 fn is_slow(warning: Warning) -> Bool { warning.rule == "s" }
 
@@ -16,7 +16,7 @@ fn with_marks(project: Project, marks_of: fn(Line) -> List<Mark>) -> Project {
   )
 }
 
-fn quick_run(project: Project) -> Project {
+fn without_slow_rule(project: Project) -> Project {
   with_marks(project, line => line.marks.filter(mark => mark.rule != "s"))
 }
 
@@ -30,7 +30,7 @@ fn any_change(edit rng: random.Rng) -> (Project, Project) {
 }
 
 fn some_options(edit rng: random.Rng) -> Options {
-  var options = Options { ..quick, min_moved_witnesses: 1 + rng.below(3) }
+  var options = Options { ..skipping(["s"]), min_moved_witnesses: 1 + rng.below(3) }
   if rng.below(3) == 0 {
     options.renames[pick(edit rng, paths)] = pick(edit rng, paths)
   }
@@ -41,7 +41,7 @@ fn some_options(edit rng: random.Rng) -> Options {
 test "the option only takes the skipped rule's warnings from among the fixed" (seed: u32) {
   var rng = random.new(seed)
   (before, after) = any_change(edit rng)
-  (baseline, current) = (given(edit rng, before), given(edit rng, quick_run(after)))
+  (baseline, current) = (given(edit rng, before), given(edit rng, without_slow_rule(after)))
   options = some_options(edit rng)
   report = findings.compare(baseline, current, options)
   plain = findings.compare(baseline, current, Options { ..options, skipped_rules: Set() })
@@ -58,7 +58,7 @@ fn without_places(warnings: [Warning]) -> List<Warning> {
 test "a refresh keeps each skipped warning, and the same run again changes nothing" (seed: u32) {
   var rng = random.new(seed)
   (before, after) = any_change(edit rng)
-  current = given(edit rng, quick_run(after))
+  current = given(edit rng, without_slow_rule(after))
   report = findings.compare(given(edit rng, before), current, some_options(edit rng))
   refreshed = report.refreshed()
   kept = refreshed.warnings.filter(is_slow)
@@ -66,7 +66,7 @@ test "a refresh keeps each skipped warning, and the same run again changes nothi
   expect report.refreshed_admitting(_ => true).warnings == (current.warnings + kept).sorted()
   expect refreshed.texts.all((path, _) => not refreshed.other_paths.has(path))
 
-  again = findings.compare(refreshed, current, quick)
+  again = quick(refreshed, current)
   expect (again.new, again.fixed, again.skipped) == (report.new, [], kept)
   expect again.refreshed() == refreshed
 }
@@ -78,7 +78,7 @@ test "none looks new at night, after days of insertions, moved blocks and rename
   for _ in 0..3 {
     match rng.below(3) {
       0 => {
-        project = projects.with_inserted(edit rng, project, (edit dice) => Line {
+        project = projects.with_inserted(edit rng, project, (edit dice, _) => Line {
           text: pick(edit dice, pool),
         })
       }
@@ -93,7 +93,7 @@ test "none looks new at night, after days of insertions, moved blocks and rename
       }
     }
 
-    baseline = findings.compare(baseline, snapshot_of(quick_run(project)), quick).refreshed()
+    baseline = quick(baseline, snapshot_of(without_slow_rule(project))).refreshed()
   }
 
   night = findings.compare(baseline, snapshot_of(project))
@@ -107,7 +107,7 @@ test "a warning is only kept where the old baseline would have accepted it" (see
 
   // Stating the renames keeps them the same when the other warnings are left out.
   stated = Options { renames: Map.of(paths, path => (path, path)), min_moved_witnesses: 2 }
-  current = snapshot_of(quick_run(after))
+  current = snapshot_of(without_slow_rule(after))
   report = findings.compare(baseline, current, Options { ..stated, skipped_rules: Set.of(["s"]) })
   for kept in report.refreshed().warnings.filter(is_slow) {
     was = Snapshot { ..baseline, warnings: [baseline.warnings[kept.column]] }
@@ -118,7 +118,7 @@ test "a warning is only kept where the old baseline would have accepted it" (see
 test "where a skipped warning goes doesn't depend on its message" (seed: u32) {
   var rng = random.new(seed)
   before = some_project(edit rng)
-  current = snapshot_of(quick_run(reworked(edit rng, before)))
+  current = snapshot_of(without_slow_rule(reworked(edit rng, before)))
   plain = numbered(snapshot_of(before))
   var quoting = copy plain
   for edit warning in quoting.warnings {
@@ -139,7 +139,7 @@ fn numbered(take snapshot: Snapshot) -> Snapshot {
 }
 
 fn kept_places(baseline: Snapshot, current: Snapshot) -> List<(Text, Size, Size)> {
-  kept = findings.compare(baseline, current, quick).refreshed().warnings.filter(is_slow)
+  kept = quick(baseline, current).refreshed().warnings.filter(is_slow)
   kept.map(warning => (warning.path, warning.line, warning.column))
 }
 
@@ -164,7 +164,7 @@ test "a skipped warning excuses other wording unless its line was ever edited" (
   for _ in 0..=rng.below(3) {
     project = reworked(edit rng, project)
     was = slow_lines(baseline)
-    report = findings.compare(baseline, given(edit rng, quick_run(project)), quick)
+    report = quick(baseline, given(edit rng, without_slow_rule(project)))
     baseline = json.decode<Snapshot>(json.encode(report.refreshed_admitting(_ => true)))
     edited.extend(slow_lines(baseline).filter((column, line) => line != was[column]).keys())
   }
@@ -179,7 +179,7 @@ test "a skipped warning excuses other wording unless its line was ever edited" (
 
   // That also holds if the code is edited or moved again before the rule runs.
   if project.is_empty() { return }
-  night = snapshot_of(moving.reshuffled(edit rng, project))
+  night = snapshot_of(projects.reshuffled(edit rng, project))
   for found in findings.compare(baseline, night, Options { min_moved_witnesses: 1 }).persisting {
     if is_slow(found.before) and edited.has(found.before.column) {
       expect found.before.message.is_empty() == found.after.message.is_empty()
@@ -211,7 +211,8 @@ test "a quick refresh changes nothing at night, for a rule that goes by the line
     options = Options { ..some_options(edit rng), min_line_likeness: 100 }
     direct =
       findings.compare(baseline, snapshot_of(after), Options { ..options, skipped_rules: Set() })
-    refreshed = findings.compare(baseline, snapshot_of(quick_run(after)), options).refreshed()
+    refreshed =
+      findings.compare(baseline, snapshot_of(without_slow_rule(after)), options).refreshed()
     night = findings.compare(refreshed, snapshot_of(after), Options { min_line_likeness: 100 })
     expect new_lines(night, after) == new_lines(direct, after)
   }

@@ -1,9 +1,7 @@
 import findings { Options, Snapshot, Warning }
-import ./helpers { marked, marked_texts, moves_off, summary }
+import ./helpers { marked, marked_texts, moves_off, stating, summary }
 
 const body = "one / two !r / three / four"
-
-fn stating(renames: [(Text, Text)]) -> Options { Options { renames: Map.of_pairs(renames) } }
 
 test "a renamed text is found by its lines, and refreshed under its new path" {
   current = marked_texts([("b", "zero / one / two !r / 3 / 4")])

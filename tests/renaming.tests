@@ -1,7 +1,6 @@
 // Rule 6, on generated projects whose texts take each other's paths.
 import findings { Options, Snapshot }
 import random
-import ./moving
 import ./projects { Line, Project, paths, snapshot_of, squeezed, with_inserted, worded_lines }
 
 // Gives each text a path, which may be its own, another text's or one that's unused.
@@ -57,7 +56,7 @@ test "no warning looks new after texts are renamed, even to each other's paths" 
 
     if rng.below(2) == 0 {
       after =
-        with_inserted(edit rng, after, (edit dice) => Line { text: "inserted {dice.below(9)}" })
+        with_inserted(edit rng, after, (edit dice, _) => Line { text: "inserted {dice.below(9)}" })
     }
 
     options = some_stated(edit rng, before, after, moves)
@@ -119,7 +118,7 @@ test "stating renames in steps gives the same report as stating them in one" (se
     if rng.below(3) > 0 { options.renames[old_path] = targets[at] }
   }
 
-  baseline = moving.given(edit rng, before)
+  baseline = projects.given(edit rng, before)
   plain = findings.compare(baseline, current, options)
   report = findings.compare(baseline, current, Options {
     ..options,

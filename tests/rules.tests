@@ -30,7 +30,7 @@ test "each warning is in one group, and a match is in one rule, and one text unl
 test "no warning looks new after any lines are inserted, even copies" (seed: u32) {
   var rng = random.new(seed)
   before = some_project(edit rng)
-  after = with_inserted(edit rng, before, (edit dice) => Line { text: pick(edit dice, pool) })
+  after = with_inserted(edit rng, before, (edit dice, _) => Line { text: pick(edit dice, pool) })
   report = compared(before, after)
   expect report.new == [] and report.fixed == []
 }
@@ -38,7 +38,7 @@ test "no warning looks new after any lines are inserted, even copies" (seed: u32
 test "just the warnings on inserted lines are new, and the rest keep their positions" (seed: u32) {
   var rng = random.new(seed)
   before = some_project(edit rng)
-  after = with_inserted(edit rng, before, (edit dice) => Line {
+  after = with_inserted(edit rng, before, (edit dice, _) => Line {
     text: "f(a, b, inserted)",
     marks: some_marks(edit dice),
   })
@@ -54,7 +54,8 @@ test "unrelated lines change no verdict, whatever else was edited" (seed: u32) {
   var rng = random.new(seed)
   before = Project.of_pairs([("a", some_lines(edit rng))])
   edited = Project.of_pairs([(pick(edit rng, paths), some_lines(edit rng))])
-  padded = with_inserted(edit rng, edited, (edit dice) => Line { text: "inserted {dice.below(3)}" })
+  padded =
+    with_inserted(edit rng, edited, (edit dice, _) => Line { text: "inserted {dice.below(3)}" })
 
   // If a text without a word is renamed and gains one, that has to be stated.
   var options = findings.Options {}

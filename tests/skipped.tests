@@ -1,17 +1,11 @@
 // Rules that weren't run. The rule s is the slow one, and q the quick one.
 import findings { InputError, Options, Report, Snapshot, Warning }
 import json
-import ./helpers { marked, marked_texts, summary }
+import ./helpers { marked, marked_texts, quick, skipping, summary }
 
 // A snapshot as a refresh has it, if each of the slow rule's warnings is on an edited line.
 fn edited(snapshot: Snapshot) -> Snapshot {
   Snapshot { ..snapshot, on_edited_lines: Set.of(snapshot.warnings.filter(w => w.rule == "s")) }
-}
-
-fn skipping(rules: [Text]) -> Options { Options { skipped_rules: Set.of(rules) } }
-
-fn quick(baseline: Snapshot, current: Snapshot) -> Report {
-  findings.compare(baseline, current, skipping(["s"]))
 }
 
 test "a quick run skips the slow rule's warning, and a refresh keeps it" {

@@ -1,11 +1,7 @@
 // Lines that are edited while the rule s is skipped, and what its next run then says.
 import findings { Options, Report, Snapshot }
 import json
-import ./helpers { marked, marked_texts, summary }
-
-fn quick(baseline: Snapshot, current: Snapshot) -> Report {
-  findings.compare(baseline, current, Options { skipped_rules: Set.of(["s"]) })
-}
+import ./helpers { marked, marked_texts, quick, summary }
 
 // The baseline after some quick runs, each with a refresh that's saved and loaded again.
 fn after_runs(before: Str, runs: [Snapshot]) -> Snapshot {

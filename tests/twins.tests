@@ -1,7 +1,6 @@
 // Rule 4 for an edited line, when other lines read like its old or its new version.
-import findings { Report }
 import random
-import ./projects { Line, Mark, Project, pick }
+import ./projects { Line, Mark, Project, compared, pick, with_inserted }
 
 const old_line = "run(a)"
 const new_line = "run(a, b)"
@@ -20,30 +19,22 @@ fn some_functions(edit rng: random.Rng) -> List<Function> {
   })
 }
 
-// Puts some lines in the first function, and then the functions in any order.
+// Puts some lines in the first function, and then the functions in any order in the text a.
 fn with_lines(
   edit rng: random.Rng,
   take functions: List<Function>,
   at: Size,
   lines: [Line],
-) -> List<Line> {
+) -> Project {
   functions[0] = functions[0][..at] + lines + functions[0][at..]
   rng.shuffle(edit functions)
-  functions.flat_map(function => function)
+  Project.of_pairs([("a", functions.flat_map(function => function))])
 }
 
-// Inserts blank lines, fresh ones and copies of those that are there, but not the old line.
-fn padded(edit rng: random.Rng, take lines: List<Line>) -> List<Line> {
-  texts = lines.map(line => line.text).filter(text => text != old_line) + ["", "}", "inserted"]
-  for _ in 0..=rng.below(3) {
-    lines.insert(rng.below(lines.size + 1), Line { text: pick(edit rng, texts) })
-  }
-
-  lines
-}
-
-fn compared(before: List<Line>, after: List<Line>) -> Report {
-  projects.compared(Project.of_pairs([("a", before)]), Project.of_pairs([("a", after)]))
+// A blank line, a fresh one or a copy of one that's there, but not the old line.
+fn unrelated_line(edit rng: random.Rng, text: [Line]) -> Line {
+  copies = text.map(line => line.text).filter(line => line != old_line)
+  Line { text: pick(edit rng, copies + ["", "}", "inserted"]) }
 }
 
 test "an edited line keeps its warning, wherever its function goes and whatever is inserted" (
@@ -56,7 +47,8 @@ test "an edited line keeps its warning, wherever its function goes and whatever 
     before = with_lines(edit rng, functions, at, [Line { text: old_line, marks: warned }])
     after = with_lines(edit rng, functions, at, [Line { text: new_line, marks: warned }])
     expect compared(before, after).new == []
-    expect compared(before, padded(edit rng, after)).new == []
+    padded = with_inserted(edit rng, after, unrelated_line, fewest: 1, most: 3)
+    expect compared(before, padded).new == []
   }
 }
 
@@ -67,7 +59,8 @@ test "if it does in any two versions of a text, no insertion makes it look new" 
     before = with_lines(edit rng, was, 1, [Line { text: old_line, marks: warned }])
     after = with_lines(edit rng, now, 1, [Line { text: new_line, marks: warned }])
     if compared(before, after).new != [] { continue }
-    expect compared(before, padded(edit rng, after)).new == []
+    padded = with_inserted(edit rng, after, unrelated_line, fewest: 1, most: 3)
+    expect compared(before, padded).new == []
   }
 }
 
@@ -83,14 +76,18 @@ test "a line that's still in its function wasn't edited into one that's added be
       Line { text: old_line },
       Line { text: "run(a, c)", marks: warned },
     ])
-    after.insert(rng.below(after.size + 1), Line { text: "" })
+    after["a"].insert(rng.below(after["a"].size + 1), Line { text: "" })
     expect compared(before, after).persisting == []
   }
 }
 
 // The rule goes by how a line reads, so it warns about the twins too.
-fn checked(lines: [Line]) -> List<Line> {
-  lines.map(line => Line { ..line, marks: if line.text.starts_with("run") { warned } else { [] } })
+fn checked(take project: Project) -> Project {
+  for edit line in project["a"] {
+    line.marks = if line.text.starts_with("run") { warned } else { [] }
+  }
+
+  project
 }
 
 test "a blank line changes no verdict if the twins have warnings too" (seed: u32) {
@@ -101,7 +98,7 @@ test "a blank line changes no verdict if the twins have warnings too" (seed: u32
     before = checked(with_lines(edit rng, functions, at, [Line { text: old_line }]))
     var after = checked(with_lines(edit rng, functions, at, [Line { text: new_line }]))
     plain = compared(before, after)
-    after.insert(rng.below(after.size + 1), Line { text: "" })
+    after["a"].insert(rng.below(after["a"].size + 1), Line { text: "" })
     expect compared(before, after).new.size == plain.new.size
   }
 }
