@@ -1,4 +1,5 @@
 import findings { Options, Report, Snapshot, Warning }
+import json
 
 pub const moves_off = Options { min_moved_witnesses: none }
 
@@ -65,4 +66,24 @@ fn place(warning: Warning) -> Text {
 // Compares two versions of one marked text.
 pub fn outcome(before: Str, after: Str) -> Text {
   summary(findings.compare(marked(before), marked(after)))
+}
+
+// A snapshot as a refresh has it, if each of the slow rule's warnings is on an edited line.
+pub fn edited(snapshot: Snapshot) -> Snapshot {
+  Snapshot { ..snapshot, on_edited_lines: Set.of(snapshot.warnings.filter(w => w.rule == "s")) }
+}
+
+// The baseline after some quick runs, each with a refresh that's saved and loaded again.
+pub fn after_runs(before: Str, runs: [Snapshot]) -> Snapshot {
+  var baseline = marked(before)
+  for current in runs {
+    baseline = json.decode<Snapshot>(json.encode(quick(baseline, current).refreshed()))
+  }
+
+  baseline
+}
+
+// The verdicts of a run that skips no rule.
+pub fn night(baseline: Snapshot, lines: Str) -> Text {
+  summary(findings.compare(baseline, marked(lines)))
 }

@@ -1,6 +1,6 @@
 // The limits in README.md and NOTES.md, so that none of them changes unnoticed.
-import findings
-import ./helpers { marked, marked_texts, outcome, summary }
+import findings { Options, Snapshot, Warning }
+import ./helpers { after_runs, edited, marked, marked_texts, night, outcome, quick, summary }
 
 test "a fix excuses a warning on an identical line, whatever its message" {
   expect outcome("import a, b !unused:a", "import a, b !unused:b") == "1->1 position"
@@ -80,12 +80,12 @@ test "a text that's mostly rewritten can lose its path to a smaller one with mor
 }
 
 test "any two lines without a word are alike" {
-  options = findings.Options { min_line_likeness: 100 }
+  options = Options { min_line_likeness: 100 }
   expect summary(findings.compare(marked("} !r"), marked("]); !r"), options)) == "1->1 surroundings"
 }
 
 test "a detected rename needs a shared line, even at a likeness of 0" {
-  options = findings.Options { min_text_likeness: 0 }
+  options = Options { min_text_likeness: 0 }
   expect findings.compare(marked("p !r"), marked_texts([("b", "q !r")]), options)
     .renames()
     .is_empty()
@@ -95,4 +95,43 @@ test "a copied landmark can let a line that's still there excuse an alike one" {
   before = "open / f(a, b) !r / k / close / f(a, b)"
   expect outcome(before, "open / f(a, b) / k / f(a, c) !r / close") == "new 4, fixed 2"
   expect outcome(before, "open / f(a, b) / k / f(a, c) !r / close / k") == "2->4 surroundings"
+}
+
+// The rest are the limits of a quick run, which skips the rule s.
+
+test "an inserted line that's more alike takes the warning from an edited one" {
+  expect quick(marked("f(a b) !s"), marked("f(a c) / f(a b d)")).refreshed()
+    == edited(marked("f(a c) / f(a b d) !s"))
+}
+
+test "a like line that arrives takes the warning from one that moved away" {
+  stays = "1 / 2 / 3 / 4 / 5 / 6 / 7 / 8"
+  current = marked_texts([("a", "x / {stays}"), ("b", "f1 / f2 / x / f3")])
+  expect quick(marked("{stays} / f1 / f2 / x !s / f3"), current).refreshed().warnings
+    == [Warning { path: "a", line: 1, rule: "s" }]
+}
+
+test "a rename that isn't stated can't be followed to a text that's only listed" {
+  expect summary(quick(marked("one / two !s"), Snapshot { other_paths: Set.of(["b"]) }))
+    == "fixed 2"
+}
+
+test "a warning can be kept on a neighbor's edited line, and then looks new on its own" {
+  baseline = after_runs("top / log(user) / log(token) !s / end", [
+    marked("top / log(account) / log(secret) / end"),
+  ])
+  expect night(baseline, "top / log(account) / log(secret) !s / end") == "new 3, fixed 2"
+}
+
+test "a skipped warning is dropped if its edited line reads like one that's deleted elsewhere" {
+  baseline = marked("def f(): / run(a) !s / def g(): / run(a, b) / def h(): / run(a, b)")
+  expect summary(quick(baseline, marked("def f(): / run(a, b) / def g(): / run(a, b)")))
+    == "fixed 2"
+}
+
+test "a skipped warning can leave its edited text for an exact copy, with the other rules' warnings" {
+  baseline = marked("h1 / h2 / h3 / x !q / y !s")
+  current = marked_texts([("a", "h1 / h2 / h3 / z / y"), ("b", "h1 / h2 / h3 / x !q / y")])
+  report = quick(baseline, current)
+  expect report.new == [] and report.refreshed().warnings.map(warning => warning.path) == ["b", "b"]
 }

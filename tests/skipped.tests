@@ -1,12 +1,7 @@
 // Rules that weren't run. The rule s is the slow one, and q the quick one.
 import findings { InputError, Options, Report, Snapshot, Warning }
 import json
-import ./helpers { marked, marked_texts, quick, skipping, summary }
-
-// A snapshot as a refresh has it, if each of the slow rule's warnings is on an edited line.
-fn edited(snapshot: Snapshot) -> Snapshot {
-  Snapshot { ..snapshot, on_edited_lines: Set.of(snapshot.warnings.filter(w => w.rule == "s")) }
-}
+import ./helpers { edited, marked, marked_texts, quick, skipping, summary }
 
 test "a quick run skips the slow rule's warning, and a refresh keeps it" {
   (baseline, current) = (marked("one !q / two !s / three"), marked("one !q / two / three"))
@@ -222,22 +217,4 @@ test "a current warning from a skipped rule is refused" {
 test "names are compared exactly, and one that no warning has does nothing" {
   run = marked("one !q / two !s / three")
   expect summary(findings.compare(run, run, skipping(["S", "t"]))) == "1->1 position, 2->2 position"
-}
-
-// The limits in README.md and NOTES.md, so that none of them changes unnoticed.
-
-test "an inserted line that's more alike takes the warning from an edited one" {
-  expect quick(marked("f(a b) !s"), marked("f(a c) / f(a b d)")).refreshed()
-    == edited(marked("f(a c) / f(a b d) !s"))
-}
-
-test "a like line that arrives takes the warning from one that moved away" {
-  current = marked_texts([("a", "x / {stays}"), ("b", "f1 / f2 / x / f3")])
-  expect quick(marked("{stays} / f1 / f2 / x !s / f3"), current).refreshed().warnings
-    == [Warning { path: "a", line: 1, rule: "s" }]
-}
-
-test "a rename that isn't stated can't be followed to a text that's only listed" {
-  expect summary(quick(marked("one / two !s"), Snapshot { other_paths: Set.of(["b"]) }))
-    == "fixed 2"
 }

@@ -1,21 +1,6 @@
 // Lines that are edited while the rule s is skipped, and what its next run then says.
 import findings { Options, Report, Snapshot }
-import json
-import ./helpers { marked, marked_texts, quick, summary }
-
-// The baseline after some quick runs, each with a refresh that's saved and loaded again.
-fn after_runs(before: Str, runs: [Snapshot]) -> Snapshot {
-  var baseline = marked(before)
-  for current in runs {
-    baseline = json.decode<Snapshot>(json.encode(quick(baseline, current).refreshed()))
-  }
-
-  baseline
-}
-
-fn night(baseline: Snapshot, lines: Str) -> Text {
-  summary(findings.compare(baseline, marked(lines)))
-}
+import ./helpers { after_runs, marked, marked_texts, night, quick, summary }
 
 const unused_os = "one / import os !s:os is unused / three"
 
@@ -121,26 +106,4 @@ test "it follows an edit in a function that moved, past a clean line that reads 
 
   current = marked("{gap}def g(): / run(a, b) !s / def f(): / {other}run(a) / ")
   expect findings.compare(baseline, current).new == []
-}
-
-// The limits in README.md, so that none of them changes unnoticed.
-
-test "a warning can be kept on a neighbor's edited line, and then looks new on its own" {
-  baseline = after_runs("top / log(user) / log(token) !s / end", [
-    marked("top / log(account) / log(secret) / end"),
-  ])
-  expect night(baseline, "top / log(account) / log(secret) !s / end") == "new 3, fixed 2"
-}
-
-test "it's dropped if its edited line reads like one that's deleted elsewhere" {
-  baseline = marked("def f(): / run(a) !s / def g(): / run(a, b) / def h(): / run(a, b)")
-  expect summary(quick(baseline, marked("def f(): / run(a, b) / def g(): / run(a, b)")))
-    == "fixed 2"
-}
-
-test "it can leave its edited text for an exact copy, with the other rules' warnings" {
-  baseline = marked("h1 / h2 / h3 / x !q / y !s")
-  current = marked_texts([("a", "h1 / h2 / h3 / z / y"), ("b", "h1 / h2 / h3 / x !q / y")])
-  report = quick(baseline, current)
-  expect report.new == [] and report.refreshed().warnings.map(warning => warning.path) == ["b", "b"]
 }
