@@ -1,6 +1,6 @@
 // The limits in README.md and NOTES.md, so that none of them changes unnoticed.
 import findings { Options, Snapshot, Warning }
-import ./helpers { after_runs, edited, marked, marked_texts, night, outcome, quick, summary }
+import ../helpers { after_runs, edited, marked, marked_texts, night, outcome, quick, summary }
 
 test "a fix excuses a warning on an identical line, whatever its message" {
   expect outcome("import a, b !unused:a", "import a, b !unused:b") == "1->1 position"

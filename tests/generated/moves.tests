@@ -1,7 +1,7 @@
 // Moves, on generated projects whose code is cut and pasted between texts.
 import findings { Match, Options, Report, Snapshot, Warning }
 import random
-import ./helpers { moves_off }
+import ../helpers { moves_off }
 import ./projects {
   Line, Project, given, paths, pick, snapshot_of, some_change, squeezed, words_in,
 }

@@ -1,5 +1,5 @@
 import findings { InputError, Snapshot, Warning }
-import ./helpers { marked, summary }
+import ../helpers { marked, summary }
 
 expect summary(findings.compare(Snapshot {}, Snapshot {})) == ""
 

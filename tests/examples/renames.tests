@@ -1,5 +1,5 @@
 import findings { Options, Snapshot, Warning }
-import ./helpers { marked, marked_texts, moves_off, stating, summary }
+import ../helpers { marked, marked_texts, moves_off, stating, summary }
 
 const body = "one / two !r / three / four"
 

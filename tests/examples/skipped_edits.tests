@@ -1,6 +1,6 @@
 // Lines that are edited while the rule s is skipped, and what its next run then says.
 import findings { Options, Report, Snapshot }
-import ./helpers { after_runs, marked, marked_texts, night, quick, summary }
+import ../helpers { after_runs, marked, marked_texts, night, quick, summary }
 
 const unused_os = "one / import os !s:os is unused / three"
 

@@ -1,5 +1,5 @@
 import findings { Evidence, Snapshot, Warning }
-import ./helpers { marked, outcome, summary }
+import ../helpers { marked, outcome, summary }
 
 test "a warning follows its line past added and removed ones" {
   report = findings.compare(marked("a !r / b / c / d !r"), marked("new / a !r / d !r"))

@@ -1,5 +1,5 @@
 import findings
-import ./helpers { marked, marked_texts, summary }
+import ../helpers { marked, marked_texts, summary }
 
 test "a refresh moves what persists, drops what's fixed and admits nothing" {
   current = marked("fresh !r / mended / stays !r")

@@ -1,5 +1,5 @@
 import findings { Snapshot, Warning }
-import ./helpers { marked, marked_texts, outcome, summary }
+import ../helpers { marked, marked_texts, outcome, summary }
 
 test "a warning follows a line that was moved and indented" {
   report = findings.compare(marked("f(x) !r / one / two"), marked("one / two /   f( x ) !r"))

@@ -2,7 +2,7 @@
 // other.
 import findings { Options, Report }
 import random
-import ./helpers { moves_off }
+import ../helpers { moves_off }
 import ./projects {
   Line, Project, keeps_enough_and_a_warning, paths, pick, reworked, snapshot_of, worded_lines,
 }

@@ -1,6 +1,6 @@
 import findings { Evidence, Move, Options, Snapshot, Warning }
 import json
-import ./helpers { marked, marked_texts, moves_off, summary }
+import ../helpers { marked, marked_texts, moves_off, summary }
 
 // Six lines are enough to keep a text under its path.
 const top = "h1 / h2 / h3 / h4 / h5 / h6"

@@ -1,7 +1,7 @@
 // Rules that weren't run. The rule s is the slow one, and q the quick one.
 import findings { InputError, Options, Report, Snapshot, Warning }
 import json
-import ./helpers { edited, marked, marked_texts, quick, skipping, summary }
+import ../helpers { edited, marked, marked_texts, quick, skipping, summary }
 
 test "a quick run skips the slow rule's warning, and a refresh keeps it" {
   (baseline, current) = (marked("one !q / two !s / three"), marked("one !q / two / three"))

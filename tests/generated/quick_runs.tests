@@ -2,7 +2,7 @@
 import findings { Options, Report, Snapshot, Warning }
 import json
 import random
-import ./helpers { quick, skipping }
+import ../helpers { quick, skipping }
 import ./projects {
   Line, Mark, Project, given, paths, pick, pool, snapshot_of, some_change, some_project,
 }

@@ -1,6 +1,6 @@
 import findings { EditedLine, Options, Snapshot, Warning }
 import json
-import ./helpers { marked, marked_texts, outcome, summary }
+import ../helpers { marked, marked_texts, outcome, summary }
 
 test "a warning follows its line through an edit" {
   baseline = marked("open / send(a, b) !long:81 > 80 / close")
