@@ -1,6 +1,8 @@
 // The limits in README.md and NOTES.md, so that none of them changes unnoticed.
 import findings { Options, Snapshot, Warning }
-import ../helpers { after_runs, edited, marked, marked_texts, night, outcome, quick, summary }
+import ../helpers {
+  after_runs, edited, marked, marked_texts, night, outcome, quick, stating, summary,
+}
 
 test "a fix excuses a warning on an identical line, whatever its message" {
   expect outcome("import a, b !unused:a", "import a, b !unused:b") == "1->1 position"
@@ -77,6 +79,7 @@ test "a text that's mostly rewritten can lose its path to a smaller one with mor
   baseline = marked_texts([("a", "p !r / q / r / s / t"), ("small", "import x / import y")])
   current = marked("import x / import y / p !r / 1 / 2 / 3")
   expect summary(findings.compare(baseline, current)) == "renamed small->a, new 3, fixed 1"
+  expect summary(findings.compare(baseline, current, stating([("a", "a")]))) == "1->3 position"
 }
 
 test "any two lines without a word are alike" {

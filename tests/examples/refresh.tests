@@ -1,5 +1,6 @@
 import findings
-import ../helpers { marked, marked_texts, summary }
+import json
+import ../helpers { marked, marked_texts, quick, summary }
 
 test "a refresh moves what persists, drops what's fixed and admits nothing" {
   current = marked("fresh !r / mended / stays !r")
@@ -30,4 +31,15 @@ test "a refreshed baseline holds only the texts that it needs, in order" {
   refreshed = findings.compare(baseline, current).refreshed()
   expect refreshed.texts.keys() == ["b", "z"]
   expect refreshed.other_paths.keys() == ["clean", "new"]
+}
+
+test "a refreshed baseline is saved in this form" {
+  baseline = marked_texts([("z", "top / f(a, b) !s:slow"), ("c", "clean")])
+  current = marked_texts([("z", "top / f(a, c)"), ("c", "clean")])
+  expect json.encode(quick(baseline, current).refreshed())
+    == [
+      `{"warnings":[{"path":"z","line":2,"column":0,"rule":"s","message":"slow"}],`,
+      `"texts":{"z":"top\nf(a, c)\n"},"other_paths":["c"],`,
+      `"on_edited_lines":[{"path":"z","line":2,"column":0,"rule":"s","message":"slow"}]}`,
+    ].join("")
 }

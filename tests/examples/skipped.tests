@@ -1,7 +1,7 @@
 // Rules that weren't run. The rule s is the slow one, and q the quick one.
 import findings { InputError, Options, Report, Snapshot, Warning }
 import json
-import ../helpers { edited, marked, marked_texts, quick, skipping, summary }
+import ../helpers { edited, marked, marked_texts, quick, skipping, stating, summary }
 
 test "a quick run skips the slow rule's warning, and a refresh keeps it" {
   (baseline, current) = (marked("one !q / two !s / three"), marked("one !q / two / three"))
@@ -47,6 +47,14 @@ test "it keeps them under its new path, if it's only listed and its rename is st
   expect summary(report) == "renamed a->b, fixed b:1, skipped 2"
   expect report.refreshed()
     == Snapshot { ..marked_texts([("b", "one / two !s")]), other_paths: Set.of(["c"]) }
+}
+
+test "that rename may be stated in steps" {
+  steps = stating([("a", "b"), ("b", "c"), ("c", "d")])
+  options = Options { ..steps, skipped_rules: Set.of(["s"]) }
+  report = findings.compare(marked("x !q / y !s"), Snapshot { other_paths: Set.of(["d"]) }, options)
+  expect summary(report) == "renamed a->d, fixed 1, skipped 2"
+  expect report.refreshed() == marked_texts([("d", "x / y !s")])
 }
 
 test "a deleted text's warning is fixed" {

@@ -1,14 +1,14 @@
 // Lines that are edited while the rule s is skipped, and what its next run then says.
 import findings { Options, Report, Snapshot }
-import ../helpers { after_runs, marked, marked_texts, night, quick, summary }
+import ../helpers { after_runs, edited, marked, marked_texts, night, quick, skipping, summary }
 
 const unused_os = "one / import os !s:os is unused / three"
 
 test "a warning that's kept on an edited line only excuses one with its wording" {
-  edited = marked("one / import os, sys / three")
-  expect summary(quick(marked(unused_os), edited)) == "skipped 2"
+  current = marked("one / import os, sys / three")
+  expect summary(quick(marked(unused_os), current)) == "skipped 2"
 
-  baseline = after_runs(unused_os, [edited])
+  baseline = after_runs(unused_os, [current])
   expect night(baseline, "one / import os, sys !s:sys is unused / three") == "new 2, fixed 2"
   expect night(baseline, "one / import os, sys !s:os is unused / three") == "2->2 position"
 
@@ -53,18 +53,18 @@ test "a warning that's kept on a neighbor's edited line hides no other there" {
 
 test "a warning follows an edit that removed a word of its message" {
   before = "top / # this line does the real work !s:line too long (81) / end"
-  edited = marked("top / # this call does the real work / end")
-  expect summary(quick(marked(before), edited)) == "skipped 2"
+  current = marked("top / # this call does the real work / end")
+  expect summary(quick(marked(before), current)) == "skipped 2"
 
-  baseline = after_runs(before, [edited])
+  baseline = after_runs(before, [current])
   expect night(baseline, "top / # this call does the real work !s:line too long (83) / end")
     == "2->2 position"
 }
 
 test "if that word was what it was about, it's fixed at night" {
-  edited = marked("one / import sys / three")
-  expect summary(quick(marked(unused_os), edited)) == "skipped 2"
-  expect night(after_runs(unused_os, [edited]), "one / import sys !s:sys is unused / three")
+  current = marked("one / import sys / three")
+  expect summary(quick(marked(unused_os), current)) == "skipped 2"
+  expect night(after_runs(unused_os, [current]), "one / import sys !s:sys is unused / three")
     == "new 2, fixed 2"
 }
 
@@ -80,8 +80,8 @@ test "it doesn't matter to a like warning on a line that wasn't edited" {
 const stays = "1 / 2 / 3 / 4 / 5"
 
 test "it can move away, though a like line with another message arrives" {
-  edited = marked("{stays} / f1 / f2 / x(a, c) / f3")
-  baseline = after_runs("{stays} / f1 / f2 / x(a, b) !s:slow / f3", [edited])
+  by_day = marked("{stays} / f1 / f2 / x(a, c) / f3")
+  baseline = after_runs("{stays} / f1 / f2 / x(a, b) !s:slow / f3", [by_day])
   current =
     marked_texts([("a", "{stays} / x(a, c) !s:unsafe"), ("b", "f1 / f2 / x(a, c) !s:slow / f3")])
 
@@ -106,4 +106,41 @@ test "it follows an edit in a function that moved, past a clean line that reads 
 
   current = marked("{gap}def g(): / run(a, b) !s / def f(): / {other}run(a) / ")
   expect findings.compare(baseline, current).new == []
+}
+
+test "two skipped rules can run again at different times" {
+  baseline = marked("top / f(a, b) !s:slow !t:odd / end")
+  first = findings.compare(baseline, marked("top / f(a, c) / end"), skipping(["s", "t"]))
+  kept = marked("top / f(a, c) !s:slow !t:odd / end")
+  expect summary(first) == "skipped 2, skipped 2"
+  expect first.refreshed() == Snapshot { ..kept, on_edited_lines: Set.of(kept.warnings) }
+
+  second =
+    findings.compare(first.refreshed(), marked("top / f(a, c) !s:slow / end"), skipping(["t"]))
+  expect summary(second) == "2->2 position, skipped 2"
+  expect second.refreshed() == Snapshot { ..kept, on_edited_lines: Set.of([kept.warnings[1]]) }
+
+  third = findings.compare(second.refreshed(), marked("top / f(a, c) !s:other !t:other / end"))
+  expect summary(third) == "new 2, 2->2 position, fixed 2"
+  expect third.new[0].rule == "t" and third.fixed[0].message == "odd"
+}
+
+test "a warning still needs its wording after the edit is undone" {
+  before = "top / f(a, b) !s:slow / end"
+  baseline = after_runs(before, [marked("top / f(a, c) / end"), marked("top / f(a, b) / end")])
+  expect baseline == edited(marked(before))
+  expect night(baseline, "top / f(a, b) !s:other / end") == "new 2, fixed 2"
+  expect night(baseline, before) == "2->2 position"
+}
+
+test "if two lines become one, it only takes the warning of the more alike" {
+  baseline = marked("top / f(a, b, x) !s:p / f(a, b, c, y) !s:q / end")
+  report = quick(baseline, marked("top / f(a, b, c, z) / end"))
+  expect summary(report) == "fixed 2, skipped 3"
+  expect report.refreshed() == edited(marked("top / f(a, b, c, z) !s:q / end"))
+}
+
+test "a warning that's admitted on the edited line doesn't need its wording" {
+  report = quick(marked("top / f(a, b) !s:slow / end"), marked("top / f(a, c) !q / end"))
+  expect report.refreshed_admitting(_ => true) == edited(marked("top / f(a, c) !q !s:slow / end"))
 }
