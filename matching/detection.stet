@@ -1,27 +1,9 @@
 // Finds renamed texts by their lines.
 import ./best_first { Choices, Offer }
-import ./identity {
-  distinct_lines, has_a_word, has_enough_lines, has_every_line, is_one_to_one, keeps_a_warning,
-  telling_lines,
-}
-import ./lines { Lines, content_at }
+import ./identity { has_a_word, has_enough_lines, has_every_line, is_one_to_one, keeps_a_warning }
 import ./options { Percent }
-import ./snapshot { Snapshot, Warning }
-import ./words
-
-// A text's distinct lines, and those that it's recognized by. Any two texts share their brackets
-// and blank lines, so those are only telling in a text that has nothing else.
-data Profile {
-  path: Text,
-  // These are in reverse, since the end is what stays the same when a folder is moved.
-  path_parts: List<Text>,
-  lines: Set<List<u8>>,
-  has_words: Bool,
-  // These are positions in `lines`.
-  telling: List<Size>,
-  // How many warnings it has from each rule, on lines with each content.
-  warnings: Map<(Text, List<u8>), Int>,
-}
+import ./profile { Index, Profile, by_path, fits_means_enough, kept_warning_is_shared, profiles }
+import ./snapshot { Snapshot }
 
 // How well a current text fits an old one. The later fields only break ties.
 data Fit {
@@ -132,10 +114,10 @@ fn best_fits(edited: [Profile], arrived: [Profile], min_likeness: Percent) -> Ma
     }
 
     text = edited[left]
-    if text.best_offer(left, choices, arrived, index, min_likeness) is some(offer) {
+    if best_offer(text, left, choices, arrived, index, min_likeness) is some(offer) {
       choices.choose(left, offer)
     } else if at_path.get(text.path) is some(right) {
-      staying = Offer { right, score: text.fit_in_place(arrived[right]) }
+      staying = Offer { right, score: fit_in_place(text, arrived[right]) }
       if choices.improves_on(left, staying, none) { choices.choose(left, staying) }
     }
   }
@@ -200,15 +182,6 @@ fn anchored_paths(edited: [Profile], arrived: [Profile], min_likeness: Percent) 
   anchored
 }
 
-fn by_path(texts: [Profile]) -> Map<Text, Size> {
-  claim every path, at in result { at < texts.size and texts[at].path == path }
-  claim every text in texts { result.has(text.path) }
-
-  var found = Map<Text, Size>()
-  for at, text in texts { found[text.path] = at }
-  found
-}
-
 // A text stays under its path while enough of its lines do. But texts that are much alike can take
 // each other's paths. So if all of a text's lines and some of its warnings are under another path,
 // neither path is settled by its lines alone.
@@ -217,7 +190,7 @@ fn settled_paths(edited: [Profile], arrived: [Profile], min_likeness: Percent) -
   var staying = Map<Text, Fit>()
   for text in edited {
     at = at_path.get(text.path) else continue
-    fit = text.fit(arrived[at])
+    fit = fit_of(text, arrived[at])
     if fit.shared_lines >= text.lines_needed(min_likeness) { staying[text.path] = fit }
   }
 
@@ -245,72 +218,10 @@ fn settled_paths(edited: [Profile], arrived: [Profile], min_likeness: Percent) -
   settled
 }
 
-// They're sorted, so that the order of a snapshot's texts decides no tie.
-fn profiles(paths: [Text], snapshot: Snapshot) -> List<Profile> {
-  claim is_permutation(result.map(text => text.path), paths)
-  claim every text in result { text.describes(snapshot) }
-  claim every text in result { text.has_warnings_of(snapshot) }
-  claim every text in result {
-    snapshot.texts.get(text.path) is some(contents) and text.has_words == has_a_word(contents)
-  }
-
-  warnings = snapshot.warnings.group_by(warning => warning.path)
-  paths.sorted().map(path => Profile(path, snapshot.texts[path], warnings.get(path) else []))
-}
-
-fn Profile.new(path: Str, text: Str, warnings: [Warning] = []) -> Profile {
-  claim result.path == path
-  claim result.lines.keys() == distinct_lines(text)
-  claim result.telling_contents() == telling_lines(text)
-  claim result.has_words == has_a_word(text)
-  claim every warning in warnings { result.has_warning(warning, text) }
-
-  all = Lines(text)
-  var lines = Set<List<u8>>()
-  lines.reserve(all.lines.size)
-  for number in 1..all.end() {
-    invariant lines.keys() == identity.distinct_up_to(all.lines, number - 1)
-    invariant every earlier in 1..number { lines.has(content_at(all.lines, earlier)) }
-
-    lines.put(all.content(number))
-  }
-
-  positions = List.filled_by(lines.size, at => Size(at))
-  worded = positions.filter(at => words.has_word(lines.key_at(at)))
-  prove positions.map(at => lines.keys().get(at) else []) == lines.keys()
-  prove worded.map(at => lines.keys().get(at) else [])
-    == lines.keys().filter(line => words.is_worded(line))
-
-  counts = warning_counts(all, warnings)
-  telling = if worded.is_empty() { positions } else { worded }
-  path_parts = path.split('/').map(part => "{part}").reversed()
-  Profile { path, path_parts, lines, has_words: not worded.is_empty(), telling, warnings: counts }
-}
-
-fn warning_counts(all: Lines, warnings: [Warning]) -> Map<(Text, List<u8>), Int> {
-  claim every warning in warnings {
-    warning.line > all.end() or result.has((warning.rule, content_at(all.lines, warning.line)))
-  }
-
-  // Warnings are counted by line first, so that a long line isn't read again for each one.
-  var by_line = Map<(Text, Size), Int>(), counts = Map<(Text, List<u8>), Int>()
-  for warning in warnings { by_line.increment((warning.rule, warning.line)) }
-  for (rule, line), count in by_line {
-    invariant every key, _ in by_line {
-      _rest.has(key) or key.1 > all.end() or counts.has((key.0, content_at(all.lines, key.1)))
-    }
-
-    // A warning that's past the end is refused later.
-    if line <= all.end() { counts.get_or_insert((rule, all.content(line)), 0) += count }
-  }
-
-  counts
-}
-
-// The best current text that has enough of this one's lines, and that the item `left` can still
+// The best current text that has enough of an old one's lines, and that the item `left` can still
 // choose. If texts share a header, any of them may have enough, so few are compared line by line.
-fn Profile.best_offer(
-  self,
+fn best_offer(
+  text: Profile,
   left: Size,
   choices: Choices<Fit>,
   arrived: [Profile],
@@ -318,20 +229,20 @@ fn Profile.best_offer(
   min_likeness: Percent,
 ) -> Offer<Fit>? {
   claim if result is some(offer) {
-    offer.right < arrived.size and @may_go_to(arrived[offer.right], min_likeness)
+    offer.right < arrived.size and text.may_go_to(arrived[offer.right], min_likeness)
   }
 
-  needed = @lines_needed(min_likeness)
+  needed = text.lines_needed(min_likeness)
   var best: Offer<Fit>? = none, seen = Set<Size>()
-  for lacking, holders in index.holders_by_rarity(self) {
+  for lacking, holders in index.holders_by_rarity(text) {
     // A text that hasn't been seen yet lacks all the rarer lines.
-    if @telling.size - lacking < (best?.score.shared_lines else needed) { break }
+    if text.telling.size - lacking < (best?.score.shared_lines else needed) { break }
     for right in holders {
-      if not @is_comparable(arrived[right]) or not seen.add(right) { continue }
-      at_best = Offer { right, score: @fit_at_best(arrived[right], lacking) }
+      if not text.is_comparable(arrived[right]) or not seen.add(right) { continue }
+      at_best = Offer { right, score: fit_at_best(text, arrived[right], lacking) }
       if not choices.improves_on(left, at_best, best) { continue }
 
-      offer = Offer { right, score: @fit(arrived[right]) }
+      offer = Offer { right, score: fit_of(text, arrived[right]) }
       if offer.score.shared_lines >= needed and choices.improves_on(left, offer, best) {
         best = offer
       }
@@ -341,59 +252,18 @@ fn Profile.best_offer(
   best
 }
 
-// Any text can have a blank line or a bracket, so one that has nothing else isn't taken for renamed
-// to one with a word.
-fn Profile.is_comparable(self, now: Profile) -> Bool {
-  @has_words or not now.has_words or now.path == @path
-}
+fn fit_of(text: Profile, other: Profile) -> Fit {
+  claim result.shared_lines == text.telling_contents().count(line => other.lines.has(line))
 
-// It's a share of the old text alone, so that inserting lines can't hide a rename.
-fn Profile.lines_needed(self, min_likeness: Percent) -> Int {
-  claim 100 * result >= min_likeness * @telling.size
-
-  (@telling.size * min_likeness).ceil_div(100)
-}
-
-fn Profile.is_anchored_in(self, now: Profile, min_likeness: Percent) -> Bool {
-  claim result == (@has_line_warning_in(now) and @fits(now, min_likeness))
-
-  @shares_line_warning(now) and @shared_with(now) >= @lines_needed(min_likeness)
-}
-
-// A warning on the whole text or on its end doesn't count, since any text can have the same one.
-fn Profile.shares_line_warning(self, other: Profile) -> Bool {
-  @warnings.any((kind, _) => @lines.has(kind.1) and other.warnings.has(kind))
-}
-
-fn Profile.shared_with(self, other: Profile) -> Size {
-  @telling.count(at => other.lines.has(@lines.key_at(at)))
-}
-
-fn Profile.shared_warnings(self, other: Profile) -> Int {
-  var shared = 0
-  for kind, count in @warnings { shared += min(count, other.warnings.get(kind) else 0) }
-  shared
-}
-
-fn Profile.shared_path_parts(self, other: Profile) -> Size {
-  (a, b) = (@path_parts[..], other.path_parts[..])
-  var count = 0
-  while count < min(a.size, b.size) and a[count] == b[count] { count += 1 }
-  count
-}
-
-fn Profile.fit(self, other: Profile) -> Fit {
-  claim result.shared_lines == @telling_contents().count(line => other.lines.has(line))
-
-  @fit_sharing(other, @shared_with(other), @lines.count(line => other.lines.has(line)))
+  fit_sharing(text, other, text.shared_with(other), text.lines.count(line => other.lines.has(line)))
 }
 
 // A text that has nowhere else to go keeps its path, however few of its lines are left, unless
 // another has more lines with a word there. So it wins every tie.
-fn Profile.fit_in_place(self, now: Profile) -> Fit {
+fn fit_in_place(text: Profile, now: Profile) -> Fit {
   Fit {
     has_words: true,
-    shared_lines: if @has_words { @shared_with(now) } else { 0 },
+    shared_lines: if text.has_words { text.shared_with(now) } else { 0 },
     shared_warnings: Int.max_value(),
     shared_path_parts: 0,
     minus_differing_lines: 0,
@@ -401,115 +271,22 @@ fn Profile.fit_in_place(self, now: Profile) -> Fit {
 }
 
 // No text that lacks this many of the telling lines fits better.
-fn Profile.fit_at_best(self, other: Profile, lacking: Size) -> Fit {
-  @fit_sharing(other, @telling.size - lacking, min(@lines.size - lacking, other.lines.size))
+fn fit_at_best(text: Profile, other: Profile, lacking: Size) -> Fit {
+  fit_sharing(
+    text,
+    other,
+    text.telling.size - lacking,
+    min(text.lines.size - lacking, other.lines.size),
+  )
 }
 
 // The fit of a text that shares this many telling lines, and this many lines in all.
-fn Profile.fit_sharing(self, other: Profile, shared_lines: Size, common: Int) -> Fit {
+fn fit_sharing(text: Profile, other: Profile, shared_lines: Size, common: Int) -> Fit {
   Fit {
-    has_words: @has_words,
+    has_words: text.has_words,
     shared_lines,
-    shared_warnings: @shared_warnings(other),
-    shared_path_parts: @shared_path_parts(other),
-    minus_differing_lines: 2 * common - @lines.size - other.lines.size,
-  }
-}
-
-// Finds the texts that have a line, so that moving a large folder doesn't compare every pair.
-type Index { holders: Map<List<u8>, List<Size>> = Map(), empty: List<Size> = [] }
-
-fn Index.new(texts: [Profile]) -> Index {
-  var index = Index {}
-  for at, text in texts {
-    if text.lines.is_empty() { index.empty.push(at) }
-    for line in text.lines { index.holders.get_or_insert(line, []).push(at) }
-  }
-
-  index
-}
-
-// The texts that have each of this one's telling lines, with the shortest list first. An empty text
-// has one list, of the other empty ones.
-fn Index.holders_by_rarity(self, text: Profile) -> List<[Size]> {
-  if text.lines.is_empty() { return [@empty[..]] }
-
-  var found = List<[Size]>()
-  for at in text.telling { found.push(@holders.get(text.lines.key_at(at)) else []) }
-  found.sort_by_int(holders => holders.size)
-  found
-}
-
-// The rest is for the proofs. It ties a profile to the text that it was made from.
-
-spec fn Profile.fits(self, other: Profile, min_likeness: Int) -> Bool {
-  opaque
-
-  100 * @telling_contents().count(line => other.lines.has(line)) >= min_likeness * @telling.size
-}
-
-spec fn Profile.may_go_to(self, now: Profile, min_likeness: Int) -> Bool {
-  now.path == @path or (@fits(now, min_likeness) and (@has_words or not now.has_words))
-}
-
-spec fn Profile.telling_contents(self) -> [[u8]] {
-  @telling.map(at => @lines.keys().get(at) else [])
-}
-
-spec fn Profile.describes(self, snapshot: Snapshot) -> Bool {
-  opaque
-
-  snapshot.texts.get(@path) is some(text)
-    and @lines.keys() == distinct_lines(text)
-    and @telling_contents() == telling_lines(text)
-}
-
-spec fn Profile.has_warning(self, warning: Warning, text: Str) -> Bool {
-  content = content_at(text.lines(), warning.line)
-  not (1 <= warning.line <= text.lines().size)
-    or (@lines.has(content) and @warnings.has((warning.rule, content)))
-}
-
-spec fn Profile.has_warnings_of(self, snapshot: Snapshot) -> Bool {
-  opaque
-
-  snapshot.texts.get(@path) is some(text)
-    and every warning in snapshot.warnings { warning.path != @path or @has_warning(warning, text) }
-}
-
-spec fn Profile.has_line_warning_in(self, other: Profile) -> Bool {
-  opaque
-
-  any kind, _ in @warnings { @lines.has(kind.1) and other.warnings.has(kind) }
-}
-
-proof fn kept_warning_is_shared(
-  text: Profile,
-  now: Profile,
-  baseline: Snapshot,
-  current: Snapshot,
-) {
-  claim if text.has_warnings_of(baseline)
-      and now.has_warnings_of(current)
-      and now.path == text.path
-      and keeps_a_warning(text.path, baseline, current) {
-    text.has_line_warning_in(now)
-  }
-}
-
-proof fn fits_means_enough(
-  text: Profile,
-  now: Profile,
-  baseline: Snapshot,
-  current: Snapshot,
-  min_likeness: Int,
-) {
-  claim if text.describes(baseline) and now.describes(current) {
-    baseline.texts.has(text.path)
-      and current.texts.has(now.path)
-      and text.fits(now, min_likeness)
-        == has_enough_lines(current.texts[now.path], baseline.texts[text.path], min_likeness)
-      and now.lines.has_all(text.lines)
-        == has_every_line(current.texts[now.path], baseline.texts[text.path])
+    shared_warnings: text.shared_warnings(other),
+    shared_path_parts: text.shared_path_parts(other),
+    minus_differing_lines: 2 * common - text.lines.size - other.lines.size,
   }
 }

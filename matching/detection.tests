@@ -1,17 +1,19 @@
 import random
+import ./snapshot { Warning }
+import ./words
 
 type LineId = Int where 0 <= it < 6
 
-fn profile(ids: [LineId]) -> Profile { Profile("a", ids.map(id => "line {id}\n").join("")) }
+fn profile_of(ids: [LineId]) -> Profile { Profile("a", ids.map(id => "line {id}\n").join("")) }
 
 test "the index misses no text that shares enough lines" (
   lost: List<LineId>,
   arrived: List<List<LineId>>,
   min_likeness: Percent,
 ) {
-  text = profile(lost)
+  text = profile_of(lost)
   needed = text.lines_needed(min_likeness)
-  index = Index(arrived.map(ids => profile(ids)))
+  index = Index(arrived.map(ids => profile_of(ids)))
   rarest = index.holders_by_rarity(text).first_items(text.telling.size - needed + 1)
   for at, ids in arrived {
     shared = Set.of(ids).intersection(Set.of(lost)).size
@@ -41,7 +43,7 @@ test "the search chooses what comparing every pair of texts would" (
   var offers = List<(Fit, Int, Int)>()
   for left, text in edited {
     for right, now in arrived {
-      fit = text.fit(now)
+      fit = fit_of(text, now)
       has_enough = fit.shared_lines >= max(1, text.lines_needed(min_likeness))
       is_allowed = text.has_words or not now.has_words or text.path == now.path
       if is_allowed and (has_enough or (text.lines.is_empty() and now.lines.is_empty())) {
