@@ -67,7 +67,7 @@ test "the search chooses what comparing every pair of texts would" (
     expected = best_pairs(offers, edited, arrived)
   }
 
-  expect renamed(best_fits(edited, arrived, min_likeness)) == renamed(expected)
+  expect best_renames(edited, arrived, min_likeness) == expected.filter((from, to) => from != to)
 }
 
 fn best_pairs(offers: [(Fit, Int, Int)], edited: [Profile], arrived: [Profile]) -> Map<Text, Text> {
@@ -82,9 +82,4 @@ fn best_pairs(offers: [(Fit, Int, Int)], edited: [Profile], arrived: [Profile]) 
 
 fn worded_in(text: Profile, now: Profile) -> Size {
   text.lines.count(line => words.has_word(line) and now.lines.has(line))
-}
-
-// `detect` may leave out a text that stayed.
-fn renamed(successors: Map<Text, Text>) -> Map<Text, Text> {
-  successors.filter((old_path, path) => old_path != path)
 }

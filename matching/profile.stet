@@ -24,11 +24,7 @@ pub data Profile {
 // They're sorted, so that the order of a snapshot's texts decides no tie.
 pub fn profiles(paths: [Text], snapshot: Snapshot) -> List<Profile> {
   claim is_permutation(result.map(text => text.path), paths)
-  claim every text in result { text.describes(snapshot) }
-  claim every text in result { text.has_warnings_of(snapshot) }
-  claim every text in result {
-    snapshot.texts.get(text.path) is some(contents) and text.has_words == has_a_word(contents)
-  }
+  claim every text in result { text.is_of(snapshot) }
 
   warnings = snapshot.warnings.group_by(warning => warning.path)
   paths.sorted().map(path => Profile(path, snapshot.texts[path], warnings.get(path) else []))
@@ -94,12 +90,6 @@ pub fn Profile.lines_needed(self, min_likeness: Percent) -> Int {
   claim 100 * result >= min_likeness * @telling.size
 
   (@telling.size * min_likeness).ceil_div(100)
-}
-
-pub fn Profile.is_anchored_in(self, now: Profile, min_likeness: Percent) -> Bool {
-  claim result == (@has_line_warning_in(now) and @fits(now, min_likeness))
-
-  @shares_line_warning(now) and @shared_with(now) >= @lines_needed(min_likeness)
 }
 
 // A warning on the whole text or on its end doesn't count, since any text can have the same one.
@@ -171,6 +161,13 @@ pub spec fn Profile.may_go_to(self, now: Profile, min_likeness: Int) -> Bool {
 
 pub spec fn Profile.telling_contents(self) -> [[u8]] {
   @telling.map(at => @lines.keys().get(at) else [])
+}
+
+pub spec fn Profile.is_of(self, snapshot: Snapshot) -> Bool {
+  @describes(snapshot)
+    and @has_warnings_of(snapshot)
+    and snapshot.texts.get(@path) is some(text)
+    and @has_words == has_a_word(text)
 }
 
 pub spec fn Profile.describes(self, snapshot: Snapshot) -> Bool {

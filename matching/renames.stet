@@ -1,4 +1,6 @@
-// Works out which current text each of the baseline's texts became.
+// Works out which current text each of the baseline's texts became. Stated renames come first, then
+// those that are detected, and any other text stays. staying.stet says which texts detection has to
+// leave alone, and in what order that's decided.
 import ./detection
 import ./identity { after_steps, is_known, is_one_to_one, is_stated_target, stated_path }
 import ./options { Options }
@@ -44,18 +46,8 @@ pub fn successors(baseline: Snapshot, current: Snapshot, options: Options) -> Ma
   }
 
   var known = stated(baseline, current, options)
-  edited = keep_unchanged(edit known, baseline, current, options)
-  if edited.is_empty() { return known.paths }
-
-  // A text that the baseline lists without its contents was there all along, unless it was renamed.
-  arrived = current.texts.keys().filter(path => {
-    was_there = baseline.other_paths.has(path) and not options.renames.has(path)
-    (baseline.texts.has(path) or not was_there) and not known.claimed.has(path)
-  })
-
-  detected = detection.detect(edited, arrived, baseline, current, options.min_text_likeness)
-  add_detected(edit known, detected)
-  keep_in_place(edit known, edited, current)
+  add_detected(edit known, detection.detect(baseline, current, options, known.claimed))
+  keep_the_rest(edit known, baseline, current, options)
   known.paths
 }
 
@@ -156,50 +148,6 @@ fn last_step(first: Text, baseline: Snapshot, current: Snapshot, options: Option
   path
 }
 
-// Returns the other old texts, apart from those that the caller says were renamed.
-fn keep_unchanged(
-  edit known: Known,
-  baseline: Snapshot,
-  current: Snapshot,
-  options: Options,
-) -> List<Text> {
-  claim every path: Text {
-    result.has(path)
-      == (is_unstated(path, baseline, options) and not stays(path, old known, baseline, current))
-  }
-
-  claim every path: Text {
-    if is_unstated(path, baseline, options) and stays(path, old known, baseline, current) {
-      known.paths.get(path) == path and known.claimed.has(path)
-    } else {
-      known.paths.get(path) == (old known).paths.get(path)
-        and known.claimed.has(path) == (old known).claimed.has(path)
-    }
-  }
-
-  var edited = List<Text>()
-  for path, text in baseline.texts {
-    if options.renames.has(path) { continue }
-    if not known.claimed.has(path) and is_unchanged(path, text, current) {
-      known.add(path, path)
-    } else {
-      edited.push(path)
-    }
-  }
-
-  edited
-}
-
-spec fn is_unstated(path: Text, baseline: Snapshot, options: Options) -> Bool {
-  baseline.texts.has(path) and not options.renames.has(path)
-}
-
-spec fn stays(path: Text, known: Known, baseline: Snapshot, current: Snapshot) -> Bool {
-  baseline.texts.get(path) is some(text)
-    and not known.claimed.has(path)
-    and is_unchanged(path, text, current)
-}
-
 fn add_detected(edit known: Known, detected: Map<Text, Text>) {
   proved require is_one_to_one(detected)
   proved require every _, path in detected { not known.claimed.has(path) }
@@ -220,20 +168,22 @@ fn add_detected(edit known: Known, detected: Map<Text, Text>) {
   for old_path, path in detected { known.add(old_path, path) }
 }
 
-// What's left under its own path was edited or rewritten in place.
-fn keep_in_place(edit known: Known, edited: [Text], current: Snapshot) {
+// A text stays at its path, unless it was renamed or another was renamed onto it.
+fn keep_the_rest(edit known: Known, baseline: Snapshot, current: Snapshot, options: Options) {
   claim every path: Text {
     known.paths.get(path)
-      == if edited.has(path) and is_left(path, old known, current) {
+      == if baseline.texts.has(path) and is_left(path, old known, current, options) {
         some(path)
       } else {
         (old known).paths.get(path)
       }
   }
 
-  for at, path in edited {
+  for path, _ in baseline.texts {
     invariant every other: Text {
-      if edited[..at].has(other) and is_left(other, old known, current) {
+      if baseline.texts.has(other)
+          and not _rest.has(other)
+          and is_left(other, old known, current, options) {
         known.paths.get(other) == other
       } else {
         known.paths.get(other) == (old known).paths.get(other)
@@ -241,12 +191,13 @@ fn keep_in_place(edit known: Known, edited: [Text], current: Snapshot) {
       }
     }
 
-    if is_left(path, known, current) { known.add(path, path) }
+    if is_left(path, known, current, options) { known.add(path, path) }
   }
 }
 
-fn is_left(path: Text, known: Known, current: Snapshot) -> Bool {
-  not known.paths.has(path) and not known.claimed.has(path) and current.has_path(path)
+fn is_left(path: Text, known: Known, current: Snapshot, options: Options) -> Bool {
+  is_renamed = options.renames.has(path) or known.paths.has(path)
+  not is_renamed and not known.claimed.has(path) and current.has_path(path)
 }
 
 // Returns the successors that have another path, in order.
@@ -257,11 +208,6 @@ pub fn changed(successors: Map<Text, Text>) -> Map<Text, Text> {
 
   moved = successors.keys().filter(path => successors[path] != path)
   Map.of(moved.sorted(), path => (path, successors[path]))
-}
-
-// Whether an old text is still under its path, as far as the snapshot tells.
-pub fn is_unchanged(path: Str, text: Str, current: Snapshot) -> Bool {
-  if current.texts.get(path) is some(now) { now == text } else { current.other_paths.has(path) }
 }
 
 // The rest is for the proofs.

@@ -2,8 +2,8 @@
 import ./following { Leads }
 import ./identity
 import ./options { Options }
-import ./renames
 import ./snapshot { InputError, Snapshot, Warning, content_under, fits, fits_either }
+import ./staying
 import ./witnesses { Texts }
 
 // If several of the rules did run, the first by name is given, whatever the order of the input.
@@ -89,7 +89,7 @@ fn unchanged_texts(old_paths: Set<Text>, texts: Texts) -> Map<Text, Text> {
   Texts { baseline, current, successors } = texts
   successors.filter(
     (old_path, path) => old_paths.has(old_path)
-      and renames.is_unchanged(path, baseline.texts[old_path], current)
+      and staying.is_unchanged(path, baseline.texts[old_path], current)
   )
 }
 
