@@ -8,8 +8,13 @@ import ./staying { Candidates, is_firmly_held }
 
 // How well a current text fits an old one. The later fields only break ties.
 data Fit {
-  // Brackets and blank lines are found anywhere, so a text that has nothing else chooses last.
-  has_words: Bool,
+  // The shared lines that have a word. Brackets and blank lines are found anywhere, so a text that
+  // has nothing else chooses last.
+  shared_worded_lines: Size,
+  // Whether the old text has nowhere to go but its own path. It then wins every tie, so it only
+  // loses that path to a text that has more worded lines there.
+  is_last_resort: Bool = false,
+  // The shared telling lines. They're the worded ones, unless the old text has none.
   shared_lines: Size,
   shared_warnings: Int,
   shared_path_parts: Size,
@@ -69,7 +74,8 @@ fn best_renames(edited: [Profile], arrived: [Profile], min_likeness: Percent) ->
     if best_offer(text, left, choices, arrived, index, min_likeness) is some(offer) {
       choices.choose(left, offer)
     } else if at_path.get(text.path) is some(right) {
-      in_place = Offer { right, score: fit_in_place(text, arrived[right]) }
+      score = Fit { ..fit_of(text, arrived[right]), is_last_resort: true }
+      in_place = Offer { right, score }
       if choices.improves_on(left, in_place, none) { choices.choose(left, in_place) }
     }
   }
@@ -134,18 +140,6 @@ fn fit_of(text: Profile, other: Profile) -> Fit {
   fit_sharing(text, other, text.shared_with(other), text.lines.count(line => other.lines.has(line)))
 }
 
-// A text that has nowhere else to go keeps its path, however few of its lines are left, unless
-// another has more lines with a word there. So it wins every tie.
-fn fit_in_place(text: Profile, now: Profile) -> Fit {
-  Fit {
-    has_words: true,
-    shared_lines: if text.has_words { text.shared_with(now) } else { 0 },
-    shared_warnings: Int.max_value(),
-    shared_path_parts: 0,
-    minus_differing_lines: 0,
-  }
-}
-
 // No text that lacks this many of the telling lines fits better.
 fn fit_at_best(text: Profile, other: Profile, lacking: Size) -> Fit {
   fit_sharing(
@@ -159,7 +153,7 @@ fn fit_at_best(text: Profile, other: Profile, lacking: Size) -> Fit {
 // The fit of a text that shares this many telling lines, and this many lines in all.
 fn fit_sharing(text: Profile, other: Profile, shared_lines: Size, common: Int) -> Fit {
   Fit {
-    has_words: text.has_words,
+    shared_worded_lines: if text.has_words { shared_lines } else { 0 },
     shared_lines,
     shared_warnings: text.shared_warnings(other),
     shared_path_parts: text.shared_path_parts(other),
