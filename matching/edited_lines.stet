@@ -1,5 +1,5 @@
 // Finds the unmatched warnings whose lines were edited, by their surroundings.
-import ./alignment { CopiedLine, Sides, Surroundings }
+import ./alignment { CopiedLine, CurrentLine, OldLine, Sides, Surroundings }
 import ./best_first { Choices, Offer }
 import ./entry { Copies, Entry }
 import ./evidence { EditedLine }
@@ -161,8 +161,8 @@ fn beside_copies(
 
 // Between two landmarks, a line that's below any of some copies is below the first, and one that's
 // above any is above the last. Leaving out the rest keeps a large copied block from being slow.
-fn outermost(copies: [CopiedLine], old_line: Size) -> List<CopiedLine> {
-  var first = Map<Size, CopiedLine>(), last = Map<Size, CopiedLine>()
+fn outermost(copies: [CopiedLine], old_line: OldLine) -> List<CopiedLine> {
+  var first = Map<CurrentLine, CopiedLine>(), last = Map<CurrentLine, CopiedLine>()
   for copied in copies {
     if copied.old_line < old_line and not first.has(copied.above) { first[copied.above] = copied }
     if copied.old_line > old_line { last[copied.above] = copied }

@@ -1,5 +1,5 @@
 // A warning, with all that the passes need to know about its line.
-import ./alignment { CopiedLine, Place }
+import ./alignment { CopiedLines, Place }
 import ./evidence { Evidence }
 import ./lines { Lines, content_at, written_at }
 import ./snapshot { Snapshot, Warning, content_under, written_under }
@@ -31,8 +31,8 @@ pub data Kind { path: Text?, rule: Text, content: Size }
 
 pub fn Entry.kind(self) -> Kind { Kind { path: @path, rule: @warning.rule, content: @content } }
 
-// The copied lines of each text, by its current path, as an Alignment has them.
-pub type Copies = Map<Text, Map<Size, List<CopiedLine>>>
+// The copied lines of each text, by its current path.
+pub type Copies = Map<Text, CopiedLines>
 
 pub data Entries { baseline: List<Entry>, current: List<Entry>, contents: Contents, copies: Copies }
 

@@ -1,5 +1,5 @@
 // The passes that match old warnings with current ones, from the strongest evidence to the weakest.
-import ./alignment { Sides, Surroundings }
+import ./alignment { CurrentLine, Sides, Surroundings }
 import ./edited_lines { Found }
 import ./entry { Copies, Entries, Entry, Kind }
 import ./moves { Contested }
@@ -130,7 +130,7 @@ fn match_by_content(edit pairing: Pairing, details: [Detail], contests: Contests
 }
 
 // In a contest the guess doesn't count across landmarks, since an inserted line can change it.
-fn guessed_position(entry: Entry, contests: Contests) -> (Size, Surroundings)? {
+fn guessed_position(entry: Entry, contests: Contests) -> (CurrentLine, Surroundings)? {
   place = try entry.place
   is_contested = contests.has(entry)
   (try place.kept_line, if is_contested { place.surroundings(:both) } else { Surroundings {} })

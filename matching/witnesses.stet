@@ -3,6 +3,7 @@
 import ./identity { distinct_lines, has_lost_a_line, is_on_a_line }
 import ./lines { Lines }
 import ./snapshot { Snapshot, Warning }
+import ./spans { Span }
 import ./words
 
 const witnesses_per_side = 5
@@ -16,10 +17,8 @@ type Side = above | itself | below
 // A witness that has left its text, and has arrived in another. `arrival` is its place in a Trail.
 pub type Witness { arrival: Size, side: Side }
 
-// The first and the last line of a text that have some content.
-data Span { first: Size, last: Size }
-
-fn spans(text: Str) -> Map<List<u8>, Span> {
+// The span of each content, from the first line that has it to the last.
+fn spans_of(text: Str) -> Map<List<u8>, Span> {
   claim result.keys() == distinct_lines(text)
 
   all = Lines(text)
@@ -36,13 +35,11 @@ fn spans(text: Str) -> Map<List<u8>, Span> {
 // A receiving text that has a line which its own old version didn't.
 data Holder { receiver: Size, span: Span }
 
-// The lines of a receiving text that have a witness on its proper side. It's those between these.
-data Stretch { top: Size = 0, bottom: Size = Size.largest() }
-
-table stretch(side: Side, span: Span) -> Stretch {
-  :above  | _ => Stretch { top: span.first }
-  :itself | _ => Stretch {}
-  :below  | _ => Stretch { bottom: span.last }
+// The lines of a receiving text that have a witness on its proper side, given the witness's span.
+table supported_lines(side: Side, witness: Span) -> Span {
+  :above  | _ => Span { first: witness.first + 1, last: Size.largest() }
+  :itself | _ => Span { first: 1, last: Size.largest() }
+  :below  | _ => Span { first: 1, last: witness.last - 1 }
 }
 
 // Knows which lines have arrived in each receiving text, and where one line's witnesses went.
@@ -50,8 +47,8 @@ pub type Trail {
   arrivals: Map<List<u8>, List<Holder>>,
   // The receivers that have any of the witnesses that were last followed.
   pub readonly reached: List<Size>,
-  // Each receiver has a stretch for each of those witnesses that it holds.
-  stretches: List<List<Stretch>>,
+  // By receiver, the lines that are supported by each of those witnesses that it holds.
+  supported: List<List<Span>>,
 }
 
 // The receivers are current paths, and are known by their positions from here on.
@@ -60,34 +57,36 @@ pub fn Trail.new(receivers: Set<Text>, texts: Texts) -> Trail {
   old_paths = Map.of(successors.keys(), old_path => (successors[old_path], old_path))
   var arrivals = Map<List<u8>, List<Holder>>()
   for receiver, path in receivers.keys() {
-    had = spans(if old_paths.get(path) is some(old_path) { baseline.texts[old_path] } else { "" })
-    for content, span in spans(current.texts[path]) {
+    had = spans_of(
+      if old_paths.get(path) is some(old_path) { baseline.texts[old_path] } else { "" }
+    )
+    for content, span in spans_of(current.texts[path]) {
       if not had.has(content) {
         arrivals.get_or_insert(content, []).push(Holder { receiver, span })
       }
     }
   }
 
-  Trail { arrivals, reached: [], stretches: List.filled(receivers.size, List<Stretch>()) }
+  Trail { arrivals, reached: [], supported: List.filled(receivers.size, List<Span>()) }
 }
 
 pub fn Trail.follow(edit self, witnesses: [Witness]) {
-  for receiver in @reached { @stretches[receiver].clear() }
+  for receiver in @reached { @supported[receiver].clear() }
   @reached.clear()
   for witness in witnesses {
     for Holder { receiver, span } in @arrivals.value_at(witness.arrival) {
-      if @stretches[receiver].is_empty() { @reached.push(receiver) }
-      @stretches[receiver].push(stretch(witness.side, span))
+      if @supported[receiver].is_empty() { @reached.push(receiver) }
+      @supported[receiver].push(supported_lines(witness.side, span))
     }
   }
 }
 
 // How many of the witnesses that were last followed a receiver has, on any side.
-pub fn Trail.held_by(self, receiver: Size) -> Size { @stretches[receiver].size }
+pub fn Trail.held_by(self, receiver: Size) -> Size { @supported[receiver].size }
 
 // How many of those have moved with one of its lines.
 pub fn Trail.moved_with(self, receiver: Size, line: Size) -> Size {
-  @stretches[receiver].count(between => between.top < line < between.bottom)
+  @supported[receiver].count(span => span.has(line))
 }
 
 // A line that can be a witness. It has an arrival if it has left its text, and a receiver has it.
@@ -101,8 +100,8 @@ pub fn Source.new(old_path: Text, texts: Texts, trail: Trail) -> Source {
 
   text = texts.baseline.texts[old_path]
   var source = Source { end: Lines(text).end(), markers: [] }
-  staying = spans(texts.remains_of(old_path) else return source)
-  for content, span in spans(text) {
+  staying = spans_of(texts.remains_of(old_path) else return source)
+  for content, span in spans_of(text) {
     if span.first != span.last or not words.has_word(content) { continue }
     arrival = if staying.has(content) { none } else { trail.arrivals.position(content) }
     source.markers.push(Marker { line: span.first, arrival })
