@@ -64,32 +64,39 @@ fn comes_first(a: Mover, b: Mover) -> Bool {
 // The indexes of an old warning and a current one, which no other Found has.
 pub data Found { before: Size, after: Size, witnesses: WitnessCount }
 
-// The rules and the contents of the warnings that may have moved, whether or not they're chosen.
-pub type Contested = Set<(Text, Size)>
+// The warnings that may be halves of moves, before any are paired.
+pub type Search { movers: List<Mover>, targets: Targets, trail: Trail, needed: WitnessCount }
 
-pub fn contest_of(entry: Entry) -> (Text, Size) { (entry.warning.rule, entry.content) }
-
-// Always takes the best pair that's left. There can be an offer for every pair, so they aren't
-// kept. Instead an old warning that finds less than it hoped for goes back in the queue.
-pub fn find(
-  pairing: Pairing,
-  take spare: Spare,
-  texts: Texts,
-  needed: WitnessCount,
-) -> (List<Found>, Contested) {
-  claim every found in result.0 {
-    found.is_sound(entries_of(pairing.baseline), entries_of(pairing.current), texts, needed)
+// This is none if no text has gained a warning like one that was lost. That's so in most
+// comparisons, and then no text has to be read again.
+pub fn start_search(pairing: Pairing, spare: Spare, texts: Texts, needed: WitnessCount) -> Search? {
+  claim if result is some(search) {
+    search.is_for(pairing) and search.is_sound(pairing, texts, needed)
   }
 
   (targets, receivers) = find_targets(pairing, spare)
-  if targets.is_empty() { return ([], Contested()) }
+  if targets.is_empty() { return none }
 
-  var trail = Trail(receivers, texts), found = List<Found>()
-  var queue = Heap.of(movers(pairing.baseline, spare, targets, texts, trail, needed), comes_first)
-  contested =
-    Set.of(queue.unordered().map(mover => contest_of(pairing.baseline[mover.before].entry)))
+  trail = Trail(receivers, texts)
+  movers = find_movers(pairing.baseline, spare, targets, texts, trail, needed)
+  Search { movers, targets, trail, needed }
+}
+
+// The indexes of the old warnings that may have moved, whether or not they'll be chosen.
+pub fn Search.possible_movers(self) -> List<Size> { @movers.map(mover => mover.before) }
+
+// Always takes the best pair that's left. There can be an offer for every pair, so they aren't
+// kept. Instead an old warning that finds less than it hoped for goes back in the queue.
+pub fn Search.best_moves(take self, pairing: Pairing, take spare: Spare) -> List<Found> {
+  proved require @is_for(pairing)
+  claim every found in result { (old self).allows(found, pairing) }
+
+  var Search { movers, targets, trail, needed } = take self
+  var queue = Heap.of(movers, comes_first), found = List<Found>()
   while queue.pop(comes_first) is some(mover) {
-    invariant every waiting in queue.items() { waiting.may_have_left(pairing.baseline, texts) }
+    invariant every waiting in queue.items() {
+      any first in old @movers { first.before == waiting.before }
+    }
 
     if not spare.can_leave(mover.before) { continue }
     trail.follow(mover.witnesses)
@@ -103,11 +110,10 @@ pub fn find(
     }
   }
 
-  (found, contested)
+  found
 }
 
-// Also returns the paths of the texts that they're in. Most comparisons have none, and then no text
-// has to be read again.
+// Also returns the paths of the texts that they're in.
 fn find_targets(pairing: Pairing, spare: Spare) -> (Targets, Set<Text>) {
   claim are_grouped(pairing.current, result.0)
 
@@ -128,7 +134,7 @@ fn find_targets(pairing: Pairing, spare: Spare) -> (Targets, Set<Text>) {
 }
 
 // The old warnings that have a target, and enough witnesses that have left their texts.
-fn movers(
+fn find_movers(
   baseline: [Slot],
   spare: Spare,
   targets: Targets,
@@ -203,18 +209,18 @@ pub spec fn is_allowed(
     and has_lost_a_line(found.before.path, baseline, current, successors)
 }
 
-pub spec fn Found.is_sound(
-  self,
-  baseline: [Entry],
-  current: [Entry],
-  texts: Texts,
-  needed: Int,
-) -> Bool {
-  @before < baseline.size
-    and @after < current.size
-    and are_alike(baseline[@before], current[@after])
-    and @witnesses >= needed
-    and texts.may_have_left(baseline[@before].warning)
+pub spec fn Search.is_for(self, pairing: Pairing) -> Bool { are_grouped(pairing.current, @targets) }
+
+pub spec fn Search.is_sound(self, pairing: Pairing, texts: Texts, needed: Int) -> Bool {
+  @needed == needed and every mover in @movers { mover.may_have_left(pairing.baseline, texts) }
+}
+
+pub spec fn Search.allows(self, found: Found, pairing: Pairing) -> Bool {
+  found.before < pairing.baseline.size
+    and found.after < pairing.current.size
+    and are_alike(pairing.baseline[found.before].entry, pairing.current[found.after].entry)
+    and found.witnesses >= @needed
+    and any mover in @movers { mover.before == found.before }
 }
 
 spec fn Mover.may_have_left(self, baseline: [Slot], texts: Texts) -> Bool {

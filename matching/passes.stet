@@ -1,8 +1,9 @@
 // The passes that match old warnings with current ones, from the strongest evidence to the weakest.
 import ./alignment { CurrentLine, Sides, Surroundings }
+import ./contests { Contests }
 import ./edited_lines { Found }
-import ./entry { Copies, Entries, Entry, Kind }
-import ./moves { Contested }
+import ./entry { Copies, Entries, Entry }
+import ./moves
 import ./options { Options }
 import ./pairing { Pairing, entries_of, only_surplus_is_left }
 import ./spare { Spare }
@@ -34,13 +35,6 @@ fn hint(entry: Entry, detail: Detail) -> Hint? {
   }
 }
 
-// The warnings among which the diff's guess could decide what's left for an edit or a move.
-data Contests { edits: Set<Kind>, moves: Contested }
-
-fn Contests.has(self, entry: Entry) -> Bool {
-  @edits.has(entry.kind()) or @moves.has(moves.contest_of(entry))
-}
-
 pub fn run(take entries: Entries, texts: Texts, options: Options) -> Pairing {
   proved require every entry in entries.current { not entry.needs_wording }
   claim result.holds(old entries.baseline, old entries.current)
@@ -52,8 +46,8 @@ pub fn run(take entries: Entries, texts: Texts, options: Options) -> Pairing {
 
   var pairing = Pairing(entries.baseline, entries.current, options.min_line_likeness)
   spare = Spare(pairing)
-  edits = spare.kinds_in_edits(pairing)
-  contests = Contests { edits, moves: foresee_moves(edit pairing, spare, texts, options) }
+  var contests = Contests(pairing, spare)
+  foresee_moves(edit pairing, edit contests, spare, texts, options)
   match_by_sure_position(edit pairing)
   match_by_content(edit pairing, with_wording, contests)
   match_by_content(edit pairing, without_wording, contests)
@@ -68,19 +62,20 @@ pub fn run(take entries: Entries, texts: Texts, options: Options) -> Pairing {
 // witnesses are asked first.
 fn foresee_moves(
   edit pairing: Pairing,
+  edit contests: Contests,
   take spare: Spare,
   texts: Texts,
   options: Options,
-) -> Contested {
+) {
   claim pairing.extends_without_moves(old pairing)
   claim if (old pairing).is_balanced() { pairing.is_balanced() }
 
-  needed = options.min_moved_witnesses else return Contested()
-  if not spare.has_choice { return Contested() }
+  needed = options.min_moved_witnesses else return
+  if not spare.has_choice() { return }
 
-  (foreseen, contested) = moves.find(pairing, spare, texts, needed)
-  for found in foreseen { pairing.foresee_move(found.before, found.after) }
-  contested
+  search = moves.start_search(pairing, spare, texts, needed) else return
+  for before in search.possible_movers() { contests.add_mover(pairing.baseline[before].entry) }
+  for found in search.best_moves(pairing, spare) { pairing.foresee_move(found.before, found.after) }
 }
 
 fn match_by_sure_position(edit pairing: Pairing) {
@@ -198,7 +193,9 @@ fn match_moves(edit pairing: Pairing, texts: Texts, options: Options) {
   }
 
   needed = options.min_moved_witnesses else return
-  for found in moves.find(pairing, Spare(pairing), texts, needed).0 {
+  spare = Spare(pairing)
+  search = moves.start_search(pairing, spare, texts, needed) else return
+  for found in search.best_moves(pairing, spare) {
     written = pairing.current[found.after].entry.written
     pairing.link(found.before, found.after, :move(written, found.witnesses))
   }
