@@ -13,7 +13,7 @@ import ./matching/passes
 import ./matching/renames
 import ./matching/skipping { Unmatched }
 import ./matching/snapshot
-import ./matching/witnesses { Texts }
+import ./matching/texts { Texts }
 
 pub type Warning = snapshot.Warning
 pub type Snapshot = snapshot.Snapshot

@@ -7,7 +7,8 @@ import ./options { Options }
 import ./passes
 import ./renames
 import ./snapshot { Snapshot, Warning, content_under }
-import ./witnesses { Texts }
+import ./spans
+import ./texts { Texts }
 
 data Spot { path: Text, line: Size }
 
@@ -63,7 +64,7 @@ pub fn Leads.is_edited(self, warning: Warning) -> Bool {
 
 // Which text became which depends on the warnings that they share, and so on the missing ones too.
 fn likely_successors(warned: WarnedLines, texts: Texts, options: Options) -> Map<Text, Text> {
-  (before, after) = stand_ins(warned, texts)
+  StandIns { before, after } = StandIns(warned, texts)
   baseline = Snapshot { ..texts.baseline, warnings: texts.baseline.warnings + before.warnings }
   current = Snapshot { ..texts.current, warnings: texts.current.warnings + after.warnings }
   renames.successors(baseline, current, options) catch _ {
@@ -77,7 +78,7 @@ fn match_lines(warned: WarnedLines, texts: Texts, options: Options) -> List<Matc
     found.evidence is :surroundings(_) or Spot(found.before).reads_like(Spot(found.after), texts)
   }
 
-  (before, after) = stand_ins(warned, texts)
+  StandIns { before, after } = StandIns(warned, texts)
   located = entry.locate(before, after, texts.successors) catch _ {
     panic("each stand-in is on a line of its text")
   }
@@ -105,14 +106,22 @@ fn match_lines(warned: WarnedLines, texts: Texts, options: Options) -> List<Matc
   paired.matches
 }
 
+// Made-up warnings for the passes to match, and the texts that they're on.
+data StandIns { before: Snapshot, after: Snapshot }
+
+// It's lines that are followed, so a line has one stand-in, whichever skipped rules warned about
+// it, and all the stand-ins need the same rule to match each other. It's empty so that it's no real
+// rule's, since `likely_successors` puts them among the real warnings.
+const stand_in_rule = ""
+
 // An old line that reads like a warned one gets a stand-in too, so that it takes its own new
 // version, and doesn't leave that for a warned line that was edited or moved away.
-fn stand_ins(warned: WarnedLines, texts: Texts) -> (Snapshot, Snapshot) {
-  claim every warning in result.1.warnings { Spot(warning).is_in(texts.current) }
-  claim every path, text in result.0.texts { texts.baseline.texts.get(path) == text }
-  claim every path, text in result.1.texts { texts.current.texts.get(path) == text }
+fn StandIns.new(warned: WarnedLines, texts: Texts) -> StandIns {
+  claim every warning in result.after.warnings { Spot(warning).is_in(texts.current) }
+  claim every path, text in result.before.texts { texts.baseline.texts.get(path) == text }
+  claim every path, text in result.after.texts { texts.current.texts.get(path) == text }
 
-  Texts { baseline, current, successors } = texts
+  Texts { baseline, current, .. } = texts
   var before = Snapshot {}, after = Snapshot {}, sought = Set<List<u8>>()
   for old_path, numbers in warned {
     was = Lines(baseline.texts[old_path])
@@ -121,7 +130,7 @@ fn stand_ins(warned: WarnedLines, texts: Texts) -> (Snapshot, Snapshot) {
     sought.add_all(contents)
   }
 
-  old_paths = Map.of(successors.keys(), old_path => (successors[old_path], old_path))
+  old_paths = texts.predecessors()
   for path, text in current.texts {
     var edits = Set<List<u8>>()
     if old_paths.get(path) is some(old_path) {
@@ -135,7 +144,7 @@ fn stand_ins(warned: WarnedLines, texts: Texts) -> (Snapshot, Snapshot) {
     add_stand_ins(edit after, path, text, line => sought.has(line) or edits.has(line))
   }
 
-  (before, after)
+  StandIns { before, after }
 }
 
 fn add_stand_ins(edit snapshot: Snapshot, path: Text, text: Text, is_wanted: fn([u8]) -> Bool) {
@@ -152,7 +161,7 @@ fn add_stand_ins(edit snapshot: Snapshot, path: Text, text: Text, is_wanted: fn(
   for line in 0..=all.end() {
     if not is_wanted(all.content(line)) { continue }
     if not snapshot.texts.has(path) { snapshot.texts[path] = text }
-    snapshot.warnings.push(Warning { path, line, rule: "" })
+    snapshot.warnings.push(Warning { path, line, rule: stand_in_rule })
   }
 }
 
@@ -174,10 +183,10 @@ fn first_alike(warned: WarnedLines, texts: Texts) -> Map<Spot, Spot> {
   for old_path, numbers in warned {
     path = texts.successors.get(old_path) else continue
     was = Lines(texts.baseline.texts[old_path])
-    first = first_lines(texts.current.texts.get(path) else continue)
+    now = spans.by_content(texts.current.texts.get(path) else continue)
     for old_line in numbers {
-      line = first.get(was.content(old_line)) else continue
-      found[Spot { path: old_path, line: old_line }] = Spot { path, line }
+      span = now.get(was.content(old_line)) else continue
+      found[Spot { path: old_path, line: old_line }] = Spot { path, line: span.first }
     }
   }
 
@@ -190,18 +199,6 @@ type WarnedLines = Map<Text, Set<Size>>
 fn warned_lines(warnings: [Warning]) -> WarnedLines {
   var found = WarnedLines()
   for warning in warnings { found.get_or_insert(warning.path, Set()).add(warning.line) }
-  found
-}
-
-// The first line that has each content, counting the whole text and its end as lines.
-fn first_lines(text: Str) -> Map<List<u8>, Size> {
-  claim every content, line in result {
-    line <= text.lines().size + 1 and content_at(text.lines(), line) == content
-  }
-
-  all = Lines(text)
-  var found = Map<List<u8>, Size>()
-  for line in 0..=all.end() { _ = found.get_or_insert(all.content(line), line) }
   found
 }
 

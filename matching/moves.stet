@@ -7,7 +7,8 @@ import ./options { Options, WitnessCount }
 import ./pairing { Pairing, Slot, entries_of }
 import ./snapshot { Snapshot, Warning }
 import ./spare { Spare }
-import ./witnesses { Source, Texts, Trail, Witness }
+import ./texts { Texts }
+import ./witnesses { Source, Trail, Witness }
 import ./words
 
 // How many warnings moved from an old text to a current one. The paths are the same if the old text

@@ -7,7 +7,7 @@ import ./moves
 import ./options { Options }
 import ./pairing { Pairing, entries_of, only_surplus_is_left }
 import ./spare { Spare }
-import ./witnesses { Texts }
+import ./texts { Texts }
 import ./words
 
 // Where a pass has several warnings to choose from, it first pairs those that agree in the most

@@ -4,7 +4,7 @@ import ./identity
 import ./options { Options }
 import ./snapshot { InputError, Snapshot, Warning, content_under, fits, fits_either }
 import ./staying
-import ./witnesses { Texts }
+import ./texts { Texts }
 
 // If several of the rules did run, the first by name is given, whatever the order of the input.
 pub fn check_not_run(skipped_rules: Set<Text>, current: Snapshot) fails InputError {

@@ -1,36 +1,18 @@
 // Follows a warned line's witnesses from its old text to others. They're the nearest lines that
 // have a word and occur exactly once in that text, so they tell moved code from code that's common.
-import ./identity { distinct_lines, has_lost_a_line, is_on_a_line }
+import ./identity { has_lost_a_line }
 import ./lines { Lines }
-import ./snapshot { Snapshot, Warning }
 import ./spans { Span }
+import ./texts { Texts }
 import ./words
 
 const witnesses_per_side = 5
-
-// Both snapshots, and the current path of each old text that still exists.
-pub data Texts { baseline: read Snapshot, current: read Snapshot, successors: read Map<Text, Text> }
 
 // Where a witness is, seen from the warned line.
 type Side = above | itself | below
 
 // A witness that has left its text, and has arrived in another. `arrival` is its place in a Trail.
 pub type Witness { arrival: Size, side: Side }
-
-// The span of each content, from the first line that has it to the last.
-fn spans_of(text: Str) -> Map<List<u8>, Span> {
-  claim result.keys() == distinct_lines(text)
-
-  all = Lines(text)
-  var found = Map<List<u8>, Span>()
-  for line in 1..all.end() {
-    invariant found.keys() == identity.distinct_up_to(all.lines, line - 1)
-
-    found.get_or_insert(all.content(line), Span { first: line, last: line }).last = line
-  }
-
-  found
-}
 
 // A receiving text that has a line which its own old version didn't.
 data Holder { receiver: Size, span: Span }
@@ -53,14 +35,17 @@ pub type Trail {
 
 // The receivers are current paths, and are known by their positions from here on.
 pub fn Trail.new(receivers: Set<Text>, texts: Texts) -> Trail {
-  Texts { baseline, current, successors } = texts
-  old_paths = Map.of(successors.keys(), old_path => (successors[old_path], old_path))
+  old_paths = texts.predecessors()
   var arrivals = Map<List<u8>, List<Holder>>()
   for receiver, path in receivers.keys() {
-    had = spans_of(
-      if old_paths.get(path) is some(old_path) { baseline.texts[old_path] } else { "" }
-    )
-    for content, span in spans_of(current.texts[path]) {
+    was = if old_paths.get(path) is some(old_path) {
+      texts.baseline.texts[old_path][..]
+    } else {
+      ""
+    }
+
+    had = spans.by_content(was)
+    for content, span in spans.by_content(texts.current.texts[path]) {
       if not had.has(content) {
         arrivals.get_or_insert(content, []).push(Holder { receiver, span })
       }
@@ -100,20 +85,14 @@ pub fn Source.new(old_path: Text, texts: Texts, trail: Trail) -> Source {
 
   text = texts.baseline.texts[old_path]
   var source = Source { end: Lines(text).end(), markers: [] }
-  staying = spans_of(texts.remains_of(old_path) else return source)
-  for content, span in spans_of(text) {
+  staying = spans.by_content(texts.remains_of(old_path) else return source)
+  for content, span in spans.by_content(text) {
     if span.first != span.last or not words.has_word(content) { continue }
     arrival = if staying.has(content) { none } else { trail.arrivals.position(content) }
     source.markers.push(Marker { line: span.first, arrival })
   }
 
   source
-}
-
-// What an old text became. It's empty if the text is gone, and none if its contents weren't given.
-fn Texts.remains_of(self, old_path: Text) -> Str? {
-  path = @successors.get(old_path) else return ""
-  (try @current.texts.get(path))[..]
 }
 
 // Those of a line's witnesses that can have moved with it. The whole text and its end have none.
@@ -146,9 +125,4 @@ pub spec fn Source.describes(self, old_path: Text, texts: Texts) -> Bool {
     and @end == text.lines().size + 1
     and (not @has_departure()
       or has_lost_a_line(old_path, texts.baseline, texts.current, texts.successors))
-}
-
-pub spec fn Texts.may_have_left(self, warning: Warning) -> Bool {
-  is_on_a_line(warning, @baseline)
-    and has_lost_a_line(warning.path, @baseline, @current, @successors)
 }
