@@ -30,6 +30,7 @@ pub fn by_content(text: Str) -> Map<List<u8>, Span> {
 
   all = Lines(text)
   var found = Map<List<u8>, Span>()
+  found.reserve(all.end() + 1)
   for line in 0..all.end() + 1 {
     invariant every content: List<u8> {
       found.has(content)
