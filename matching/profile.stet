@@ -24,7 +24,11 @@ pub data Profile {
 // They're sorted, so that the order of a snapshot's texts decides no tie.
 pub fn profiles(paths: [Text], snapshot: Snapshot) -> List<Profile> {
   claim is_permutation(result.map(text => text.path), paths)
-  claim every text in result { text.is_of(snapshot) }
+  claim if paths.all_distinct(path => path) { result.all_distinct(text => text.path) }
+  claim every text in result { paths.has(text.path) and text.is_of(snapshot) }
+  claim every path in paths {
+    any text in result { text.path == path }
+  }
 
   warnings = snapshot.warnings.group_by(warning => warning.path)
   paths.sorted().map(path => Profile(path, snapshot.texts[path], warnings.get(path) else []))

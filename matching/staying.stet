@@ -32,40 +32,36 @@ pub fn candidates(
     not claimed.has(now.path) and not is_firmly_held(now.path, baseline, current, options)
   }
 
-  changed = changed_paths(baseline, current, options, claimed)
-  if changed.is_empty() { return Candidates {} }
-
-  // Any other path that the baseline knows is still its old text's, even if that was only listed.
-  free = current.texts.keys().filter(
-    path => not claimed.has(path)
-      and (changed.has(path) or options.renames.has(path) or not baseline.has_path(path))
-  )
-
-  var found = Candidates {
-    edited: profiles(changed.keys(), baseline),
-    arrived: profiles(free, current),
-  }
-
+  var found = changed_texts(baseline, current, options, claimed)
   holds = found.holds(options.min_text_likeness)
   proof firm_holds_are_found(found, holds, baseline, current, options)
-
-  // A text that has every line is out first, so that no other can seem to have traded with it.
-  found.remove(path => holds.get(path) == :every_line)
-  untraded = found.untraded_paths(holds)
-  found.remove(path => holds.get(path) == :lines_and_a_warning or untraded.has(path))
+  found.remove_held(holds)
   found
 }
 
-// Reason 1 needs no profile, so a comparison in which no text changed makes none.
-fn changed_paths(
+// Leaves out the paths that are held for reason 1. That needs no profile, so a comparison in which
+// no text changed makes none.
+fn changed_texts(
   baseline: Snapshot,
   current: Snapshot,
   options: Options,
   claimed: Set<Text>,
-) -> Set<Text> {
-  claim every path in result { baseline.texts.has(path) and not options.renames.has(path) }
-  claim every path in result {
-    claimed.has(path) or not is_unchanged(path, baseline.texts[path], current)
+) -> Candidates {
+  claim result.edited.all_distinct(text => text.path)
+  claim result.arrived.all_distinct(now => now.path)
+  claim result.are_from(baseline, current)
+  claim every text in result.edited {
+    not options.renames.has(text.path)
+      and (claimed.has(text.path)
+        or not current.texts.has(text.path)
+        or any now in result.arrived { now.path == text.path })
+  }
+
+  claim every now in result.arrived {
+    not claimed.has(now.path)
+      and (options.renames.has(now.path)
+        or not baseline.texts.has(now.path)
+        or any text in result.edited { text.path == now.path })
   }
 
   var changed = Set<Text>()
@@ -74,7 +70,26 @@ fn changed_paths(
     if claimed.has(path) or not is_unchanged(path, text, current) { changed.add(path) }
   }
 
-  changed
+  if changed.is_empty() { return Candidates {} }
+
+  // Any other path that the baseline knows is still its old text's, even if that was only listed.
+  free = current.texts.keys().filter(
+    path => not claimed.has(path)
+      and (changed.has(path) or options.renames.has(path) or not baseline.has_path(path))
+  )
+
+  prove changed.keys().all_distinct(path => path) and free.all_distinct(path => path)
+  prove every path in changed.keys() {
+    not options.renames.has(path)
+      and (claimed.has(path) or not current.texts.has(path) or free.has(path))
+  }
+
+  prove every path in free {
+    not claimed.has(path)
+      and (options.renames.has(path) or not baseline.texts.has(path) or changed.keys().has(path))
+  }
+
+  Candidates { edited: profiles(changed.keys(), baseline), arrived: profiles(free, current) }
 }
 
 // Whether an old text is still under a path, as far as the snapshot tells.
@@ -105,6 +120,16 @@ fn Candidates.holds(self, min_likeness: Percent) -> Map<Text, Hold> {
   }
 
   holds
+}
+
+// A text that has every line is out first, so that no other can seem to have traded with it.
+fn Candidates.remove_held(edit self, holds: Map<Text, Hold>) {
+  claim if (old @arrived).all_distinct(now => now.path) { @arrived.all_distinct(now => now.path) }
+  claim are_left_of(@edited, old @edited, holds) and are_left_of(@arrived, old @arrived, holds)
+
+  @remove(path => holds.get(path) == :every_line)
+  untraded = @untraded_paths(holds)
+  @remove(path => holds.get(path) == :lines_and_a_warning or untraded.has(path))
 }
 
 fn Candidates.remove(edit self, is_held: pure fn(Text) -> Bool) {
@@ -166,6 +191,12 @@ pub spec fn is_firmly_held(
 }
 
 spec fn is_firm(held: Hold?) -> Bool { held == :every_line or held == :lines_and_a_warning }
+
+spec fn are_left_of(left: [Profile], all: [Profile], holds: Map<Text, Hold>) -> Bool {
+  every text in left {
+    not is_firm(holds.get(text.path)) and any other in all { identical(other, text) }
+  }
+}
 
 spec fn keeps_plenty(text: Profile, now: Profile, min_likeness: Int) -> Bool {
   now.lines.has_all(text.lines) or (text.fits(now, min_likeness) and text.has_line_warning_in(now))
