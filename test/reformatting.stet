@@ -1,12 +1,9 @@
 // Compares one long line with many short ones, and checks the answer and how long that took.
 import findings { Options, Percent, Snapshot, Warning }
+import ./common { TooSlow, WrongGroups, script }
 
-data WrongGroups { scenario: Text, sizes: (Size, Size, Size) }
-data TooSlow { scenario: Text }
-
-// A script whose statements are joined by this, with a warning on each line.
-fn script(count: Size, separator: Str) -> Snapshot {
-  text = List.filled_by(count, at => "var v{at}=f(a,b{at % 7})==null?c{at}:d;").join(separator)
+// A text with a warning on each line.
+fn warned(text: Text) -> Snapshot {
   Snapshot {
     warnings: List.filled_by(text.lines().size, at => Warning {
       path: "a.js",
@@ -22,7 +19,7 @@ const time_per_statement = 250us
 
 // A script is reformatted or minified, with its rule run or skipped.
 fn measure(count: Size) {
-  (long, short) = (script(count, ""), script(count, "\n"))
+  (long, short) = (warned(script(count)), warned(script(count, "\n")))
   for (change, baseline, full) in [("reformatted", long, short), ("minified", short, long)] {
     for is_skipped in [true, false] {
       for likeness in [Percent(50), 0] {

@@ -1,15 +1,49 @@
 // Compares large projects, and checks the size of each group and how long that took. An argument
 // multiplies the number of texts in the first two, which start at the spec's 2,000 warnings.
 import findings { Options, Snapshot, Warning }
-
-data WrongGroups { scenario: Text, sizes: (Size, Size, Size) }
-data TooSlow { scenario: Text }
+import ./common { TooSlow, WrongGroups, script }
 
 // This leaves room for a slow machine, but not for work that grows much faster than it should.
 const time_limit = 10s
 const lines_per_text = 500
 const warning_every = 50
 const crowd = 2_000
+
+// The sizes that are expected are those of the new, persisting and fixed groups.
+fn measure(scenario: Str, baseline: Snapshot, current: Snapshot, expected: (Int, Int, Int)) {
+  start = Clock.monotonic()
+  report = findings.compare(baseline, current)
+  refreshed = report.refreshed()
+  elapsed = Clock.monotonic() - start
+  Console.print(
+    "{scenario}: {baseline.warnings.size} warnings, {report.moves().sum(moved => moved.warnings)} moved, {elapsed}"
+  )
+  if elapsed > time_limit { fail TooSlow { scenario } }
+
+  sizes = (report.new.size, report.persisting.size, report.fixed.size)
+  if sizes != expected or refreshed.warnings.size != expected.1 {
+    fail WrongGroups { scenario, sizes }
+  }
+
+  measure_skipped("{scenario}, with the rule skipped", baseline, current, expected)
+}
+
+// What persists in a full run is skipped in a quick one, and is accepted after that one's refresh.
+fn measure_skipped(scenario: Str, baseline: Snapshot, full: Snapshot, expected: (Int, Int, Int)) {
+  options = Options { skipped_rules: Set.of(["todo", "r"]) }
+  current = Snapshot { texts: full.texts }
+  start = Clock.monotonic()
+  report = findings.compare(baseline, current, options)
+  refreshed = report.refreshed()
+  elapsed = Clock.monotonic() - start
+  Console.print("{scenario}: {elapsed}")
+
+  // Following the skipped warnings takes about two more comparisons.
+  if elapsed > 3 * time_limit { fail TooSlow { scenario } }
+
+  sizes = (findings.compare(refreshed, full).new.size, report.skipped.size, report.fixed.size)
+  if sizes != expected { fail WrongGroups { scenario, sizes } }
+}
 
 // A third of the lines are the same in every text, as brackets and boilerplate are.
 fn source_line(text: Int, line: Int) -> Text {
@@ -45,6 +79,13 @@ fn rework(edit lines: List<Text>) {
   lines = lines[400..] + lines[..400]
 }
 
+fn measure_reworked(texts: Int) {
+  baseline = project("src", texts, (edit _) => {})
+  expected = (texts, 9 * texts, texts)
+  measure("every text reworked", baseline, project("src", texts, rework), expected)
+  measure("and renamed", baseline, project("lib", texts, rework), expected)
+}
+
 fn one_text(line_count: Size, line: fn(Size) -> Text) -> Snapshot {
   var snapshot = Snapshot {}
   add_text(edit snapshot, "big.x", List.filled_by(line_count, line))
@@ -53,6 +94,42 @@ fn one_text(line_count: Size, line: fn(Size) -> Text) -> Snapshot {
 
 fn block_line(line: Int, name: Str) -> Text {
   if line % 2 == 0 { "step({line})" } else { "{name}(a, {line}) // TODO" }
+}
+
+fn measure_long_texts() {
+  measure(
+    "identical lines",
+    one_text(50_000, _ => "x // TODO"),
+    one_text(50_001, _ => "x // TODO"),
+    (1, 50_000, 0),
+  )
+
+  measure(
+    "a text reversed",
+    one_text(50_000, line => "x{line} // TODO"),
+    one_text(50_000, line => "x{49_999 - line} // TODO"),
+    (0, 50_000, 0),
+  )
+
+  // The edited lines were moved with their block, and the block was also copied.
+  measure(
+    "a block moved, edited and copied",
+    one_text(4_000, line => if line < 1_000 { block_line(line, "old") } else { "rest({line})" }),
+    one_text(5_000, line => match line {
+      0..=2_999 => "rest({line + 1_000})"
+      3_000..=3_999 => block_line(line - 3_000, "new")
+      else => block_line(2 * (line % 500), "unused")
+    }),
+    (0, 500, 0),
+  )
+
+  // This is the slowest case, since no unchanged line is left to keep the warnings apart.
+  measure(
+    "every line edited",
+    one_text(2_000, line => "old_name(a, {line}) // TODO"),
+    one_text(2_000, line => "new_name(a, {line}) // TODO"),
+    (0, 2_000, 0),
+  )
 }
 
 // Each text is mostly a license, which has a warning. The rest is up to the function.
@@ -80,6 +157,31 @@ fn half_in(folder: Str, version: Str, own_lines: fn(Int) -> List<Text>) -> Snaps
       ("kept/{text}.x", ["class C{text}", version])
     }
   })
+}
+
+fn measure_renames() {
+  measure(
+    "a package of short texts renamed",
+    licensed(6_000, text => class("old", text)),
+    licensed(6_000, text => class("new", text)),
+    (0, 6_000, 0),
+  )
+
+  // Here any old text has enough lines in any current one, and often ties with all the others.
+  for (kind, was, now) in [
+    ("nothing else", "", ""),
+    ("a line that stays", "a", "a"),
+    ("a line that's replaced", "a", "b"),
+    ("a line that's added", "", "b"),
+    ("a line that's removed", "a", ""),
+  ] {
+    measure(
+      "moved texts with a license and {kind}",
+      half_in("old", "first", text => if was == "" { [] } else { ["{was}{text}"] }),
+      half_in("new", "second", text => if now == "" { [] } else { ["{now}{text}"] }),
+      (0, 6_000, 0),
+    )
+  }
 }
 
 // Every function's warned line reads the same.
@@ -144,9 +246,7 @@ fn measure_moves() {
 }
 
 // A script of a megabyte on one line, as a minifier writes it.
-fn minified(version: Str) -> Text {
-  List.filled_by(30_000, at => "var v{at}=f(a,b{at % 7})==null?c{at}:d;").join("") + version
-}
+fn minified(version: Str) -> Text { script(30_000) + version }
 
 // A text with thousands of warnings on one of its lines.
 fn crowded(path: Str, above: Str, line: Str, below: Str) -> Snapshot {
@@ -157,40 +257,31 @@ fn crowded(path: Str, above: Str, line: Str, below: Str) -> Snapshot {
   }
 }
 
-// The sizes that are expected are those of the new, persisting and fixed groups.
-fn measure(scenario: Str, baseline: Snapshot, current: Snapshot, expected: (Int, Int, Int)) {
-  start = Clock.monotonic()
-  report = findings.compare(baseline, current)
-  refreshed = report.refreshed()
-  elapsed = Clock.monotonic() - start
-  Console.print(
-    "{scenario}: {baseline.warnings.size} warnings, {report.moves().sum(moved => moved.warnings)} moved, {elapsed}"
-  )
-  if elapsed > time_limit { fail TooSlow { scenario } }
-
-  sizes = (report.new.size, report.persisting.size, report.fixed.size)
-  if sizes != expected or refreshed.warnings.size != expected.1 {
-    fail WrongGroups { scenario, sizes }
+fn measure_long_lines() {
+  // Each of these takes the long line through another pass.
+  for (change, path, above, version, below) in [
+    ("kept", "a.js", "open\n", "v1", "1\n2\n3"),
+    ("renamed", "b.js", "open\n", "v1", "1\n2\n3"),
+    ("moved", "a.js", "open\n1\n2\n3\n", "v1", ""),
+    ("edited", "a.js", "open\n", "v2", "1\n2\n3"),
+    ("edited beside a copied line", "a.js", "open\n1\n2\n3\nopen\n", "v2", ""),
+  ] {
+    measure(
+      "a minified script {change}",
+      crowded("a.js", "open\n", minified("v1"), "1\n2\n3"),
+      crowded(path, above, minified(version), below),
+      (0, crowd, 0),
+    )
   }
 
-  measure_skipped("{scenario}, with the rule skipped", baseline, current, expected)
-}
-
-// What persists in a full run is skipped in a quick one, and is accepted after that one's refresh.
-fn measure_skipped(scenario: Str, baseline: Snapshot, full: Snapshot, expected: (Int, Int, Int)) {
-  options = Options { skipped_rules: Set.of(["todo", "r"]) }
-  current = Snapshot { texts: full.texts }
-  start = Clock.monotonic()
-  report = findings.compare(baseline, current, options)
-  refreshed = report.refreshed()
-  elapsed = Clock.monotonic() - start
-  Console.print("{scenario}: {elapsed}")
-
-  // Following the skipped warnings takes about two more comparisons.
-  if elapsed > 3 * time_limit { fail TooSlow { scenario } }
-
-  sizes = (findings.compare(refreshed, full).new.size, report.skipped.size, report.fixed.size)
-  if sizes != expected { fail WrongGroups { scenario, sizes } }
+  var split = crowded("b.js", "open\n", minified("v1"), "close")
+  split.texts["a.js"] = "1\n2\n3\n4"
+  measure(
+    "a minified script moved to another text",
+    crowded("a.js", "1\n2\n3\n4\nopen\n", minified("v1"), "close"),
+    split,
+    (0, crowd, 0),
+  )
 }
 
 // Only the first of its many closing brackets has a warning, but a quick run follows them all.
@@ -217,94 +308,10 @@ fn measure_common_lines() {
 
 fn main() {
   factor = if Env.args() is [given] { given.to_int() else panic("expected a number") } else { 1 }
-  texts = 200 * factor
-  baseline = project("src", texts, (edit _) => {})
-  expected = (texts, 9 * texts, texts)
-  measure("every text reworked", baseline, project("src", texts, rework), expected)
-  measure("and renamed", baseline, project("lib", texts, rework), expected)
-
-  measure(
-    "a package of short texts renamed",
-    licensed(6_000, text => class("old", text)),
-    licensed(6_000, text => class("new", text)),
-    (0, 6_000, 0),
-  )
-
-  // Here any old text has enough lines in any current one, and often ties with all the others.
-  for (kind, was, now) in [
-    ("nothing else", "", ""),
-    ("a line that stays", "a", "a"),
-    ("a line that's replaced", "a", "b"),
-    ("a line that's added", "", "b"),
-    ("a line that's removed", "a", ""),
-  ] {
-    measure(
-      "moved texts with a license and {kind}",
-      half_in("old", "first", text => if was == "" { [] } else { ["{was}{text}"] }),
-      half_in("new", "second", text => if now == "" { [] } else { ["{now}{text}"] }),
-      (0, 6_000, 0),
-    )
-  }
-
-  measure(
-    "identical lines",
-    one_text(50_000, _ => "x // TODO"),
-    one_text(50_001, _ => "x // TODO"),
-    (1, 50_000, 0),
-  )
-
-  measure(
-    "a text reversed",
-    one_text(50_000, line => "x{line} // TODO"),
-    one_text(50_000, line => "x{49_999 - line} // TODO"),
-    (0, 50_000, 0),
-  )
-
-  // The edited lines were moved with their block, and the block was also copied.
-  measure(
-    "a block moved, edited and copied",
-    one_text(4_000, line => if line < 1_000 { block_line(line, "old") } else { "rest({line})" }),
-    one_text(5_000, line => match line {
-      0..=2_999 => "rest({line + 1_000})"
-      3_000..=3_999 => block_line(line - 3_000, "new")
-      else => block_line(2 * (line % 500), "unused")
-    }),
-    (0, 500, 0),
-  )
-
-  // Each of these takes the long line through another pass.
-  for (change, path, above, version, below) in [
-    ("kept", "a.js", "open\n", "v1", "1\n2\n3"),
-    ("renamed", "b.js", "open\n", "v1", "1\n2\n3"),
-    ("moved", "a.js", "open\n1\n2\n3\n", "v1", ""),
-    ("edited", "a.js", "open\n", "v2", "1\n2\n3"),
-    ("edited beside a copied line", "a.js", "open\n1\n2\n3\nopen\n", "v2", ""),
-  ] {
-    measure(
-      "a minified script {change}",
-      crowded("a.js", "open\n", minified("v1"), "1\n2\n3"),
-      crowded(path, above, minified(version), below),
-      (0, crowd, 0),
-    )
-  }
-
-  var split = crowded("b.js", "open\n", minified("v1"), "close")
-  split.texts["a.js"] = "1\n2\n3\n4"
-  measure(
-    "a minified script moved to another text",
-    crowded("a.js", "1\n2\n3\n4\nopen\n", minified("v1"), "close"),
-    split,
-    (0, crowd, 0),
-  )
-
+  measure_reworked(200 * factor)
+  measure_renames()
+  measure_long_texts()
+  measure_long_lines()
   measure_moves()
   measure_common_lines()
-
-  // This is the slowest case, since no unchanged line is left to keep the warnings apart.
-  measure(
-    "every line edited",
-    one_text(2_000, line => "old_name(a, {line}) // TODO"),
-    one_text(2_000, line => "new_name(a, {line}) // TODO"),
-    (0, 2_000, 0),
-  )
 }
