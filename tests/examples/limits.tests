@@ -1,4 +1,4 @@
-// The limits in README.md and NOTES.md, so that none of them changes unnoticed.
+// The limits in README.md, so that none of them changes unnoticed.
 import findings { Options, Snapshot, Warning }
 import ../helpers {
   after_runs, edited, marked, marked_texts, night, outcome, quick, stating, summary,
@@ -57,7 +57,7 @@ test "a copy of a landmark can give a moved warning to a like one that was reord
     == "new b:3, 9->6 position, fixed 1"
 }
 
-test "a text that rule 7 doesn't keep can lose its path to one that's merged into it" {
+test "a text that doesn't hold its path can lose it to one that's merged into it" {
   baseline = marked_texts([("a", "p !r / q / r"), ("b", "open / f(a, b) !r / close")])
   edited = "open / f(a, c) !r / close"
   expect findings.compare(baseline, marked_texts([("b", edited)])).new == []

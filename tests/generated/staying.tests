@@ -1,5 +1,4 @@
-// Rules 7 and 12, on generated projects whose texts are edited, and copied or merged into each
-// other.
+// Rule 7, on generated projects whose texts are edited, and copied or merged into each other.
 import findings { Options, Report }
 import random
 import ../helpers { moves_off }
