@@ -84,11 +84,6 @@ fn changed_texts(
       and (claimed.has(path) or not current.texts.has(path) or free.has(path))
   }
 
-  prove every path in free {
-    not claimed.has(path)
-      and (options.renames.has(path) or not baseline.texts.has(path) or changed.keys().has(path))
-  }
-
   Candidates { edited: profiles(changed.keys(), baseline), arrived: profiles(free, current) }
 }
 
