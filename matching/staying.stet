@@ -4,8 +4,9 @@
 // 2. It still has every line.
 // 3. It still has enough of its lines, and one of its warnings.
 // 4. It still has enough of its lines, and doesn't seem to have traded places with another.
-// Any other text is a candidate for a rename. It only keeps its path if detection takes it nowhere
-// else, and finds no text with more lines there.
+// Only the last depends on the other texts, so README.md leaves it out of what it calls holding a
+// path. Any other text is a candidate for a rename. It only keeps its path if detection takes it
+// nowhere else, and finds no text with more lines there.
 import ./identity { has_enough_lines, has_every_line, keeps_a_warning }
 import ./options { Options, Percent }
 import ./profile { Index, Profile, by_path, profiles }
